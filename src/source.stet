@@ -1,0 +1,77 @@
+// Splits a template or an answers file into lines, and nests the lines by their indentation.
+import unicode
+
+pub data Place { file: Text, line: Int }
+
+pub Place is Shown {
+  fn text(self) -> Text { "{@file}:{@line}" }
+}
+
+// Something that's wrong in a file, whichever client it's for.
+pub data Mistake { place: Place, message: Text }
+
+pub fn Place.mistake(self, message: Str) -> Mistake { Mistake { place: self, message } }
+
+// A line that's neither blank nor a comment. Its children are the lines indented under it.
+pub data Line {
+  place: Place,
+  indent: Size,
+  text: Text,
+  follows_blank: Bool,
+  children: List<Line> = [],
+}
+
+fn is_invisible(c: Char) -> Bool { c.is_space() or unicode.is_default_ignorable(c) }
+
+// Word processors leave no-break and zero-width spaces, which nobody can see to delete.
+pub fn trim(text: Str) -> Str { unicode.trim_where(text, is_invisible) }
+
+// Returns the lines one after another, with no children.
+pub fn flat_lines(file: Str, contents: Str) -> List<Line> {
+  var lines = List<Line>(), follows_blank = false
+  for index, raw in contents.lines() {
+    place = Place { file, line: index + 1 }
+    text = trim(raw)
+    if text.starts_with("//") { continue }
+    if text.is_empty() {
+      follows_blank = true
+      continue
+    }
+
+    if text.char_list().any(c => c != '\t' and c.is_unsafe_to_print()) {
+      fail place.mistake("this line has a control character in it")
+    }
+
+    indent = raw.bytes.skip(0, " ")
+    if not raw[indent..].starts_with(text) {
+      fail place.mistake("this line begins with a tab or a special space. Use ordinary spaces")
+    }
+
+    lines.push(Line { place, indent, text, follows_blank })
+    follows_blank = false
+  }
+
+  lines
+}
+
+// Takes lines from the end of `rest` for as long as they're indented by `indent` or more.
+fn nest(edit rest: List<Line>, indent: Size) -> List<Line> {
+  var lines = List<Line>()
+  while rest.last() is some(next) and next.indent >= indent {
+    var line = rest.pop() else panic("the loop has just seen this line")
+    if line.indent != indent {
+      fail line.place.mistake("this line's indentation matches none of the lines above it")
+    }
+
+    below = rest.last()?.indent else 0
+    if below > indent { line.children = nest(edit rest, below) }
+    lines.push(line)
+  }
+
+  lines
+}
+
+pub fn nested_lines(file: Str, contents: Str) -> List<Line> {
+  var rest = flat_lines(file, contents).reversed()
+  nest(edit rest, 0)
+}

@@ -1,0 +1,162 @@
+// Numbers clauses by their depth, and spells the numbers.
+
+// A clause's place at each depth. [3, 1, 2] is 3.1(b).
+pub type Number = List<Int>
+
+// `next` is the first clause inside `previous`, or else it comes straight after `previous` or one
+// of the clauses that `previous` is inside.
+pub spec fn follows(previous: [Int], next: [Int]) -> Bool {
+  last = next.size - 1
+  0 <= last <= previous.size
+    and next[..last] == previous[..last]
+    and next[last] == if last == previous.size { 1 } else { previous[last] + 1 }
+}
+
+fn after(previous: [Int], depth: Size) -> Number {
+  require 1 <= depth <= previous.size + 1
+  claim result.size == depth and follows(previous, result)
+
+  var number = copy previous[..depth - 1]
+  number.push(if depth > previous.size { 1 } else { previous[depth - 1] + 1 })
+  number
+}
+
+pub spec fn latest(numbers: [Number?]) -> [Int] {
+  last = numbers.last() else return []
+  if last is some(number) { number } else { latest(numbers[..numbers.size - 1]) }
+}
+
+pub spec fn is_numbered_right(before: [Number?], given: Number?, depth: Size?) -> Bool {
+  match given {
+    some(number) =>
+      depth is some(level) and number.size == level and follows(latest(before), number)
+    none => depth is none
+  }
+}
+
+// The order of a table of contents.
+spec fn precedes(a: [Int], b: [Int]) -> Bool {
+  if b.size == 0 { return false }
+  a.size == 0 or a[0] < b[0] or (a[0] == b[0] and precedes(a[1..], b[1..]))
+}
+
+proof fn never_precedes_itself(number: [Int]) {
+  claim not precedes(number, number)
+
+  if number.size > 0 { never_precedes_itself(number[1..]) }
+}
+
+proof fn only_rises(earlier: [Int], previous: [Int], next: [Int]) {
+  require not precedes(previous, earlier), follows(previous, next)
+  claim earlier != next and not precedes(next, earlier)
+
+  if next.size > 1 and earlier.size > 0 and earlier[0] == next[0] {
+    only_rises(earlier[1..], previous[1..], next[1..])
+  }
+}
+
+// Numbers a document's clauses, in order. One with no depth gets no number, and leaves no gap.
+pub fn assign(depths: [Size?]) -> List<Number?> {
+  claim result.size == depths.size
+  claim every at in 0..depths.size { is_numbered_right(result[..at], result[at], depths[at]) }
+
+  // No number is used twice.
+  claim every later in 0..depths.size {
+    every earlier in 0..later { result[later] is none or result[earlier] != result[later] }
+  }
+
+  var numbers = List<Number?>(), previous: Number = []
+  for done, depth in depths {
+    invariant numbers.size == done and previous == latest(numbers)
+    invariant every at in 0..done { is_numbered_right(numbers[..at], numbers[at], depths[at]) }
+    invariant every at in 0..done {
+      if numbers[at] is some(number) { not precedes(previous, number) }
+    }
+
+    invariant every later in 0..done {
+      every earlier in 0..later { numbers[later] is none or numbers[earlier] != numbers[later] }
+    }
+
+    if depth is some(level) {
+      next = after(previous, level)
+      prove every at in 0..done {
+        if numbers[at] is some(number) { number != next and not precedes(next, number) }
+      } by {
+        if numbers[at] is some(number) { only_rises(number, previous, next) }
+      }
+
+      proof never_precedes_itself(next)
+      previous = next
+      numbers.push(previous)
+    } else {
+      numbers.push(none)
+    }
+  }
+
+  numbers
+}
+
+// a to z, and then aa, ab and so on.
+fn letters(count: Int) -> Text {
+  var text = "", rest = count
+  while rest > 0 {
+    text = "{Char('a' + u8((rest - 1) % 26))}{text}"
+    rest = (rest - 1) / 26
+  }
+
+  text
+}
+
+const roman_digits: List<(Int, Text)> = [
+  (1000, "m"),
+  (900, "cm"),
+  (500, "d"),
+  (400, "cd"),
+  (100, "c"),
+  (90, "xc"),
+  (50, "l"),
+  (40, "xl"),
+  (10, "x"),
+  (9, "ix"),
+  (5, "v"),
+  (4, "iv"),
+  (1, "i"),
+]
+
+fn roman(count: Int) -> Text {
+  var text = "", rest = count
+  for (value, digits) in roman_digits {
+    text.add(digits.repeat(rest / value))
+    rest %= value
+  }
+
+  text
+}
+
+// What one depth adds to a citation. Below the second, four styles take turns.
+fn step(depth: Int, count: Int) -> Text {
+  if depth == 1 { return "{count}" }
+  if depth == 2 { return ".{count}" }
+  match (depth - 3) % 4 {
+    0 => "({letters(count)})"
+    1 => "({roman(count)})"
+    2 => "({letters(count).upper_ascii()})"
+    else => "({roman(count).upper_ascii()})"
+  }
+}
+
+// The number in full, as a cross-reference shows it.
+pub fn citation(number: [Int]) -> Text {
+  var text = ""
+  for index, count in number { text.add(step(index + 1, count)) }
+  text
+}
+
+// The number as it stands in the margin.
+pub fn marker(number: [Int]) -> Text {
+  match number.size {
+    1 => "{citation(number)}."
+    2 => citation(number)
+    else => step(number.size, number[number.size - 1])
+  }
+}

@@ -2,18 +2,37 @@
 import unicode
 import unicode/wrapping
 
-// A newline in `text` ends a line.
-pub data Paragraph { text: Text = "" }
+const indent_per_depth = 6
+
+// The marker is a clause's number, which hangs in the margin. A newline in `text` ends a line.
+pub data Paragraph { depth: Size = 0, marker: Text = "", text: Text = "" }
+
+fn Paragraph.lines(self, width: Size) -> List<Text> {
+  indent = @depth * indent_per_depth
+  hanging = if @marker.is_empty() {
+    ""
+  } else {
+    "{" ".repeat(indent - indent_per_depth)}{@marker} "
+  }
+
+  margin = hanging.pad_end(indent)
+  room = if width == 0 { F64.infinity() } else { F64(width - margin.size) }
+
+  var rows = wrapping.at_spaces(@text, room, word => F64(unicode.display_width(word)))
+  if rows.is_empty() { rows.push("") }
+  for index, edit row in rows {
+    row = "{if index == 0 { margin } else { " ".repeat(margin.size) }}{row}".trim_end()
+  }
+
+  rows
+}
 
 // A width of 0 leaves each line as long as it is.
 pub fn page(paragraphs: [Paragraph], width: Size) -> Text {
-  room = if width == 0 { F64.infinity() } else { F64(width) }
   var page = ""
   for index, paragraph in paragraphs {
     if index > 0 { page.add("\n") }
-    for row in wrapping.at_spaces(paragraph.text, room, word => F64(unicode.display_width(word))) {
-      page.add("{row}\n")
-    }
+    for line in paragraph.lines(width) { page.add("{line}\n") }
   }
 
   page
@@ -26,4 +45,12 @@ test "lines are filled up to the width, which counts letters and not bytes" {
 
 test "a no-break space holds two words together" {
   expect page([Paragraph { text: "to Mr\u{a0}Li" }], 6) == "to\nMr\u{a0}Li\n"
+}
+
+test "a number hangs in the margin, and a long one pushes its words along" {
+  expect page([Paragraph { depth: 2, marker: "1.1", text: "aa bb cc" }], 17)
+    == "      1.1   aa bb\n            cc\n"
+  expect page([Paragraph { depth: 1, marker: "123456.", text: "a b" }], 1)
+    == "123456. a\n        b\n"
+  expect page([Paragraph { depth: 1, marker: "1." }], 72) == "1.\n"
 }

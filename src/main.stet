@@ -1,8 +1,11 @@
 // The command line: reads the files, and writes what the other modules make of them.
 import cli
 import io
-import ./layout { Paragraph }
+import ./document
+import ./layout
+import ./parse
 import ./source
+import ./template { Template }
 
 // Assembles a legal document from a template.
 data Options {
@@ -20,26 +23,20 @@ fn report(exit_code: u8, message: Str) -> u8 {
   exit_code
 }
 
-fn read_paragraphs(file: cli.File) -> List<Paragraph> {
-  var paragraphs = List<Paragraph>()
-  for line in source.nested_lines(file.text(), io.read_text(file.path())) {
-    if line.follows_blank or paragraphs.is_empty() { paragraphs.push(Paragraph {}) }
-    paragraphs[paragraphs.size - 1].text.add(" {line.text}")
-  }
-
-  paragraphs
+fn read_template(file: cli.File) -> Template {
+  parse.parse(file.text(), source.nested_lines(file.text(), io.read_text(file.path())))
 }
 
 fn main() -> u8 {
   options = cli.read<Options>("assemble") catch e { return cli.report(e) }
-  paragraphs = read_paragraphs(options.template) catch e {
+  parsed = read_template(options.template) catch e {
     return match e {
       source.Mistake(mistake) => report(bad_input, "{mistake.place}: {mistake.message}")
       io.Error(error) => report(bad_input, error.unquoted())
     }
   }
 
-  io.write_stdout(layout.page(paragraphs, options.width)) catch e {
+  io.write_stdout(layout.page(document.paragraphs(parsed), options.width)) catch e {
     return report(output_lost, e.unquoted())
   }
 

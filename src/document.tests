@@ -1,0 +1,56 @@
+import ./helpers { brief, page }
+
+test "clauses are numbered and indented by depth" {
+  text = """
+    Title
+    @clause a: Heading
+      Opening
+      words.
+      @clause b
+
+        First.
+
+        Second.
+        @clause c
+          Third level.
+      Closing words.
+    @clause d
+      @clause e
+        Last.
+    Signed
+    """
+  expect page(text) == """
+    Title
+
+    1.    Heading
+
+          Opening words.
+
+          1.1   First.
+
+                Second.
+
+                (a)   Third level.
+
+          Closing words.
+
+    2.
+
+          2.1   Last.
+
+    Signed
+
+    """
+}
+
+test "a bar begins a new line" {
+  expect page("| Yours,\n|\n| Ann\nLee") == "Yours,\n\nAnn Lee\n"
+}
+
+test "punctuation at the start of a line joins the line before" {
+  expect brief("one (\ntwo\n), and\n.5 more\n.") == "one (two), and .5 more."
+}
+
+test "a backslash only escapes what would mean something else" {
+  expect brief(`\@home \\ and\or \`) == `@home \ and\or \`
+}

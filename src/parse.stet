@@ -1,4 +1,5 @@
 // Turns a template's lines into its clauses. It finds the mistakes that don't depend on a client.
+import ./answers { Question }
 import ./names
 import ./prose
 import ./source { Line, Place }
@@ -7,7 +8,7 @@ import ./template { Clause, ClauseId, Kind, Piece, Template }
 // The clause that some lines are in, and how many numbered clauses are around them.
 data Scope { owner: ClauseId, depth: Size }
 
-type Directive = clause
+type Directive = question | clause
 
 // Splits "@clause rent: Rent" into the directive and what follows it. Words have no directive.
 fn directive_of(line: Line) -> (Directive, Str)? {
@@ -24,6 +25,35 @@ fn directive_of(line: Line) -> (Directive, Str)? {
 fn refuse_children(line: Line) {
   if line.children.first() is some(child) {
     fail child.place.mistake("this line is indented, but the line above it can't hold others")
+  }
+}
+
+// Parses the "(yes/no)" of a question, after its opening bracket.
+fn parse_choices(text: Str, place: Place) -> List<Text> {
+  listed = text.trim().strip_suffix(")") else fail place.mistake("expected ) after the choices")
+  choices = listed.split('/').map(choice => names.parse(choice, "a choice", place))
+  if choices.size < 2 or Set.of(choices).size < choices.size {
+    fail place.mistake("expected two or more different choices, as in (yes/no)")
+  }
+
+  choices
+}
+
+fn add_question(edit parsed: Template, line: Line, header: Str) {
+  refuse_children(line)
+  (before_colon, after_colon) = header.cut(':')
+  (before_bracket, after_bracket) = before_colon.cut('(')
+  name = names.parse(before_bracket, "a question's name", line.place)
+  choices = if after_bracket is some(text) { parse_choices(text, line.place) } else { [] }
+  wording = (after_colon else "").trim()
+  if wording.is_empty() {
+    fail line.place.mistake("expected a colon, and then the question")
+  }
+
+  // Two files may each declare a question that they share, as long as they agree.
+  first = parsed.questions.get_or_insert(name, Question { wording, choices, place: line.place })
+  if first.wording != wording or first.choices != choices {
+    fail line.place.mistake("{name} is a different question at {first.place}")
   }
 }
 
@@ -73,6 +103,7 @@ fn parse_body(edit parsed: Template, lines: [Line], scope: Scope) -> List<Piece>
     }
 
     match directive {
+      :question => add_question(edit parsed, line, rest)
       :clause => body.push(:clause(add_clause(edit parsed, line, :clause, rest, scope)))
     }
   }

@@ -1,7 +1,7 @@
 import ./helpers { mistake_in }
 
 test "a misspelled directive is never printed as words" {
-  expect mistake_in("@cluase a\n  x").starts_with("1: @cluase isn't one of @clause")
+  expect mistake_in("@cluase a\n  x").starts_with("1: @cluase isn't one of @question, @clause")
   expect mistake_in("clause a\n  x")
     == "2: this line is indented, but the line above it can't hold others"
 }
@@ -10,4 +10,18 @@ test "a clause needs words, and a label of its own" {
   expect mistake_in("@clause a: Heading\nx") == "1: a has no words. Indent them under this line"
   expect mistake_in("@clause\n  x").starts_with("1: expected a label")
   expect mistake_in("@clause a\n  @clause A\n    x") == "2: the label a is already used at t:1"
+}
+
+test "a question needs a name and wording, and any choices have to differ" {
+  expect mistake_in("@question a b: A?").starts_with("1: expected a question's name")
+  expect mistake_in("@question a (yes/no)") == "1: expected a colon, and then the question"
+  expect mistake_in("@question a (yes/no: A?") == "1: expected ) after the choices"
+  expect mistake_in("@question a ({each("text", "x/X")}): A?")
+    .starts_with("1: expected two or more")
+}
+
+test "a question may be repeated, but not changed" {
+  expect mistake_in("@question a: A?\n@question a: A?") == "no mistake"
+  expect mistake_in("@question a: A?\n@question a{each(": B?", " (yes/no): A?")}")
+    == "2: a is a different question at t:1"
 }

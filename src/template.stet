@@ -1,4 +1,5 @@
 // A template as it is after parsing, and before any client's answers are applied.
+import ./answers { Question }
 import ./source { Place }
 
 // A position in `Template.clauses`.
@@ -25,4 +26,5 @@ pub data Template {
   // children.
   clauses: List<Clause>,
   labels: Map<Text, ClauseId> = Map(),
+  questions: Map<Text, Question> = Map(),
 }

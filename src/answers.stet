@@ -1,0 +1,80 @@
+// A template's questions, and a client's answers to them.
+import ./names
+import ./source { Place }
+
+// A question with no choices takes any words as its answer.
+pub data Question { wording: Text, choices: List<Text>, place: Place }
+
+pub data Answers {
+  given: Map<Text, Text> = Map(),  // A question that isn't here is unanswered.
+  unasked: List<Text> = [],        // The file's names that aren't the template's questions.
+}
+
+data Entry { text: Text, place: Place }
+
+// Returns none if the words leave the question unanswered.
+fn Question.interpret(self, text: Str, place: Place) -> Text? {
+  claim if text == "" or text == "?" { succeeds and result is none }
+
+  // An answer is never guessed at: it's the client's own words, or a choice that they spell out.
+  claim if succeeds and text != "" and text != "?" {
+    result is some(answer)
+      and if @choices.is_empty() {
+        answer == text
+      } else {
+        answer == text.lower_ascii() and @choices.has(answer)
+      }
+  }
+
+  if text == "" or text == "?" { return none }
+  if @choices.is_empty() { return text }
+
+  choice = text.lower_ascii()
+  if not @choices.has(choice) {
+    fail place.mistake(
+      "expected {@choices.join("/")}, or ? if it isn't known, but found \"{text}\""
+    )
+  }
+
+  choice
+}
+
+fn parse_entries(file: Str, contents: Str) -> Map<Text, Entry> {
+  var entries = Map<Text, Entry>(), latest: Text? = none
+  for line in source.flat_lines(file, contents) {
+    if line.text.strip_prefix("|") is some(more) and latest is some(name) {
+      edit entry = entries.get(name) else panic("the latest name has an entry")
+      entry.text.add("\n{source.trim(more)}")
+      continue
+    }
+
+    (before, some(text)) = line.text.cut(':')
+      else fail line.place.mistake("expected a question's name, a colon and the answer")
+
+    name = names.parse(before, "a question's name", line.place)
+    if entries.get(name) is some(first) {
+      fail line.place.mistake("{name} is already answered at {first.place}")
+    }
+
+    entries[name] = Entry { text, place: line.place }
+    latest = name
+  }
+
+  entries
+}
+
+pub fn parse(file: Str, contents: Str, questions: Map<Text, Question>) -> Answers {
+  var answers = Answers {}
+  for name, entry in parse_entries(file, contents) {
+    question = questions.get(name) else {
+      answers.unasked.push(name)
+      continue
+    }
+
+    if question.interpret(source.trim(entry.text), entry.place) is some(answer) {
+      answers.given[name] = answer
+    }
+  }
+
+  answers
+}

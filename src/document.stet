@@ -1,7 +1,8 @@
 // Writes out the words of the document.
 import ./layout { Paragraph }
-import ./numbering { Number }
-import ./template { ClauseId, Template }
+import ./numbering
+import ./plan { Plan }
+import ./template { ClauseId }
 
 // Whether the next words go in the last paragraph.
 type Flow = open | closed
@@ -19,7 +20,11 @@ fn Writer.begin(edit self, take paragraph: Paragraph) {
 
 fn Writer.add_words(edit self, words: Str, depth: Size) {
   if @flow is :closed { @begin(Paragraph { depth }) }
-  @last_text().add(words)
+
+  // The full stop of "Acme Ltd." can end the sentence too.
+  is_second_stop =
+    @last_text().ends_with(".") and words.starts_with(".") and not words.starts_with("..")
+  @last_text().add(if is_second_stop { words[1..] } else { words })
 }
 
 // A number that has no words yet stays open, so that they go beside it.
@@ -27,38 +32,30 @@ fn Writer.end_paragraph(edit self) {
   if @has_open_words() { @flow = :closed }
 }
 
-fn Writer.add_body(edit self, source: Template, numbers: [Number?], id: ClauseId, depth: Size) {
-  for piece in source.clauses[id].body {
+fn Writer.add_body(edit self, planned: Plan, id: ClauseId, depth: Size) {
+  for piece in planned.template.clauses[id].body {
     match piece {
       :words(words) => @add_words(words, depth)
+      :blank(question, _) => @add_words(planned.answer(question), depth)
       :space => if @has_open_words() and not @last_text().ends_with("(") { @add_words(" ", depth) }
       :line_break => if @has_open_words() { @add_words("\n", depth) }
       :paragraph_break => @end_paragraph()
-      :clause(child) => @add_clause(source, numbers, child)
+      :clause(child) => @add_clause(planned, child)
     }
   }
 }
 
-fn Writer.add_clause(edit self, source: Template, numbers: [Number?], id: ClauseId) {
-  number = numbers[id] else panic("a clause has a number")
-  @begin(Paragraph {
-    depth: number.size,
-    marker: numbering.marker(number),
-    text: source.clauses[id].heading,
-  })
-
+fn Writer.add_clause(edit self, planned: Plan, id: ClauseId) {
+  number = planned.number(id)
+  heading = planned.template.clauses[id].heading
+  @begin(Paragraph { depth: number.size, marker: numbering.marker(number), text: heading })
   @end_paragraph()
-  @add_body(source, numbers, id, number.size)
+  @add_body(planned, id, number.size)
   @flow = :closed
 }
 
-pub fn paragraphs(source: Template) -> List<Paragraph> {
+pub fn paragraphs(planned: Plan) -> List<Paragraph> {
   var writer = Writer {}
-  writer.add_body(
-    source,
-    numbering.assign(source.clauses.map(clause => clause.depth)),
-    template.root,
-    0,
-  )
+  writer.add_body(planned, template.root, 0)
   writer.paragraphs
 }

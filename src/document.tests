@@ -54,3 +54,13 @@ test "punctuation at the start of a line joins the line before" {
 test "a backslash only escapes what would mean something else" {
   expect brief(`\@home \\ and\or \`) == `@home \ and\or \`
 }
+
+test "an answer is printed as it's written, and is never read as a template" {
+  text = "@question who: Who?\nTo \{ Who }, \\\{who\\}"
+  expect page(text, "who: @clause \{x} \\@\n| Leeds") == "To @clause \{x} \\@\nLeeds, \{who}\n"
+}
+
+test "an abbreviation's full stop isn't doubled" {
+  text = "@question who: Who?\nPay \{who}. Ask \{who}..."
+  expect brief(text, "who: Acme Ltd.") == "Pay Acme Ltd. Ask Acme Ltd...."
+}

@@ -1,7 +1,10 @@
 // Runs the steps that main runs, on texts in place of files.
+import ./answers
 import ./document
+import ./explain
 import ./layout
 import ./parse
+import ./plan { Plan }
 import ./source
 import ./template { Template }
 
@@ -13,9 +16,28 @@ pub fn mistake_in(text: Str) -> Text {
   "no mistake"
 }
 
-pub fn page(text: Str) -> Text { layout.page(document.paragraphs(parsed(text)), 0) }
+pub fn planned(text: Str, replies: Str) -> Plan {
+  whole = parsed(text)
+  plan.make(whole, answers.parse("a", replies, whole.questions))
+}
+
+pub fn page(text: Str, replies: Str = "") -> Text {
+  layout.page(document.paragraphs(planned(text, replies)), 0)
+}
 
 // The document with no indentation, and " / " between its paragraphs.
-pub fn brief(text: Str) -> Text {
-  page(text).split_text("\n\n").map(paragraph => paragraph.words().list().join(" ")).join(" / ")
+pub fn brief(text: Str, replies: Str = "") -> Text {
+  page(text, replies)
+    .split_text("\n\n")
+    .map(paragraph => paragraph.words().list().join(" "))
+    .join(" / ")
+}
+
+// The reasons why the document stops, a line for each.
+pub fn stops(text: Str, replies: Str = "") -> Text {
+  _ = planned(text, replies) catch plan.Stopped(stopped) {
+    return explain.obstacles(stopped, parsed(text)).join("\n")
+  }
+
+  "it goes ahead"
 }

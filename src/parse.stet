@@ -57,6 +57,21 @@ fn add_question(edit parsed: Template, line: Line, header: Str) {
   }
 }
 
+fn declared_question(parsed: Template, name: Str, place: Place) -> read Question {
+  from parsed
+
+  parsed.questions.get(name) else fail place.mistake("no @question above this line is named {name}")
+}
+
+fn parse_words(parsed: Template, text: Str, place: Place) -> List<Piece> {
+  pieces = prose.parse_line(text, place)
+  for piece in pieces {
+    if piece is :blank(name, _) { _ = declared_question(parsed, name, place) }
+  }
+
+  pieces
+}
+
 fn add_clause(
   edit parsed: Template,
   line: Line,
@@ -72,7 +87,7 @@ fn add_clause(
 
   id = parsed.clauses.size
   depth = scope.depth + 1
-  heading = (after_colon else "").trim()
+  heading = prose.parse_heading(after_colon else "", line.place)
   parsed.labels[label] = id
   parsed.clauses.push(Clause {
     label,
@@ -98,7 +113,7 @@ fn parse_body(edit parsed: Template, lines: [Line], scope: Scope) -> List<Piece>
     if line.follows_blank { body.push(:paragraph_break) }
     (directive, rest) = directive_of(line) else {
       refuse_children(line)
-      body.append(prose.parse_line(line.text, line.place))
+      body.append(parse_words(parsed, line.text, line.place))
       continue
     }
 

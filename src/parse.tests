@@ -25,3 +25,12 @@ test "a question may be repeated, but not changed" {
   expect mistake_in("@question a: A?\n@question a{each(": B?", " (yes/no): A?")}")
     == "2: a is a different question at t:1"
 }
+
+test "a blank names a question that's declared above it" {
+  expect mistake_in("Dear \{name}\n@question name: Name?")
+    == "1: no @question above this line is named name"
+  expect mistake_in("Dear \{name").starts_with("1: a \{ isn't closed")
+  expect mistake_in("Dear name}").starts_with("1: a } has no \{")
+  expect mistake_in("@question a: A?\n@clause b: \{a}\n  x")
+    .starts_with("2: a heading can't have braces")
+}

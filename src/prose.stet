@@ -1,5 +1,6 @@
 // Parses the words of a template, as opposed to its directives.
 import scan
+import ./names
 import ./source { Place }
 import ./template { Piece }
 
@@ -12,17 +13,42 @@ pub fn begins_with_punctuation(text: Str) -> Bool {
   end > 0 and not (text.get(end) is some(next) and (next.is_digit() or next.is_letter()))
 }
 
-fn parse_words(text: Str, _place: Place) -> List<Piece> {
-  var words = "", input = scan.new(text)
+// Parses what follows an opening brace.
+fn parse_braces(edit input: scan.Scanner, place: Place) -> Piece {
+  inside = input.eat_until('}')
+  if not input.eat("}") {
+    fail place.mistake("a \{ isn't closed. To print one, write \\\{")
+  }
+
+  :blank(names.parse(inside, "a question's name", place), place)
+}
+
+fn parse_words(text: Str, place: Place) -> List<Piece> {
+  var pieces = List<Piece>(), words = "", input = scan.new(text)
   while input.next() is some(c) {
     if c == '\\' and input.peek_byte() is some(next) and escapable.has(next) {
       words.push_char(input.next() else panic("a character was just seen"))
+    } else if c == '{' {
+      if not words.is_empty() { pieces.push(:words(replace(edit words, ""))) }
+      pieces.push(parse_braces(edit input, place))
+    } else if c == '}' {
+      fail place.mistake("a } has no \{ before it. To print one, write \\}")
     } else {
       words.push_char(c)
     }
   }
 
-  [:words(words)]
+  if not words.is_empty() { pieces.push(:words(words)) }
+  pieces
+}
+
+// A heading is only words, since the note shows it even when its blanks couldn't be filled.
+pub fn parse_heading(text: Str, place: Place) -> Text {
+  match parse_words(text.trim(), place) {
+    [] => ""
+    [:words(words)] => words
+    else => fail place.mistake("a heading can't have braces. Put these words on the next line")
+  }
 }
 
 // Parses one line, along with what joins it to the line before.

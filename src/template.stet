@@ -9,7 +9,13 @@ pub const root: ClauseId = 0
 
 pub type Kind = document | clause
 
-pub type Piece = words(Text) | space | line_break | paragraph_break | clause(ClauseId)
+pub type Piece =
+  | words(Text)
+  | blank(question: Text, place: Place)
+  | space
+  | line_break
+  | paragraph_break
+  | clause(ClauseId)
 
 pub data Clause {
   label: Text,

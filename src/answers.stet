@@ -5,6 +5,12 @@ import ./source { Place }
 // A question with no choices takes any words as its answer.
 pub data Question { wording: Text, choices: List<Text>, place: Place }
 
+pub fn declared(questions: Map<Text, Question>, name: Str, place: Place) -> read Question {
+  from questions
+
+  questions.get(name) else fail place.mistake("no @question above this line is named {name}")
+}
+
 pub data Answers {
   given: Map<Text, Text> = Map(),  // A question that isn't here is unanswered.
   unasked: List<Text> = [],        // The file's names that aren't the template's questions.

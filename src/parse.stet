@@ -1,5 +1,6 @@
 // Turns a template's lines into its clauses. It finds the mistakes that don't depend on a client.
 import ./answers { Question }
+import ./condition_syntax
 import ./names
 import ./prose
 import ./source { Line, Place }
@@ -45,6 +46,11 @@ fn add_question(edit parsed: Template, line: Line, header: Str) {
   (before_bracket, after_bracket) = before_colon.cut('(')
   name = names.parse(before_bracket, "a question's name", line.place)
   choices = if after_bracket is some(text) { parse_choices(text, line.place) } else { [] }
+  if condition_syntax.keywords.has(name)
+      or choices.any(choice => condition_syntax.keywords.has(choice)) {
+    fail line.place.mistake("and, or, not and is can't be the names of questions or choices")
+  }
+
   wording = (after_colon else "").trim()
   if wording.is_empty() {
     fail line.place.mistake("expected a colon, and then the question")
@@ -57,16 +63,10 @@ fn add_question(edit parsed: Template, line: Line, header: Str) {
   }
 }
 
-fn declared_question(parsed: Template, name: Str, place: Place) -> read Question {
-  from parsed
-
-  parsed.questions.get(name) else fail place.mistake("no @question above this line is named {name}")
-}
-
 fn parse_words(parsed: Template, text: Str, place: Place) -> List<Piece> {
   pieces = prose.parse_line(text, place)
   for piece in pieces {
-    if piece is :blank(name, _) { _ = declared_question(parsed, name, place) }
+    if piece is :blank(name, _) { _ = answers.declared(parsed.questions, name, place) }
   }
 
   pieces

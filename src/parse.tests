@@ -14,6 +14,8 @@ test "a clause needs words, and a label of its own" {
 
 test "a question needs a name and wording, and any choices have to differ" {
   expect mistake_in("@question a b: A?").starts_with("1: expected a question's name")
+  expect mistake_in("@question {each("not", "a (not/is)")}: A?")
+    .starts_with("1: and, or, not and is")
   expect mistake_in("@question a (yes/no)") == "1: expected a colon, and then the question"
   expect mistake_in("@question a (yes/no: A?") == "1: expected ) after the choices"
   expect mistake_in("@question a ({each("text", "x/X")}): A?")

@@ -40,7 +40,12 @@ fn Writer.add_body(edit self, planned: Plan, id: ClauseId, depth: Size) {
       :space => if @has_open_words() and not @last_text().ends_with("(") { @add_words(" ", depth) }
       :line_break => if @has_open_words() { @add_words("\n", depth) }
       :paragraph_break => @end_paragraph()
-      :clause(child) => @add_clause(planned, child)
+      :passage(child) => if planned.is_kept(child) { @add_body(planned, child, depth) }
+      :clause(child) => if planned.is_kept(child) {
+        @add_clause(planned, child)
+      } else {
+        @end_paragraph()
+      }
     }
   }
 }

@@ -64,3 +64,42 @@ test "an abbreviation's full stop isn't doubled" {
   text = "@question who: Who?\nPay \{who}. Ask \{who}..."
   expect brief(text, "who: Acme Ltd.") == "Pay Acme Ltd. Ask Acme Ltd...."
 }
+
+const yes_or_no = "@question a (yes/no): A?\n@question b (yes/no): B?\n"
+
+test "the numbers close up over an omitted clause, and all that's inside it goes too" {
+  text = yes_or_no + """
+    @clause one if a
+      @clause inner
+        Inner.
+    @clause two
+      @clause first if b
+        First.
+      @clause second
+        Second.
+    """
+  expect brief(text, "a: yes\nb: yes") == "1. / 1.1 Inner. / 2. / 2.1 First. / 2.2 Second."
+  expect brief(text, "a: no\nb: no") == "1. / 1.1 Second."
+}
+
+test "a passage takes no number, and flows with the words around it" {
+  text = yes_or_no + """
+    We let the house
+    @passage garden if a: , with its garden,
+    to you.
+
+    @passage extra if b
+      Also:
+      @clause inner
+        Inner.
+    @clause last
+      Last.
+    """
+  expect brief(text, "a: yes\nb: yes")
+    == "We let the house, with its garden, to you. / Also: / 1. Inner. / 2. Last."
+  expect brief(text, "a: no\nb: no") == "We let the house to you. / 1. Last."
+}
+
+test "an omitted clause still parts the paragraphs on either side" {
+  expect brief(yes_or_no + "Before\n@clause c if a\n  x\nAfter", "a: no") == "Before / After"
+}

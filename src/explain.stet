@@ -19,6 +19,10 @@ pub fn obstacles(stopped: Stopped, parsed: Template) -> List<Text> {
         choices = if question.choices.is_empty() { "" } else { " ({question.choices.join("/")})" }
         lines.push("{place}: {name} is unanswered: {question.wording}{choices}")
       }
+      :emptied_clause(id) => {
+        clause = parsed.clauses[id]
+        lines.push("{clause.place}: nothing is left of {clause.label} for this client")
+      }
     }
   }
 

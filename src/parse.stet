@@ -1,15 +1,19 @@
 // Turns a template's lines into its clauses. It finds the mistakes that don't depend on a client.
+import scan
 import ./answers { Question }
+import ./condition { Condition }
 import ./condition_syntax
 import ./names
 import ./prose
 import ./source { Line, Place }
 import ./template { Clause, ClauseId, Kind, Piece, Template }
 
+const blanks = ascii_set(" \t")
+
 // The clause that some lines are in, and how many numbered clauses are around them.
 data Scope { owner: ClauseId, depth: Size }
 
-type Directive = question | clause
+type Directive = question | clause | passage
 
 // Splits "@clause rent: Rent" into the directive and what follows it. Words have no directive.
 fn directive_of(line: Line) -> (Directive, Str)? {
@@ -72,35 +76,52 @@ fn parse_words(parsed: Template, text: Str, place: Place) -> List<Piece> {
   pieces
 }
 
-fn add_clause(
-  edit parsed: Template,
-  line: Line,
-  kind: Kind,
-  header: Str,
-  scope: Scope,
-) -> ClauseId {
-  (name, after_colon) = header.cut(':')
-  label = names.parse(name, "a label", line.place)
+// What follows a directive, as in "garden if has_garden: The garden".
+data Header { label: Text, condition: Condition?, words: Text }
+
+fn parse_header(parsed: Template, text: Str, place: Place) -> Header {
+  (before_colon, after_colon) = text.cut(':')
+  end = before_colon.bytes.find_in(blanks) else before_colon.size
+  label = names.parse(before_colon[..end], "a label", place)
   if parsed.labels.get(label) is some(first) {
-    fail line.place.mistake("the label {label} is already used at {parsed.clauses[first].place}")
+    fail place.mistake("the label {label} is already used at {parsed.clauses[first].place}")
   }
 
+  words = source.trim(after_colon else "")
+  var input = scan.new(before_colon[end..])
+  if input.skip_to_token() is none { return Header { label, condition: none, words } }
+  if not input.eat_keyword("if", names.characters) {
+    fail place.mistake("expected \"if\" or a colon after the label {label}")
+  }
+
+  after_if = before_colon[end + input.offset()..]
+  Header { label, condition: condition_syntax.parse(after_if, parsed.questions, place), words }
+}
+
+fn add_clause(edit parsed: Template, line: Line, kind: Kind, text: Str, outer: Scope) -> ClauseId {
+  header = parse_header(parsed, text, line.place)
   id = parsed.clauses.size
-  depth = scope.depth + 1
-  heading = prose.parse_heading(after_colon else "", line.place)
-  parsed.labels[label] = id
+  scope = Scope { owner: id, depth: outer.depth + if kind.is_numbered { 1 } else { 0 } }
+  parsed.labels[header.label] = id
   parsed.clauses.push(Clause {
-    label,
+    label: header.label,
     kind,
     place: line.place,
-    parent: scope.owner,
-    depth,
-    heading,
+    parent: outer.owner,
+    depth: if kind.is_numbered { scope.depth } else { none },
+    condition: header.condition,
   })
 
-  body = parse_body(edit parsed, line.children, Scope { owner: id, depth })
+  var body = List<Piece>()
+  if kind is :clause {
+    parsed.clauses[id].heading = prose.parse_heading(header.words, line.place)
+  } else if not header.words.is_empty() {
+    body = parse_words(parsed, header.words, line.place)
+  }
+
+  body.append(parse_body(edit parsed, line.children, scope))
   if body.all(piece => piece is :paragraph_break) {
-    fail line.place.mistake("{label} has no words. Indent them under this line")
+    fail line.place.mistake("{header.label} has no words. Indent them under this line")
   }
 
   parsed.clauses[id].body = body
@@ -119,6 +140,7 @@ fn parse_body(edit parsed: Template, lines: [Line], scope: Scope) -> List<Piece>
 
     match directive {
       :question => add_question(edit parsed, line, rest)
+      :passage => body.push(:passage(add_clause(edit parsed, line, :passage, rest, scope)))
       :clause => body.push(:clause(add_clause(edit parsed, line, :clause, rest, scope)))
     }
   }

@@ -36,3 +36,10 @@ test "a blank names a question that's declared above it" {
   expect mistake_in("@question a: A?\n@clause b: \{a}\n  x")
     .starts_with("2: a heading can't have braces")
 }
+
+test "only a condition can come between a label and its colon" {
+  expect mistake_in("@clause late rent\n  x")
+    == "1: expected \"if\" or a colon after the label late"
+  expect mistake_in("@clause a if b\n  x") == "1: no @question above this line is named b"
+  expect mistake_in("@clause a if: A\n  x").starts_with("1: expected a question's name")
+}

@@ -5,3 +5,27 @@ test "an unanswered blank stops the document, and each question is asked once" {
   expect stops(text) == "t:3: a is unanswered: A?\nt:3: b is unanswered: B? (x/y)"
   expect stops(text, "a: 1\nb: x") == "it goes ahead"
 }
+
+const nested = """
+  @question a (yes/no): A?
+  @question b (yes/no): B?
+  @question c: C?
+  Dear Ann,
+  @clause outer if a: Heading
+    @passage group
+      @clause inner if not b
+        \{c}
+  """
+
+test "an unanswered condition stops the document, and what's inside it waits" {
+  expect stops(nested) == "t:5: a is unanswered: A? (yes/no)"
+  expect stops(nested, "a: yes\nb: ?") == "t:7: b is unanswered: B? (yes/no)"
+  expect stops(nested, "a: yes\nb: no") == "t:8: c is unanswered: C?"
+}
+
+test "an omitted clause needs no answers" { expect stops(nested, "a: no") == "it goes ahead" }
+
+test "a heading is never left with nothing under it, and a document is never empty" {
+  expect stops(nested, "a: yes\nb: yes") == "t:5: nothing is left of outer for this client"
+  expect stops("") == "t:1: nothing is left of the document for this client"
+}

@@ -1,5 +1,6 @@
 // A template as it is after parsing, and before any client's answers are applied.
 import ./answers { Question }
+import ./condition { Condition }
 import ./source { Place }
 
 // A position in `Template.clauses`.
@@ -7,7 +8,11 @@ pub type ClauseId = Size
 
 pub const root: ClauseId = 0
 
-pub type Kind = document | clause
+pub table Kind | is_numbered: Bool {
+  document     | false
+  clause       | true
+  passage      | false
+}
 
 pub type Piece =
   | words(Text)
@@ -16,13 +21,16 @@ pub type Piece =
   | line_break
   | paragraph_break
   | clause(ClauseId)
+  | passage(ClauseId)  // This has no number, and reads as if its body were written here.
 
+// Anything with a label: a numbered clause, or a passage. The whole document is one too.
 pub data Clause {
   label: Text,
   kind: Kind,
   place: Place,
   parent: ClauseId?,
   depth: Size?,  // This is none if the clause takes no number.
+  condition: Condition? = none,
   heading: Text = "",
   body: List<Piece> = [],
 }

@@ -1,0 +1,93 @@
+// Decides which clauses a client's document has.
+import ./condition { bears_out, holds }
+import ./template { Clause, ClauseId }
+
+pub type Fate =
+  | kept
+  | omitted                 // Its own condition is no.
+  | omitted_with(ClauseId)  // It's somewhere inside that omitted clause.
+  | undecided               // Its own condition is unknown.
+  | inside_undecided
+
+// A clause applies to a client if its condition holds, and so do those of all the clauses it's in.
+pub spec fn applies(clauses: [Clause], id: Int, facts: Map<Text, Text>) -> Bool {
+  decreases max(id, 0)
+
+  clause = clauses.get(id) else return false
+  (if clause.condition is some(own) { holds(own, facts) } else { true })
+    and (if clause.parent is some(parent) {
+      parent < id and applies(clauses, parent, facts)
+    } else {
+      true
+    })
+}
+
+pub spec fn is_decided(fate: Fate) -> Bool { fate is :kept | :omitted | :omitted_with(_) }
+
+// Each fate has the cause that the note and the list of obstacles give for it.
+pub spec fn is_accounted_for(
+  clause: Clause,
+  fate: Fate,
+  earlier: [Fate],
+  given: Map<Text, Text>,
+) -> Bool {
+  match fate {
+    :kept => true
+    :omitted => clause.condition is some(own) and own.verdict(given) == :no
+    :omitted_with(outer) => earlier.get(outer) == :omitted
+    :undecided => clause.condition is some(own) and own.verdict(given) == :unknown
+    :inside_undecided => earlier.has(:undecided)
+  }
+}
+
+fn fate_of(clause: Clause, earlier: [Fate], given: Map<Text, Text>) -> Fate {
+  if clause.parent is some(parent) {
+    match earlier[parent] {
+      :kept => {}
+      :omitted => return :omitted_with(parent)
+      :omitted_with(outer) => return :omitted_with(outer)
+      :undecided | :inside_undecided => return :inside_undecided
+    }
+  }
+
+  own = clause.condition else return :kept
+  match own.verdict(given) {
+    :yes => :kept
+    :no => :omitted
+    :unknown => :undecided
+  }
+}
+
+pub fn select(clauses: [Clause], given: Map<Text, Text>) -> List<Fate> {
+  claim result.size == clauses.size
+  claim every id in 0..clauses.size {
+    is_accounted_for(clauses[id], result[id], result[..id], given)
+  }
+
+  // No answer that's still to come could bring back a clause that's omitted, or remove one that's
+  // kept.
+  claim every facts: Map<Text, Text> {
+    every id in 0..clauses.size {
+      if bears_out(facts, given) and is_decided(result[id]) {
+        (result[id] == :kept) == applies(clauses, id, facts)
+      }
+    }
+  }
+
+  var fates = List<Fate>()
+  for done, clause in clauses {
+    invariant fates.size == done
+    invariant every id in 0..done { is_accounted_for(clauses[id], fates[id], fates[..id], given) }
+    invariant every facts: Map<Text, Text> {
+      every id in 0..done {
+        if bears_out(facts, given) and is_decided(fates[id]) {
+          (fates[id] == :kept) == applies(clauses, id, facts)
+        }
+      }
+    }
+
+    fates.push(fate_of(clause, fates, given))
+  }
+
+  fates
+}

@@ -37,6 +37,8 @@ fn Writer.add_body(edit self, planned: Plan, id: ClauseId, depth: Size) {
     match piece {
       :words(words) => @add_words(words, depth)
       :blank(question, _) => @add_words(planned.answer(question), depth)
+      :reference(label, _) =>
+        @add_words(numbering.citation(planned.number(planned.template.target(label))), depth)
       :space => if @has_open_words() and not @last_text().ends_with("(") { @add_words(" ", depth) }
       :line_break => if @has_open_words() { @add_words("\n", depth) }
       :paragraph_break => @end_paragraph()

@@ -103,3 +103,20 @@ test "a passage takes no number, and flows with the words around it" {
 test "an omitted clause still parts the paragraphs on either side" {
   expect brief(yes_or_no + "Before\n@clause c if a\n  x\nAfter", "a: no") == "Before / After"
 }
+
+test "a reference shows its target's final number, whether that's ahead or behind" {
+  text = yes_or_no + """
+    See \{#deep}.
+    @clause one if a
+      One.
+    @clause two
+      @clause first if b
+        First.
+      @clause second
+        @clause deep
+          This is \{#deep}, in \{ #Second } and \{#two}.
+    """
+  expect brief(text, "a: yes\nb: yes")
+    == "See 2.2(a). / 1. One. / 2. / 2.1 First. / 2.2 / (a) This is 2.2(a), in 2.2 and 2."
+  expect brief(text, "a: no\nb: no") == "See 1.1(a). / 1. / 1.1 / (a) This is 1.1(a), in 1.1 and 1."
+}

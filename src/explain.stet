@@ -1,14 +1,21 @@
 // Words what the caseworker is told.
-import ./answers { Question }
+import ./answers { Answers, Question }
 import ./plan { Stopped }
-import ./template { Template }
+import ./template { Clause, Template }
 
 fn question_named(parsed: Template, name: Str) -> read Question {
   parsed.questions.get(name) else panic("the parser refuses a question that isn't declared")
 }
 
+// The name and the answer of each question that rules an omitted clause out.
+fn settling_answers(clause: Clause, given: Answers) -> List<(Text, Text)> {
+  own = clause.condition else panic("only a condition omits a clause")
+  Set.of(own.reasons(given.given))
+    .map(name => (name, given.given.get(name) else panic("it's a reason")))
+}
+
 // Returns a line for each obstacle. A question is asked once, where it's first needed.
-pub fn obstacles(stopped: Stopped, parsed: Template) -> List<Text> {
+pub fn obstacles(stopped: Stopped, parsed: Template, given: Answers) -> List<Text> {
   var lines = List<Text>(), asked = Set<Text>()
   for obstacle in stopped.obstacles {
     match obstacle {
@@ -18,6 +25,14 @@ pub fn obstacles(stopped: Stopped, parsed: Template) -> List<Text> {
         question = question_named(parsed, name)
         choices = if question.choices.is_empty() { "" } else { " ({question.choices.join("/")})" }
         lines.push("{place}: {name} is unanswered: {question.wording}{choices}")
+      }
+      :omitted_target(target, cause, place) => {
+        along = if cause == target { "" } else { " along with {parsed.clauses[cause].label}" }
+        why = settling_answers(parsed.clauses[cause], given)
+          .map(((name, answer)) => "{name} is {answer}")
+        lines.push(
+          "{place}: this refers to {parsed.clauses[target].label}, which is omitted{along} because {why.join(" and ")}"
+        )
       }
       :emptied_clause(id) => {
         clause = parsed.clauses[id]

@@ -35,9 +35,8 @@ pub fn brief(text: Str, replies: Str = "") -> Text {
 
 // The reasons why the document stops, a line for each.
 pub fn stops(text: Str, replies: Str = "") -> Text {
-  _ = planned(text, replies) catch plan.Stopped(stopped) {
-    return explain.obstacles(stopped, parsed(text)).join("\n")
-  }
-
+  whole = parsed(text)
+  given = answers.parse("a", replies, whole.questions)
+  _ = plan.make(whole, given) catch e { return explain.obstacles(e, whole, given).join("\n") }
   "it goes ahead"
 }

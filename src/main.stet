@@ -46,7 +46,7 @@ fn main() -> u8 {
   }
 
   planned = plan.make(parsed, given) catch e {
-    reasons = explain.obstacles(e, parsed).join("\n  ")
+    reasons = explain.obstacles(e, parsed, given).join("\n  ")
     return report(stopped, "the document is stopped, and nothing was written:\n  {reasons}")
   }
 

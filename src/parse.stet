@@ -148,6 +148,19 @@ fn parse_body(edit parsed: Template, lines: [Line], scope: Scope) -> List<Piece>
   body
 }
 
+// This covers clauses that apply to few clients too, so that a mistake shows on the first run.
+fn check_references(parsed: Template) {
+  for clause in parsed.clauses {
+    for piece in clause.body {
+      :reference(label, place) = piece else continue
+      target = parsed.labels.get(label) else fail place.mistake("no clause has the label {label}")
+      if parsed.clauses[target].depth is none {
+        fail place.mistake("{label} has no number, so nothing can refer to it")
+      }
+    }
+  }
+}
+
 pub fn parse(file: Str, lines: [Line]) -> Template {
   place = Place { file, line: 1 }
   var parsed = Template {
@@ -156,5 +169,6 @@ pub fn parse(file: Str, lines: [Line]) -> Template {
 
   body = parse_body(edit parsed, lines, Scope { owner: template.root, depth: 0 })
   parsed.clauses[template.root].body = body
+  check_references(parsed)
   parsed
 }

@@ -43,3 +43,9 @@ test "only a condition can come between a label and its colon" {
   expect mistake_in("@clause a if b\n  x") == "1: no @question above this line is named b"
   expect mistake_in("@clause a if: A\n  x").starts_with("1: expected a question's name")
 }
+
+test "a reference names a numbered clause, even where it may be omitted" {
+  expect mistake_in("@question a (yes/no): A?\n@passage p if a: \{#q}")
+    == "2: no clause has the label q"
+  expect mistake_in("@passage p: \{#p}") == "1: p has no number, so nothing can refer to it"
+}

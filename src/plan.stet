@@ -1,11 +1,15 @@
 // Applies a client's answers to a template, and decides whether the document can go ahead.
 import ./answers { Answers }
-import ./numbering { Number }
-import ./selection { Fate }
+import ./condition { bears_out }
+import ./numbering { Number, is_numbered_right }
+import ./selection { Fate, applies, is_decided }
 import ./source { Place }
 import ./template { ClauseId, Piece, Template }
 
-pub type Obstacle = unanswered(question: Text, place: Place) | emptied_clause(ClauseId)
+pub type Obstacle =
+  | unanswered(question: Text, place: Place)
+  | omitted_target(target: ClauseId, cause: ClauseId, place: Place)
+  | emptied_clause(ClauseId)
 
 pub data Stopped { obstacles: List<Obstacle> }
 
@@ -26,24 +30,53 @@ fn Plan.is_omitted(self, id: ClauseId) -> Bool { @fates[id] is :omitted | :omitt
 fn Plan.has_contents(self, id: ClauseId) -> Bool {
   @template.clauses[id].body.any(piece => match piece {
     :space | :line_break | :paragraph_break => false
-    :words(_) | :blank(_, _) => true
+    :words(_) | :blank(_, _) | :reference(_, _) => true
     :clause(child) => not @is_omitted(child)
     :passage(child) => not @is_omitted(child) and @has_contents(child)
   })
 }
 
+spec fn Plan.can_print(self, piece: Piece) -> Bool {
+  match piece {
+    :blank(question, _) => @answers.given.has(question)
+    :reference(label, _) =>
+      @template.labels.get(label) is some(target) and @fates.get(target) == :kept
+    else => true
+  }
+}
+
+spec fn Plan.is_all_decided(self) -> Bool {
+  every fate in @fates { is_decided(fate) }
+}
+
 fn Plan.obstacle_at(self, piece: Piece) -> Obstacle? {
+  claim if @is_all_decided() { (result is none) == @can_print(piece) }
+
   match piece {
     :blank(question, place) => if @answers.given.has(question) {
       none
     } else {
       :unanswered(question, place)
     }
+    :reference(label, place) => {
+      target = @template.target(label)
+      match @fates[target] {
+        :kept => none
+        :omitted => :omitted_target(target, target, place)
+        :omitted_with(outer) => :omitted_target(target, outer, place)
+        :undecided | :inside_undecided => none  // The unanswered question is the obstacle.
+      }
+    }
     :words(_) | :space | :line_break | :paragraph_break | :clause(_) | :passage(_) => none
   }
 }
 
 fn Plan.obstacles_in(self, id: ClauseId) -> List<Obstacle> {
+  claim if @fates[id] == :undecided { result.size > 0 }
+  claim if @is_all_decided() and @is_kept(id) and result.size == 0 {
+    every piece in @template.clauses[id].body { @can_print(piece) }
+  }
+
   clause = @template.clauses[id]
   match @fates[id] {
     :omitted | :omitted_with(_) | :inside_undecided => []
@@ -59,6 +92,44 @@ fn Plan.obstacles_in(self, id: ClauseId) -> List<Obstacle> {
 }
 
 pub fn make(parsed: Template, given: Answers) -> Plan {
+  claim if succeeds {
+    identical(result.template, parsed)
+      and identical(result.answers, given)
+      and result.fates.size == parsed.clauses.size
+      and result.numbers.size == parsed.clauses.size
+  }
+
+  // The document has the clauses that apply, whatever the unanswered questions turn out to be.
+  claim if succeeds {
+    every facts: Map<Text, Text> {
+      every id in 0..parsed.clauses.size {
+        if bears_out(facts, given.given) {
+          (result.fates[id] == :kept) == applies(parsed.clauses, id, facts)
+        }
+      }
+    }
+  }
+
+  // Every blank in it is answered, and every reference is to a clause that's in it too.
+  claim if succeeds {
+    every id in 0..parsed.clauses.size {
+      if result.fates[id] == :kept {
+        every piece in parsed.clauses[id].body { result.can_print(piece) }
+      }
+    }
+  }
+
+  // Its numbers run on with no gap, and an omitted clause has none.
+  claim if succeeds {
+    every id in 0..parsed.clauses.size {
+      if result.fates[id] == :kept {
+        is_numbered_right(result.numbers[..id], result.numbers[id], parsed.clauses[id].depth)
+      } else {
+        result.numbers[id] is none
+      }
+    }
+  }
+
   fates = selection.select(parsed.clauses, given.given)
   depths = List.filled_by(fates.size, id => if fates[id] is :kept {
     parsed.clauses[id].depth
@@ -69,7 +140,22 @@ pub fn make(parsed: Template, given: Answers) -> Plan {
   plan = Plan { template: parsed, answers: given, fates, numbers: numbering.assign(depths) }
 
   var obstacles = List<Obstacle>()
-  for id in 0..fates.size { obstacles.append(plan.obstacles_in(id)) }
+  for id in 0..fates.size {
+    invariant if obstacles.size == 0 {
+      every done in 0..id { fates[done] != :undecided }
+    }
+
+    invariant if obstacles.size == 0 and plan.is_all_decided() {
+      every done in 0..id {
+        if fates[done] == :kept {
+          every piece in parsed.clauses[done].body { plan.can_print(piece) }
+        }
+      }
+    }
+
+    obstacles.append(plan.obstacles_in(id))
+  }
+
   if not obstacles.is_empty() { fail Stopped { obstacles } }
 
   plan

@@ -29,3 +29,28 @@ test "a heading is never left with nothing under it, and a document is never emp
   expect stops(nested, "a: yes\nb: yes") == "t:5: nothing is left of outer for this client"
   expect stops("") == "t:1: nothing is left of the document for this client"
 }
+
+const referring = """
+  @question a (yes/no): A?
+  @question b (yes/no): B?
+  Dear Ann,
+  @passage pointer if b: see \{#outer} and \{#inner}.
+  @clause outer if a and a
+    @clause inner
+      Words.
+  """
+
+test "a reference to an omitted clause stops the document, and says why it's omitted" {
+  expect stops(referring, "a: no\nb: yes") == """
+    t:4: this refers to outer, which is omitted because a is no
+    t:4: this refers to inner, which is omitted along with outer because a is no
+    """
+}
+
+test "a reference that's omitted itself does no harm" {
+  expect stops(referring, "a: no\nb: no") == "it goes ahead"
+}
+
+test "a reference to an undecided clause only asks the question" {
+  expect stops(referring, "b: yes") == "t:5: a is unanswered: A? (yes/no)"
+}

@@ -20,6 +20,10 @@ fn parse_braces(edit input: scan.Scanner, place: Place) -> Piece {
     fail place.mistake("a \{ isn't closed. To print one, write \\\{")
   }
 
+  if inside.trim().strip_prefix("#") is some(label) {
+    return :reference(names.parse(label, "a label", place), place)
+  }
+
   :blank(names.parse(inside, "a question's name", place), place)
 }
 

@@ -17,6 +17,7 @@ pub table Kind | is_numbered: Bool {
 pub type Piece =
   | words(Text)
   | blank(question: Text, place: Place)
+  | reference(label: Text, place: Place)
   | space
   | line_break
   | paragraph_break
@@ -41,4 +42,8 @@ pub data Template {
   clauses: List<Clause>,
   labels: Map<Text, ClauseId> = Map(),
   questions: Map<Text, Question> = Map(),
+}
+
+pub fn Template.target(self, label: Str) -> ClauseId {
+  @labels.get(label) else panic("the parser refuses a reference to a label that isn't there")
 }

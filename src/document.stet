@@ -2,7 +2,8 @@
 import ./layout { Paragraph }
 import ./numbering
 import ./plan { Plan }
-import ./template { ClauseId }
+import ./punctuation
+import ./template { ClauseId, Series }
 
 // Whether the next words go in the last paragraph.
 type Flow = open | closed
@@ -42,6 +43,7 @@ fn Writer.add_body(edit self, planned: Plan, id: ClauseId, depth: Size) {
       :space => if @has_open_words() and not @last_text().ends_with("(") { @add_words(" ", depth) }
       :line_break => if @has_open_words() { @add_words("\n", depth) }
       :paragraph_break => @end_paragraph()
+      :list(series) => @add_list(planned, series, depth)
       :passage(child) => if planned.is_kept(child) { @add_body(planned, child, depth) }
       :clause(child) => if planned.is_kept(child) {
         @add_clause(planned, child)
@@ -59,6 +61,14 @@ fn Writer.add_clause(edit self, planned: Plan, id: ClauseId) {
   @end_paragraph()
   @add_body(planned, id, number.size)
   @flow = :closed
+}
+
+fn Writer.add_list(edit self, planned: Plan, series: Series, depth: Size) {
+  items = series.items.filter(item => planned.is_kept(item))
+  for position, item in items {
+    @add_body(planned, item, depth)
+    @last_text().add(punctuation.separator(position, items.size, series.style, series.conjunction))
+  }
 }
 
 pub fn paragraphs(planned: Plan) -> List<Paragraph> {

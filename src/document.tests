@@ -120,3 +120,38 @@ test "a reference shows its target's final number, whether that's ahead or behin
     == "See 2.2(a). / 1. One. / 2. / 2.1 First. / 2.2 / (a) This is 2.2(a), in 2.2 and 2."
   expect brief(text, "a: no\nb: no") == "See 1.1(a). / 1. / 1.1 / (a) This is 1.1(a), in 1.1 and 1."
 }
+
+const papers = yes_or_no + """
+  Please bring
+  @list and
+    @item passport if a: your passport
+
+    @item payslips if b
+      your last
+
+      payslips
+    @item letter: this letter
+  .
+  """
+
+test "the commas and the conjunction fit the items that are left" {
+  expect brief(papers, "a: yes\nb: yes")
+    == "Please bring your passport, your last payslips and this letter."
+  expect brief(papers, "a: yes\nb: no") == "Please bring your passport and this letter."
+  expect brief(papers, "a: no\nb: no") == "Please bring this letter."
+}
+
+test "lists nest, and each has its own conjunction" {
+  text = yes_or_no + """
+    Bring
+    @list and
+      @item proof: your
+        @list or
+          @item passport: passport
+          @item licence if a: licence
+      @item bills if b: bills, etc\\.
+    .
+    """
+  expect brief(text, "a: yes\nb: yes") == "Bring your passport or licence and bills, etc."
+  expect brief(text, "a: no\nb: no") == "Bring your passport."
+}

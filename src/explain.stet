@@ -34,6 +34,7 @@ pub fn obstacles(stopped: Stopped, parsed: Template, given: Answers) -> List<Tex
           "{place}: this refers to {parsed.clauses[target].label}, which is omitted{along} because {why.join(" and ")}"
         )
       }
+      :emptied_list(place) => lines.push("{place}: no item of this list is left for this client")
       :emptied_clause(id) => {
         clause = parsed.clauses[id]
         lines.push("{clause.place}: nothing is left of {clause.label} for this client")

@@ -5,15 +5,16 @@ import ./condition { Condition }
 import ./condition_syntax
 import ./names
 import ./prose
+import ./punctuation { Conjunction, Style }
 import ./source { Line, Place }
-import ./template { Clause, ClauseId, Kind, Piece, Template }
+import ./template { Clause, ClauseId, Kind, Piece, Series, Template }
 
 const blanks = ascii_set(" \t")
 
 // The clause that some lines are in, and how many numbered clauses are around them.
 data Scope { owner: ClauseId, depth: Size }
 
-type Directive = question | clause | passage
+type Directive = question | clause | passage | list | item
 
 // Splits "@clause rent: Rent" into the directive and what follows it. Words have no directive.
 fn directive_of(line: Line) -> (Directive, Str)? {
@@ -98,6 +99,24 @@ fn parse_header(parsed: Template, text: Str, place: Place) -> Header {
   Header { label, condition: condition_syntax.parse(after_if, parsed.questions, place), words }
 }
 
+fn check_item_edges(item: Line, first_words: Str, body: [Piece]) {
+  var lines = item.children.map(line => (line.text[..], line.place))
+  if not first_words.is_empty() { lines.insert(0, (first_words, item.place)) }
+
+  advice = "punctuation, \"and\" or \"or\", which the list supplies"
+  if lines.first() is some((text, place)) and punctuation.begins_with_joint(text) {
+    fail place.mistake("an item can't begin with {advice}")
+  }
+
+  if lines.last() is some((text, place))
+      and body.last() is not some(:list(_))
+      and punctuation.ends_with_joint(text) {
+    fail place.mistake(
+      "an item can't end with {advice}. For an abbreviation's full stop, write \\."
+    )
+  }
+}
+
 fn add_clause(edit parsed: Template, line: Line, kind: Kind, text: Str, outer: Scope) -> ClauseId {
   header = parse_header(parsed, text, line.place)
   id = parsed.clauses.size
@@ -124,8 +143,37 @@ fn add_clause(edit parsed: Template, line: Line, kind: Kind, text: Str, outer: S
     fail line.place.mistake("{header.label} has no words. Indent them under this line")
   }
 
+  if kind.is_item {
+    check_item_edges(line, header.words, body)
+    body.retain(piece => piece is not :paragraph_break)
+  }
+
   parsed.clauses[id].body = body
   id
+}
+
+fn parse_list(edit parsed: Template, line: Line, style: Style, word: Str, scope: Scope) -> Series {
+  conjunction = Conjunction.from_word(word)
+    else fail line.place.mistake("expected just \"and\" or \"or\", to go before the last item")
+
+  if line.children.is_empty() {
+    fail line.place.mistake("expected an @item indented under this line")
+  }
+
+  var items = List<ClauseId>()
+  for child in line.children {
+    some((:item, rest)) = directive_of(child) else fail child.place.mistake("expected an @item")
+    items.push(add_clause(edit parsed, child, :run_in_item, rest, scope))
+  }
+
+  Series { style, conjunction, items, place: line.place }
+}
+
+// An item is a part of one sentence, so it holds only words and lists.
+table can_hold(kind: Kind, directive: Directive) -> Bool {
+  :document or :clause or :passage | _     => true
+  _                                | :list => true
+  _                                | _     => false
 }
 
 fn parse_body(edit parsed: Template, lines: [Line], scope: Scope) -> List<Piece> {
@@ -138,7 +186,13 @@ fn parse_body(edit parsed: Template, lines: [Line], scope: Scope) -> List<Piece>
       continue
     }
 
+    if not can_hold(parsed.clauses[scope.owner].kind, directive) {
+      fail line.place.mistake("@{directive.name} can't go inside this item")
+    }
+
     match directive {
+      :list => body.push(:list(parse_list(edit parsed, line, :run_in, rest, scope)))
+      :item => fail line.place.mistake("an @item has to be indented under a list")
       :question => add_question(edit parsed, line, rest)
       :passage => body.push(:passage(add_clause(edit parsed, line, :passage, rest, scope)))
       :clause => body.push(:clause(add_clause(edit parsed, line, :clause, rest, scope)))

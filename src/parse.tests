@@ -49,3 +49,41 @@ test "a reference names a numbered clause, even where it may be omitted" {
     == "2: no clause has the label q"
   expect mistake_in("@passage p: \{#p}") == "1: p has no number, so nothing can refer to it"
 }
+
+test "a list has a conjunction and items, and an item has words and lists" {
+  expect mistake_in("@list but\n  @item a: x").starts_with("1: expected just \"and\" or \"or\"")
+  expect mistake_in("@list and") == "1: expected an @item indented under this line"
+  expect mistake_in("@list and\n  words") == "2: expected an @item"
+  expect mistake_in("@item a: x") == "1: an @item has to be indented under a list"
+  expect mistake_in("@list or\n  @item a\n    @passage b: x")
+    == "3: @passage can't go inside this item"
+  expect mistake_in("@list or\n  @item a: \{#a}")
+    == "2: a has no number, so nothing can refer to it"
+}
+
+test "an item can't bring a conjunction or punctuation that might dangle" {
+  ending = each(
+    "x and",
+    "x; OR",
+    "x;and",
+    "x and/or",
+    "x,",
+    "x;",
+    "x.",
+    "x:",
+    "x\n    y and",
+    "x and\n    |",
+  )
+  expect mistake_in("@list and\n  @item a: {ending}").contains("an item can't end with")
+}
+
+test "nor can it begin with one" {
+  beginning = each("and x", "Or, x", ", x", "| and x", "\n    or x")
+  expect mistake_in("@list and\n  @item a: {beginning}").contains("an item can't begin with")
+}
+
+test "a word that only looks like a conjunction is allowed" {
+  expect mistake_in(
+    "@list and\n  @item a: {each("order the land", "his/her door", ".5 or 1", "Ltd\\.")}"
+  ) == "no mistake"
+}

@@ -9,6 +9,7 @@ import ./template { ClauseId, Piece, Template }
 pub type Obstacle =
   | unanswered(question: Text, place: Place)
   | omitted_target(target: ClauseId, cause: ClauseId, place: Place)
+  | emptied_list(Place)
   | emptied_clause(ClauseId)
 
 pub data Stopped { obstacles: List<Obstacle> }
@@ -30,7 +31,7 @@ fn Plan.is_omitted(self, id: ClauseId) -> Bool { @fates[id] is :omitted | :omitt
 fn Plan.has_contents(self, id: ClauseId) -> Bool {
   @template.clauses[id].body.any(piece => match piece {
     :space | :line_break | :paragraph_break => false
-    :words(_) | :blank(_, _) | :reference(_, _) => true
+    :words(_) | :blank(_, _) | :reference(_, _) | :list(_) => true
     :clause(child) => not @is_omitted(child)
     :passage(child) => not @is_omitted(child) and @has_contents(child)
   })
@@ -41,6 +42,7 @@ spec fn Plan.can_print(self, piece: Piece) -> Bool {
     :blank(question, _) => @answers.given.has(question)
     :reference(label, _) =>
       @template.labels.get(label) is some(target) and @fates.get(target) == :kept
+    :list(series) => any item in series.items { @fates.get(item) == :kept }
     else => true
   }
 }
@@ -66,6 +68,11 @@ fn Plan.obstacle_at(self, piece: Piece) -> Obstacle? {
         :omitted_with(outer) => :omitted_target(target, outer, place)
         :undecided | :inside_undecided => none  // The unanswered question is the obstacle.
       }
+    }
+    :list(series) => if series.items.all(item => @is_omitted(item)) {
+      :emptied_list(series.place)
+    } else {
+      none
     }
     :words(_) | :space | :line_break | :paragraph_break | :clause(_) | :passage(_) => none
   }
@@ -110,7 +117,8 @@ pub fn make(parsed: Template, given: Answers) -> Plan {
     }
   }
 
-  // Every blank in it is answered, and every reference is to a clause that's in it too.
+  // Every blank in it is answered, every reference is to a clause that's in it too, and no list is
+  // empty.
   claim if succeeds {
     every id in 0..parsed.clauses.size {
       if result.fates[id] == :kept {

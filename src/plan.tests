@@ -54,3 +54,9 @@ test "a reference that's omitted itself does no harm" {
 test "a reference to an undecided clause only asks the question" {
   expect stops(referring, "b: yes") == "t:5: a is unanswered: A? (yes/no)"
 }
+
+test "a list with no item left stops the document" {
+  text = "@question a (yes/no): A?\nBring\n@list and\n  @item x if a: it"
+  expect stops(text, "a: no") == "t:3: no item of this list is left for this client"
+  expect stops(text) == "t:4: a is unanswered: A? (yes/no)"
+}

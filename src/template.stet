@@ -1,6 +1,7 @@
 // A template as it is after parsing, and before any client's answers are applied.
 import ./answers { Question }
 import ./condition { Condition }
+import ./punctuation { Conjunction, Style }
 import ./source { Place }
 
 // A position in `Template.clauses`.
@@ -8,11 +9,14 @@ pub type ClauseId = Size
 
 pub const root: ClauseId = 0
 
-pub table Kind | is_numbered: Bool {
-  document     | false
-  clause       | true
-  passage      | false
+pub table Kind | is_numbered: Bool | is_item: Bool {
+  document     | false             | false
+  clause       | true              | false
+  passage      | false             | false
+  run_in_item  | false             | true
 }
+
+pub data Series { style: Style, conjunction: Conjunction, items: List<ClauseId>, place: Place }
 
 pub type Piece =
   | words(Text)
@@ -22,9 +26,10 @@ pub type Piece =
   | line_break
   | paragraph_break
   | clause(ClauseId)
+  | list(Series)
   | passage(ClauseId)  // This has no number, and reads as if its body were written here.
 
-// Anything with a label: a numbered clause, or a passage. The whole document is one too.
+// Anything with a label: a numbered clause, a passage or an item. The whole document is one too.
 pub data Clause {
   label: Text,
   kind: Kind,

@@ -1,0 +1,64 @@
+// What goes between the items that are left in a list.
+
+// A list either runs in its sentence, or has a numbered paragraph for each item.
+pub type Style = run_in | numbered
+
+pub table Conjunction | word: Str {
+  all_of              | "and"
+  any_of              | "or"
+}
+
+pub fn Conjunction.from_word(word: Str) -> Conjunction? {
+  Conjunction.all.first_where(each => each.word.equals_no_case_ascii(word))
+}
+
+table before_last_item(style: Style, conjunction: Conjunction) -> Str {
+  :run_in   | :all_of => " and"
+  :run_in   | :any_of => " or"
+  :numbered | :all_of => "; and"
+  :numbered | :any_of => "; or"
+}
+
+table before_other_item(style: Style) -> Str {
+  :run_in   => ","
+  :numbered => ";"
+}
+
+// What follows the item at `position` of the `count` that are left. The sentence around the list
+// supplies what follows the last.
+pub fn separator(position: Size, count: Size, style: Style, conjunction: Conjunction) -> Str {
+  require position < count
+
+  // Nothing dangles after the last item, which may be the only one.
+  claim result.is_empty() == (position == count - 1)
+
+  // The conjunction comes once, just before the last item.
+  claim result.ends_with(conjunction.word) == (position == count - 2)
+  claim if position < count - 2 { result == "," or result == ";" }
+
+  match count - position {
+    1 => ""
+    2 => before_last_item(style, conjunction)
+    else => before_other_item(style)
+  }
+}
+
+const marks = ascii_set(",;:.|")
+
+fn is_conjunction(word: Str) -> Bool {
+  word.split('/').all(part => Conjunction.from_word(part) is not none)
+}
+
+// An item can't bring its own punctuation or conjunction, since it would dangle when the item next
+// to it was omitted. These two take a line as it's written in the template.
+pub fn begins_with_joint(line: Str) -> Bool {
+  word = line.trim_prefix("|").words().first() else return false
+  word.starts_with(",") or word.starts_with(";") or is_conjunction(word.trim_chars(marks))
+}
+
+pub fn ends_with_joint(line: Str) -> Bool {
+  word = line.words().last() else return false
+  if word.ends_with("\\.") or word.ends_with("\\|") { return false }
+
+  marks.has(word[word.size - 1]) or is_conjunction(word.split_in(marks).last() else word)
+}

@@ -2,11 +2,15 @@
 import ./layout { Paragraph }
 import ./numbering
 import ./plan { Plan }
+import ./prose
 import ./punctuation
 import ./template { ClauseId, Series }
 
-// Whether the next words go in the last paragraph.
-type Flow = open | closed
+// Where the next words go.
+type Flow =
+  | open        // In the last paragraph.
+  | closed      // In a new paragraph.
+  | after_list  // In a new one too, but the last is a list's last item, and has no punctuation yet.
 
 type Writer { paragraphs: List<Paragraph> = [], flow: Flow = :closed }
 
@@ -14,23 +18,44 @@ fn Writer.last_text(self) -> edit Text { @paragraphs[@paragraphs.size - 1].text 
 
 fn Writer.has_open_words(self) -> Bool { @flow is :open and not @last_text().is_empty() }
 
+// Adds to the last paragraph. The full stop of "Acme Ltd." can end the sentence too.
+fn Writer.append(edit self, text: Str) {
+  is_second_stop =
+    @last_text().ends_with(".") and text.starts_with(".") and not text.starts_with("..")
+  @last_text().add(if is_second_stop { text[1..] } else { text })
+}
+
+fn Writer.close_with(edit self, mark: Str) {
+  @append(mark)
+  @flow = :closed
+}
+
+fn Writer.end_paragraph(edit self) {
+  match @flow {
+    // A number that has no words yet stays open, so that they go beside it.
+    :open => if @has_open_words() { @flow = :closed }
+    :closed => {}
+    :after_list => @close_with(".")
+  }
+}
+
 fn Writer.begin(edit self, take paragraph: Paragraph) {
+  @end_paragraph()
   @paragraphs.push(paragraph)
   @flow = :open
 }
 
 fn Writer.add_words(edit self, words: Str, depth: Size) {
-  if @flow is :closed { @begin(Paragraph { depth }) }
-
-  // The full stop of "Acme Ltd." can end the sentence too.
-  is_second_stop =
-    @last_text().ends_with(".") and words.starts_with(".") and not words.starts_with("..")
-  @last_text().add(if is_second_stop { words[1..] } else { words })
-}
-
-// A number that has no words yet stays open, so that they go beside it.
-fn Writer.end_paragraph(edit self) {
-  if @has_open_words() { @flow = :closed }
+  match @flow {
+    :open => @append(words)
+    :closed => @begin(Paragraph { depth, text: words })
+    :after_list => {
+      mark = prose.leading_punctuation(words)
+      @close_with(if mark.is_empty() { "," } else { mark })
+      rest = words[mark.size..].trim_start()
+      if not rest.is_empty() { @begin(Paragraph { depth, text: rest }) }
+    }
+  }
 }
 
 fn Writer.add_body(edit self, planned: Plan, id: ClauseId, depth: Size) {
@@ -40,39 +65,49 @@ fn Writer.add_body(edit self, planned: Plan, id: ClauseId, depth: Size) {
       :blank(question, _) => @add_words(planned.answer(question), depth)
       :reference(label, _) =>
         @add_words(numbering.citation(planned.number(planned.template.target(label))), depth)
-      :space => if @has_open_words() and not @last_text().ends_with("(") { @add_words(" ", depth) }
-      :line_break => if @has_open_words() { @add_words("\n", depth) }
+      :space => if @has_open_words() and not @last_text().ends_with("(") { @append(" ") }
+      :line_break => if @has_open_words() { @append("\n") }
       :paragraph_break => @end_paragraph()
       :list(series) => @add_list(planned, series, depth)
       :passage(child) => if planned.is_kept(child) { @add_body(planned, child, depth) }
-      :clause(child) => if planned.is_kept(child) {
-        @add_clause(planned, child)
-      } else {
+      :clause(child) => {
+        if planned.is_kept(child) { @add_numbered(planned, child) }
         @end_paragraph()
       }
     }
   }
 }
 
-fn Writer.add_clause(edit self, planned: Plan, id: ClauseId) {
+fn Writer.add_numbered(edit self, planned: Plan, id: ClauseId) {
   number = planned.number(id)
   heading = planned.template.clauses[id].heading
   @begin(Paragraph { depth: number.size, marker: numbering.marker(number), text: heading })
   @end_paragraph()
   @add_body(planned, id, number.size)
-  @flow = :closed
 }
 
 fn Writer.add_list(edit self, planned: Plan, series: Series, depth: Size) {
   items = series.items.filter(item => planned.is_kept(item))
   for position, item in items {
-    @add_body(planned, item, depth)
-    @last_text().add(punctuation.separator(position, items.size, series.style, series.conjunction))
+    separator = punctuation.separator(position, items.size, series.style, series.conjunction)
+    match series.style {
+      :run_in => {
+        @add_body(planned, item, depth)
+        @append(separator)
+      }
+      :numbered => {
+        @add_numbered(planned, item)
+        @close_with(separator)
+      }
+    }
   }
+
+  if series.style is :numbered { @flow = :after_list }
 }
 
 pub fn paragraphs(planned: Plan) -> List<Paragraph> {
   var writer = Writer {}
   writer.add_body(planned, template.root, 0)
+  writer.end_paragraph()
   writer.paragraphs
 }

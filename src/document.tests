@@ -155,3 +155,41 @@ test "lists nest, and each has its own conjunction" {
   expect brief(text, "a: yes\nb: yes") == "Bring your passport or licence and bills, etc."
   expect brief(text, "a: no\nb: no") == "Bring your passport."
 }
+
+const duties = yes_or_no + """
+  @clause duties
+    You must:
+    @numbered and
+      @item rent if a: pay the rent
+      @item quiet: not
+        @numbered or
+          @item noise: make noise
+          @item smoke if b: smoke
+      @item garden if b: dig
+  See \{#noise}.
+  """
+
+test "numbered items share one sentence, which a nested list takes part in" {
+  expect brief(duties, "a: yes\nb: yes")
+    == "1. You must: / 1.1 pay the rent; / 1.2 not / (a) make noise; or / (b) smoke; and / 1.3 dig. / See 1.2(a)."
+  expect brief(duties, "a: yes\nb: no")
+    == "1. You must: / 1.1 pay the rent; and / 1.2 not / (a) make noise. / See 1.2(a)."
+  expect brief(duties, "a: no\nb: no") == "1. You must: / 1.1 not / (a) make noise. / See 1.1(a)."
+}
+
+test "words straight after a numbered list carry its sentence on" {
+  list = yes_or_no + "If\n@numbered or\n  @item x: you sell\n  @item y: you leave Acme Ltd\\.\n"
+  start = "If / 1. you sell; or / 2. you leave Acme Ltd."
+  expect brief(list) == start
+  expect brief(list + "then pay.") == "{start}, / then pay."
+  expect brief(list + "\nThen pay.") == "{start} / Then pay."
+  expect brief(list + "@passage p if a: then pay.", "a: no") == start
+  expect brief(list + "?") == "{start}?"
+  expect brief(list + "; then pay.") == "{start}; / then pay."
+  expect brief(list + ".\nThen pay.") == "{start} / Then pay."
+}
+
+test "items and clauses in one parent share a count" {
+  text = "@numbered and\n  @item x: one\n@clause y\n  Two.\n@numbered or\n  @item z: three"
+  expect brief(text) == "1. one. / 2. Two. / 3. three."
+}

@@ -14,7 +14,7 @@ const blanks = ascii_set(" \t")
 // The clause that some lines are in, and how many numbered clauses are around them.
 data Scope { owner: ClauseId, depth: Size }
 
-type Directive = question | clause | passage | list | item
+type Directive = question | clause | passage | list | numbered | item
 
 // Splits "@clause rent: Rent" into the directive and what follows it. Words have no directive.
 fn directive_of(line: Line) -> (Directive, Str)? {
@@ -160,10 +160,11 @@ fn parse_list(edit parsed: Template, line: Line, style: Style, word: Str, scope:
     fail line.place.mistake("expected an @item indented under this line")
   }
 
+  kind: Kind = if style is :numbered { :numbered_item } else { :run_in_item }
   var items = List<ClauseId>()
   for child in line.children {
     some((:item, rest)) = directive_of(child) else fail child.place.mistake("expected an @item")
-    items.push(add_clause(edit parsed, child, :run_in_item, rest, scope))
+    items.push(add_clause(edit parsed, child, kind, rest, scope))
   }
 
   Series { style, conjunction, items, place: line.place }
@@ -171,9 +172,10 @@ fn parse_list(edit parsed: Template, line: Line, style: Style, word: Str, scope:
 
 // An item is a part of one sentence, so it holds only words and lists.
 table can_hold(kind: Kind, directive: Directive) -> Bool {
-  :document or :clause or :passage | _     => true
-  _                                | :list => true
-  _                                | _     => false
+  :document or :clause or :passage | _         => true
+  _                                | :list     => true
+  :numbered_item                   | :numbered => true
+  _                                | _         => false
 }
 
 fn parse_body(edit parsed: Template, lines: [Line], scope: Scope) -> List<Piece> {
@@ -192,6 +194,7 @@ fn parse_body(edit parsed: Template, lines: [Line], scope: Scope) -> List<Piece>
 
     match directive {
       :list => body.push(:list(parse_list(edit parsed, line, :run_in, rest, scope)))
+      :numbered => body.push(:list(parse_list(edit parsed, line, :numbered, rest, scope)))
       :item => fail line.place.mistake("an @item has to be indented under a list")
       :question => add_question(edit parsed, line, rest)
       :passage => body.push(:passage(add_clause(edit parsed, line, :passage, rest, scope)))

@@ -54,6 +54,8 @@ test "a list has a conjunction and items, and an item has words and lists" {
   expect mistake_in("@list but\n  @item a: x").starts_with("1: expected just \"and\" or \"or\"")
   expect mistake_in("@list and") == "1: expected an @item indented under this line"
   expect mistake_in("@list and\n  words") == "2: expected an @item"
+  expect mistake_in("@list or\n  @item a\n    @numbered or\n      @item b: x")
+    == "3: @numbered can't go inside this item"
   expect mistake_in("@item a: x") == "1: an @item has to be indented under a list"
   expect mistake_in("@list or\n  @item a\n    @passage b: x")
     == "3: @passage can't go inside this item"

@@ -7,10 +7,14 @@ import ./template { Piece }
 const escapable = ascii_set("\\\{}@|/.")
 const closing = ascii_set(".,;:!?)")
 
-// Whether the text begins with punctuation that belongs to the word before it. ".5" doesn't.
-pub fn begins_with_punctuation(text: Str) -> Bool {
+// The punctuation at the start of the text that belongs to the word before it. ".5" has none.
+pub fn leading_punctuation(text: Str) -> Str {
   end = text.bytes.skip(0, closing)
-  end > 0 and not (text.get(end) is some(next) and (next.is_digit() or next.is_letter()))
+  if text.get(end) is some(next) and (next.is_digit() or next.is_letter()) {
+    ""
+  } else {
+    text[..end]
+  }
 }
 
 // Parses what follows an opening brace.
@@ -62,7 +66,7 @@ pub fn parse_line(text: Str, place: Place) -> List<Piece> {
     pieces.push(:line_break)
     pieces.append(parse_words(rest.trim(), place))
   } else {
-    if not begins_with_punctuation(text) { pieces.push(:space) }
+    if leading_punctuation(text).is_empty() { pieces.push(:space) }
     pieces.append(parse_words(text, place))
   }
 

@@ -9,11 +9,12 @@ pub type ClauseId = Size
 
 pub const root: ClauseId = 0
 
-pub table Kind | is_numbered: Bool | is_item: Bool {
-  document     | false             | false
-  clause       | true              | false
-  passage      | false             | false
-  run_in_item  | false             | true
+pub table Kind  | is_numbered: Bool | is_item: Bool {
+  document      | false             | false
+  clause        | true              | false
+  passage       | false             | false
+  numbered_item | true              | true
+  run_in_item   | false             | true
 }
 
 pub data Series { style: Style, conjunction: Conjunction, items: List<ClauseId>, place: Place }

@@ -4,6 +4,7 @@ import io
 import ./answers { Answers }
 import ./document
 import ./explain
+import ./includes
 import ./layout
 import ./parse
 import ./plan
@@ -29,8 +30,9 @@ fn report(exit_code: u8, message: Str) -> u8 {
 }
 
 fn read_inputs(options: Options) -> (Template, Answers) {
-  name = options.template.text()
-  parsed = parse.parse(name, source.nested_lines(name, io.read_text(options.template.path())))
+  folder: Path = "{options.template.setting().parent_folder()}"
+  parsed =
+    parse.parse(options.template.text(), includes.read_template(options.template.path(), folder))
   given =
     answers.parse(options.answers.text(), io.read_text(options.answers.path()), parsed.questions)
   (parsed, given)

@@ -14,10 +14,10 @@ const blanks = ascii_set(" \t")
 // The clause that some lines are in, and how many numbered clauses are around them.
 data Scope { owner: ClauseId, depth: Size }
 
-type Directive = question | clause | passage | list | numbered | item
+pub type Directive = question | clause | passage | list | numbered | item | include
 
 // Splits "@clause rent: Rent" into the directive and what follows it. Words have no directive.
-fn directive_of(line: Line) -> (Directive, Str)? {
+pub fn directive_of(line: Line) -> (Directive, Str)? {
   text = try line.text.strip_prefix("@")
   end = text.bytes.skip(0, names.characters)
   directive = Directive.from_name(text[..end]) else {
@@ -28,7 +28,7 @@ fn directive_of(line: Line) -> (Directive, Str)? {
   (directive, text[end..].trim())
 }
 
-fn refuse_children(line: Line) {
+pub fn refuse_children(line: Line) {
   if line.children.first() is some(child) {
     fail child.place.mistake("this line is indented, but the line above it can't hold others")
   }
@@ -195,6 +195,7 @@ fn parse_body(edit parsed: Template, lines: [Line], scope: Scope) -> List<Piece>
     match directive {
       :list => body.push(:list(parse_list(edit parsed, line, :run_in, rest, scope)))
       :numbered => body.push(:list(parse_list(edit parsed, line, :numbered, rest, scope)))
+      :include => panic("included files are put in place before parsing")
       :item => fail line.place.mistake("an @item has to be indented under a list")
       :question => add_question(edit parsed, line, rest)
       :passage => body.push(:passage(add_clause(edit parsed, line, :passage, rest, scope)))

@@ -1,0 +1,47 @@
+// Reads a template along with the files that it includes.
+import io
+import ./parse
+import ./source { Line }
+
+// `folder` is the template's. Included files are named from there, whichever file includes them.
+type Loader { folder: Path, in_progress: List<Text> = [] }
+
+fn Loader.included_lines(edit self, line: Line, name: Str) -> List<Line> {
+  parse.refuse_children(line)
+  path = @folder.inside(name) else fail line.place.mistake(
+    "expected a file in the template's folder, such as pets.txt or parts/pets.txt"
+  )
+
+  if @in_progress.has(name) {
+    fail line.place.mistake("these files include each other: {@in_progress.join(" > ")} > {name}")
+  }
+
+  contents = io.read_text(path) catch e { fail line.place.mistake("can't include {e.unquoted()}") }
+  @in_progress.push(name)
+  var lines = @expand(source.nested_lines(path.display().trim_prefix("./"), contents))
+  _ = @in_progress.pop()
+
+  if edit lines.first() is some(first) { first.follows_blank = line.follows_blank }
+  lines
+}
+
+// Replaces each @include with the lines of its file.
+fn Loader.expand(edit self, take lines: List<Line>) -> List<Line> {
+  var expanded = List<Line>()
+  for original in take lines {
+    var line = original
+    if parse.directive_of(line) is some((:include, name)) {
+      expanded.append(@included_lines(line, name))
+    } else {
+      line.children = @expand(replace(edit line.children, []))
+      expanded.push(line)
+    }
+  }
+
+  expanded
+}
+
+pub fn read_template(path: Path, folder: Path) -> List<Line> {
+  var loader = Loader { folder }
+  loader.expand(source.nested_lines(path.display(), io.read_text(path)))
+}

@@ -88,3 +88,19 @@ pub fn Condition.reasons(self, given: Map<Text, Text>) -> List<Text> {
     }
   }
 }
+
+// The condition as a template could write it, with each choice spelled out.
+pub fn Condition.wording(self) -> Text {
+  match self {
+    :chosen(question, choice) => "{question} is {choice}"
+    :negated(:chosen(question, choice)) => "{question} is not {choice}"
+    :negated(inner) => "not ({inner.wording()})"
+    :both(left, right) => "{left.wording_inside(self)} and {right.wording_inside(self)}"
+    :either(left, right) => "{left.wording_inside(self)} or {right.wording_inside(self)}"
+  }
+}
+
+fn Condition.wording_inside(self, outer: Condition) -> Text {
+  is_mixed = (self, outer) is (:both(_, _), :either(_, _)) | (:either(_, _), :both(_, _))
+  if is_mixed { "({@wording()})" } else { @wording() }
+}

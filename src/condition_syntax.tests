@@ -41,3 +41,14 @@ test "a condition that's cut short is refused" {
     ..,
   }
 }
+
+test "a condition's wording reads back as the same condition" {
+  condition = parsed(
+    each(
+      "not not a",
+      "a and notice and (a or term is fixed)",
+      "not (a and a) or (a and not notice)",
+    )
+  )
+  expect parsed(condition.wording()) == condition
+}

@@ -1,14 +1,10 @@
-// Words what the caseworker is told.
-import ./answers { Answers, Question }
+// Tells the caseworker why a document is stopped.
+import ./answers { Answers }
 import ./plan { Stopped }
 import ./template { Clause, Template }
 
-fn question_named(parsed: Template, name: Str) -> read Question {
-  parsed.questions.get(name) else panic("the parser refuses a question that isn't declared")
-}
-
 // The name and the answer of each question that rules an omitted clause out.
-fn settling_answers(clause: Clause, given: Answers) -> List<(Text, Text)> {
+pub fn settling_answers(clause: Clause, given: Answers) -> List<(Text, Text)> {
   own = clause.condition else panic("only a condition omits a clause")
   Set.of(own.reasons(given.given))
     .map(name => (name, given.given.get(name) else panic("it's a reason")))
@@ -22,7 +18,7 @@ pub fn obstacles(stopped: Stopped, parsed: Template, given: Answers) -> List<Tex
       :unanswered(name, place) => {
         if asked.has(name) { continue }
         asked.add(name)
-        question = question_named(parsed, name)
+        question = parsed.question(name)
         choices = if question.choices.is_empty() { "" } else { " ({question.choices.join("/")})" }
         lines.push("{place}: {name} is unanswered: {question.wording}{choices}")
       }

@@ -6,6 +6,7 @@ import ./document
 import ./explain
 import ./includes
 import ./layout
+import ./note
 import ./parse
 import ./plan
 import ./source
@@ -56,5 +57,8 @@ fn main() -> u8 {
     return report(output_lost, e.unquoted())
   }
 
+  io.print_error(
+    layout.page(note.paragraphs(planned, options.answers.text()), options.width).trim_end()
+  )
   0
 }

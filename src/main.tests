@@ -5,10 +5,16 @@ fn with_tool(scene: fn()) {
   scenarios.run(main, autostart: false, files: [("a", "")], scene)
 }
 
+// The note is on standard error, where each test of it looks.
+fn document_from(result: CommandResult) -> Text {
+  expect result.exit_code == 0 and result.stderr.starts_with("CASEWORKER'S")
+  result.stdout
+}
+
 test "a template's paragraphs are wrapped and printed" with scenarios {
   with_tool(() => {
     write_file("t", "one\ntwo three\n\nfour")
-    expect run_command("t a --width 8") == CommandResult { stdout: "one two\nthree\n\nfour\n" }
+    expect document_from(run_command("t a --width 8")) == "one two\nthree\n\nfour\n"
   })
 }
 
@@ -30,7 +36,7 @@ test "a stopped document prints nothing, and exits with 1" with scenarios {
     }
 
     write_file("a", "who: Ann")
-    expect run_command("t a") == CommandResult { stdout: "Dear Ann,\n" }
+    expect document_from(run_command("t a")) == "Dear Ann,\n"
   })
 }
 
@@ -55,7 +61,7 @@ test "an included file can supply a list's items" with scenarios {
   with_tool(() => {
     write_file("t", "@list or\n  @item x: one\n  @include more")
     write_file("more", "@item y: two")
-    expect run_command("t a") == CommandResult { stdout: "one or two\n" }
+    expect document_from(run_command("t a")) == "one or two\n"
   })
 }
 

@@ -14,7 +14,7 @@ const blanks = ascii_set(" \t")
 // The clause that some lines are in, and how many numbered clauses are around them.
 data Scope { owner: ClauseId, depth: Size }
 
-pub type Directive = question | clause | passage | list | numbered | item | include
+pub type Directive = question | clause | passage | list | numbered | item | why | include
 
 // Splits "@clause rent: Rent" into the directive and what follows it. Words have no directive.
 pub fn directive_of(line: Line) -> (Directive, Str)? {
@@ -100,7 +100,9 @@ fn parse_header(parsed: Template, text: Str, place: Place) -> Header {
 }
 
 fn check_item_edges(item: Line, first_words: Str, body: [Piece]) {
-  var lines = item.children.map(line => (line.text[..], line.place))
+  var lines = item.children
+    .filter(line => directive_of(line) is not some((:why, _)))
+    .map(line => (line.text[..], line.place))
   if not first_words.is_empty() { lines.insert(0, (first_words, item.place)) }
 
   advice = "punctuation, \"and\" or \"or\", which the list supplies"
@@ -115,6 +117,16 @@ fn check_item_edges(item: Line, first_words: Str, body: [Piece]) {
       "an item can't end with {advice}. For an abbreviation's full stop, write \\."
     )
   }
+}
+
+fn add_why(edit clause: Clause, line: Line, text: Str) {
+  refuse_children(line)
+  if clause.condition is none {
+    fail line.place.mistake("@why has to be indented under something that has an \"if\"")
+  }
+
+  if text.is_empty() { fail line.place.mistake("expected a reason after @why") }
+  clause.why.push(text)
 }
 
 fn add_clause(edit parsed: Template, line: Line, kind: Kind, text: Str, outer: Scope) -> ClauseId {
@@ -172,10 +184,10 @@ fn parse_list(edit parsed: Template, line: Line, style: Style, word: Str, scope:
 
 // An item is a part of one sentence, so it holds only words and lists.
 table can_hold(kind: Kind, directive: Directive) -> Bool {
-  :document or :clause or :passage | _         => true
-  _                                | :list     => true
-  :numbered_item                   | :numbered => true
-  _                                | _         => false
+  :document or :clause or :passage | _             => true
+  _                                | :list or :why => true
+  :numbered_item                   | :numbered     => true
+  _                                | _             => false
 }
 
 fn parse_body(edit parsed: Template, lines: [Line], scope: Scope) -> List<Piece> {
@@ -196,6 +208,7 @@ fn parse_body(edit parsed: Template, lines: [Line], scope: Scope) -> List<Piece>
       :list => body.push(:list(parse_list(edit parsed, line, :run_in, rest, scope)))
       :numbered => body.push(:list(parse_list(edit parsed, line, :numbered, rest, scope)))
       :include => panic("included files are put in place before parsing")
+      :why => add_why(edit parsed.clauses[scope.owner], line, rest)
       :item => fail line.place.mistake("an @item has to be indented under a list")
       :question => add_question(edit parsed, line, rest)
       :passage => body.push(:passage(add_clause(edit parsed, line, :passage, rest, scope)))

@@ -89,3 +89,9 @@ test "a word that only looks like a conjunction is allowed" {
     "@list and\n  @item a: {each("order the land", "his/her door", ".5 or 1", "Ltd\\.")}"
   ) == "no mistake"
 }
+
+test "a reason belongs to a condition, and doesn't hide an item's ending" {
+  expect mistake_in("@clause a\n  @why x\n  x").starts_with("2: @why has to be indented under")
+  expect mistake_in("@question q (yes/no): Q?\n@list or\n  @item a if q: x or\n    @why y")
+    .starts_with("3: an item can't end")
+}

@@ -38,6 +38,7 @@ pub data Clause {
   parent: ClauseId?,
   depth: Size?,  // This is none if the clause takes no number.
   condition: Condition? = none,
+  why: List<Text> = [],  // What the author tells a caseworker if the condition omits it.
   heading: Text = "",
   body: List<Piece> = [],
 }
@@ -52,4 +53,10 @@ pub data Template {
 
 pub fn Template.target(self, label: Str) -> ClauseId {
   @labels.get(label) else panic("the parser refuses a reference to a label that isn't there")
+}
+
+pub fn Template.question(self, name: Str) -> read Question {
+  from self
+
+  @questions.get(name) else panic("the parser refuses a question that isn't declared")
 }

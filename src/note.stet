@@ -1,0 +1,77 @@
+// The caseworker's note, which explains each omission.
+import ./explain
+import ./layout { Paragraph }
+import ./plan { Plan }
+import ./template { Clause }
+
+const opening_word_count = 8
+
+// A clause's heading, or else its first few words, so that a caseworker can tell what it was.
+fn opening(clause: Clause) -> Text {
+  if not clause.heading.is_empty() { return clause.heading }
+
+  var text = ""
+  for piece in clause.body {
+    match piece {
+      :words(words) => text.add(words)
+      :blank(question, _) => text.add("\{{question}}")
+      :reference(label, _) => text.add("\{#{label}}")
+      :space | :line_break | :paragraph_break => text.add(" ")
+      :clause(_) | :passage(_) | :list(_) => break
+    }
+  }
+
+  words = text.words().list()
+  words.first_items(opening_word_count).join(" ")
+    + if words.size > opening_word_count { " ..." } else { "" }
+}
+
+fn title(clause: Clause) -> Text {
+  words = opening(clause)
+  quoted = if words.is_empty() { "" } else { ", \"{words}\"" }
+  "{clause.label}{quoted} ({clause.place})"
+}
+
+fn explanation(planned: Plan, clause: Clause) -> Text {
+  own = clause.condition else panic("only a condition omits a clause")
+  var lines: List<Text> = ["It applies only if {own.wording()}."]
+  for (name, answer) in explain.settling_answers(clause, planned.answers) {
+    lines.push("Asked \"{planned.template.question(name).wording}\", the answer was {answer}.")
+  }
+
+  if not clause.why.is_empty() { lines.push("Why: {clause.why.join(" ")}") }
+  lines.join("\n")
+}
+
+pub fn paragraphs(planned: Plan, answers_file: Str) -> List<Paragraph> {
+  clauses = planned.template.clauses
+  count = planned.fates.count(fate => fate is :omitted)
+  var note: List<Paragraph> = [
+    Paragraph { text: "CASEWORKER'S NOTE (not to be sent with the document)" },
+    Paragraph {
+      text: "Template: {clauses[template.root].place.file}\nAnswers: {answers_file}\nOmissions: {count}",
+    },
+  ]
+
+  for id, clause in clauses {
+    match planned.fates[id] {
+      :kept => {}
+      :omitted => {
+        note.push(Paragraph { text: "Omitted: {title(clause)}" })
+        note.push(Paragraph { depth: 1, text: explanation(planned, clause) })
+      }
+      // The clauses are in order, so the last paragraph explains the one that this is inside.
+      :omitted_with(_) => note[note.size - 1].text.add("\nOmitted with it: {title(clause)}")
+      :undecided | :inside_undecided => panic("an undecided clause stops the document")
+    }
+  }
+
+  unasked = planned.answers.unasked
+  if not unasked.is_empty() {
+    note.push(Paragraph {
+      text: "The template has no question for these answers: {unasked.join(", ")}",
+    })
+  }
+
+  note
+}

@@ -4,4 +4,5 @@ stet 55 sha384:26ddffcae810c9e652173bd82c143449b901fbec22662ef3d37be99e9c436ea6b
 limits src/main.stet
   // A limit can't name the template's folder, so src/includes.stet keeps included files inside it.
   may read anything
-  only src/main, src/includes may use files
+  may edit $--out, $--note
+  only src/main, src/includes, src/outputs may use files

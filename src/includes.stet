@@ -4,7 +4,7 @@ import ./parse
 import ./source { Line }
 
 // `folder` is the template's. Included files are named from there, whichever file includes them.
-type Loader { folder: Path, in_progress: List<Text> = [] }
+type Loader { folder: Path, paths: List<Path>, in_progress: List<Text> = [] }
 
 fn Loader.included_lines(edit self, line: Line, name: Str) -> List<Line> {
   parse.refuse_children(line)
@@ -17,6 +17,7 @@ fn Loader.included_lines(edit self, line: Line, name: Str) -> List<Line> {
   }
 
   contents = io.read_text(path) catch e { fail line.place.mistake("can't include {e.unquoted()}") }
+  @paths.push(path)
   @in_progress.push(name)
   var lines = @expand(source.nested_lines(path.display().trim_prefix("./"), contents))
   _ = @in_progress.pop()
@@ -41,7 +42,9 @@ fn Loader.expand(edit self, take lines: List<Line>) -> List<Line> {
   expanded
 }
 
-pub fn read_template(path: Path, folder: Path) -> List<Line> {
-  var loader = Loader { folder }
-  loader.expand(source.nested_lines(path.display(), io.read_text(path)))
+// Returns the template's lines, and the path of each file that was read.
+pub fn read_template(path: Path, folder: Path) -> (List<Line>, List<Path>) {
+  var loader = Loader { folder, paths: [path] }
+  lines = loader.expand(source.nested_lines(path.display(), io.read_text(path)))
+  (lines, loader.paths)
 }

@@ -1,5 +1,5 @@
 // These tests run the real main on a simulated machine.
-import server/scenarios { CommandResult, run_command, write_file }
+import server/scenarios { CommandResult, read_file, run_command, set_disk_fault, write_file }
 
 fn with_tool(scene: fn()) {
   scenarios.run(main, autostart: false, files: [("a", "")], scene)
@@ -89,5 +89,76 @@ test "an include can't leave the template's folder" with scenarios {
     expect run_command("forms/t a") == refusal(
       "forms/t:1: expected a file in the template's folder, such as pets.txt or parts/pets.txt"
     )
+  })
+}
+
+// Starts with the outputs of an earlier run in place.
+fn with_letter(scene: fn()) {
+  with_tool(() => {
+    write_file("t", "@question q (yes/no): Q?\nDear Ann\n@include part")
+    write_file("part", "@passage p if q: and Bo")
+    write_file("a", "q: no")
+    write_file("letter", "old letter")
+    write_file("note", "old note")
+    scene()
+  })
+}
+
+fn expect_old_outputs() {
+  expect read_file("letter") == "old letter" and read_file("note") == "old note"
+}
+
+test "the document and the note are saved apart" with scenarios {
+  with_letter(() => {
+    printed = run_command("t a")
+    expect printed.stdout == "Dear Ann\n" and printed.stderr.contains("Omitted: p")
+    expect run_command("t a --note note") == CommandResult { stdout: printed.stdout }
+    expect run_command("t a -o letter -n new") == CommandResult {}
+    expect read_file("letter") == printed.stdout
+    expect read_file("note") == printed.stderr and read_file("new") == printed.stderr
+  })
+}
+
+test "a stopped document leaves the files as they were" with scenarios {
+  with_letter(() => {
+    write_file("a", "q:")
+    expect run_command("t a -o letter -n note").exit_code == 1
+    expect_old_outputs()
+  })
+}
+
+test "an output can't replace an input" with scenarios {
+  (option, input) = (each("-o", "-n"), each("t", "./a", "part"))
+  with_letter(() => {
+    before = read_file(input.trim_prefix("./"))
+    expect run_command("t a {option} {input}")
+      == refusal("{input} is one of the inputs, so it can't be written")
+    expect read_file(input.trim_prefix("./")) == before
+  })
+}
+
+test "the note and the document can't be one file, even a new one" with scenarios {
+  name = each("letter", "new")
+  with_letter(() => {
+    expect run_command("t a -o {name} -n ./{name}") == refusal("--out and --note are the same file")
+    expect read_file("new") is none
+    expect_old_outputs()
+  })
+}
+
+test "if either output can't be made, neither is replaced" with scenarios {
+  outputs = each("-o missing/letter -n note", "-o letter -n missing/note", "-n missing/note")
+  with_letter(() => {
+    result = run_command("t a {outputs}")
+    expect result.exit_code == 3 and result.stdout == ""
+    expect_old_outputs()
+  })
+}
+
+test "a full disk is reported" with scenarios {
+  with_letter(() => {
+    set_disk_fault(:full)
+    expect run_command("t a -o letter -n note").exit_code == 3
+    expect_old_outputs()
   })
 }

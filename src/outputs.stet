@@ -1,0 +1,51 @@
+// Delivers the document and the note, to the files that were named or else to the terminal.
+import cli
+import io
+
+pub data Outputs { document: cli.File?, note: cli.File? }
+
+pub data Clash { message: Text }
+
+// Writing to a pipe or a device such as /dev/null replaces nothing.
+fn would_replace(output: Path, other: Path) -> Bool {
+  io.stat(output)?.kind == :file and io.is_same_file(output, other)
+}
+
+fn is_same_new_file(first: cli.File, second: cli.File) -> Bool {
+  not io.exists(first.path())
+    and first.path().name() == second.path().name()
+    and io.is_same_file("{first.setting().parent_folder()}", "{second.setting().parent_folder()}")
+}
+
+fn Outputs.check_apart(self) {
+  (some(document), some(note)) = (@document, @note) else return
+  if would_replace(document.path(), note.path()) or is_same_new_file(document, note) {
+    fail Clash { message: "--out and --note are the same file" }
+  }
+}
+
+fn check_not_an_input(output: cli.File?, inputs: [Path]) {
+  file = output else return
+  if inputs.any(input => would_replace(file.path(), input)) {
+    fail Clash { message: "{file.text()} is one of the inputs, so it can't be written" }
+  }
+}
+
+pub fn Outputs.deliver(self, document: Str, note: Str, inputs: [Path]) {
+  check_not_an_input(@document, inputs)
+  check_not_an_input(@note, inputs)
+  @check_apart()
+
+  // The note is saved once the document's file has been opened, and before that's replaced. So a
+  // mistyped path changes neither, and a document never appears without its note.
+  io.save_or_print(@document?.path(), add => {
+    if @note is some(file) {
+      io.save_or_print(file.path(), add_to_note => add_to_note(note))
+      @check_apart()  // A link to a new file only shows where it leads once that exists.
+    }
+
+    add(document)
+  })
+
+  if @note is none { io.print_error(note.trim_end()) }
+}

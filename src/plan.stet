@@ -2,7 +2,7 @@
 import ./answers { Answers }
 import ./condition { bears_out }
 import ./numbering { Number, is_numbered_right }
-import ./selection { Fate, applies, is_decided }
+import ./selection { Fate, applies, is_accounted_for, is_decided }
 import ./source { Place }
 import ./template { ClauseId, Piece, Template }
 
@@ -135,6 +135,23 @@ pub fn make(parsed: Template, given: Answers) -> Plan {
       } else {
         result.numbers[id] is none
       }
+    }
+  }
+
+  // No number is used twice.
+  claim if succeeds {
+    every later in 0..parsed.clauses.size {
+      every earlier in 0..later {
+        result.numbers[later] is none or result.numbers[earlier] != result.numbers[later]
+      }
+    }
+  }
+
+  // Each clause is kept, or has a cause for the note to give.
+  claim if succeeds {
+    every id in 0..parsed.clauses.size {
+      is_decided(result.fates[id])
+        and is_accounted_for(parsed.clauses[id], result.fates[id], result.fates[..id], given.given)
     }
   }
 

@@ -162,3 +162,18 @@ test "a full disk is reported" with scenarios {
     expect_old_outputs()
   })
 }
+
+const sample_template: [u8] = embed "../examples/tenancy.txt"
+const sample_part: [u8] = embed "../examples/parts/pets.txt"
+const sample_answers: [u8] = embed "../examples/amara.txt"
+const sample_document: [u8] = embed "../test/amara.document"
+
+// The sample has every part of the format, so it's also what a thorough run damages.
+test "the sample tenancy agreement" with scenarios {
+  with_tool(() => {
+    write_file("t", sample_template)
+    write_file("parts/pets.txt", sample_part)
+    write_file("a", sample_answers)
+    expect document_from(run_command("t a")).bytes == sample_document
+  })
+}

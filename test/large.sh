@@ -1,0 +1,27 @@
+#!/bin/sh
+# Runs the built program on templates that are far longer and deeper than a real one.
+set -eu
+printf 'a: yes\nb: no\n' > answers
+questions() { printf '@question a (yes/no): A?\n@question b (yes/no): B?\n'; }
+
+# 200,000 clauses, of which every other one is omitted, and all refer to the last.
+{
+  questions
+  awk 'BEGIN { for (i = 1; i <= 200000; i++) printf "@clause c%d if %s\n See {#c200000}\n", i, i % 2 ? "b" : "a" }'
+} > long
+"$PROGRAM" long answers --out document --note note
+[ "$(tail -n 1 document)" = '100000. See 100000' ]
+[ "$(grep -c 'See 100000$' document)" = 100000 ]
+[ "$(grep -c '^Omitted: ' note)" = 100000 ]
+
+# 1,000 lists, each inside an item of the one before, and each left with one item.
+{
+  questions
+  awk 'BEGIN { for (i = 1; i <= 1000; i++) {
+    printf "%s@numbered and\n%s @item gone%d if b: y\n%s @item kept%d: x\n", indent, indent, i, indent, i
+    indent = indent "  "
+  } }'
+} > deep
+"$PROGRAM" deep answers --out document --note note
+[ "$(grep -c ' x$' document)" = 999 ]
+tail -n 1 document | grep -q '(i) *x\.$'

@@ -16,3 +16,20 @@ SPEC.md is a short brief, so these were decided here. Each takes the choice that
 5. A clause is in the document exactly when it applies to this client, and the note explains each one that isn't.
 6. Clauses are numbered by depth, with no gap and no number used twice.
 7. A stopped document writes nothing, and no output replaces an input or the other output.
+
+## Other rules that a user would notice
+- Names, labels and choices are made of a-z, 0-9, `_` and `-`, and ignore case. A label is used once across a template and its included files.
+- A question may be declared again, as in a shared file, if its wording and choices are the same.
+- A mistake in a template is refused for every client, even if it's in a clause that this client's document omits. Only the first mistake is reported.
+- The questions inside a clause are only asked once its own condition is settled, so answering one round can bring up another.
+- A question can be needed even though both answers would agree, as in `a or not a`.
+- An answer that isn't one of the question's choices, such as `n`, is refused. So is a second answer to a question.
+- An answer is printed as it's written, apart from spacing, and a choice is printed in lower case.
+- Numbered items count along with the clauses beside them, so a second list in a clause carries on from the first, and every number is unique. After (z) comes (aa), then (ab).
+- A heading can't have a blank or a reference in it.
+- A line that begins with closing punctuation joins the line before with no space. A full stop isn't doubled after one such as that of "Ltd.".
+- Blank lines inside an item are ignored, and runs of spaces become one.
+- Tabs and special spaces are refused in indentation, and control characters are refused anywhere but in a comment.
+- An included file can't be reached by `..`, or by a link that leaves the template's folder.
+- The note is saved just before the document. If the disk fails between the two, the exit code is 3, and the new note is beside the old document.
+- There are no limits on size or depth but the machine's. Nesting that's hundreds of thousands deep ends the program with a stack error, and nothing is written.

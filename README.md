@@ -1,3 +1,84 @@
 # Conditional Clause Assembler
 
-Assembles a legal document from a template of optional clauses and a client's answers.
+Assembles a legal document from a template of optional clauses and a client's answers. It picks the clauses that apply, numbers them, fills in the cross-references and punctuates the lists that are left. It also writes a caseworker's note that explains each omission.
+
+    stet build -o tmp/assemble
+    tmp/assemble examples/tenancy.txt examples/amara.txt
+    tmp/assemble examples/tenancy.txt examples/amara.txt --out tmp/lease.txt --note tmp/note.txt
+
+Without `--out` the document is printed, and without `--note` the note goes to standard error. Lines wrap at 72 columns. `--width N` changes that, and `--width 0` turns it off, for pasting into a word processor.
+
+| Exit code | Meaning |
+|-|-|
+| 0 | The document and the note were written. |
+| 1 | The document is stopped for this client, and nothing was written. The message lists each question that needs an answer, each reference to an omitted clause, and each list or clause that has nothing left in it. |
+| 2 | The command line or a file has a mistake, or a file can't be read. |
+| 3 | An output couldn't be written. |
+
+## Writing a template
+A template is UTF-8 text. Indent with spaces to put one thing inside another, and leave a blank line between paragraphs.
+
+    @question name: What is the client's name?
+    @question employed (yes/no): Is the client in work?
+    @question home (rented/owned): Is their home rented or owned?
+
+    Dear {name},
+
+    @clause arrears if home is rented: Rent arrears
+      @why Only a tenant can owe rent.
+      We will write to your landlord.
+
+    @clause papers
+      Please bring
+      @list and
+        @item letter: this letter
+        @item payslips if employed: your payslips
+        @item lease if home is rented: your tenancy agreement
+      to your appointment.
+
+    Call us if you can't find the papers in paragraph {#papers}.
+
+The answers go in a file of their own:
+
+    name: Ms Reid
+    employed: yes
+    home: owned
+
+Together they make this:
+
+    Dear Ms Reid,
+
+    1.    Please bring this letter and your payslips to your appointment.
+
+    Call us if you can't find the papers in paragraph 1.
+
+| Write | For |
+|-|-|
+| `@question NAME: Wording` | A question that's answered in words. Declare it above its first use. |
+| `@question NAME (yes/no): Wording` | A question with two or more choices, which conditions can use. |
+| `@clause LABEL if CONDITION: Heading` | A numbered clause, with its words under it. By depth, the numbers are 1, 1.1, (a), (i), (A), (I), and then (a) again. |
+| `@passage LABEL if CONDITION: words` | Anything optional that takes no number, from a few words of a sentence to a group of clauses. |
+| `@list and`, `@list or` | A list inside a sentence: "a, b and c". If it ends the sentence, put the full stop on the next line. |
+| `@numbered and`, `@numbered or` | A list with a number for each item: "a;", "b; and", "c." If words follow with no blank line, they carry the sentence on, and the last item ends with a comma. |
+| `@item LABEL if CONDITION: words` | An item of either list, which may hold more words and lists. Leave off its closing punctuation, "and" and "or". |
+| `@why Reason` | Under anything with an `if`, what the note should say when it's omitted. |
+| `@include parts/pets.txt` | That file's lines, as if they were written here. It's named from the main template's folder, and has to be inside it. |
+| `{NAME}` | The answer to a question. |
+| `{#LABEL}` | The full number of a clause or a numbered item, such as 3.2(a). |
+| `\| words` | Words that begin a new line, as in an address. |
+| `// words` | A line that's a comment. |
+| `\{`, `\}`, `\@`, `\/`, `\.`, `\\`, or `\` and a bar | That character itself. End an item with `etc\.` to keep its full stop. |
+
+The `if CONDITION` and the colon with what follows it are optional in a clause, a passage or an item. A condition is a yes/no question's name, `NAME is CHOICE` or `NAME is not CHOICE`, or these joined by `not`, `and`, `or` and brackets. Mixing `and` with `or` needs brackets.
+
+In the answers, a question is unanswered if it's left out, blank or `?`. A line that begins with `|` continues the answer above on a new line. examples/ has a longer template, with an included file.
+
+## What's proved, and what's only tested
+These are proved for every parsed template and set of answers:
+- **An unanswered question is never taken as no.** When a document goes ahead, the clauses selected are just those that apply, whatever the unanswered questions turn out to be. A blank answer or a `?` counts as unanswered, and a choice is only taken if it's spelled out.
+- **A reference to an omitted clause stops the document.** So does an unanswered blank, or a list with no item left. Nothing is saved or sent to standard output, apart from help, until those checks have passed.
+- **The selected clauses are numbered by depth,** in order, with no gap and no number twice. An omitted clause has no number.
+- **The separator chosen for a list's last or only item is empty,** and the conjunction is chosen only for the item before it.
+- **Each omission has a cause:** its own condition is no, or it goes with an omitted clause. The answers picked out as the reason are enough to settle that condition.
+
+The rest is only tested. That includes parsing, finding included files, keeping the outputs from replacing other files, and stopping only when there's a reason to. It also includes turning the results above into text: that a cross-reference prints its target's number, that a list prints its separators, and that the note mentions each omission. src/model.tests checks those three against a separate plain model, on generated templates with every combination of yes, no and unanswered. test/large.sh runs 200,000 clauses, and lists nested 1,000 deep.

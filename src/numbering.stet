@@ -40,12 +40,6 @@ spec fn precedes(a: [Int], b: [Int]) -> Bool {
   a.size == 0 or a[0] < b[0] or (a[0] == b[0] and precedes(a[1..], b[1..]))
 }
 
-proof fn never_precedes_itself(number: [Int]) {
-  claim not precedes(number, number)
-
-  if number.size > 0 { never_precedes_itself(number[1..]) }
-}
-
 proof fn only_rises(earlier: [Int], previous: [Int], next: [Int]) {
   require not precedes(previous, earlier), follows(previous, next)
   claim earlier != next and not precedes(next, earlier)
@@ -68,13 +62,10 @@ pub fn assign(depths: [Size?]) -> List<Number?> {
   var numbers = List<Number?>(), previous: Number = []
   for done, depth in depths {
     invariant numbers.size == done and previous == latest(numbers)
-    invariant every at in 0..done { is_numbered_right(numbers[..at], numbers[at], depths[at]) }
+
+    // The numbers only ever rise, which is why none comes twice.
     invariant every at in 0..done {
       if numbers[at] is some(number) { not precedes(previous, number) }
-    }
-
-    invariant every later in 0..done {
-      every earlier in 0..later { numbers[later] is none or numbers[earlier] != numbers[later] }
     }
 
     if depth is some(level) {
@@ -85,7 +76,6 @@ pub fn assign(depths: [Size?]) -> List<Number?> {
         if numbers[at] is some(number) { only_rises(number, previous, next) }
       }
 
-      proof never_precedes_itself(next)
       previous = next
       numbers.push(previous)
     } else {

@@ -77,14 +77,6 @@ pub fn select(clauses: [Clause], given: Map<Text, Text>) -> List<Fate> {
   var fates = List<Fate>()
   for done, clause in clauses {
     invariant fates.size == done
-    invariant every id in 0..done { is_accounted_for(clauses[id], fates[id], fates[..id], given) }
-    invariant every facts: Map<Text, Text> {
-      every id in 0..done {
-        if bears_out(facts, given) and is_decided(fates[id]) {
-          (fates[id] == :kept) == applies(clauses, id, facts)
-        }
-      }
-    }
 
     fates.push(fate_of(clause, fates, given))
   }

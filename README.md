@@ -75,10 +75,10 @@ In the answers, a question is unanswered if it's left out, blank or `?`. A line 
 
 ## What's proved, and what's only tested
 These are proved for every parsed template and set of answers:
-- **An unanswered question is never taken as no.** When a document goes ahead, the clauses selected are just those that apply, whatever the unanswered questions turn out to be. A blank answer or a `?` counts as unanswered, and a choice is only taken if it's spelled out.
+- **An unanswered question is never taken as no.** When a document goes ahead, the clauses selected are just those that apply, whatever the unanswered questions turn out to be. Once an answer is read from its line, a blank or a `?` counts as unanswered, and a choice is only taken if it's spelled out.
 - **A reference to an omitted clause stops the document.** So does an unanswered blank, or a list with no item left. Nothing is saved or sent to standard output, apart from help, until those checks have passed.
 - **The selected clauses are numbered by depth,** in order, with no gap and no number twice. An omitted clause has no number.
 - **The separator chosen for a list's last or only item is empty,** and the conjunction is chosen only for the item before it.
 - **Each omission has a cause:** its own condition is no, or it goes with an omitted clause. The answers picked out as the reason are enough to settle that condition.
 
-The rest is only tested. That includes parsing, finding included files, keeping the outputs from replacing other files, and stopping only when there's a reason to. It also includes turning the results above into text: that a cross-reference prints its target's number, that a list prints its separators, and that the note mentions each omission. src/model.tests checks those three against a separate plain model, on generated templates with every combination of yes, no and unanswered. test/large.sh runs 200,000 clauses, and lists nested 1,000 deep.
+The rest is only tested. That includes parsing, which works out each clause's parent and depth, finding included files, keeping the outputs from replacing other files, and stopping only when there's a reason to. It also includes turning the results above into text: that a cross-reference prints its target's number, that a list prints its separators, and that the note mentions each omission. src/model.tests checks those three against a separate plain model, on generated templates with every combination of yes, no and unanswered. test/large.sh runs 200,000 clauses, and lists nested 1,000 deep.

@@ -193,3 +193,18 @@ test "items and clauses in one parent share a count" {
   text = "@numbered and\n  @item x: one\n@clause y\n  Two.\n@numbered or\n  @item z: three"
   expect brief(text) == "1. one. / 2. Two. / 3. three."
 }
+
+test "words straight after an omitted passage carry a lead-in's sentence on" {
+  text = """
+    @question flat (yes/no): Is the home a flat?
+    @question street: What is the street address?
+    The home is at:
+
+    @passage upstairs if flat: The upstairs flat,
+    \{street}
+
+    Signed:
+    """
+  expect page(text, "flat: no\nstreet: 14 Mill Lane")
+    == "The home is at:\n\n14 Mill Lane\n\nSigned:\n"
+}

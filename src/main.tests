@@ -92,6 +92,87 @@ test "an include can't leave the template's folder" with scenarios {
   })
 }
 
+const losses = """
+  @question ill (yes/no): Has anyone been made ill?
+  @question goods (yes/no): Have belongings been damaged?
+  @clause losses: Losses
+    Our client has suffered the following losses:
+    @clause health if ill
+      Ill health.
+    @clause belongings if goods
+      Damage to belongings.
+  @clause reply
+    Please reply within 20 working days.
+  """
+
+fn stop_at_lead_in(place: Str) -> CommandResult {
+  reason = "{place}: nothing is left of what this line introduces for this client"
+  CommandResult {
+    exit_code: 1,
+    stderr: "assemble: the document is stopped, and nothing was written:\n  {reason}\n",
+  }
+}
+
+test "a lead-in with nothing left after it stops the document" with scenarios {
+  with_tool(() => {
+    write_file("t", losses)
+    write_file("a", "ill: no\ngoods: no")
+    expect run_command("t a") == stop_at_lead_in("t:4")
+
+    write_file("a", "ill: no\ngoods: yes")
+    expect document_from(run_command("t a")) == """
+      1.    Losses
+
+            Our client has suffered the following losses:
+
+            1.1   Damage to belongings.
+
+      2.    Please reply within 20 working days.
+
+      """
+  })
+}
+
+test "a lead-in introduces what an included file brings" with scenarios {
+  with_tool(() => {
+    write_file(
+      "t",
+      """
+        @question photos (yes/no): Are there photographs?
+        Dear Sir,
+
+        We enclose:
+
+        // These are shared with other letters.
+        @include parts/enclosed.txt
+
+        Yours faithfully
+        """,
+    )
+    write_file(
+      "parts/enclosed.txt",
+      """
+        @passage pictures if photos: Photographs of the home.
+
+        @question report (yes/no): Is there a surveyor's report?
+        @passage papers
+          @passage survey if report: The surveyor's report.
+        """,
+    )
+    write_file("a", "photos: no\nreport: no")
+    expect run_command("t a") == stop_at_lead_in("t:4")
+  })
+}
+
+test "a lead-in in an included file is reported there" with scenarios {
+  with_tool(() => {
+    write_file("t", "@question q (yes/no): Q?\n@include part\n@passage p if q: photographs")
+    write_file("part", "We enclose:")
+    write_file("a", "q: no")
+    expect run_command("t a") == stop_at_lead_in("part:1")
+  })
+}
+
 // Starts with the outputs of an earlier run in place.
 fn with_letter(scene: fn()) {
   with_tool(() => {

@@ -1,12 +1,7 @@
 # Notes
 
 ## Open questions
-SPEC.md is a short brief, so these were decided here. Each takes the choice that can't send a wrong document.
-
-- **What if nothing is left of a list or a clause?** The document stops. "The tenant must:" can't stand alone, and dropping it could lose words that matter.
-- **Does every question need an answer?** No, only those that could change this client's document. `a and b` is left out when `a` is no, whatever `b` would be.
-- **What about an answer that the template doesn't ask for?** It's allowed, so that one client's file serves several templates. The note lists it, in case it's a misspelling.
-- **Is there a comma before "and"?** No: "a, b and c".
+- **Can a lead-in's sentence carry on outside its own passage?** Not for now. Only words or a list in the same clause, passage or document as the lead-in count for the exception, so otherwise the document stops. That's the choice that can't send a wrong document.
 
 ## Rules that must always hold
 1. Every cross-reference shows the final number of its target.
@@ -16,8 +11,12 @@ SPEC.md is a short brief, so these were decided here. Each takes the choice that
 5. A clause is in the document exactly when it applies to this client, and the note explains each one that isn't.
 6. Clauses are numbered by depth, with no gap and no number used twice.
 7. A stopped document writes nothing, and no output replaces an input or the other output.
+8. A lead-in never goes out when all that it introduces has been omitted. README.md says what a lead-in introduces, and gives the one exception.
 
 ## Other rules that a user would notice
+- A list or a clause with nothing left in it stops the document, and isn't dropped.
+- Only the questions that could change this client's document need answers. `a and b` is left out when `a` is no, whatever `b` would be.
+- An answer that the template doesn't ask for is allowed, so that one client's file serves several templates. The note lists it, in case it's a misspelling.
 - Names, labels and choices are made of a-z, 0-9, `_` and `-`, and ignore case. A label is used once across a template and its included files.
 - A question may be declared again, as in a shared file, if its wording and choices are the same.
 - A mistake in a template is refused for every client, even if it's in a clause that this client's document omits. Only the first mistake is reported.
@@ -26,7 +25,8 @@ SPEC.md is a short brief, so these were decided here. Each takes the choice that
 - An answer that isn't one of the question's choices, such as `n`, is refused. So is a second answer to a question.
 - An answer is printed as it's written, apart from spacing, and a choice is printed in lower case.
 - Numbered items count along with the clauses beside them, so a second list in a clause carries on from the first, and every number is unique. After (z) comes (aa), then (ab).
-- A heading can't have a blank or a reference in it.
+- A heading can't have a blank or a reference in it, and is never a lead-in. The words on a `@passage` line can be one.
+- A `|` on its own is neither words nor a blank line, so it doesn't end what a lead-in introduces.
 - A line that begins with closing punctuation joins the line before with no space. A full stop isn't doubled after one such as that of "Ltd.".
 - Blank lines inside an item are ignored, and runs of spaces become one.
 - Tabs and special spaces are refused in indentation, and control characters are refused anywhere but in a comment.

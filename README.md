@@ -11,7 +11,7 @@ Without `--out` the document is printed, and without `--note` the note goes to s
 | Exit code | Meaning |
 |-|-|
 | 0 | The document and the note were written. |
-| 1 | The document is stopped for this client, and nothing was written. The message lists each question that needs an answer, each reference to an omitted clause, and each list or clause that has nothing left in it. |
+| 1 | The document is stopped for this client, and nothing was written. The message lists each question that needs an answer, each reference to an omitted clause, each list or clause that has nothing left in it, and each lead-in that has nothing left after it. |
 | 2 | The command line or a file has a mistake, or a file can't be read. |
 | 3 | An output couldn't be written. |
 
@@ -73,10 +73,25 @@ The `if CONDITION` and the colon with what follows it are optional in a clause, 
 
 In the answers, a question is unanswered if it's left out, blank or `?`. A line that begins with `|` continues the answer above on a new line. examples/ has a longer template, with an included file.
 
+### Lead-ins
+A line such as "We enclose:" can't go out with nothing after it. There's one rule:
+- A lead-in is a line of words that ends with a colon in the template. It introduces the clauses and passages that come straight after it, within the same clause, passage or document, up to the next words or list. Blank lines, comments, `@question` and `@why` don't end that run, and included lines count as if written there.
+- If a lead-in is in the document, introduces at least one, and nothing is left of any of them, the document stops. The message gives the lead-in's file and line.
+- A kept passage with nothing left in it counts as nothing. A clause or passage that's undecided only asks its question.
+- There's one exception. Where the last of the run is a passage, and words or a list follow it with no blank line, the sentence carries on, and nothing stops.
+
+**Its limit** is that it goes by the colon and the layout, and not by what the words mean. So these go out unchecked:
+- words that introduce something without a colon, such as "We enclose the following.", or whose colon comes from an answer
+- a lead-in that ends its own clause or passage, when what it introduces is outside that
+- a lead-in whose run ends with an unrelated clause that's kept, or whose last passage has unrelated words straight after it.
+
+To be safe, put a lead-in and just what it introduces in a clause or passage of their own.
+
 ## What's proved, and what's only tested
 These are proved for every parsed template and set of answers:
 - **An unanswered question is never taken as no.** When a document goes ahead, the clauses selected are just those that apply, whatever the unanswered questions turn out to be. Once an answer is read from its line, a blank or a `?` counts as unanswered, and a choice is only taken if it's spelled out.
 - **A reference to an omitted clause stops the document.** So does an unanswered blank, or a list with no item left. Nothing is saved or sent to standard output, apart from help, until those checks have passed.
+- **A lead-in never goes out when all that it introduces has been omitted,** unless its sentence carries on. Finding the lead-ins, what each introduces and whether its sentence carries on is only tested, and so is counting an emptied passage as nothing. src/lead_ins.tests checks those on generated templates.
 - **The selected clauses are numbered by depth,** in order, with no gap and no number twice. An omitted clause has no number.
 - **The separator chosen for a list's last or only item is empty,** and the conjunction is chosen only for the item before it.
 - **Each omission has a cause:** its own condition is no, or it goes with an omitted clause. The answers picked out as the reason are enough to settle that condition.

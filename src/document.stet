@@ -68,6 +68,7 @@ fn Writer.add_body(edit self, planned: Plan, id: ClauseId, depth: Size) {
       :space => if @has_open_words() and not @last_text().ends_with("(") { @append(" ") }
       :line_break => if @has_open_words() { @append("\n") }
       :paragraph_break => @end_paragraph()
+      :lead_in(_) => {}
       :list(series) => @add_list(planned, series, depth)
       :passage(child) => if planned.is_kept(child) { @add_body(planned, child, depth) }
       :clause(child) => {

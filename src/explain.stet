@@ -31,6 +31,8 @@ pub fn obstacles(stopped: Stopped, parsed: Template, given: Answers) -> List<Tex
         )
       }
       :emptied_list(place) => lines.push("{place}: no item of this list is left for this client")
+      :stranded_lead_in(place) =>
+        lines.push("{place}: nothing is left of what this line introduces for this client")
       :emptied_clause(id) => {
         clause = parsed.clauses[id]
         lines.push("{clause.place}: nothing is left of {clause.label} for this client")

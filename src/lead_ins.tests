@@ -124,10 +124,13 @@ fn compare(rows: [Row]) {
   expect (author.text, reported.sorted()) == (author.text, author.stopping.sorted())
 }
 
+const lead_in = Row { above: :no_gap, content: :words(:colon) }
+const omitted = Row { above: :no_gap, content: :phrase(:omitted) }
+
+type Rows = List<Row> where it.size <= 8
+
 // The lead-in and the omitted passage make it likely that the drawn rows decide something.
-test "a lead-in stops the document just when nothing that it introduces is left" (rows: List<Row>) {
-  lead_in = Row { above: :no_gap, content: :words(:colon) }
-  omitted = Row { above: :no_gap, content: :phrase(:omitted) }
+test "a lead-in stops the document just when nothing that it introduces is left" (rows: Rows) {
   for at in 0..=rows.size {
     compare(rows[..at] + [lead_in] + rows[at..])
     compare(rows[..at] + [omitted] + rows[at..])
@@ -136,6 +139,24 @@ test "a lead-in stops the document just when nothing that it introduces is left"
       compare(both)
       compare([lead_in, Row { above, content: :passage(:kept, both[at + 1..]) }])
       compare([Row { above, content: :clause(:kept, both) }])
+    }
+  }
+}
+
+test "so it does before any two short rows" {
+  var contents: List<Content> = [:words(:colon), :words(:colon_in_answer), :list, :question, :bar]
+  for fate in Fate.all {
+    for inner in [lead_in, omitted] {
+      contents.extend([Content.passage(fate, [inner]), :clause(fate, [inner])])
+    }
+  }
+
+  rows =
+    contents.flat_map(content => [Row { above: :no_gap, content }, Row { above: :blank, content }])
+  for first in rows {
+    for second in rows {
+      compare([lead_in, first, second])
+      compare([lead_in, omitted, first, second])
     }
   }
 }

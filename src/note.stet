@@ -17,6 +17,7 @@ fn opening(clause: Clause) -> Text {
       :blank(question, _) => text.add("\{{question}}")
       :reference(label, _) => text.add("\{#{label}}")
       :space | :line_break | :paragraph_break => text.add(" ")
+      :lead_in(_) => {}
       :clause(_) | :passage(_) | :list(_) => break
     }
   }

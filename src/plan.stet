@@ -11,6 +11,7 @@ pub type Obstacle =
   | omitted_target(target: ClauseId, cause: ClauseId, place: Place)
   | emptied_list(Place)
   | emptied_clause(ClauseId)
+  | stranded_lead_in(Place)
 
 pub data Stopped { obstacles: List<Obstacle> }
 
@@ -27,13 +28,23 @@ pub fn Plan.is_kept(self, id: ClauseId) -> Bool { @fates[id] is :kept }
 
 fn Plan.is_omitted(self, id: ClauseId) -> Bool { @fates[id] is :omitted | :omitted_with(_) }
 
-// Whether anything is left of a clause but its heading. What's undecided may yet be kept.
+// What's undecided may yet be kept. A kept passage is only as much as is left in it.
+fn Plan.is_left(self, id: ClauseId) -> Bool {
+  claim if result { not @is_omitted(id) }
+
+  if @is_kept(id) and @template.clauses[id].kind is :passage {
+    @has_contents(id)
+  } else {
+    not @is_omitted(id)
+  }
+}
+
+// Whether anything is left of a clause but its heading.
 fn Plan.has_contents(self, id: ClauseId) -> Bool {
   @template.clauses[id].body.any(piece => match piece {
-    :space | :line_break | :paragraph_break => false
+    :space | :line_break | :paragraph_break | :lead_in(_) => false
     :words(_) | :blank(_, _) | :reference(_, _) | :list(_) => true
-    :clause(child) => not @is_omitted(child)
-    :passage(child) => not @is_omitted(child) and @has_contents(child)
+    :clause(child) | :passage(child) => @is_left(child)
   })
 }
 
@@ -44,6 +55,16 @@ spec fn Plan.can_print(self, piece: Piece) -> Bool {
       @template.labels.get(label) is some(target) and @fates.get(target) == :kept
     :list(series) => any item in series.items { @fates.get(item) == :kept }
     else => true
+  }
+}
+
+// Each lead-in that depends on clauses or passages keeps at least one of them.
+spec fn Plan.follows_up_lead_ins(self, body: [Piece]) -> Bool {
+  every at in 0..body.size {
+    if body[at] is :lead_in(_) {
+      run = template.introduced(body[at + 1..])
+      run.size == 0 or any id in run { @fates.get(id) == :kept }
+    }
   }
 }
 
@@ -75,13 +96,30 @@ fn Plan.obstacle_at(self, piece: Piece) -> Obstacle? {
       none
     }
     :words(_) | :space | :line_break | :paragraph_break | :clause(_) | :passage(_) => none
+    :lead_in(_) => none  // `stranded_lead_ins` judges it, by the pieces that follow.
   }
+}
+
+fn Plan.stranded_lead_ins(self, body: [Piece]) -> List<Obstacle> {
+  claim if @is_all_decided() and result.size == 0 { @follows_up_lead_ins(body) }
+
+  var obstacles = List<Obstacle>()
+  for at, piece in body {
+    :lead_in(place) = piece else continue
+    run = template.introduced(body[at + 1..])
+    if not run.is_empty() and not run.any(id => @is_left(id)) {
+      obstacles.push(:stranded_lead_in(place))
+    }
+  }
+
+  obstacles
 }
 
 fn Plan.obstacles_in(self, id: ClauseId) -> List<Obstacle> {
   claim if @fates[id] == :undecided { result.size > 0 }
   claim if @is_all_decided() and @is_kept(id) and result.size == 0 {
-    every piece in @template.clauses[id].body { @can_print(piece) }
+    @follows_up_lead_ins(@template.clauses[id].body)
+      and every piece in @template.clauses[id].body { @can_print(piece) }
   }
 
   clause = @template.clauses[id]
@@ -93,7 +131,7 @@ fn Plan.obstacles_in(self, id: ClauseId) -> List<Obstacle> {
     }
     :kept => {
       if clause.kind is not :passage and not @has_contents(id) { return [:emptied_clause(id)] }
-      clause.body.filter_map(piece => @obstacle_at(piece))
+      clause.body.filter_map(piece => @obstacle_at(piece)) + @stranded_lead_ins(clause.body)
     }
   }
 }
@@ -124,6 +162,13 @@ pub fn make(parsed: Template, given: Answers) -> Plan {
       if result.fates[id] == :kept {
         every piece in parsed.clauses[id].body { result.can_print(piece) }
       }
+    }
+  }
+
+  // No lead-in goes out when all that it introduces has been omitted.
+  claim if succeeds {
+    every id in 0..parsed.clauses.size {
+      if result.fates[id] == :kept { result.follows_up_lead_ins(parsed.clauses[id].body) }
     }
   }
 
@@ -173,7 +218,8 @@ pub fn make(parsed: Template, given: Answers) -> Plan {
     invariant if obstacles.size == 0 and plan.is_all_decided() {
       every done in 0..id {
         if fates[done] == :kept {
-          every piece in parsed.clauses[done].body { plan.can_print(piece) }
+          plan.follows_up_lead_ins(parsed.clauses[done].body)
+            and every piece in parsed.clauses[done].body { plan.can_print(piece) }
         }
       }
     }

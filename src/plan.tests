@@ -60,3 +60,24 @@ test "a list with no item left stops the document" {
   expect stops(text, "a: no") == "t:3: no item of this list is left for this client"
   expect stops(text) == "t:4: a is unanswered: A? (yes/no)"
 }
+
+const stranded = "nothing is left of what this line introduces for this client"
+
+test "a lead-in is reported along with any other reasons, but waits for an undecided clause" {
+  text = "@question a (yes/no): A?\n@question who: Who?\n\{who} lost:\n@clause c if a\n  x"
+  expect stops(text, "a: no") == "t:3: who is unanswered: Who?\nt:3: {stranded}"
+  expect stops(text, "who: Ann") == "t:4: a is unanswered: A? (yes/no)"
+}
+
+test "the words on a passage's own line can be a lead-in" {
+  text = "@question a (yes/no): A?\n@passage p: We enclose:\n  @passage q if a: photographs"
+  expect stops(text, "a: no") == "t:2: {stranded}"
+  expect stops(text + "\n  and a report", "a: no") == "it goes ahead"
+  expect stops(text + "\nand a report", "a: no") == "t:2: {stranded}"
+}
+
+test "a lead-in doesn't reach out of its passage, or past other words" {
+  lead_in = each("@passage p: We enclose:", "We enclose:\n(copies only)", "We enclose these.")
+  text = "@question a (yes/no): A?\n{lead_in}\n@clause c if a\n  x"
+  expect stops(text, "a: no") == "it goes ahead"
+}

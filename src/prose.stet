@@ -70,5 +70,6 @@ pub fn parse_line(text: Str, place: Place) -> List<Piece> {
     pieces.append(parse_words(text, place))
   }
 
+  if text.ends_with(":") { pieces.push(:lead_in(place)) }
   pieces
 }

@@ -173,6 +173,18 @@ test "a lead-in in an included file is reported there" with scenarios {
   })
 }
 
+test "a blank line counts above an include that has only comments" with scenarios {
+  with_tool(() => {
+    write_file(
+      "t",
+      "@question q (yes/no): Q?\nWe enclose:\n@passage p if q: photographs\n\n@include part\nYours",
+    )
+    write_file("part", "// Nothing yet.")
+    write_file("a", "q: no")
+    expect run_command("t a") == stop_at_lead_in("t:2")
+  })
+}
+
 // Starts with the outputs of an earlier run in place.
 fn with_letter(scene: fn()) {
   with_tool(() => {

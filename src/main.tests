@@ -185,6 +185,43 @@ test "a blank line counts above an include that has only comments" with scenario
   })
 }
 
+// Blank lines at the top and the bottom of an included file don't count, so these have none.
+table Part | text: Str {
+  empty    | ""
+  comment  | "// Nothing yet."
+  words    | "more"
+  nested   | "more\n\n@include comment"
+}
+
+data Inclusion { follows_blank: Bool, part: Part, is_in_passage: Bool }
+type Inclusions = List<Inclusion> where it.size <= 4
+
+test "including a file gives the same document as pasting it in" (inclusions: Inclusions)
+    with scenarios {
+  var including = "Dear\n", pasted = "Dear\n"
+  for index, inclusion in inclusions {
+    (opening, indent) = if inclusion.is_in_passage {
+      ("@passage p{index}\n Ann\n", " ")
+    } else {
+      ("", "")
+    }
+
+    above = opening + if inclusion.follows_blank { "\n" } else { "" }
+    including.add("{above}{indent}@include {inclusion.part.name}\n")
+    pasted.add(above)
+    for line in inclusion.part.text.lines() {
+      if not line.starts_with("@include") { pasted.add("{indent}{line}\n") }
+    }
+  }
+
+  with_tool(() => {
+    for part in Part.all { write_file(part.name, part.text) }
+    write_file("including", including + "Yours")
+    write_file("pasted", pasted + "Yours")
+    expect document_from(run_command("including a")) == document_from(run_command("pasted a"))
+  })
+}
+
 // Starts with the outputs of an earlier run in place.
 fn with_letter(scene: fn()) {
   with_tool(() => {

@@ -2,6 +2,7 @@
 
 ## Open questions
 - **Can a lead-in's sentence carry on outside its own passage?** Not for now. Only words or a list in the same clause, passage or document as the lead-in count for the exception, so otherwise the document stops. That's the choice that can't send a wrong document.
+- **Does a blank line at the top or the bottom of an included file count?** Not for now. It doesn't part paragraphs, so it doesn't keep a lead-in's sentence from carrying on either. One above or below the `@include` does both.
 
 ## Rules that must always hold
 1. Every cross-reference shows the final number of its target.

@@ -4,7 +4,13 @@ import ./parse
 import ./source { Line }
 
 // `folder` is the template's. Included files are named from there, whichever file includes them.
-type Loader { folder: Path, paths: List<Path>, in_progress: List<Text> = [] }
+type Loader {
+  folder: Path,
+  paths: List<Path>,
+  in_progress: List<Text> = [],
+  // A blank line above an @include goes to the next line, which may be past the end of its file.
+  has_waiting_blank: Bool = false,
+}
 
 fn Loader.included_lines(edit self, line: Line, name: Str) -> List<Line> {
   parse.refuse_children(line)
@@ -19,11 +25,12 @@ fn Loader.included_lines(edit self, line: Line, name: Str) -> List<Line> {
   contents = io.read_text(path) catch e { fail line.place.mistake("can't include {e.unquoted()}") }
   @paths.push(path)
   @in_progress.push(name)
-  var lines = @expand(source.nested_lines(path.display().trim_prefix("./"), contents))
+  var lines = source.nested_lines(path.display().trim_prefix("./"), contents)
+  if edit lines.first() is some(first) { first.follows_blank = false }
+  @has_waiting_blank = line.follows_blank
+  expanded = @expand(lines)
   _ = @in_progress.pop()
-
-  if edit lines.first() is some(first) { first.follows_blank = line.follows_blank }
-  lines
+  expanded
 }
 
 // Replaces each @include with the lines of its file.
@@ -31,6 +38,7 @@ fn Loader.expand(edit self, take lines: List<Line>) -> List<Line> {
   var expanded = List<Line>()
   for original in take lines {
     var line = original
+    if replace(edit @has_waiting_blank, false) { line.follows_blank = true }
     if parse.directive_of(line) is some((:include, name)) {
       expanded.append(@included_lines(line, name))
     } else {

@@ -208,3 +208,63 @@ test "words straight after an omitted passage carry a lead-in's sentence on" {
   expect page(text, "flat: no\nstreet: 14 Mill Lane")
     == "The home is at:\n\n14 Mill Lane\n\nSigned:\n"
 }
+
+test "a numbered list adds no punctuation after a question mark" {
+  text = """
+    @question reported (yes/no): Was it reported before?
+    @clause info
+      Please answer these questions:
+      @numbered and
+        @item cause: what caused it?
+        @item inspect: when will you inspect?
+        @item record if reported: do you hold a record of the report?
+        @item insurer: who is your insurer?
+    """
+  expect page(text, "reported: no") == """
+    1.    Please answer these questions:
+
+          1.1   what caused it?
+
+          1.2   when will you inspect? and
+
+          1.3   who is your insurer?
+
+    """
+}
+
+test "nor does it after a nested list's last question, or an exclamation mark" {
+  text = """
+    @clause visit
+      If the agent calls:
+      @numbered and
+        @item calm: stay calm
+        @item ask: ask:
+          @numbered or
+            @item who: who sent you?
+            @item warrant: where is your warrant?
+        @item door: do not open the door!
+      and then ring us.
+    """
+  expect page(text) == """
+    1.    If the agent calls:
+
+          1.1   stay calm;
+
+          1.2   ask:
+
+                (a)   who sent you? or
+
+                (b)   where is your warrant? and
+
+          1.3   do not open the door!
+
+          and then ring us.
+
+    """
+}
+
+test "a list in a sentence keeps its commas after a question mark" {
+  text =
+    "@numbered or\n @item x: ask\n  @list and\n   @item a: who?\n   @item b: how?\n   @item c: why?"
+  expect brief(text) == "1. ask who?, how? and why?"
+}

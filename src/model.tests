@@ -6,14 +6,42 @@ import ./note
 
 type Name = p | q | r
 type Rule = always | when(Name) | unless(Name) | both(Name, Name) | neither(Name, Name)
-data Item { rule: Rule, inner: List<Item> }
+
+// What follows the label in a numbered item's words.
+table Tail    | written: Str | printed: Str | takes_marks: Bool {
+  plain       | ""           | ""           | true
+  question    | "?"          | "?"          | false
+  exclamation | "!"          | "!"          | false
+  quoted      | "?'"         | "?'"         | true
+  answer      | " \{query}"  | " why?"      | false
+}
+
+data Item { rule: Rule, tail: Tail, inner: List<Item> }
+
+// What the template has straight after a numbered list.
+table Sequel | written: Str {
+  nothing    | ""
+  words      | "then"
+  full_stop  | "."
+  semicolon  | "; then"
+}
+
+// What follows an item: a mark of the list's own, and then what's printed whatever the item is.
+data Ending { mark: Text = "", rest: Text = "" }
+
+table ending_before(sequel: Sequel) -> Ending {
+  :nothing   => Ending { mark: "." }
+  :words     => Ending { mark: ",", rest: " / then" }
+  :full_stop => Ending { rest: "." }
+  :semicolon => Ending { rest: "; / then" }
+}
 
 type Node =
   | see(u8)  // A reference, to one of the numbered clauses and items.
   | clause(Rule, List<Node>)
   | passage(Rule, List<Node>)
   | run_in(Rule, List<Rule>)
-  | numbered(Item, List<Item>)
+  | numbered(Item, List<Item>, Sequel)
 
 // Only this many of a node's children are used, so that a table can spell their numbers.
 const breadth = 3
@@ -36,7 +64,7 @@ fn Author.items(edit self, items: [Item], path: Str, indent: Str) {
   for index, item in items.first_items(breadth) {
     label = "{path}-{index}"
     @numbered.push(label)
-    @text.add("{indent} @item {label}{item.rule.written()}: {label}\n")
+    @text.add("{indent} @item {label}{item.rule.written()}: {label}{item.tail.written}\n")
     if not item.inner.is_empty() { @items(item.inner, label, "{indent}  ") }
   }
 }
@@ -59,7 +87,10 @@ fn Author.nodes(edit self, nodes: [Node], path: Str, indent: Str) {
           @text.add("{indent} @item {label}-{at}{rule.written()}: {label}-{at}\n")
         }
       }
-      :numbered(first, rest) => @items([first] + rest, label, indent)
+      :numbered(first, rest, sequel) => {
+        @items([first] + rest, label, indent)
+        @text.add("{indent}{sequel.written}\n")
+      }
     }
   }
 }
@@ -111,7 +142,7 @@ fn Model.number(edit self, label: Str, under: Str, depth: Int) -> Text {
   citation
 }
 
-fn Model.items(edit self, items: [Item], path: Str, under: Str, depth: Int, ending: Str) {
+fn Model.items(edit self, items: [Item], path: Str, under: Str, depth: Int, ending: Ending) {
   var kept = List<Int>()
   for index, item in items.first_items(breadth) {
     if @keeps(item.rule, "{path}-{index}") { kept.push(index) }
@@ -120,10 +151,12 @@ fn Model.items(edit self, items: [Item], path: Str, under: Str, depth: Int, endi
   if kept.is_empty() { @is_stopped = true }
   for index in kept {
     to_come = kept.count(other => other > index)
-    own_ending = [ending, "; or", ";"][to_come]
+    own_ending = [ending, Ending { mark: ";", rest: " or" }, Ending { mark: ";" }][to_come]
     citation = @number("{path}-{index}", under, depth)
+    @paragraphs[@paragraphs.size - 1].add(items[index].tail.printed)
     if items[index].inner.is_empty() {
-      @paragraphs[@paragraphs.size - 1].add(own_ending)
+      mark = if items[index].tail.takes_marks { own_ending.mark } else { "" }
+      @paragraphs[@paragraphs.size - 1].add(mark + own_ending.rest)
     } else {
       @items(items[index].inner, "{path}-{index}", citation, depth + 1, own_ending)
     }
@@ -155,7 +188,8 @@ fn Model.nodes(edit self, nodes: [Node], path: Str, under: Str, depth: Int) {
 
         @paragraphs.push(if kept.is_empty() { last } else { "{kept.join(", ")} and {last}" })
       }
-      :numbered(first, rest) => @items([first] + rest, label, under, depth, ".")
+      :numbered(first, rest, sequel) =>
+        @items([first] + rest, label, under, depth, ending_before(sequel))
     }
   }
 }
@@ -172,7 +206,8 @@ fn with_references(text: Str, spell: fn(Int) -> Text) -> Text {
 
 fn compare(nodes: [Node], answers: [Bool?]) {
   var author = Author {
-    text: Name.all.map(name => "@question {name.name} (yes/no): ?\n").join("") + "Title\n",
+    text: Name.all.map(name => "@question {name.name} (yes/no): ?\n").join("")
+      + "@question query: ?\nTitle\n",
   }
 
   author.nodes(nodes, "n", "")
@@ -183,7 +218,7 @@ fn compare(nodes: [Node], answers: [Bool?]) {
     "\{#{targets[n % targets.size]}}"
   })
 
-  var model = Model { answers }, replies = ""
+  var model = Model { answers }, replies = "query: why?\n"
   for at, answer in answers {
     if answer is some(is_yes) {
       replies.add("{Name.all[at].name}: {if is_yes { "yes" } else { "no" }}\n")

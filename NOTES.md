@@ -13,6 +13,7 @@
 6. Clauses are numbered by depth, with no gap and no number used twice.
 7. A stopped document writes nothing, and no output replaces an input or the other output.
 8. A lead-in never goes out when all that it introduces has been omitted. README.md says what a lead-in introduces, and gives the one exception.
+9. A numbered list never adds punctuation after a question mark or an exclamation mark, and still has its one conjunction before its last item.
 
 ## Other rules that a user would notice
 - A list or a clause with nothing left in it stops the document, and isn't dropped.
@@ -29,6 +30,7 @@
 - A heading can't have a blank or a reference in it, and is never a lead-in. The words on a `@passage` line can be one.
 - A `|` on its own is neither words nor a blank line, so it doesn't end what a lead-in introduces.
 - A line that begins with closing punctuation joins the line before with no space. A full stop isn't doubled after one such as that of "Ltd.".
+- It's a numbered item's last printed character that counts as `?` or `!`, even if it comes from an answer. So one that ends with `?"` or `?)` still gets its semicolon.
 - Blank lines inside an item are ignored, and runs of spaces become one.
 - Tabs and special spaces are refused in indentation, and control characters are refused anywhere but in a comment.
 - An included file can't be reached by `..`, or by a link that leaves the template's folder.

@@ -59,8 +59,8 @@ Together they make this:
 | `@clause LABEL if CONDITION: Heading` | A numbered clause, with its words under it. By depth, the numbers are 1, 1.1, (a), (i), (A), (I), and then (a) again. |
 | `@passage LABEL if CONDITION: words` | Anything optional that takes no number, from a few words of a sentence to a group of clauses. |
 | `@list and`, `@list or` | A list inside a sentence: "a, b and c". If it ends the sentence, put the full stop on the next line. |
-| `@numbered and`, `@numbered or` | A list with a number for each item: "a;", "b; and", "c." If words follow with no blank line, they carry the sentence on, and the last item ends with a comma. |
-| `@item LABEL if CONDITION: words` | An item of either list, which may hold more words and lists. Leave off its closing punctuation, "and" and "or". |
+| `@numbered and`, `@numbered or` | A list with a number for each item: "a;", "b; and", "c." If words follow with no blank line, they carry the sentence on, and the last item ends with a comma. After an item that ends with `?` or `!`, the list adds no punctuation: "a?", "b? and", "c?" Any that you write after the list is still printed. |
+| `@item LABEL if CONDITION: words` | An item of either list, which may hold more words and lists. Leave off "and", "or" and any closing punctuation but `?` or `!`. |
 | `@why Reason` | Under anything with an `if`, what the note should say when it's omitted. |
 | `@include parts/pets.txt` | That file's lines, as if they were written here. It's named from the main template's folder, and has to be inside it. |
 | `{NAME}` | The answer to a question. |
@@ -94,6 +94,7 @@ These are proved for every parsed template and set of answers:
 - **A lead-in never goes out when all that it introduces has been omitted,** unless its sentence carries on. Finding the lead-ins, what each introduces and whether its sentence carries on is only tested, and so is counting an emptied passage as nothing. src/lead_ins.tests checks those on generated templates.
 - **The selected clauses are numbered by depth,** in order, with no gap and no number twice. An omitted clause has no number.
 - **The separator chosen for a list's last or only item is empty,** and the conjunction is chosen only for the item before it.
+- **The ending chosen for a numbered item after `?` or `!` has no punctuation,** and keeps the conjunction if it's the item before the last.
 - **Each omission has a cause:** its own condition is no, or it goes with an omitted clause. The answers picked out as the reason are enough to settle that condition.
 
-The rest is only tested. That includes parsing, which works out each clause's parent and depth, finding included files, keeping the outputs from replacing other files, and stopping only when there's a reason to. It also includes turning the results above into text: that a cross-reference prints its target's number, that a list prints its separators, and that the note mentions each omission. src/model.tests checks those three against a separate plain model, on generated templates with every combination of yes, no and unanswered. test/large.sh runs 200,000 clauses, and lists nested 1,000 deep.
+The rest is only tested. That includes parsing, which works out each clause's parent and depth, finding included files, keeping the outputs from replacing other files, and stopping only when there's a reason to. It also includes turning the results above into text: that a cross-reference prints its target's number, that a list prints its separators and fits them to its items' last words, and that the note mentions each omission. src/model.tests checks those three against a separate plain model, on generated templates with every combination of yes, no and unanswered. test/large.sh runs 200,000 clauses, and lists nested 1,000 deep.

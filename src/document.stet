@@ -30,12 +30,17 @@ fn Writer.close_with(edit self, mark: Str) {
   @flow = :closed
 }
 
+// Closes a numbered item with punctuation that comes from its list, and not from the template.
+fn Writer.close_item(edit self, ending: Str) {
+  @close_with(punctuation.fit_ending(@last_text(), ending))
+}
+
 fn Writer.end_paragraph(edit self) {
   match @flow {
     // A number that has no words yet stays open, so that they go beside it.
     :open => if @has_open_words() { @flow = :closed }
     :closed => {}
-    :after_list => @close_with(".")
+    :after_list => @close_item(".")
   }
 }
 
@@ -51,7 +56,7 @@ fn Writer.add_words(edit self, words: Str, depth: Size) {
     :closed => @begin(Paragraph { depth, text: words })
     :after_list => {
       mark = prose.leading_punctuation(words)
-      @close_with(if mark.is_empty() { "," } else { mark })
+      if mark.is_empty() { @close_item(",") } else { @close_with(mark) }
       rest = words[mark.size..].trim_start()
       if not rest.is_empty() { @begin(Paragraph { depth, text: rest }) }
     }
@@ -98,7 +103,7 @@ fn Writer.add_list(edit self, planned: Plan, series: Series, depth: Size) {
       }
       :numbered => {
         @add_numbered(planned, item)
-        @close_with(separator)
+        @close_item(separator)
       }
     }
   }

@@ -43,6 +43,28 @@ pub fn separator(position: Size, count: Size, style: Style, conjunction: Conjunc
   }
 }
 
+// What a numbered list adds after an item's `words`, where it would usually add `ending`. A
+// question mark or an exclamation mark takes the place of the list's own mark.
+pub fn fit_ending(words: Str, ending: Str) -> Str {
+  from ending
+
+  is_punctuated = words.ends_with("?") or words.ends_with("!")
+  if is_punctuated and ending.get(0) is some(';' | ',' | '.') { ending[1..] } else { ending }
+}
+
+// After a question or an exclamation, all that's left of a separator is the one conjunction.
+pub proof fn only_the_conjunction_follows(
+  words: Str,
+  position: Size,
+  count: Size,
+  conjunction: Conjunction,
+) {
+  require words.ends_with("?") or words.ends_with("!"), position < count
+  claim fit_ending(words, separator(position, count, :numbered, conjunction))
+    == if position == count - 2 { " {conjunction.word}" } else { "" }
+  claim fit_ending(words, ".") == "" and fit_ending(words, ",") == ""
+}
+
 const marks = ascii_set(",;:.|")
 
 fn is_conjunction(word: Str) -> Bool {

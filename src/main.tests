@@ -222,6 +222,26 @@ test "including a file gives the same document as pasting it in" (inclusions: In
   })
 }
 
+test "a blank prints a choice as its first declaration spells it" with scenarios {
+  court = """
+    @question court (leeds/bradford): Which court is nearest?
+    @passage claim if court is leeds: We may issue a claim in the county court at \{court}.
+    """
+  letter = """
+    @question court (Leeds/Bradford): Which court is nearest?
+    @question benefit (PIP/ESA/none): Which benefit is paid?
+    @include parts/court.txt
+    @passage paid if benefit is not NONE: Our client receives \{benefit}.
+    """
+  with_tool(() => {
+    write_file("t", letter)
+    write_file("parts/court.txt", court)
+    write_file("a", "court: LEEDS\nbenefit: pip")
+    expect document_from(run_command("t a"))
+      == "We may issue a claim in the county court at Leeds. Our client receives\nPIP.\n"
+  })
+}
+
 // Starts with the outputs of an earlier run in place.
 fn with_letter(scene: fn()) {
   with_tool(() => {

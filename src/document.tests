@@ -1,4 +1,5 @@
 import ./helpers { brief, page }
+import ./note
 
 test "clauses are numbered and indented by depth" {
   text = """
@@ -267,4 +268,44 @@ test "a list in a sentence keeps its commas after a question mark" {
   text =
     "@numbered or\n @item x: ask\n  @list and\n   @item a: who?\n   @item b: how?\n   @item c: why?"
   expect brief(text) == "1. ask who?, how? and why?"
+}
+
+// Which of a word's letters are capitals.
+type Capitals = [Bool; 4]
+
+fn spelled(word: Str, capitals: Capitals) -> Text {
+  var text = ""
+  for at, is_capital in capitals {
+    letter = word[at..at + 1]
+    text.add(if is_capital { letter.upper_ascii() } else { letter })
+  }
+
+  text
+}
+
+fn town_letter(declared: Capitals, declared_again: Capitals, tested: Capitals) -> Text {
+  declarations = [declared, declared_again].map(
+    capitals => "@question town ({spelled("york", capitals)} / {spelled("hull", capitals)}): ?\n"
+  )
+  declarations.join("") + """
+    At \{town}
+    @passage minster if town is {spelled("york", tested)}: Minster
+    """
+}
+
+test "capitals change how the first declaration's choice is printed, and nothing else" (
+  declared: Capitals,
+  declared_again: Capitals,
+  tested: Capitals,
+  answered: Capitals,
+) {
+  text = town_letter(declared, declared_again, tested)
+  in_hull = "town: {spelled("hull", answered)}"
+  expect brief(text, in_hull) == "At {spelled("hull", declared)}"
+  expect brief(text, "town: {spelled("york", answered)}")
+    == "At {spelled("york", declared)} Minster"
+
+  expect helpers.stops(text) == "t:3: town is unanswered: ? (york/hull)"
+  expect layout.page(note.paragraphs(helpers.planned(text, in_hull), "a"), 0)
+    .ends_with("It applies only if town is york.\n      Asked \"?\", the answer was hull.\n")
 }

@@ -14,18 +14,19 @@
 7. A stopped document writes nothing, and no output replaces an input or the other output.
 8. A lead-in never goes out when all that it introduces has been omitted. README.md says what a lead-in introduces, and gives the one exception.
 9. A numbered list never adds punctuation after a question mark or an exclamation mark, and still has its one conjunction before its last item.
+10. A choice is printed as the template spells it.
 
 ## Other rules that a user would notice
 - A list or a clause with nothing left in it stops the document, and isn't dropped.
 - Only the questions that could change this client's document need answers. `a and b` is left out when `a` is no, whatever `b` would be.
 - An answer that the template doesn't ask for is allowed, so that one client's file serves several templates. The note lists it, in case it's a misspelling.
 - Names, labels and choices are made of a-z, 0-9, `_` and `-`, and ignore case. A label is used once across a template and its included files.
-- A question may be declared again, as in a shared file, if its wording and choices are the same.
+- A question may be declared again, as in a shared file, if its wording and choices are the same. The choices may have other capitals, and the first declaration's are printed.
 - A mistake in a template is refused for every client, even if it's in a clause that this client's document omits. Only the first mistake is reported.
 - The questions inside a clause are only asked once its own condition is settled, so answering one round can bring up another.
 - A question can be needed even though both answers would agree, as in `a or not a`.
 - An answer that isn't one of the question's choices, such as `n`, is refused. So is a second answer to a question.
-- An answer is printed as it's written, apart from spacing, and a choice is printed in lower case.
+- An answer is printed as it's written, apart from spacing. The note and the messages give a choice in lower case.
 - Numbered items count along with the clauses beside them, so a second list in a clause carries on from the first, and every number is unique. After (z) comes (aa), then (ab).
 - A heading can't have a blank or a reference in it, and is never a lead-in. The words on a `@passage` line can be one.
 - A `|` on its own is neither words nor a blank line, so it doesn't end what a lead-in introduces.

@@ -63,7 +63,7 @@ Together they make this:
 | `@item LABEL if CONDITION: words` | An item of either list, which may hold more words and lists. Leave off "and", "or" and any closing punctuation but `?` or `!`. |
 | `@why Reason` | Under anything with an `if`, what the note should say when it's omitted. |
 | `@include parts/pets.txt` | That file's lines, as if they were written here. It's named from the main template's folder, and has to be inside it. |
-| `{NAME}` | The answer to a question. |
+| `{NAME}` | The answer to a question. A choice is printed as the question spells it, however the answer is capitalised. |
 | `{#LABEL}` | The full number of a clause or a numbered item, such as 3.2(a). |
 | `\| words` | Words that begin a new line, as in an address. |
 | `// words` | A line that's a comment. |
@@ -97,4 +97,4 @@ These are proved for every parsed template and set of answers:
 - **The ending chosen for a numbered item after `?` or `!` has no punctuation,** and keeps the conjunction if it's the item before the last.
 - **Each omission has a cause:** its own condition is no, or it goes with an omitted clause. The answers picked out as the reason are enough to settle that condition.
 
-The rest is only tested. That includes parsing, which works out each clause's parent and depth, finding included files, keeping the outputs from replacing other files, and stopping only when there's a reason to. It also includes turning the results above into text: that a cross-reference prints its target's number, that a list prints its separators and fits them to its items' last words, and that the note mentions each omission. src/model.tests checks those three against a separate plain model, on generated templates with every combination of yes, no and unanswered. test/large.sh runs 200,000 clauses, and lists nested 1,000 deep.
+The rest is only tested. That includes parsing, which works out each clause's parent and depth, finding included files, keeping the outputs from replacing other files, printing a choice as it's spelled, and stopping only when there's a reason to. It also includes turning the results above into text: that a cross-reference prints its target's number, that a list prints its separators and fits them to its items' last words, and that the note mentions each omission. src/model.tests checks those three against a separate plain model, on generated templates with every combination of yes, no and unanswered. test/large.sh runs 200,000 clauses, and lists nested 1,000 deep.

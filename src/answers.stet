@@ -3,7 +3,20 @@ import ./names
 import ./source { Place }
 
 // A question with no choices takes any words as its answer.
-pub data Question { wording: Text, choices: List<Text>, place: Place }
+pub data Question {
+  wording: Text,
+  choices: List<Text>,         // These are in lower case, as answers and conditions have them.
+  spellings: Map<Text, Text>,  // Each choice as the template writes it.
+  place: Place,
+}
+
+// An answer as the document shows it.
+pub fn Question.printed(self, answer: Str) -> Str {
+  from self, answer
+
+  if @choices.is_empty() { return answer }
+  @spellings.get(answer) else panic("an answer that isn't a choice is refused")
+}
 
 pub fn declared(questions: Map<Text, Question>, name: Str, place: Place) -> read Question {
   from questions

@@ -67,7 +67,7 @@ fn Writer.add_body(edit self, planned: Plan, id: ClauseId, depth: Size) {
   for piece in planned.template.clauses[id].body {
     match piece {
       :words(words) => @add_words(words, depth)
-      :blank(question, _) => @add_words(planned.answer(question), depth)
+      :blank(question, _) => @add_words(planned.printed_answer(question), depth)
       :reference(label, _) =>
         @add_words(numbering.citation(planned.number(planned.template.target(label))), depth)
       :space => if @has_open_words() and not @last_text().ends_with("(") { @append(" ") }

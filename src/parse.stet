@@ -34,15 +34,16 @@ pub fn refuse_children(line: Line) {
   }
 }
 
-// Parses the "(yes/no)" of a question, after its opening bracket.
-fn parse_choices(text: Str, place: Place) -> List<Text> {
+// Parses the "(yes/no)" of a question, after its opening bracket. Returns each choice's spelling.
+fn parse_choices(text: Str, place: Place) -> Map<Text, Text> {
   listed = text.trim().strip_suffix(")") else fail place.mistake("expected ) after the choices")
-  choices = listed.split('/').map(choice => names.parse(choice, "a choice", place))
-  if choices.size < 2 or Set.of(choices).size < choices.size {
+  written = listed.split('/').list()
+  spellings = Map.of(written, choice => (names.parse(choice, "a choice", place), "{choice.trim()}"))
+  if written.size < 2 or spellings.size < written.size {
     fail place.mistake("expected two or more different choices, as in (yes/no)")
   }
 
-  choices
+  spellings
 }
 
 fn add_question(edit parsed: Template, line: Line, header: Str) {
@@ -50,7 +51,8 @@ fn add_question(edit parsed: Template, line: Line, header: Str) {
   (before_colon, after_colon) = header.cut(':')
   (before_bracket, after_bracket) = before_colon.cut('(')
   name = names.parse(before_bracket, "a question's name", line.place)
-  choices = if after_bracket is some(text) { parse_choices(text, line.place) } else { [] }
+  spellings = if after_bracket is some(text) { parse_choices(text, line.place) } else { Map() }
+  choices = spellings.keys()
   if condition_syntax.keywords.has(name)
       or choices.any(choice => condition_syntax.keywords.has(choice)) {
     fail line.place.mistake("and, or, not and is can't be the names of questions or choices")
@@ -61,8 +63,10 @@ fn add_question(edit parsed: Template, line: Line, header: Str) {
     fail line.place.mistake("expected a colon, and then the question")
   }
 
-  // Two files may each declare a question that they share, as long as they agree.
-  first = parsed.questions.get_or_insert(name, Question { wording, choices, place: line.place })
+  // Two files may each declare a question that they share, as long as they agree in all but the
+  // choices' capitals.
+  question = Question { wording, choices, spellings, place: line.place }
+  first = parsed.questions.get_or_insert(name, question)
   if first.wording != wording or first.choices != choices {
     fail line.place.mistake("{name} is a different question at {first.place}")
   }

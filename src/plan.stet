@@ -232,10 +232,11 @@ pub fn make(parsed: Template, given: Answers) -> Plan {
   plan
 }
 
-pub fn Plan.answer(self, question: Str) -> Str {
+pub fn Plan.printed_answer(self, question: Str) -> Str {
   from self
 
-  @answers.given.get(question) else panic("an unanswered blank stops the document")
+  answer = @answers.given.get(question) else panic("an unanswered blank stops the document")
+  @template.question(question).printed(answer)
 }
 
 pub fn Plan.number(self, id: ClauseId) -> [Int] {

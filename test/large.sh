@@ -25,3 +25,17 @@ questions() { printf '@question a (yes/no): A?\n@question b (yes/no): B?\n'; }
 "$PROGRAM" deep answers --out document --note note
 [ "$(grep -c ' x$' document)" = 999 ]
 tail -n 1 document | grep -q '(i) *x\.$'
+
+# 100,000 lead-ins that each keep a passage, and then one whose 100,000 passages are all omitted.
+{
+  questions
+  awk 'BEGIN { for (i = 1; i <= 100000; i++) printf "Lead:\n@passage p%d if a: x\n\n", i }'
+} > leads
+"$PROGRAM" leads answers --out document --note note
+[ "$(grep -c '^Lead: x$' document)" = 100000 ]
+awk 'BEGIN { print "Last:"; for (i = 1; i <= 100000; i++) printf "@passage q%d if b: x\n", i }' >> leads
+code=0
+"$PROGRAM" leads answers 2> reasons || code=$?
+[ "$code" = 1 ]
+[ "$(grep -c 'nothing is left' reasons)" = 1 ]
+grep -q 'leads:300003: nothing is left' reasons

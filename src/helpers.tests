@@ -26,11 +26,10 @@ pub fn page(text: Str, replies: Str = "") -> Text {
 }
 
 // The document with no indentation, and " / " between its paragraphs.
-pub fn brief(text: Str, replies: Str = "") -> Text {
-  page(text, replies)
-    .split_text("\n\n")
-    .map(paragraph => paragraph.words().list().join(" "))
-    .join(" / ")
+pub fn brief(text: Str, replies: Str = "") -> Text { shortened(page(text, replies)) }
+
+pub fn shortened(whole: Str) -> Text {
+  whole.split_text("\n\n").map(paragraph => paragraph.words().list().join(" ")).join(" / ")
 }
 
 // The reasons why the document stops, a line for each.

@@ -1,8 +1,13 @@
 // Compares the program with a plain model, on generated templates and every set of answers. The
 // model is written from SPEC.md and README.md, and calls none of the program's code.
+import ./answers
+import ./document
+import ./explain
 import ./helpers
 import ./layout
 import ./note
+import ./plan
+import ./template { Template }
 
 type Name = p | q | r
 type Rule = always | when(Name) | unless(Name) | both(Name, Name) | neither(Name, Name)
@@ -56,15 +61,53 @@ fn Rule.written(self) -> Text {
   }
 }
 
+// The condition as the note spells it out.
+fn Rule.spelled_out(self) -> Text {
+  match self {
+    :always => ""
+    :when(a) => "{a.name} is yes"
+    :unless(a) => "{a.name} is no"
+    :both(a, b) => "{a.name} is yes and {b.name} is yes"
+    :neither(a, b) => "not ({a.name} is yes or {b.name} is yes)"
+  }
+}
+
+// The answer that it needs to each question.
+fn Rule.needs(self) -> List<(Name, Text)> {
+  match self {
+    :always => []
+    :when(a) => [(a, "yes")]
+    :unless(a) => [(a, "no")]
+    :both(a, b) => [(a, "yes"), (b, "yes")]
+    :neither(a, b) => [(a, "no"), (b, "no")]
+  }
+}
+
 // Writes a template. A label is the node's path, and a reference is first written as "<n>".
-type Author { text: Text, numbered: List<Text> = [] }
+type Author {
+  text: Text,
+  places: Map<Text, Text> = Map(),  // The file and line of each node and item, by its path.
+  labels: List<Text> = [],
+  numbered: List<Text> = [],
+}
+
+fn Author.line(edit self, path: Str, text: Str) {
+  @places[path] = "t:{@text.count("\n") + 1}"
+  @text.add("{text}\n")
+}
+
+fn Author.header(edit self, directive: Str, label: Str, rule: Rule, words: Str, indent: Str) {
+  @labels.push(label)
+  @line(label, "{indent}@{directive} {label}{rule.written()}: {words}")
+  if rule is not :always { @text.add("{indent} @why Reason for {label}.\n") }
+}
 
 fn Author.items(edit self, items: [Item], path: Str, indent: Str) {
-  @text.add("{indent}@numbered or\n")
+  @line("{path} list", "{indent}@numbered or")
   for index, item in items.first_items(breadth) {
     label = "{path}-{index}"
     @numbered.push(label)
-    @text.add("{indent} @item {label}{item.rule.written()}: {label}{item.tail.written}\n")
+    @header("item", label, item.rule, label + item.tail.written, "{indent} ")
     if not item.inner.is_empty() { @items(item.inner, label, "{indent}  ") }
   }
 }
@@ -74,17 +117,17 @@ fn Author.nodes(edit self, nodes: [Node], path: Str, indent: Str) {
     label = "{path}-{index}"
     @text.add("\n")
     match node {
-      :see(n) => @text.add("{indent}See <{n}>\n")
+      :see(n) => @line(label, "{indent}See <{n}>")
       :clause(rule, inner) | :passage(rule, inner) => {
         if node is :clause(_, _) { @numbered.push(label) }
-        directive = if node is :clause(_, _) { "@clause" } else { "@passage" }
-        @text.add("{indent}{directive} {label}{rule.written()}\n{indent} {label}\n")
+        @header(if node is :clause(_, _) { "clause" } else { "passage" }, label, rule, "", indent)
+        @text.add("{indent} {label}\n")
         @nodes(inner, label, "{indent} ")
       }
       :run_in(first, rest) => {
-        @text.add("{indent}@list and\n")
+        @line("{label} list", "{indent}@list and")
         for at, rule in [first] + rest {
-          @text.add("{indent} @item {label}-{at}{rule.written()}: {label}-{at}\n")
+          @header("item", "{label}-{at}", rule, "{label}-{at}", "{indent} ")
         }
       }
       :numbered(first, rest, sequel) => {
@@ -95,32 +138,58 @@ fn Author.nodes(edit self, nodes: [Node], path: Str, indent: Str) {
   }
 }
 
+fn Author.place(self, path: Str) -> Text { @places.get(path) else panic("it was written") }
+
+fn Author.target(self, n: Int) -> Text? {
+  if @numbered.is_empty() { none } else { @numbered[n % @numbered.size] }
+}
+
+fn is_inside(label: Str, outer: Str) -> Bool { label.starts_with("{outer}-") }
+
+// `because` has the name and the answer of each question that rules it out.
+data Omission { label: Text, rule: Rule, because: List<(Text, Text)> }
+
 type Model {
-  answers: List<Bool?>,
+  author: read Author,
+  answers: Map<Text, Text>,
   paragraphs: List<Text> = ["Title"],
   citations: Map<Text, Text> = Map(),
   counts: Map<Text, Int> = Map(),  // How many numbers have been given out under each citation.
-  omitted: List<Text> = [],
-  is_stopped: Bool = false,
+  omissions: List<Omission> = [],
+  references: List<(Text, Int)> = [],     // The place and the n of each that's in the document.
+  needed: Map<Text, List<Text>> = Map(),  // The places that need each unanswered question.
+  emptied: List<Text> = [],
 }
 
-// Tries every way of filling in the missing answers.
-fn Model.keeps(edit self, rule: Rule, label: Str) -> Bool {
-  var outcomes = Set<Bool>()
-  for bits in 0..8 {
-    facts = List.filled_by(3, at => @answers[at] else ((bits >> at) % 2 == 1))
-    outcomes.add(match rule {
-      :always => true
-      :when(a) => facts[Int(a)]
-      :unless(a) => not facts[Int(a)]
-      :both(a, b) => facts[Int(a)] and facts[Int(b)]
-      :neither(a, b) => not facts[Int(a)] and not facts[Int(b)]
-    })
+type Fate = kept | omitted | undecided
+
+fn Model.decide(edit self, rule: Rule, label: Str) -> Fate {
+  var because = List<(Text, Text)>(), missing = List<Text>()
+  for (name, wanted) in rule.needs() {
+    match @answers.get(name.name) {
+      none => missing.push(name.name)
+      some(answer) => if answer != wanted { because.push_unique((name.name, answer)) }
+    }
   }
 
-  if outcomes.size == 2 { @is_stopped = true }
-  if not outcomes.has(true) { @omitted.push(label) }
-  outcomes.has(true)
+  if not because.is_empty() {
+    @omissions.push(Omission { label, rule, because })
+    return :omitted
+  }
+
+  for name in missing { @needed.get_or_insert(name, []).push(@author.place(label)) }
+  if missing.is_empty() { :kept } else { :undecided }
+}
+
+// Returns the positions of the items that are kept.
+fn Model.kept_items(edit self, rules: [Rule], path: Str) -> List<Int> {
+  var fates = List<Fate>()
+  for index, rule in rules { fates.push(@decide(rule, "{path}-{index}")) }
+  if fates.all(fate => fate is :omitted) {
+    @emptied.push("{@author.place("{path} list")}: no item of this list is left for this client")
+  }
+
+  List.filled_by(fates.size, index => index).filter(index => fates[index] is :kept)
 }
 
 // Adds a numbered paragraph, and returns its citation.
@@ -143,12 +212,7 @@ fn Model.number(edit self, label: Str, under: Str, depth: Int) -> Text {
 }
 
 fn Model.items(edit self, items: [Item], path: Str, under: Str, depth: Int, ending: Ending) {
-  var kept = List<Int>()
-  for index, item in items.first_items(breadth) {
-    if @keeps(item.rule, "{path}-{index}") { kept.push(index) }
-  }
-
-  if kept.is_empty() { @is_stopped = true }
+  kept = @kept_items(items.first_items(breadth).map(item => item.rule), path)
   for index in kept {
     to_come = kept.count(other => other > index)
     own_ending = [ending, Ending { mark: ";", rest: " or" }, Ending { mark: ";" }][to_come]
@@ -167,25 +231,20 @@ fn Model.nodes(edit self, nodes: [Node], path: Str, under: Str, depth: Int) {
   for index, node in nodes.first_items(breadth) {
     label = "{path}-{index}"
     match node {
-      :see(n) => @paragraphs.push("See <{n}>")
-      :clause(rule, inner) => if @keeps(rule, label) {
+      :see(n) => {
+        @paragraphs.push("See <{n}>")
+        @references.push((@author.place(label), Int(n)))
+      }
+      :clause(rule, inner) => if @decide(rule, label) is :kept {
         @nodes(inner, label, @number(label, under, depth), depth + 1)
       }
-      :passage(rule, inner) => if @keeps(rule, label) {
+      :passage(rule, inner) => if @decide(rule, label) is :kept {
         @paragraphs.push(label)
         @nodes(inner, label, under, depth)
       }
       :run_in(first, rest) => {
-        var kept = List<Text>()
-        for at, rule in [first] + rest {
-          if @keeps(rule, "{label}-{at}") { kept.push("{label}-{at}") }
-        }
-
-        last = kept.pop() else {
-          @is_stopped = true
-          continue
-        }
-
+        var kept = @kept_items([first] + rest, label).map(at => "{label}-{at}")
+        last = kept.pop() else continue
         @paragraphs.push(if kept.is_empty() { last } else { "{kept.join(", ")} and {last}" })
       }
       :numbered(first, rest, sequel) =>
@@ -204,56 +263,111 @@ fn with_references(text: Str, spell: fn(Int) -> Text) -> Text {
     .join("")
 }
 
-fn compare(nodes: [Node], answers: [Bool?]) {
+// All the reasons to stop but the unanswered questions.
+fn Model.faults(self) -> List<Text> {
+  @emptied + @references.filter_map(((place, n)) => {
+    target = try @author.target(n)
+    cause =
+      try @omissions.first_where(each => each.label == target or is_inside(target, each.label))
+    along = if cause.label == target { "" } else { " along with {cause.label}" }
+    because = cause.because.map(((name, answer)) => "{name} is {answer}").join(" and ")
+    "{place}: this refers to {target}, which is omitted{along} because {because}"
+  })
+}
+
+fn Model.document(self) -> Text {
+  with_references(@paragraphs.join(" / "), n => {
+    target = @author.target(n) else return "-"
+    @citations.get(target) else panic("a reference to an omitted clause stops the document")
+  })
+}
+
+// The note's lines from its count on.
+fn Model.note(self) -> List<Text> {
+  var lines: List<Text> = ["Omissions: {@omissions.size}"]
+  for label in @author.labels {
+    omission = @omissions.first_where(each => each.label == label) else continue
+    lines.push("Omitted: {label} ({@author.place(label)})")
+    lines.push("It applies only if {omission.rule.spelled_out()}.")
+    for (name, answer) in omission.because {
+      lines.push("Asked \"Is it {name}?\", the answer was {answer}.")
+    }
+
+    lines.push("Why: Reason for {label}.")
+    for inner in @author.labels.filter(each => is_inside(each, label)) {
+      lines.push("Omitted with it: {inner} ({@author.place(inner)})")
+    }
+  }
+
+  lines
+}
+
+// A question is asked once, and the message may give any of the places that need it.
+fn Model.expect_stop(self, reasons: [Text]) {
+  var expected = @faults()
+  for name, places in @needed {
+    allowed = places.map(place => "{place}: {name} is unanswered: Is it {name}? (yes/no)")
+    expected.push(allowed.first_where(line => reasons.has(line)) else allowed[0])
+  }
+
+  expect reasons.sorted() == expected.sorted()
+}
+
+// This leaves out the words that the note quotes from each clause, which note.tests checks.
+fn Model.expect_note(self, note: Str) {
+  lines = note.lines().filter(line => not line.is_empty()).map(line => {
+    (before, some(quoted)) = line.cut_text(", \"") else return "{line.trim()}"
+    before.trim() + (quoted.cut('"').1 else "")
+  })
+
+  expect lines[3..] == @note()
+}
+
+fn compare(nodes: [Node], author: Author, parsed: Template, given: Map<Text, Text>) {
+  var model = Model { author, answers: given }
+  model.nodes(nodes, "n", "", 1)
+
+  replies = given.map((name, answer) => "{name}: {answer}\n").join("")
+  client = answers.parse("a", replies, parsed.questions)
+  planned = plan.make(parsed, client) catch e {
+    model.expect_stop(explain.obstacles(e, parsed, client))
+    expect not e.obstacles.is_empty()
+    return
+  }
+
+  model.expect_stop([])
+  expect helpers.shortened(layout.page(document.paragraphs(planned), 0)) == model.document()
+  model.expect_note(layout.page(note.paragraphs(planned, "a"), 0))
+}
+
+// Each question is left unanswered, and is given each of its choices.
+fn every_set_of_answers() -> List<Map<Text, Text>> {
+  var sets: List<Map<Text, Text>> = [Map.of_pairs([("query", "why?")])]
+  for name in Name.all {
+    for without in copy sets {
+      for choice in ["yes", "no"] {
+        var answered = copy without
+        answered[name.name] = choice
+        sets.push(answered)
+      }
+    }
+  }
+
+  sets
+}
+
+test "the document, the note and a stop's reasons match a plain model's, for all answers" (
+  nodes: List<Node>,
+) {
   var author = Author {
-    text: Name.all.map(name => "@question {name.name} (yes/no): ?\n").join("")
+    text: Name.all.map(name => "@question {name.name} (yes/no): Is it {name.name}?\n").join("")
       + "@question query: ?\nTitle\n",
   }
 
   author.nodes(nodes, "n", "")
-  targets = author.numbered
-  text = with_references(author.text, n => if targets.is_empty() {
-    "-"
-  } else {
-    "\{#{targets[n % targets.size]}}"
-  })
+  parsed = helpers.parsed(with_references(author.text, n => {
+    if author.target(n) is some(label) { "\{#{label}}" } else { "-" }
+  }))
 
-  var model = Model { answers }, replies = "query: why?\n"
-  for at, answer in answers {
-    if answer is some(is_yes) {
-      replies.add("{Name.all[at].name}: {if is_yes { "yes" } else { "no" }}\n")
-    }
-  }
-
-  model.nodes(nodes, "n", "", 1)
-  expected = with_references(model.paragraphs.join(" / "), n => {
-    if targets.is_empty() {
-      "-"
-    } else {
-      model.citations.get(targets[n % targets.size]) else "OMITTED"
-    }
-  })
-
-  if model.is_stopped or expected.contains("OMITTED") {
-    expect helpers.stops(text, replies) != "it goes ahead"
-    return
-  }
-
-  expect helpers.brief(text, replies) == expected
-
-  explained = layout.page(note.paragraphs(helpers.planned(text, replies), "a"), 0)
-    .lines()
-    .filter_map(line => (try line.strip_prefix("Omitted: ")).cut(' ').0.trim_suffix(","))
-  expect explained.map(label => "{label}").sorted() == model.omitted.sorted()
-}
-
-test "the document and the note match a plain model's, for every set of answers" (
-  nodes: List<Node>,
-) {
-  choices: List<Bool?> = [none, false, true]
-  for p in choices {
-    for q in choices {
-      for r in choices { compare(nodes, [p, q, r]) }
-    }
-  }
+  for given in every_set_of_answers() { compare(nodes, author, parsed, given) }
 }

@@ -9,16 +9,40 @@ import ./note
 import ./plan
 import ./template { Template }
 
-type Name = p | q | r
-type Rule = always | when(Name) | unless(Name) | both(Name, Name) | neither(Name, Name)
+table Name | choices: Str {
+  p        | "yes/no"
+  q        | "yes/no"
+  r        | "yes/no"
+  home     | "Flat/HOUSE/boat"
+  query    | ""
+}
+
+fn Name.listed(self) -> Text {
+  if @choices.is_empty() { "" } else { " ({@choices})" }
+}
+
+// One comparison in a condition. It passes if the answer is `choice`, unless it's negated.
+table Test | written: Str       | question: Name | choice: Str | is_negated: Bool {
+  p        | "p"                | :p             | "yes"       | false
+  q        | "q"                | :q             | "yes"       | false
+  r        | "r"                | :r             | "yes"       | false
+  p_is_no  | "p is no"          | :p             | "no"        | false
+  q_is_no  | "Q IS NO"          | :q             | "no"        | false
+  not_r    | "not r"            | :r             | "yes"       | true
+  flat     | "home is flat"     | :home          | "flat"      | false
+  house    | "home is House"    | :home          | "house"     | false
+  not_boat | "home is not boat" | :home          | "boat"      | true
+}
+
+type Rule = always | when(Test) | both(Test, Test) | either(Test, Test) | neither(Test, Test)
 
 // What follows the label in a numbered item's words.
-table Tail    | written: Str | printed: Str | takes_marks: Bool {
-  plain       | ""           | ""           | true
-  question    | "?"          | "?"          | false
-  exclamation | "!"          | "!"          | false
-  quoted      | "?'"         | "?'"         | true
-  answer      | " \{query}"  | " why?"      | false
+table Tail    | written: Str | takes_marks: Bool {
+  plain       | ""           | true
+  question    | "?"          | false
+  exclamation | "!"          | false
+  quoted      | "?'"         | true
+  answer      | " \{query}"  | false
 }
 
 data Item { rule: Rule, tail: Tail, inner: List<Item> }
@@ -43,7 +67,9 @@ table ending_before(sequel: Sequel) -> Ending {
 
 type Node =
   | see(u8)  // A reference, to one of the numbered clauses and items.
+  | blank(Name)
   | clause(Rule, List<Node>)
+  | heading(Rule, Node, List<Node>)  // A clause with a heading, and no words of its own.
   | passage(Rule, List<Node>)
   | run_in(Rule, List<Rule>)
   | numbered(Item, List<Item>, Sequel)
@@ -51,35 +77,34 @@ type Node =
 // Only this many of a node's children are used, so that a table can spell their numbers.
 const breadth = 3
 
-fn Rule.written(self) -> Text {
+fn Rule.worded(self, spell: fn(Test) -> Text) -> Text {
   match self {
     :always => ""
-    :when(a) => " if {a.name}"
-    :unless(a) => " if {a.name} is no"
-    :both(a, b) => " if {a.name} and {b.name}"
-    :neither(a, b) => " if not ({a.name} or {b.name})"
+    :when(a) => spell(a)
+    :both(a, b) => "{spell(a)} and {spell(b)}"
+    :either(a, b) => "{spell(a)} or {spell(b)}"
+    :neither(a, b) => "not ({spell(a)} or {spell(b)})"
   }
+}
+
+fn Rule.written(self) -> Text {
+  if self is :always { "" } else { " if {@worded(each => each.written)}" }
 }
 
 // The condition as the note spells it out.
 fn Rule.spelled_out(self) -> Text {
-  match self {
-    :always => ""
-    :when(a) => "{a.name} is yes"
-    :unless(a) => "{a.name} is no"
-    :both(a, b) => "{a.name} is yes and {b.name} is yes"
-    :neither(a, b) => "not ({a.name} is yes or {b.name} is yes)"
-  }
+  @worded(
+    each => "{each.question.name} is {if each.is_negated { "not " } else { "" }}{each.choice}"
+  )
 }
 
-// The answer that it needs to each question.
-fn Rule.needs(self) -> List<(Name, Text)> {
+// Its tests, each with the outcome that counts in its favour.
+fn Rule.wants(self) -> List<(Test, Bool)> {
   match self {
     :always => []
-    :when(a) => [(a, "yes")]
-    :unless(a) => [(a, "no")]
-    :both(a, b) => [(a, "yes"), (b, "yes")]
-    :neither(a, b) => [(a, "no"), (b, "no")]
+    :when(a) => [(a, true)]
+    :both(a, b) | :either(a, b) => [(a, true), (b, true)]
+    :neither(a, b) => [(a, false), (b, false)]
   }
 }
 
@@ -118,6 +143,12 @@ fn Author.nodes(edit self, nodes: [Node], path: Str, indent: Str) {
     @text.add("\n")
     match node {
       :see(n) => @line(label, "{indent}See <{n}>")
+      :blank(name) => @line(label, "{indent}It's \{{name.name}}")
+      :heading(rule, first, rest) => {
+        @numbered.push(label)
+        @header("clause", label, rule, "About {label}", indent)
+        @nodes([first] + rest, label, "{indent} ")
+      }
       :clause(rule, inner) | :passage(rule, inner) => {
         if node is :clause(_, _) { @numbered.push(label) }
         @header(if node is :clause(_, _) { "clause" } else { "passage" }, label, rule, "", indent)
@@ -146,39 +177,53 @@ fn Author.target(self, n: Int) -> Text? {
 
 fn is_inside(label: Str, outer: Str) -> Bool { label.starts_with("{outer}-") }
 
-// `because` has the name and the answer of each question that rules it out.
-data Omission { label: Text, rule: Rule, because: List<(Text, Text)> }
+// `because` has each question that rules it out, and its answer.
+data Omission { label: Text, rule: Rule, because: List<(Name, Text)> }
 
 type Model {
   author: read Author,
-  answers: Map<Text, Text>,
+  answers: Map<Name, Text>,
   paragraphs: List<Text> = ["Title"],
   citations: Map<Text, Text> = Map(),
   counts: Map<Text, Int> = Map(),  // How many numbers have been given out under each citation.
   omissions: List<Omission> = [],
   references: List<(Text, Int)> = [],     // The place and the n of each that's in the document.
-  needed: Map<Text, List<Text>> = Map(),  // The places that need each unanswered question.
+  needed: Map<Name, List<Text>> = Map(),  // The places that need each unanswered question.
   emptied: List<Text> = [],
 }
 
 type Fate = kept | omitted | undecided
 
 fn Model.decide(edit self, rule: Rule, label: Str) -> Fate {
-  var because = List<(Text, Text)>(), missing = List<Text>()
-  for (name, wanted) in rule.needs() {
-    match @answers.get(name.name) {
-      none => missing.push(name.name)
-      some(answer) => if answer != wanted { because.push_unique((name.name, answer)) }
+  var passed = 0, because = List<(Name, Text)>(), missing = List<Name>()
+  for (each, wanted) in rule.wants() {
+    if @answers.get(each.question) is some(answer) {
+      passes = (answer == each.choice) != each.is_negated
+      if passes == wanted { passed += 1 } else { because.push_unique((each.question, answer)) }
+    } else {
+      missing.push(each.question)
     }
   }
 
-  if not because.is_empty() {
+  enough = if rule is :either(_, _) { 1 } else { rule.wants().size }
+  if passed >= enough { return :kept }
+  if passed + missing.size < enough {
     @omissions.push(Omission { label, rule, because })
     return :omitted
   }
 
   for name in missing { @needed.get_or_insert(name, []).push(@author.place(label)) }
-  if missing.is_empty() { :kept } else { :undecided }
+  :undecided
+}
+
+// What a blank prints.
+fn Model.fill(edit self, name: Name, label: Str) -> Text {
+  answer = @answers.get(name) else {
+    @needed.get_or_insert(name, []).push(@author.place(label))
+    return ""
+  }
+
+  name.choices.split('/').first_where(choice => choice.lower_ascii() == answer) else answer
 }
 
 // Returns the positions of the items that are kept.
@@ -193,7 +238,7 @@ fn Model.kept_items(edit self, rules: [Rule], path: Str) -> List<Int> {
 }
 
 // Adds a numbered paragraph, and returns its citation.
-fn Model.number(edit self, label: Str, under: Str, depth: Int) -> Text {
+fn Model.number(edit self, label: Str, words: Str, under: Str, depth: Int) -> Text {
   @counts.increment(under)
   count = @counts.get(under) else panic("it was just counted")
   letter = "abcdefghijklmnopqrstuvwxyz"[count - 1..count]
@@ -207,7 +252,7 @@ fn Model.number(edit self, label: Str, under: Str, depth: Int) -> Text {
   }
 
   @citations[label] = citation
-  @paragraphs.push("{marker} {label}")
+  @paragraphs.push("{marker} {words}")
   citation
 }
 
@@ -216,18 +261,21 @@ fn Model.items(edit self, items: [Item], path: Str, under: Str, depth: Int, endi
   for index in kept {
     to_come = kept.count(other => other > index)
     own_ending = [ending, Ending { mark: ";", rest: " or" }, Ending { mark: ";" }][to_come]
-    citation = @number("{path}-{index}", under, depth)
-    @paragraphs[@paragraphs.size - 1].add(items[index].tail.printed)
+    label = "{path}-{index}"
+    tail = items[index].tail
+    words = label + if tail is :answer { " {@fill(:query, label)}" } else { tail.written }
+    citation = @number(label, words, under, depth)
     if items[index].inner.is_empty() {
-      mark = if items[index].tail.takes_marks { own_ending.mark } else { "" }
+      mark = if tail.takes_marks { own_ending.mark } else { "" }
       @paragraphs[@paragraphs.size - 1].add(mark + own_ending.rest)
     } else {
-      @items(items[index].inner, "{path}-{index}", citation, depth + 1, own_ending)
+      @items(items[index].inner, label, citation, depth + 1, own_ending)
     }
   }
 }
 
-fn Model.nodes(edit self, nodes: [Node], path: Str, under: Str, depth: Int) {
+// Returns whether anything is left of them, or may be.
+fn Model.nodes(edit self, nodes: [Node], path: Str, under: Str, depth: Int) -> Bool {
   for index, node in nodes.first_items(breadth) {
     label = "{path}-{index}"
     match node {
@@ -235,12 +283,22 @@ fn Model.nodes(edit self, nodes: [Node], path: Str, under: Str, depth: Int) {
         @paragraphs.push("See <{n}>")
         @references.push((@author.place(label), Int(n)))
       }
+      :blank(name) => {
+        answer = @fill(name, label)
+        @paragraphs.push("It's {answer}")
+      }
       :clause(rule, inner) => if @decide(rule, label) is :kept {
-        @nodes(inner, label, @number(label, under, depth), depth + 1)
+        _ = @nodes(inner, label, @number(label, label, under, depth), depth + 1)
+      }
+      :heading(rule, first, rest) => if @decide(rule, label) is :kept {
+        citation = @number(label, "About {label}", under, depth)
+        if not @nodes([first] + rest, label, citation, depth + 1) {
+          @emptied.push("{@author.place(label)}: nothing is left of {label} for this client")
+        }
       }
       :passage(rule, inner) => if @decide(rule, label) is :kept {
         @paragraphs.push(label)
-        @nodes(inner, label, under, depth)
+        _ = @nodes(inner, label, under, depth)
       }
       :run_in(first, rest) => {
         var kept = @kept_items([first] + rest, label).map(at => "{label}-{at}")
@@ -250,6 +308,10 @@ fn Model.nodes(edit self, nodes: [Node], path: Str, under: Str, depth: Int) {
       :numbered(first, rest, sequel) =>
         @items([first] + rest, label, under, depth, ending_before(sequel))
     }
+  }
+
+  any index in 0..min(nodes.size, breadth) {
+    not @omissions.any(omission => omission.label == "{path}-{index}")
   }
 }
 
@@ -270,7 +332,7 @@ fn Model.faults(self) -> List<Text> {
     cause =
       try @omissions.first_where(each => each.label == target or is_inside(target, each.label))
     along = if cause.label == target { "" } else { " along with {cause.label}" }
-    because = cause.because.map(((name, answer)) => "{name} is {answer}").join(" and ")
+    because = cause.because.map(((name, answer)) => "{name.name} is {answer}").join(" and ")
     "{place}: this refers to {target}, which is omitted{along} because {because}"
   })
 }
@@ -290,7 +352,7 @@ fn Model.note(self) -> List<Text> {
     lines.push("Omitted: {label} ({@author.place(label)})")
     lines.push("It applies only if {omission.rule.spelled_out()}.")
     for (name, answer) in omission.because {
-      lines.push("Asked \"Is it {name}?\", the answer was {answer}.")
+      lines.push("Asked \"Is it {name.name}?\", the answer was {answer}.")
     }
 
     lines.push("Why: Reason for {label}.")
@@ -306,7 +368,8 @@ fn Model.note(self) -> List<Text> {
 fn Model.expect_stop(self, reasons: [Text]) {
   var expected = @faults()
   for name, places in @needed {
-    allowed = places.map(place => "{place}: {name} is unanswered: Is it {name}? (yes/no)")
+    asked = "{name.name} is unanswered: Is it {name.name}?{name.listed().lower_ascii()}"
+    allowed = places.map(place => "{place}: {asked}")
     expected.push(allowed.first_where(line => reasons.has(line)) else allowed[0])
   }
 
@@ -323,11 +386,11 @@ fn Model.expect_note(self, note: Str) {
   expect lines[3..] == @note()
 }
 
-fn compare(nodes: [Node], author: Author, parsed: Template, given: Map<Text, Text>) {
+fn compare(nodes: [Node], author: Author, parsed: Template, given: Map<Name, Text>) {
   var model = Model { author, answers: given }
-  model.nodes(nodes, "n", "", 1)
+  _ = model.nodes(nodes, "n", "", 1)
 
-  replies = given.map((name, answer) => "{name}: {answer}\n").join("")
+  replies = given.map((name, answer) => "{name.name}: {answer}\n").join("")
   client = answers.parse("a", replies, parsed.questions)
   planned = plan.make(parsed, client) catch e {
     model.expect_stop(explain.obstacles(e, parsed, client))
@@ -341,13 +404,14 @@ fn compare(nodes: [Node], author: Author, parsed: Template, given: Map<Text, Tex
 }
 
 // Each question is left unanswered, and is given each of its choices.
-fn every_set_of_answers() -> List<Map<Text, Text>> {
-  var sets: List<Map<Text, Text>> = [Map.of_pairs([("query", "why?")])]
+fn every_set_of_answers() -> List<Map<Name, Text>> {
+  var sets: List<Map<Name, Text>> = [Map()]
   for name in Name.all {
+    choices = if name is :query { "why?" } else { name.choices.lower_ascii() }
     for without in copy sets {
-      for choice in ["yes", "no"] {
+      for choice in choices.split('/') {
         var answered = copy without
-        answered[name.name] = choice
+        answered[name] = choice
         sets.push(answered)
       }
     }
@@ -360,8 +424,10 @@ test "the document, the note and a stop's reasons match a plain model's, for all
   nodes: List<Node>,
 ) {
   var author = Author {
-    text: Name.all.map(name => "@question {name.name} (yes/no): Is it {name.name}?\n").join("")
-      + "@question query: ?\nTitle\n",
+    text: Name.all
+        .map(name => "@question {name.name}{name.listed()}: Is it {name.name}?\n")
+        .join("")
+      + "Title\n",
   }
 
   author.nodes(nodes, "n", "")

@@ -45,7 +45,19 @@ table Tail    | written: Str | takes_marks: Bool {
   answer      | " \{query}"  | false
 }
 
-data Item { rule: Rule, tail: Tail, inner: List<Item> }
+table Joint | word: Str {
+  all_of    | "and"
+  any_of    | "or"
+}
+
+// An item of a list in a sentence, which may have a list of its own and then more words.
+data Phrase { rule: Rule, inner: RunIn?, has_more_words: Bool }
+data RunIn { joint: Joint, first: Box<Phrase>, rest: List<Phrase> }
+
+fn RunIn.phrases(self) -> List<Phrase> { [@first.value] + @rest }
+
+// A numbered item. After its own words, it may have a list of each kind.
+data Item { rule: Rule, tail: Tail, run_in: RunIn?, joint: Joint, inner: List<Item> }
 
 // What the template has straight after a numbered list.
 table Sequel | written: Str {
@@ -71,8 +83,8 @@ type Node =
   | clause(Rule, List<Node>)
   | heading(Rule, Node, List<Node>)  // A clause with a heading, and no words of its own.
   | passage(Rule, List<Node>)
-  | run_in(Rule, List<Rule>)
-  | numbered(Item, List<Item>, Sequel)
+  | run_in(RunIn)
+  | numbered(Joint, Item, List<Item>, Sequel)
 
 // Only this many of a node's children are used, so that a table can spell their numbers.
 const breadth = 3
@@ -127,13 +139,24 @@ fn Author.header(edit self, directive: Str, label: Str, rule: Rule, words: Str, 
   if rule is not :always { @text.add("{indent} @why Reason for {label}.\n") }
 }
 
-fn Author.items(edit self, items: [Item], path: Str, indent: Str) {
-  @line("{path} list", "{indent}@numbered or")
+fn Author.run_in(edit self, list: RunIn, path: Str, indent: Str) {
+  @line("{path} list", "{indent}@list {list.joint.word}")
+  for index, phrase in list.phrases() {
+    label = "{path}-{index}"
+    @header("item", label, phrase.rule, label, "{indent} ")
+    if phrase.inner is some(inner) { @run_in(inner, label, "{indent}  ") }
+    if phrase.has_more_words { @text.add("{indent}  too\n") }
+  }
+}
+
+fn Author.items(edit self, joint: Joint, items: [Item], path: Str, indent: Str) {
+  @line("{path} list", "{indent}@numbered {joint.word}")
   for index, item in items.first_items(breadth) {
     label = "{path}-{index}"
     @numbered.push(label)
     @header("item", label, item.rule, label + item.tail.written, "{indent} ")
-    if not item.inner.is_empty() { @items(item.inner, label, "{indent}  ") }
+    if item.run_in is some(list) { @run_in(list, "{label}-in", "{indent}  ") }
+    if not item.inner.is_empty() { @items(item.joint, item.inner, label, "{indent}  ") }
   }
 }
 
@@ -155,14 +178,9 @@ fn Author.nodes(edit self, nodes: [Node], path: Str, indent: Str) {
         @text.add("{indent} {label}\n")
         @nodes(inner, label, "{indent} ")
       }
-      :run_in(first, rest) => {
-        @line("{label} list", "{indent}@list and")
-        for at, rule in [first] + rest {
-          @header("item", "{label}-{at}", rule, "{label}-{at}", "{indent} ")
-        }
-      }
-      :numbered(first, rest, sequel) => {
-        @items([first] + rest, label, indent)
+      :run_in(list) => @run_in(list, label, indent)
+      :numbered(joint, first, rest, sequel) => {
+        @items(joint, [first] + rest, label, indent)
         @text.add("{indent}{sequel.written}\n")
       }
     }
@@ -256,20 +274,42 @@ fn Model.number(edit self, label: Str, words: Str, under: Str, depth: Int) -> Te
   citation
 }
 
-fn Model.items(edit self, items: [Item], path: Str, under: Str, depth: Int, ending: Ending) {
+fn Model.run_in(edit self, list: RunIn, path: Str) -> Text {
+  phrases = list.phrases()
+  var kept = List<Text>()
+  for index in @kept_items(phrases.map(phrase => phrase.rule), path) {
+    label = "{path}-{index}"
+    inner = if phrases[index].inner is some(own) { " {@run_in(own, label)}" } else { "" }
+    kept.push(label + inner + if phrases[index].has_more_words { " too" } else { "" })
+  }
+
+  last = kept.pop() else return ""
+  if kept.is_empty() { last } else { "{kept.join(", ")} {list.joint.word} {last}" }
+}
+
+fn Model.items(
+  edit self,
+  joint: Joint,
+  items: [Item],
+  path: Str,
+  under: Str,
+  depth: Int,
+  ending: Ending,
+) {
   kept = @kept_items(items.first_items(breadth).map(item => item.rule), path)
   for index in kept {
+    (item, label) = (items[index], "{path}-{index}")
     to_come = kept.count(other => other > index)
-    own_ending = [ending, Ending { mark: ";", rest: " or" }, Ending { mark: ";" }][to_come]
-    label = "{path}-{index}"
-    tail = items[index].tail
-    words = label + if tail is :answer { " {@fill(:query, label)}" } else { tail.written }
-    citation = @number(label, words, under, depth)
-    if items[index].inner.is_empty() {
-      mark = if tail.takes_marks { own_ending.mark } else { "" }
+    own_ending =
+      [ending, Ending { mark: ";", rest: " {joint.word}" }, Ending { mark: ";" }][to_come]
+    tail = if item.tail is :answer { " {@fill(:query, label)}" } else { item.tail.written }
+    phrases = if item.run_in is some(list) { " {@run_in(list, "{label}-in")}" } else { "" }
+    citation = @number(label, label + tail + phrases, under, depth)
+    if item.inner.is_empty() {
+      mark = if item.tail.takes_marks or item.run_in is not none { own_ending.mark } else { "" }
       @paragraphs[@paragraphs.size - 1].add(mark + own_ending.rest)
     } else {
-      @items(items[index].inner, label, citation, depth + 1, own_ending)
+      @items(item.joint, item.inner, label, citation, depth + 1, own_ending)
     }
   }
 }
@@ -300,13 +340,12 @@ fn Model.nodes(edit self, nodes: [Node], path: Str, under: Str, depth: Int) -> B
         @paragraphs.push(label)
         _ = @nodes(inner, label, under, depth)
       }
-      :run_in(first, rest) => {
-        var kept = @kept_items([first] + rest, label).map(at => "{label}-{at}")
-        last = kept.pop() else continue
-        @paragraphs.push(if kept.is_empty() { last } else { "{kept.join(", ")} and {last}" })
+      :run_in(list) => {
+        words = @run_in(list, label)
+        @paragraphs.push(words)
       }
-      :numbered(first, rest, sequel) =>
-        @items([first] + rest, label, under, depth, ending_before(sequel))
+      :numbered(joint, first, rest, sequel) =>
+        @items(joint, [first] + rest, label, under, depth, ending_before(sequel))
     }
   }
 

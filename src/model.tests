@@ -1,10 +1,12 @@
 // Compares the program with a plain model, on generated templates and every set of answers. The
 // model is written from SPEC.md and README.md, and calls none of the program's code.
+import server/scenarios { run_command, write_file }
 import ./answers
 import ./document
 import ./explain
 import ./helpers
 import ./layout
+import ./main
 import ./note
 import ./plan
 import ./template { Template }
@@ -120,71 +122,134 @@ fn Rule.wants(self) -> List<(Test, Bool)> {
   }
 }
 
+// A line of a template, which may be blank. `path` names it, if a message could give its place.
+data Line { indent: Size, text: Text, path: Text? = none }
+
+// A run of lines that goes in an included file: up to `count` at one indentation, with their own.
+data Cut { start: u8, count: Count }
+type Count = Int where 1 <= it <= 3
+
 // Writes a template. A label is the node's path, and a reference is first written as "<n>".
 type Author {
-  text: Text,
-  places: Map<Text, Text> = Map(),  // The file and line of each node and item, by its path.
+  lines: List<Line> = [],
   labels: List<Text> = [],
   numbered: List<Text> = [],
+  files: Map<Text, Text> = Map(),
+  places: Map<Text, Text> = Map(),  // The file and line of each path.
 }
 
-fn Author.line(edit self, path: Str, text: Str) {
-  @places[path] = "t:{@text.count("\n") + 1}"
-  @text.add("{text}\n")
+fn Author.line(edit self, indent: Size, text: Str, path: Str? = none) {
+  @lines.push(Line { indent, text, path })
 }
 
-fn Author.header(edit self, directive: Str, label: Str, rule: Rule, words: Str, indent: Str) {
+fn Author.header(edit self, directive: Str, label: Str, rule: Rule, words: Str, indent: Size) {
   @labels.push(label)
-  @line(label, "{indent}@{directive} {label}{rule.written()}: {words}")
-  if rule is not :always { @text.add("{indent} @why Reason for {label}.\n") }
+  @line(indent, "@{directive} {label}{rule.written()}: {words}", label)
+  if rule is not :always { @line(indent + 1, "@why Reason for {label}.") }
 }
 
-fn Author.run_in(edit self, list: RunIn, path: Str, indent: Str) {
-  @line("{path} list", "{indent}@list {list.joint.word}")
+fn Author.run_in(edit self, list: RunIn, path: Str, indent: Size) {
+  @line(indent, "@list {list.joint.word}", "{path} list")
   for index, phrase in list.phrases() {
     label = "{path}-{index}"
-    @header("item", label, phrase.rule, label, "{indent} ")
-    if phrase.inner is some(inner) { @run_in(inner, label, "{indent}  ") }
-    if phrase.has_more_words { @text.add("{indent}  too\n") }
+    @header("item", label, phrase.rule, label, indent + 1)
+    if phrase.inner is some(inner) { @run_in(inner, label, indent + 2) }
+    if phrase.has_more_words { @line(indent + 2, "too") }
   }
 }
 
-fn Author.items(edit self, joint: Joint, items: [Item], path: Str, indent: Str) {
-  @line("{path} list", "{indent}@numbered {joint.word}")
+fn Author.items(edit self, joint: Joint, items: [Item], path: Str, indent: Size) {
+  @line(indent, "@numbered {joint.word}", "{path} list")
   for index, item in items.first_items(breadth) {
     label = "{path}-{index}"
     @numbered.push(label)
-    @header("item", label, item.rule, label + item.tail.written, "{indent} ")
-    if item.run_in is some(list) { @run_in(list, "{label}-in", "{indent}  ") }
-    if not item.inner.is_empty() { @items(item.joint, item.inner, label, "{indent}  ") }
+    @header("item", label, item.rule, label + item.tail.written, indent + 1)
+    if item.run_in is some(list) { @run_in(list, "{label}-in", indent + 2) }
+    if not item.inner.is_empty() { @items(item.joint, item.inner, label, indent + 2) }
   }
 }
 
-fn Author.nodes(edit self, nodes: [Node], path: Str, indent: Str) {
+fn Author.nodes(edit self, nodes: [Node], path: Str, indent: Size) {
   for index, node in nodes.first_items(breadth) {
     label = "{path}-{index}"
-    @text.add("\n")
+    @line(indent, "")
     match node {
-      :see(n) => @line(label, "{indent}See <{n}>")
-      :blank(name) => @line(label, "{indent}It's \{{name.name}}")
+      :see(n) => @line(indent, "See <{n}>", label)
+      :blank(name) => @line(indent, "It's \{{name.name}}", label)
       :heading(rule, first, rest) => {
         @numbered.push(label)
         @header("clause", label, rule, "About {label}", indent)
-        @nodes([first] + rest, label, "{indent} ")
+        @nodes([first] + rest, label, indent + 1)
       }
       :clause(rule, inner) | :passage(rule, inner) => {
         if node is :clause(_, _) { @numbered.push(label) }
         @header(if node is :clause(_, _) { "clause" } else { "passage" }, label, rule, "", indent)
-        @text.add("{indent} {label}\n")
-        @nodes(inner, label, "{indent} ")
+        @line(indent + 1, label)
+        @nodes(inner, label, indent + 1)
       }
       :run_in(list) => @run_in(list, label, indent)
       :numbered(joint, first, rest, sequel) => {
         @items(joint, [first] + rest, label, indent)
-        @text.add("{indent}{sequel.written}\n")
+        if sequel is not :nothing { @line(indent, sequel.written) }
       }
     }
   }
+}
+
+// Where a cut ends, if it may go as far as `limit`. It doesn't end with a blank line, which an
+// included file would ignore.
+fn Author.end_of_cut(self, start: Size, count: Count, limit: Size) -> Size {
+  indent = @lines[start].indent
+  var end = start, taken = 0
+  for at in start..limit {
+    line = @lines[at]
+    if line.text.is_empty() { continue }
+    if line.indent == indent { taken += 1 }
+    if line.indent < indent or taken > count { break }
+    end = at + 1
+  }
+
+  end
+}
+
+fn Author.write(edit self, name: Str, start: Size, end: Size, edit cuts: List<Cut>) {
+  var text = "", at = start
+  while at < end {
+    line = @lines[at]
+    text.add(" ".repeat(line.indent - @lines[start].indent))
+    found = cuts.find_where(cut => Int(cut.start) % @lines.size == at)
+    if found is some(index) and not line.text.is_empty() {
+      cut_end = @end_of_cut(at, cuts.remove(index).count, end)
+      part = "parts/{cuts.size}"
+      text.add("@include {part}\n")
+      @write(part, at, cut_end, edit cuts)
+      at = cut_end
+      continue
+    }
+
+    if line.path is some(path) { @places[path] = "{name}:{text.count("\n") + 1}" }
+    text.add(with_references(line.text, n => {
+      if @target(n) is some(label) { "\{#{label}}" } else { "-" }
+    }))
+
+    text.add("\n")
+    at += 1
+  }
+
+  @files[name] = text
+}
+
+// The main file is named t.
+fn Author.new(nodes: [Node], take cuts: List<Cut>) -> Author {
+  var author = Author {}
+  for name in Name.all {
+    author.line(0, "@question {name.name}{name.listed()}: Is it {name.name}?")
+  }
+
+  author.line(0, "Title")
+  author.nodes(nodes, "n", 0)
+  author.write("t", 0, author.lines.size, edit cuts)
+  author
 }
 
 fn Author.place(self, path: Str) -> Text { @places.get(path) else panic("it was written") }
@@ -425,21 +490,51 @@ fn Model.expect_note(self, note: Str) {
   expect lines[3..] == @note()
 }
 
-fn compare(nodes: [Node], author: Author, parsed: Template, given: Map<Name, Text>) {
-  var model = Model { author, answers: given }
+fn Model.new(nodes: [Node], author: Author, answers: Map<Name, Text>) -> Model {
+  var model = Model { author, answers }
   _ = model.nodes(nodes, "n", "", 1)
+  model
+}
 
-  replies = given.map((name, answer) => "{name.name}: {answer}\n").join("")
-  client = answers.parse("a", replies, parsed.questions)
+fn Model.replies(self) -> Text {
+  @answers.map((name, answer) => "{name.name}: {answer}\n").join("")
+}
+
+fn Model.expect_document(self, document: Str, note: Str) {
+  @expect_stop([])
+  expect helpers.shortened(document) == @document()
+  @expect_note(note)
+}
+
+fn compare(model: Model, parsed: Template) {
+  client = answers.parse("a", model.replies(), parsed.questions)
   planned = plan.make(parsed, client) catch e {
     model.expect_stop(explain.obstacles(e, parsed, client))
     expect not e.obstacles.is_empty()
     return
   }
 
-  model.expect_stop([])
-  expect helpers.shortened(layout.page(document.paragraphs(planned), 0)) == model.document()
-  model.expect_note(layout.page(note.paragraphs(planned, "a"), 0))
+  model.expect_document(
+    layout.page(document.paragraphs(planned), 0),
+    layout.page(note.paragraphs(planned, "a"), 0),
+  )
+}
+
+fn compare_command(model: Model, width: u8) {
+  write_file("a", model.replies())
+  result = run_command("t a --width 0")
+  if result.exit_code != 0 {
+    reasons = result.stderr.lines()[1..].map(line => "{line.trim()}")
+    expect result.exit_code == 1 and result.stdout == "" and not reasons.is_empty()
+    model.expect_stop(reasons)
+    return
+  }
+
+  model.expect_document(result.stdout, result.stderr)
+
+  wrapped = run_command("t a --width {width}")
+  expect helpers.shortened(wrapped.stdout) == model.document()
+  expect helpers.shortened(wrapped.stderr) == helpers.shortened(result.stderr)
 }
 
 // Each question is left unanswered, and is given each of its choices.
@@ -462,17 +557,25 @@ fn every_set_of_answers() -> List<Map<Name, Text>> {
 test "the document, the note and a stop's reasons match a plain model's, for all answers" (
   nodes: List<Node>,
 ) {
-  var author = Author {
-    text: Name.all
-        .map(name => "@question {name.name}{name.listed()}: Is it {name.name}?\n")
-        .join("")
-      + "Title\n",
-  }
+  author = Author(nodes, [])
+  parsed = helpers.parsed(author.files.get("t") else panic("it was written"))
+  for given in every_set_of_answers() { compare(Model(nodes, author, given), parsed) }
+}
 
-  author.nodes(nodes, "n", "")
-  parsed = helpers.parsed(with_references(author.text, n => {
-    if author.target(n) is some(label) { "\{#{label}}" } else { "-" }
-  }))
-
-  for given in every_set_of_answers() { compare(nodes, author, parsed, given) }
+// Most sets of answers stop the document, so this also tries one that's complete.
+test "so do the command's, at any width and with any lines in included files" (
+  nodes: List<Node>,
+  cuts: List<Cut>,
+  pick: u8,
+  width: u8,
+) with scenarios {
+  author = Author(nodes, cuts)
+  sets = every_set_of_answers()
+  complete = sets.filter(given => given.size == Name.all.size)
+  scenarios.run(main.main, autostart: false, () => {
+    for name, text in author.files { write_file(name, text) }
+    for among in [sets, complete] {
+      compare_command(Model(nodes, author, among[Int(pick) % among.size]), width)
+    }
+  })
 }

@@ -110,7 +110,8 @@ fn check_item_edges(item: Line, first_words: Str, body: [Piece]) {
   if not first_words.is_empty() { lines.insert(0, (first_words, item.place)) }
 
   advice = "punctuation, \"and\" or \"or\", which the list supplies"
-  if lines.first() is some((text, place)) and punctuation.begins_with_joint(text) {
+  if lines.first_where(((text, _)) => text != "|") is some((text, place))
+      and punctuation.begins_with_joint(text) {
     fail place.mistake("an item can't begin with {advice}")
   }
 

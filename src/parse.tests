@@ -84,9 +84,24 @@ test "nor can it begin with one" {
   expect mistake_in("@list and\n  @item a: {beginning}").contains("an item can't begin with")
 }
 
+test "nor can it hide one behind a special space, a mark or a bar on its own" {
+  conjunction = each("and", "OR", "and/or")
+  for gap in ["\u{a0}", "\u{2009}", " \u{200b}", ",\u{a0}", "?", "!", ","] {
+    expect mistake_in("@list and\n  @item a: x{gap}{conjunction}").contains("can't end with")
+  }
+
+  expect mistake_in("@list and\n  @item a: x {conjunction}\\.").contains("can't end with")
+  for above in ["", "|", "|\u{a0}", "|\n    ", "\n    |\n    |\n    | "] {
+    for gap in [" ", "\u{a0}", "\u{200b} ", ",", ";"] {
+      expect mistake_in("@list and\n  @item a: {above}{conjunction}{gap}x")
+        .contains("can't begin with")
+    }
+  }
+}
+
 test "a word that only looks like a conjunction is allowed" {
   expect mistake_in(
-    "@list and\n  @item a: {each("order the land", "his/her door", ".5 or 1", "Ltd\\.")}"
+    "@list and\n  @item a: {each("order the land", "his/her door", ".5 or 1", "Ltd\\.", "a less\u{ad}or", "or.example", "|\n    x")}"
   ) == "no mistake"
 }
 

@@ -1,4 +1,6 @@
 // What goes between the items that are left in a list.
+import unicode
+import ./source
 
 // A list either runs in its sentence, or has a numbered paragraph for each item.
 pub type Style = run_in | numbered
@@ -66,6 +68,13 @@ pub proof fn only_the_conjunction_follows(
 }
 
 const marks = ascii_set(",;:.|")
+const word_ends = ascii_set(",;:.|?!")
+const commas = ascii_set(",;")
+
+// The words that a reader sees, whichever kind of space parts them.
+fn visible_words(line: Str) -> List<Str> {
+  unicode.words(line).map(word => source.trim(word)).filter(word => not word.is_empty())
+}
 
 fn is_conjunction(word: Str) -> Bool {
   word.split('/').all(part => Conjunction.from_word(part) is not none)
@@ -74,13 +83,16 @@ fn is_conjunction(word: Str) -> Bool {
 // An item can't bring its own punctuation or conjunction, since it would dangle when the item next
 // to it was omitted. These two take a line as it's written in the template.
 pub fn begins_with_joint(line: Str) -> Bool {
-  word = line.trim_prefix("|").words().first() else return false
-  word.starts_with(",") or word.starts_with(";") or is_conjunction(word.trim_chars(marks))
+  word = visible_words(line.trim_prefix("|")).first() else return false
+  before_comma = word[..word.bytes.find_in(commas) else word.size]
+  before_comma.is_empty() or is_conjunction(before_comma.trim_chars(marks))
 }
 
 pub fn ends_with_joint(line: Str) -> Bool {
-  word = line.words().last() else return false
-  if word.ends_with("\\.") or word.ends_with("\\|") { return false }
+  written = visible_words(line).last() else return false
+  if written.ends_with("\\|") { return false }
+  if marks.has(written[written.size - 1]) and not written.ends_with("\\.") { return true }
 
-  marks.has(word[word.size - 1]) or is_conjunction(word.split_in(marks).last() else word)
+  word = written.trim_suffix("\\.")
+  is_conjunction(word.split_in(word_ends).last() else word)
 }

@@ -4,15 +4,13 @@ import ./answers { Question }
 import ./condition { Condition }
 import ./condition_syntax
 import ./names
+import ./outline { encloses, has_grown, is_well_formed }
 import ./prose
 import ./punctuation { Conjunction, Style }
 import ./source { Line, Place }
 import ./template { Clause, ClauseId, Kind, Piece, Series, Template }
 
 const blanks = ascii_set(" \t")
-
-// The clause that some lines are in, and how many numbered clauses are around them.
-data Scope { owner: ClauseId, depth: Size }
 
 pub type Directive = question | clause | passage | list | numbered | item | why | include
 
@@ -134,17 +132,28 @@ fn add_why(edit clause: Clause, line: Line, text: Str) {
   clause.why.push(text)
 }
 
-fn add_clause(edit parsed: Template, line: Line, kind: Kind, text: Str, outer: Scope) -> ClauseId {
+fn add_clause(
+  edit parsed: Template,
+  line: Line,
+  kind: Kind,
+  text: Str,
+  owner: ClauseId,
+) -> ClauseId {
+  proved require is_well_formed(parsed) and encloses(parsed.clauses, owner, parsed.clauses.size)
+  claim if succeeds {
+    is_well_formed(parsed) and has_grown(old parsed.clauses, parsed.clauses, owner)
+  }
+
   header = parse_header(parsed, text, line.place)
   id = parsed.clauses.size
-  scope = Scope { owner: id, depth: outer.depth + if kind.is_numbered { 1 } else { 0 } }
+  depth = parsed.clauses[owner].depth + if kind.is_numbered { 1 } else { 0 }
   parsed.labels[header.label] = id
   parsed.clauses.push(Clause {
     label: header.label,
     kind,
     place: line.place,
-    parent: outer.owner,
-    depth: if kind.is_numbered { scope.depth } else { none },
+    parent: owner,
+    depth,
     condition: header.condition,
   })
 
@@ -155,7 +164,7 @@ fn add_clause(edit parsed: Template, line: Line, kind: Kind, text: Str, outer: S
     body = parse_words(parsed, header.words, line.place)
   }
 
-  body.append(parse_body(edit parsed, line.children, scope))
+  body.append(parse_body(edit parsed, line.children, id))
   if body.all(piece => piece is :paragraph_break) {
     fail line.place.mistake("{header.label} has no words. Indent them under this line")
   }
@@ -169,7 +178,18 @@ fn add_clause(edit parsed: Template, line: Line, kind: Kind, text: Str, outer: S
   id
 }
 
-fn parse_list(edit parsed: Template, line: Line, style: Style, word: Str, scope: Scope) -> Series {
+fn parse_list(
+  edit parsed: Template,
+  line: Line,
+  style: Style,
+  word: Str,
+  owner: ClauseId,
+) -> Series {
+  proved require is_well_formed(parsed) and encloses(parsed.clauses, owner, parsed.clauses.size)
+  claim if succeeds {
+    is_well_formed(parsed) and has_grown(old parsed.clauses, parsed.clauses, owner)
+  }
+
   conjunction = Conjunction.from_word(word)
     else fail line.place.mistake("expected just \"and\" or \"or\", to go before the last item")
 
@@ -180,8 +200,10 @@ fn parse_list(edit parsed: Template, line: Line, style: Style, word: Str, scope:
   kind: Kind = if style is :numbered { :numbered_item } else { :run_in_item }
   var items = List<ClauseId>()
   for child in line.children {
+    invariant is_well_formed(parsed) and has_grown(old parsed.clauses, parsed.clauses, owner)
+
     some((:item, rest)) = directive_of(child) else fail child.place.mistake("expected an @item")
-    items.push(add_clause(edit parsed, child, kind, rest, scope))
+    items.push(add_clause(edit parsed, child, kind, rest, owner))
   }
 
   Series { style, conjunction, items, place: line.place }
@@ -195,9 +217,16 @@ table can_hold(kind: Kind, directive: Directive) -> Bool {
   _                                | _             => false
 }
 
-fn parse_body(edit parsed: Template, lines: [Line], scope: Scope) -> List<Piece> {
+fn parse_body(edit parsed: Template, lines: [Line], owner: ClauseId) -> List<Piece> {
+  proved require is_well_formed(parsed) and encloses(parsed.clauses, owner, parsed.clauses.size)
+  claim if succeeds {
+    is_well_formed(parsed) and has_grown(old parsed.clauses, parsed.clauses, owner)
+  }
+
   var body = List<Piece>()
   for line in lines {
+    invariant is_well_formed(parsed) and has_grown(old parsed.clauses, parsed.clauses, owner)
+
     if line.follows_blank { body.push(:paragraph_break) }
     (directive, rest) = directive_of(line) else {
       refuse_children(line)
@@ -205,19 +234,19 @@ fn parse_body(edit parsed: Template, lines: [Line], scope: Scope) -> List<Piece>
       continue
     }
 
-    if not can_hold(parsed.clauses[scope.owner].kind, directive) {
+    if not can_hold(parsed.clauses[owner].kind, directive) {
       fail line.place.mistake("@{directive.name} can't go inside this item")
     }
 
     match directive {
-      :list => body.push(:list(parse_list(edit parsed, line, :run_in, rest, scope)))
-      :numbered => body.push(:list(parse_list(edit parsed, line, :numbered, rest, scope)))
+      :list => body.push(:list(parse_list(edit parsed, line, :run_in, rest, owner)))
+      :numbered => body.push(:list(parse_list(edit parsed, line, :numbered, rest, owner)))
       :include => panic("included files are put in place before parsing")
-      :why => add_why(edit parsed.clauses[scope.owner], line, rest)
+      :why => add_why(edit parsed.clauses[owner], line, rest)
       :item => fail line.place.mistake("an @item has to be indented under a list")
       :question => add_question(edit parsed, line, rest)
-      :passage => body.push(:passage(add_clause(edit parsed, line, :passage, rest, scope)))
-      :clause => body.push(:clause(add_clause(edit parsed, line, :clause, rest, scope)))
+      :passage => body.push(:passage(add_clause(edit parsed, line, :passage, rest, owner)))
+      :clause => body.push(:clause(add_clause(edit parsed, line, :clause, rest, owner)))
     }
   }
 
@@ -230,7 +259,7 @@ fn check_references(parsed: Template) {
     for piece in clause.body {
       :reference(label, place) = piece else continue
       target = parsed.labels.get(label) else fail place.mistake("no clause has the label {label}")
-      if parsed.clauses[target].depth is none {
+      if not parsed.clauses[target].kind.is_numbered {
         fail place.mistake("{label} has no number, so nothing can refer to it")
       }
     }
@@ -238,12 +267,14 @@ fn check_references(parsed: Template) {
 }
 
 pub fn parse(file: Str, lines: [Line]) -> Template {
+  claim if succeeds { is_well_formed(result) }
+
   place = Place { file, line: 1 }
   var parsed = Template {
-    clauses: [Clause { label: "the document", kind: :document, place, parent: none, depth: none }],
+    clauses: [Clause { label: "the document", kind: :document, place, parent: none, depth: 0 }],
   }
 
-  body = parse_body(edit parsed, lines, Scope { owner: template.root, depth: 0 })
+  body = parse_body(edit parsed, lines, template.root)
   parsed.clauses[template.root].body = body
   check_references(parsed)
   parsed

@@ -176,7 +176,11 @@ pub fn make(parsed: Template, given: Answers) -> Plan {
   claim if succeeds {
     every id in 0..parsed.clauses.size {
       if result.fates[id] == :kept {
-        is_numbered_right(result.numbers[..id], result.numbers[id], parsed.clauses[id].depth)
+        is_numbered_right(
+          result.numbers[..id],
+          result.numbers[id],
+          parsed.clauses[id].number_depth(),
+        )
       } else {
         result.numbers[id] is none
       }
@@ -202,7 +206,7 @@ pub fn make(parsed: Template, given: Answers) -> Plan {
 
   fates = selection.select(parsed.clauses, given.given)
   depths = List.filled_by(fates.size, id => if fates[id] is :kept {
-    parsed.clauses[id].depth
+    parsed.clauses[id].number_depth()
   } else {
     none
   })

@@ -59,11 +59,16 @@ pub data Clause {
   kind: Kind,
   place: Place,
   parent: ClauseId?,
-  depth: Size?,  // This is none if the clause takes no number.
+  depth: Size,  // How many numbered clauses it's in, counting itself.
   condition: Condition? = none,
   why: List<Text> = [],  // What the author tells a caseworker if the condition omits it.
   heading: Text = "",
   body: List<Piece> = [],
+}
+
+// How many parts its number has, or none if it takes no number.
+pub fn Clause.number_depth(self) -> Size? {
+  if @kind.is_numbered { @depth } else { none }
 }
 
 pub data Template {

@@ -37,20 +37,97 @@ pub spec fn labels_agree(parsed: Template) -> Bool {
   }
 }
 
-pub spec fn is_well_formed(parsed: Template) -> Bool {
-  is_tree(parsed.clauses) and labels_agree(parsed)
+pub spec fn held_by(piece: Piece) -> [ClauseId] {
+  match piece {
+    :clause(id) | :passage(id) => [id]
+    :list(series) => series.items
+    else => []
+  }
 }
 
-// Parsing has only added clauses, and all of them are inside `owner`.
-pub spec fn has_grown(before: [Clause], after: [Clause], owner: Int) -> Bool {
+pub spec fn held(body: [Piece]) -> [ClauseId] { body.flat_map(piece => held_by(piece)) }
+
+// The kind of the clauses that a piece holds.
+pub spec fn kind_in(piece: Piece) -> Kind {
+  match piece {
+    :list(series) => if series.style is :numbered { :numbered_item } else { :run_in_item }
+    :clause(_) => :clause
+    else => :passage
+  }
+}
+
+// Of the clauses from `start` on, `ids` has just those whose parent is `owner`, once and in order.
+pub spec fn are_children(clauses: [Clause], owner: Int, start: Int, ids: [ClauseId]) -> Bool {
+  0 <= start
+    and (every id in ids {
+      start <= id < clauses.size and parent_of(clauses[id]) == owner
+    })
+    and (every id in start..clauses.size {
+      if parent_of(clauses[id]) == owner { ids.has(id) }
+    })
+    and every later in 0..ids.size {
+      every earlier in 0..later { ids[earlier] < ids[later] }
+    }
+}
+
+pub spec fn kinds_agree(clauses: [Clause], body: [Piece]) -> Bool {
+  every piece in body {
+    every id in held_by(piece) { id < clauses.size and clauses[id].kind == kind_in(piece) }
+  }
+}
+
+// Each clause from `start` on has its own children in its body, and no others.
+pub spec fn bodies_agree(clauses: [Clause], start: Int) -> Bool {
+  0 <= start and every id in start..clauses.size {
+    are_children(clauses, id, id + 1, held(clauses[id].body))
+      and kinds_agree(clauses, clauses[id].body)
+  }
+}
+
+pub spec fn is_well_formed(parsed: Template) -> Bool {
+  is_tree(parsed.clauses) and labels_agree(parsed) and bodies_agree(parsed.clauses, 0)
+}
+
+// The parser is in the middle of `owner`, whose body isn't stored until it ends.
+pub spec fn is_open(parsed: Template, owner: Int) -> Bool {
+  is_tree(parsed.clauses)
+    and labels_agree(parsed)
+    and encloses(parsed.clauses, owner, parsed.clauses.size)
+}
+
+// Parsing has added `children` to `owner`, each complete with all that's inside it.
+pub spec fn has_grown(before: [Clause], after: [Clause], owner: Int, children: [ClauseId]) -> Bool {
   before.size <= after.size
-    and every id in 0..before.size {
-      after[id].label == before[id].label
-        and after[id].kind == before[id].kind
+    and (every id in 0..before.size {
+      after[id].kind == before[id].kind
         and after[id].parent == before[id].parent
-        and after[id].depth == before[id].depth
-    }
-    and every id in before.size..after.size {
+        and identical(after[id].body, before[id].body)
+    })
+    and (every id in before.size..after.size {
       parent_of(after[id]) == owner or parent_of(after[id]) >= before.size
-    }
+    })
+    and are_children(after, owner, before.size, children)
+    and bodies_agree(after, before.size)
+}
+
+// Storing its body completes a clause. The four lists are from before it was added, just after
+// that, after its children were parsed, and after its body was stored.
+pub proof fn finishes(
+  before: [Clause],
+  opened: [Clause],
+  filled: [Clause],
+  after: [Clause],
+  owner: Int,
+) {
+  require 0 <= owner < before.size, opened.size == before.size + 1
+  require identical(opened[..before.size], before), parent_of(opened[before.size]) == owner
+  require after.size == filled.size, opened.size <= filled.size
+  require identical(after, filled.with_item_at(before.size, Clause {
+    ..filled[before.size],
+    body: after[before.size].body,
+  }))
+
+  require has_grown(opened, filled, before.size, held(after[before.size].body))
+  require kinds_agree(filled, after[before.size].body)
+  claim has_grown(before, after, owner, [before.size])
 }

@@ -4,7 +4,7 @@ import ./answers { Question }
 import ./condition { Condition }
 import ./condition_syntax
 import ./names
-import ./outline { encloses, has_grown, is_well_formed }
+import ./outline { has_grown, held, is_open, is_well_formed, kinds_agree }
 import ./prose
 import ./punctuation { Conjunction, Style }
 import ./source { Line, Place }
@@ -71,6 +71,9 @@ fn add_question(edit parsed: Template, line: Line, header: Str) {
 }
 
 fn parse_words(parsed: Template, text: Str, place: Place) -> List<Piece> {
+  claim if succeeds { prose.is_prose(result) }
+  claim if succeeds { held(result).size == 0 }
+
   pieces = prose.parse_line(text, place)
   for piece in pieces {
     if piece is :blank(name, _) { _ = answers.declared(parsed.questions, name, place) }
@@ -139,9 +142,11 @@ fn add_clause(
   text: Str,
   owner: ClauseId,
 ) -> ClauseId {
-  proved require is_well_formed(parsed) and encloses(parsed.clauses, owner, parsed.clauses.size)
+  proved require is_open(parsed, owner)
   claim if succeeds {
-    is_well_formed(parsed) and has_grown(old parsed.clauses, parsed.clauses, owner)
+    is_open(parsed, owner)
+      and has_grown(old parsed.clauses, parsed.clauses, owner, [result])
+      and parsed.clauses[result].kind == kind
   }
 
   header = parse_header(parsed, text, line.place)
@@ -157,6 +162,8 @@ fn add_clause(
     condition: header.condition,
   })
 
+  spec opened = parsed.clauses
+
   var body = List<Piece>()
   if kind is :clause {
     parsed.clauses[id].heading = prose.parse_heading(header.words, line.place)
@@ -165,16 +172,26 @@ fn add_clause(
   }
 
   body.append(parse_body(edit parsed, line.children, id))
+  prove has_grown(opened, parsed.clauses, id, held(body)) and kinds_agree(parsed.clauses, body)
+  spec children = held(body)
   if body.all(piece => piece is :paragraph_break) {
     fail line.place.mistake("{header.label} has no words. Indent them under this line")
   }
 
   if kind.is_item {
     check_item_edges(line, header.words, body)
+    proof filter_flat_map(
+      body,
+      piece => piece is not :paragraph_break,
+      piece => outline.held_by(piece),
+    )
     body.retain(piece => piece is not :paragraph_break)
   }
 
+  prove held(body) == children and kinds_agree(parsed.clauses, body)
+  spec unfinished = parsed.clauses
   parsed.clauses[id].body = body
+  proof outline.finishes(old parsed.clauses, opened, unfinished, parsed.clauses, owner)
   id
 }
 
@@ -185,9 +202,11 @@ fn parse_list(
   word: Str,
   owner: ClauseId,
 ) -> Series {
-  proved require is_well_formed(parsed) and encloses(parsed.clauses, owner, parsed.clauses.size)
+  proved require is_open(parsed, owner)
   claim if succeeds {
-    is_well_formed(parsed) and has_grown(old parsed.clauses, parsed.clauses, owner)
+    is_open(parsed, owner)
+      and has_grown(old parsed.clauses, parsed.clauses, owner, result.items)
+      and kinds_agree(parsed.clauses, [:list(result)])
   }
 
   conjunction = Conjunction.from_word(word)
@@ -200,7 +219,8 @@ fn parse_list(
   kind: Kind = if style is :numbered { :numbered_item } else { :run_in_item }
   var items = List<ClauseId>()
   for child in line.children {
-    invariant is_well_formed(parsed) and has_grown(old parsed.clauses, parsed.clauses, owner)
+    invariant is_open(parsed, owner) and has_grown(old parsed.clauses, parsed.clauses, owner, items)
+    invariant every item in items { parsed.clauses[item].kind == kind }
 
     some((:item, rest)) = directive_of(child) else fail child.place.mistake("expected an @item")
     items.push(add_clause(edit parsed, child, kind, rest, owner))
@@ -218,14 +238,17 @@ table can_hold(kind: Kind, directive: Directive) -> Bool {
 }
 
 fn parse_body(edit parsed: Template, lines: [Line], owner: ClauseId) -> List<Piece> {
-  proved require is_well_formed(parsed) and encloses(parsed.clauses, owner, parsed.clauses.size)
+  proved require is_open(parsed, owner)
   claim if succeeds {
-    is_well_formed(parsed) and has_grown(old parsed.clauses, parsed.clauses, owner)
+    is_open(parsed, owner)
+      and has_grown(old parsed.clauses, parsed.clauses, owner, held(result))
+      and kinds_agree(parsed.clauses, result)
   }
 
   var body = List<Piece>()
   for line in lines {
-    invariant is_well_formed(parsed) and has_grown(old parsed.clauses, parsed.clauses, owner)
+    invariant is_open(parsed, owner) and kinds_agree(parsed.clauses, body)
+    invariant has_grown(old parsed.clauses, parsed.clauses, owner, held(body))
 
     if line.follows_blank { body.push(:paragraph_break) }
     (directive, rest) = directive_of(line) else {

@@ -17,6 +17,11 @@ pub fn leading_punctuation(text: Str) -> Str {
   }
 }
 
+// A line of words holds no clause, passage or list.
+pub spec fn is_prose(pieces: [Piece]) -> Bool {
+  every piece in pieces { piece is not :clause(_) | :passage(_) | :list(_) }
+}
+
 // Parses what follows an opening brace.
 fn parse_braces(edit input: scan.Scanner, place: Place) -> Piece {
   inside = input.eat_until('}')
@@ -32,6 +37,10 @@ fn parse_braces(edit input: scan.Scanner, place: Place) -> Piece {
 }
 
 fn parse_words(text: Str, place: Place) -> List<Piece> {
+  claim if succeeds {
+    every piece in result { piece is :words(_) | :blank(_, _) | :reference(_, _) }
+  }
+
   var pieces = List<Piece>(), words = "", input = scan.new(text)
   while input.next() is some(c) {
     if c == '\\' and input.peek_byte() is some(next) and escapable.has(next) {
@@ -61,6 +70,8 @@ pub fn parse_heading(text: Str, place: Place) -> Text {
 
 // Parses one line, along with what joins it to the line before.
 pub fn parse_line(text: Str, place: Place) -> List<Piece> {
+  claim if succeeds { is_prose(result) }
+
   var pieces = List<Piece>()
   if text.strip_prefix("|") is some(rest) {
     pieces.push(:line_break)

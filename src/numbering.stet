@@ -49,6 +49,21 @@ proof fn only_rises(earlier: [Int], previous: [Int], next: [Int]) {
   }
 }
 
+// Every number after the one at `outer`, up to `end`, is deeper than that one.
+pub spec fn stays_below(depths: [Size?], outer: Int, end: Int) -> Bool {
+  0 <= outer < end <= depths.size and depths[outer] is some(level) and every at in outer + 1..end {
+    if depths[at] is some(inner) { inner > level }
+  }
+}
+
+// As 3.1(b) is under 3.1.
+pub spec fn is_under(inner: Number?, outer: Number?) -> Bool {
+  inner is some(long)
+    and outer is some(short)
+    and short.size < long.size
+    and short.is_prefix_of(long)
+}
+
 // Numbers a document's clauses, in order. One with no depth gets no number, and leaves no gap.
 pub fn assign(depths: [Size?]) -> List<Number?> {
   claim result.size == depths.size
@@ -59,6 +74,14 @@ pub fn assign(depths: [Size?]) -> List<Number?> {
     every earlier in 0..later { result[later] is none or result[earlier] != result[later] }
   }
 
+  claim every inner in 0..depths.size {
+    every outer in 0..inner {
+      if depths[inner] is not none and stays_below(depths, outer, inner + 1) {
+        is_under(result[inner], result[outer])
+      }
+    }
+  }
+
   var numbers = List<Number?>(), previous: Number = []
   for done, depth in depths {
     invariant numbers.size == done and previous == latest(numbers)
@@ -66,6 +89,22 @@ pub fn assign(depths: [Size?]) -> List<Number?> {
     // The numbers only ever rise, which is why none comes twice.
     invariant every at in 0..done {
       if numbers[at] is some(number) { not precedes(previous, number) }
+    }
+
+    invariant every outer in 0..done {
+      if stays_below(depths, outer, done) {
+        numbers[outer] is some(number)
+          and depths[outer] == number.size
+          and number.is_prefix_of(previous)
+      }
+    }
+
+    invariant every inner in 0..done {
+      every outer in 0..inner {
+        if depths[inner] is not none and stays_below(depths, outer, inner + 1) {
+          is_under(numbers[inner], numbers[outer])
+        }
+      }
     }
 
     if depth is some(level) {

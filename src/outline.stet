@@ -19,6 +19,10 @@ pub spec fn encloses(clauses: [Clause], outer: Int, end: Int) -> Bool {
     and every id in outer + 1..end { parent_of(clauses[id]) >= outer }
 }
 
+pub spec fn is_inside(clauses: [Clause], id: Int, outer: Int) -> Bool {
+  outer < id and encloses(clauses, outer, id + 1)
+}
+
 // The clauses are one tree, in the order of a table of contents.
 pub spec fn is_tree(clauses: [Clause]) -> Bool {
   clauses.size > 0
@@ -29,6 +33,30 @@ pub spec fn is_tree(clauses: [Clause]) -> Bool {
     and every id in 1..clauses.size {
       is_placed_right(clauses, id) and encloses(clauses, parent_of(clauses[id]), id)
     }
+}
+
+spec fn is_deeper(inner: Clause, outer: Clause) -> Bool {
+  inner.depth >= outer.depth + if inner.kind.is_numbered { 1 } else { 0 }
+}
+
+proof fn deepens(clauses: [Clause], id: Int, outer: Int) {
+  require is_tree(clauses), is_inside(clauses, id, outer)
+  claim is_deeper(clauses[id], clauses[outer])
+  decreases id
+
+  parent = parent_of(clauses[id])
+  if parent > outer { deepens(clauses, parent, outer) }
+}
+
+pub proof fn is_deeper_inside(clauses: [Clause]) {
+  require is_tree(clauses)
+  claim every id in 0..clauses.size {
+    every outer in 0..id {
+      if is_inside(clauses, id, outer) { is_deeper(clauses[id], clauses[outer]) }
+    }
+  } by {
+    if is_inside(clauses, id, outer) { deepens(clauses, id, outer) }
+  }
 }
 
 pub spec fn labels_agree(parsed: Template) -> Bool {

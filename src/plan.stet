@@ -1,8 +1,9 @@
 // Applies a client's answers to a template, and decides whether the document can go ahead.
 import ./answers { Answers }
 import ./condition { bears_out }
-import ./numbering { Number, is_numbered_right }
-import ./selection { Fate, applies, is_accounted_for, is_decided }
+import ./numbering { Number, is_numbered_right, is_under }
+import ./outline { is_inside, is_well_formed }
+import ./selection { Fate, applies, goes_with_outer, is_accounted_for, is_decided }
 import ./source { Place }
 import ./template { ClauseId, Piece, Template }
 
@@ -137,6 +138,7 @@ fn Plan.obstacles_in(self, id: ClauseId) -> List<Obstacle> {
 }
 
 pub fn make(parsed: Template, given: Answers) -> Plan {
+  proved require is_well_formed(parsed)
   claim if succeeds {
     identical(result.template, parsed)
       and identical(result.answers, given)
@@ -187,6 +189,19 @@ pub fn make(parsed: Template, given: Answers) -> Plan {
     }
   }
 
+  // A clause's number begins with that of each numbered clause that it's inside.
+  claim if succeeds {
+    every id in 0..parsed.clauses.size {
+      every outer in 0..id {
+        if result.numbers[id] is not none
+            and result.numbers[outer] is not none
+            and is_inside(parsed.clauses, id, outer) {
+          is_under(result.numbers[id], result.numbers[outer])
+        }
+      }
+    }
+  }
+
   // No number is used twice.
   claim if succeeds {
     every later in 0..parsed.clauses.size {
@@ -204,6 +219,8 @@ pub fn make(parsed: Template, given: Answers) -> Plan {
     }
   }
 
+  claim if succeeds { goes_with_outer(parsed.clauses, result.fates) }
+
   fates = selection.select(parsed.clauses, given.given)
   depths = List.filled_by(fates.size, id => if fates[id] is :kept {
     parsed.clauses[id].number_depth()
@@ -211,6 +228,7 @@ pub fn make(parsed: Template, given: Answers) -> Plan {
     none
   })
 
+  proof outline.is_deeper_inside(parsed.clauses)
   plan = Plan { template: parsed, answers: given, fates, numbers: numbering.assign(depths) }
 
   var obstacles = List<Obstacle>()

@@ -1,5 +1,6 @@
 // Decides which clauses a client's document has.
 import ./condition { bears_out, holds }
+import ./outline { is_inside, is_tree }
 import ./template { Clause, ClauseId }
 
 pub type Fate =
@@ -40,6 +41,17 @@ pub spec fn is_accounted_for(
   }
 }
 
+// A clause is omitted with another just when it's inside that one, and that one's own condition
+// omitted it.
+pub spec fn goes_with_outer(clauses: [Clause], fates: [Fate]) -> Bool {
+  every id in 0..fates.size {
+    every outer in 0..id {
+      (fates[id] is :omitted_with(cause) and cause == outer)
+        == (fates[outer] == :omitted and is_inside(clauses, id, outer))
+    }
+  }
+}
+
 fn fate_of(clause: Clause, earlier: [Fate], given: Map<Text, Text>) -> Fate {
   if clause.parent is some(parent) {
     match earlier[parent] {
@@ -59,10 +71,13 @@ fn fate_of(clause: Clause, earlier: [Fate], given: Map<Text, Text>) -> Fate {
 }
 
 pub fn select(clauses: [Clause], given: Map<Text, Text>) -> List<Fate> {
-  claim result.size == clauses.size
+  proved require is_tree(clauses)
+  claim result.size == clauses.size and result[0] == :kept
   claim every id in 0..clauses.size {
     is_accounted_for(clauses[id], result[id], result[..id], given)
   }
+
+  claim goes_with_outer(clauses, result)
 
   // No answer that's still to come could bring back a clause that's omitted, or remove one that's
   // kept.
@@ -76,7 +91,7 @@ pub fn select(clauses: [Clause], given: Map<Text, Text>) -> List<Fate> {
 
   var fates = List<Fate>()
   for done, clause in clauses {
-    invariant fates.size == done
+    invariant fates.size == done and goes_with_outer(clauses, fates)
 
     fates.push(fate_of(clause, fates, given))
   }

@@ -116,6 +116,18 @@ pub spec fn is_well_formed(parsed: Template) -> Bool {
   is_tree(parsed.clauses) and labels_agree(parsed) and bodies_agree(parsed.clauses, 0)
 }
 
+// What a body holds comes later in the template, which is why a walk down the bodies ends.
+pub proof fn holds_its_children(parsed: Template, owner: ClauseId) {
+  require is_well_formed(parsed), owner < parsed.clauses.size
+  claim every piece in parsed.clauses[owner].body {
+    every id in held_by(piece) {
+      owner < id < parsed.clauses.size
+        and parent_of(parsed.clauses[id]) == owner
+        and parsed.clauses[id].kind == kind_in(piece)
+    }
+  }
+}
+
 // The parser is in the middle of `owner`, whose body isn't stored until it ends.
 pub spec fn is_open(parsed: Template, owner: Int) -> Bool {
   is_tree(parsed.clauses)

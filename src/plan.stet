@@ -1,6 +1,7 @@
 // Applies a client's answers to a template, and decides whether the document can go ahead.
 import ./answers { Answers }
 import ./condition { bears_out }
+import ./lead_ins { carries_on, introduces, is_wording, part_in }
 import ./numbering { Number, is_numbered_right, is_under }
 import ./outline { is_inside, is_well_formed }
 import ./selection { Fate, applies, goes_with_outer, is_accounted_for, is_decided }
@@ -24,14 +25,35 @@ pub type Plan {
   pub readonly fates: List<Fate>,
   numbers: List<Number?>,
 }
+  claim is_well_formed(@template) and @fates.size == @template.clauses.size
 
 pub fn Plan.is_kept(self, id: ClauseId) -> Bool { @fates[id] is :kept }
 
 fn Plan.is_omitted(self, id: ClauseId) -> Bool { @fates[id] is :omitted | :omitted_with(_) }
 
 // What's undecided may yet be kept. A kept passage is only as much as is left in it.
+spec fn Plan.may_be_left(self, id: Int) -> Bool {
+  decreases (max(@fates.size - id, 0), 1)
+
+  fate = @fates.get(id) else return false
+  match fate {
+    :omitted | :omitted_with(_) => false
+    :undecided | :inside_undecided => true
+    :kept => @template.clauses[id].kind is not :passage or @may_have_contents(id)
+  }
+}
+
+spec fn Plan.may_have_contents(self, id: Int) -> Bool {
+  decreases (max(@fates.size - id, 0), 0)
+
+  clause = @template.clauses.get(id) else return false
+  any piece in clause.body {
+    is_wording(piece) or (part_in(piece) is some(child) and child > id and @may_be_left(child))
+  }
+}
+
 fn Plan.is_left(self, id: ClauseId) -> Bool {
-  claim if result { not @is_omitted(id) }
+  claim result == @may_be_left(id)
 
   if @is_kept(id) and @template.clauses[id].kind is :passage {
     @has_contents(id)
@@ -42,6 +64,10 @@ fn Plan.is_left(self, id: ClauseId) -> Bool {
 
 // Whether anything is left of a clause but its heading.
 fn Plan.has_contents(self, id: ClauseId) -> Bool {
+  require id < @fates.size
+  claim result == @may_have_contents(id)
+
+  proof outline.holds_its_children(@template, id)
   @template.clauses[id].body.any(piece => match piece {
     :space | :line_break | :paragraph_break | :lead_in(_) => false
     :words(_) | :blank(_, _) | :reference(_, _) | :list(_) => true
@@ -59,14 +85,34 @@ spec fn Plan.can_print(self, piece: Piece) -> Bool {
   }
 }
 
-// Each lead-in that depends on clauses or passages keeps at least one of them.
+// A lead-in that's followed by these pieces introduces something, and nothing is left of it.
+spec fn Plan.strands(self, following: [Piece]) -> Bool {
+  not carries_on(following)
+    and (any id: ClauseId { introduces(following, id) })
+    and every id: ClauseId {
+      if introduces(following, id) { not @may_be_left(id) }
+    }
+}
+
 spec fn Plan.follows_up_lead_ins(self, body: [Piece]) -> Bool {
   every at in 0..body.size {
-    if body[at] is :lead_in(_) {
-      run = template.introduced(body[at + 1..])
-      run.size == 0 or any id in run { @fates.get(id) == :kept }
+    if body[at] is :lead_in(_) { not @strands(body[at + 1..]) }
+  }
+}
+
+spec fn Plan.never_ends_at_a_lead_in(self, body: [Piece]) -> Bool {
+  every at in 0..body.size {
+    if body[at] is :lead_in(_) and any piece in body[at + 1..] { part_in(piece) is not none } {
+      any piece in body[at + 1..] {
+        is_wording(piece) or (part_in(piece) is some(id) and @may_be_left(id))
+      }
     }
   }
+}
+
+proof fn Plan.leaves_more(self, body: [Piece]) {
+  require @follows_up_lead_ins(body)
+  claim @never_ends_at_a_lead_in(body)
 }
 
 spec fn Plan.is_all_decided(self) -> Bool {
@@ -102,12 +148,17 @@ fn Plan.obstacle_at(self, piece: Piece) -> Obstacle? {
 }
 
 fn Plan.stranded_lead_ins(self, body: [Piece]) -> List<Obstacle> {
-  claim if @is_all_decided() and result.size == 0 { @follows_up_lead_ins(body) }
+  claim (result.size == 0) == @follows_up_lead_ins(body)
 
   var obstacles = List<Obstacle>()
   for at, piece in body {
+    invariant (obstacles.size == 0) == every done in 0..at {
+      if body[done] is :lead_in(_) { not @strands(body[done + 1..]) }
+    }
+
     :lead_in(place) = piece else continue
-    run = template.introduced(body[at + 1..])
+    run = lead_ins.introduced(body[at + 1..])
+    prove @strands(body[at + 1..]) == (run.size > 0 and every id in run { not @may_be_left(id) })
     if not run.is_empty() and not run.any(id => @is_left(id)) {
       obstacles.push(:stranded_lead_in(place))
     }
@@ -172,6 +223,15 @@ pub fn make(parsed: Template, given: Answers) -> Plan {
     every id in 0..parsed.clauses.size {
       if result.fates[id] == :kept { result.follows_up_lead_ins(parsed.clauses[id].body) }
     }
+  }
+
+  // So a lead-in is never the last thing left of its clause, if the template has more after it.
+  claim if succeeds {
+    every id in 0..parsed.clauses.size {
+      if result.fates[id] == :kept { result.never_ends_at_a_lead_in(parsed.clauses[id].body) }
+    }
+  } by {
+    if succeeds and result.fates[id] == :kept { result.leaves_more(parsed.clauses[id].body) }
   }
 
   // Its numbers run on with no gap, and an omitted clause has none.

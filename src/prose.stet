@@ -72,6 +72,14 @@ pub fn parse_heading(text: Str, place: Place) -> Text {
 pub fn parse_line(text: Str, place: Place) -> List<Piece> {
   claim if succeeds { is_prose(result) }
 
+  // It's marked as a lead-in, after all its words, just when it ends with a colon.
+  claim if succeeds { result.last() == :lead_in(place) or not text.ends_with(":") }
+  claim if succeeds {
+    every at, piece in result {
+      if piece is :lead_in(_) { at == result.size - 1 and text.ends_with(":") }
+    }
+  }
+
   var pieces = List<Piece>()
   if text.strip_prefix("|") is some(rest) {
     pieces.push(:line_break)

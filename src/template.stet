@@ -31,28 +31,6 @@ pub type Piece =
   | list(Series)
   | passage(ClauseId)  // This has no number, and reads as if its body were written here.
 
-// The clauses and passages that a lead-in depends on, given the pieces that follow it. There are
-// none if its sentence carries on after them, since it's then complete without them.
-pub fn introduced(following: [Piece]) -> List<ClauseId> {
-  var run = List<ClauseId>(), is_mid_sentence = false
-  for piece in following {
-    match piece {
-      :clause(id) | :passage(id) => {
-        run.push(id)
-        is_mid_sentence = piece is :passage(_)
-      }
-      :paragraph_break => is_mid_sentence = false
-      :space | :line_break | :lead_in(_) => {}
-      :words(_) | :blank(_, _) | :reference(_, _) | :list(_) => {
-        if is_mid_sentence { return [] }
-        break
-      }
-    }
-  }
-
-  run
-}
-
 // Anything with a label: a numbered clause, a passage or an item. The whole document is one too.
 pub data Clause {
   label: Text,

@@ -25,6 +25,14 @@ pub spec fn bears_out(facts: Map<Text, Text>, given: Map<Text, Text>) -> Bool {
   }
 }
 
+spec fn mentions(condition: Condition, name: Text) -> Bool {
+  match condition {
+    :chosen(question, _) => question == name
+    :negated(inner) => mentions(inner, name)
+    :both(left, right) | :either(left, right) => mentions(left, name) or mentions(right, name)
+  }
+}
+
 table opposite(verdict: Verdict) -> Verdict {
   :yes     => :no
   :no      => :yes
@@ -66,6 +74,7 @@ pub fn Condition.verdict(self, given: Map<Text, Text>) -> Verdict {
 // questions that are still needed. One may be listed more than once.
 pub fn Condition.reasons(self, given: Map<Text, Text>) -> List<Text> {
   claim result.size > 0
+  claim every question in result { mentions(self, question) }
   claim every question in result { given.has(question) == (@verdict(given) != :unknown) }
 
   // These answers are the whole reason: any client who gave them would get the same verdict.

@@ -119,6 +119,19 @@ spec fn Plan.is_all_decided(self) -> Bool {
   every fate in @fates { is_decided(fate) }
 }
 
+// Nothing in this clause stands in the document's way.
+spec fn Plan.is_clear(self, id: Int) -> Bool {
+  clause = @template.clauses.get(id) else return false
+  @fates[id] != :kept
+    or ((clause.kind is :passage or @may_have_contents(id))
+      and @follows_up_lead_ins(clause.body)
+      and every piece in clause.body { @can_print(piece) })
+}
+
+spec fn Plan.is_ready(self) -> Bool {
+  @is_all_decided() and every id in 0..@fates.size { @is_clear(id) }
+}
+
 fn Plan.obstacle_at(self, piece: Piece) -> Obstacle? {
   claim if @is_all_decided() { (result is none) == @can_print(piece) }
 
@@ -169,10 +182,7 @@ fn Plan.stranded_lead_ins(self, body: [Piece]) -> List<Obstacle> {
 
 fn Plan.obstacles_in(self, id: ClauseId) -> List<Obstacle> {
   claim if @fates[id] == :undecided { result.size > 0 }
-  claim if @is_all_decided() and @is_kept(id) and result.size == 0 {
-    @follows_up_lead_ins(@template.clauses[id].body)
-      and every piece in @template.clauses[id].body { @can_print(piece) }
-  }
+  claim if @is_all_decided() { (result.size == 0) == @is_clear(id) }
 
   clause = @template.clauses[id]
   match @fates[id] {
@@ -188,8 +198,26 @@ fn Plan.obstacles_in(self, id: ClauseId) -> List<Obstacle> {
   }
 }
 
+// The plan as it is before anything has been checked.
+fn draft(parsed: Template, given: Answers) -> Plan {
+  proved require is_well_formed(parsed)
+
+  fates = selection.select(parsed.clauses, given.given)
+  depths = List.filled_by(fates.size, id => if fates[id] is :kept {
+    parsed.clauses[id].number_depth()
+  } else {
+    none
+  })
+
+  proof outline.is_deeper_inside(parsed.clauses)
+  Plan { template: parsed, answers: given, fates, numbers: numbering.assign(depths) }
+}
+
 pub fn make(parsed: Template, given: Answers) -> Plan {
   proved require is_well_formed(parsed)
+
+  // It only stops for a reason: a clause is undecided, or one that's kept isn't clear.
+  claim succeeds == draft(parsed, given).is_ready()
   claim if succeeds {
     identical(result.template, parsed)
       and identical(result.answers, given)
@@ -281,29 +309,15 @@ pub fn make(parsed: Template, given: Answers) -> Plan {
 
   claim if succeeds { goes_with_outer(parsed.clauses, result.fates) }
 
-  fates = selection.select(parsed.clauses, given.given)
-  depths = List.filled_by(fates.size, id => if fates[id] is :kept {
-    parsed.clauses[id].number_depth()
-  } else {
-    none
-  })
-
-  proof outline.is_deeper_inside(parsed.clauses)
-  plan = Plan { template: parsed, answers: given, fates, numbers: numbering.assign(depths) }
-
+  plan = draft(parsed, given)
   var obstacles = List<Obstacle>()
-  for id in 0..fates.size {
+  for id in 0..plan.fates.size {
     invariant if obstacles.size == 0 {
-      every done in 0..id { fates[done] != :undecided }
+      every done in 0..id { plan.fates[done] != :undecided }
     }
 
-    invariant if obstacles.size == 0 and plan.is_all_decided() {
-      every done in 0..id {
-        if fates[done] == :kept {
-          plan.follows_up_lead_ins(parsed.clauses[done].body)
-            and every piece in parsed.clauses[done].body { plan.can_print(piece) }
-        }
-      }
+    invariant if plan.is_all_decided() {
+      (obstacles.size == 0) == every done in 0..id { plan.is_clear(done) }
     }
 
     obstacles.append(plan.obstacles_in(id))

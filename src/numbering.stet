@@ -126,9 +126,19 @@ pub fn assign(depths: [Size?]) -> List<Number?> {
 }
 
 // a to z, and then aa, ab and so on.
+spec fn in_letters(count: Int) -> [u8] {
+  decreases max(count, 0)
+
+  if count <= 0 { [] } else { in_letters((count - 1) / 26) + [u8(97 + (count - 1) % 26)] }
+}
+
 fn letters(count: Int) -> Text {
+  claim result.bytes == in_letters(count)
+
   var text = "", rest = count
   while rest > 0 {
+    invariant in_letters(count) == in_letters(rest) + text.bytes
+
     text = "{Char('a' + u8((rest - 1) % 26))}{text}"
     rest = (rest - 1) / 26
   }
@@ -152,9 +162,22 @@ const roman_digits: List<(Int, Text)> = [
   (1, "i"),
 ]
 
+// As many of each of the digits from `at` on as will fit.
+spec fn in_roman(count: Int, at: Int) -> [u8] {
+  decreases max(roman_digits.size - at, 0)
+
+  (value, digits) = roman_digits.get(at) else return []
+  if count < 0 or value <= 0 { return [] }
+  range_list(0, count / value).flat_map(_ => digits.bytes) + in_roman(count % value, at + 1)
+}
+
 fn roman(count: Int) -> Text {
+  claim result.bytes == in_roman(count, 0)
+
   var text = "", rest = count
-  for (value, digits) in roman_digits {
+  for at, (value, digits) in roman_digits {
+    invariant in_roman(count, 0) == text.bytes + in_roman(rest, at)
+
     text.add(digits.repeat(rest / value))
     rest %= value
   }
@@ -163,7 +186,19 @@ fn roman(count: Int) -> Text {
 }
 
 // What one depth adds to a citation. Below the second, four styles take turns.
+spec fn step_at(depth: Int, count: Int) -> [u8] {
+  if depth <= 2 {
+    return (if depth == 2 { ".".bytes } else { [] }) + signed_decimal(count)
+  }
+
+  small = if depth % 2 == 1 { in_letters(count) } else { in_roman(count, 0) }
+  is_small = depth % 4 == 3 or depth % 4 == 0
+  "(".bytes + (if is_small { small } else { small.map(byte => byte.upper_ascii()) }) + ")".bytes
+}
+
 fn step(depth: Int, count: Int) -> Text {
+  claim if depth >= 1 { result.bytes == step_at(depth, count) }
+
   if depth == 1 { return "{count}" }
   if depth == 2 { return ".{count}" }
   match (depth - 3) % 4 {
@@ -175,14 +210,46 @@ fn step(depth: Int, count: Int) -> Text {
 }
 
 // The number in full, as a cross-reference shows it.
+pub spec fn in_full(number: [Int]) -> [u8] {
+  last = number.last() else return []
+  in_full(number[..number.size - 1]) + step_at(number.size, last)
+}
+
 pub fn citation(number: [Int]) -> Text {
+  claim result.bytes == in_full(number)
+
   var text = ""
-  for index, count in number { text.add(step(index + 1, count)) }
+  for index, count in number {
+    invariant text.bytes == in_full(number[..index])
+
+    text.add(step(index + 1, count))
+  }
+
   text
 }
 
 // The number as it stands in the margin.
+pub spec fn in_margin(number: [Int]) -> [u8] {
+  if number.size <= 2 {
+    in_full(number) + if number.size == 1 { ".".bytes } else { [] }
+  } else {
+    step_at(number.size, number[number.size - 1])
+  }
+}
+
+// A reader can follow a citation by the margins: first to the clause around its target, and then to
+// the target.
+pub proof fn margins_lead_to_it(number: [Int]) {
+  claim if number.size == 1 { in_full(number) + ".".bytes == in_margin(number) }
+  claim if number.size == 2 { in_full(number) == in_margin(number) }
+  claim if number.size > 2 {
+    in_full(number) == in_full(number[..number.size - 1]) + in_margin(number)
+  }
+}
+
 pub fn marker(number: [Int]) -> Text {
+  claim result.bytes == in_margin(number)
+
   match number.size {
     1 => "{citation(number)}."
     2 => citation(number)

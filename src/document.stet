@@ -1,10 +1,12 @@
 // Writes out the words of the document.
 import ./layout { Paragraph }
 import ./numbering
+import ./outline
 import ./plan { Plan }
 import ./prose
 import ./punctuation
 import ./template { ClauseId, Series }
+import ./wording { adds }
 
 // Where the next words go.
 type Flow =
@@ -20,6 +22,8 @@ fn Writer.has_open_words(self) -> Bool { @flow is :open and not @last_text().is_
 
 // Adds to the last paragraph. The full stop of "Acme Ltd." can end the sentence too.
 fn Writer.append(edit self, text: Str) {
+  claim adds(old @paragraphs, @paragraphs, text.bytes)
+
   is_second_stop =
     @last_text().ends_with(".") and text.starts_with(".") and not text.starts_with("..")
   @last_text().add(if is_second_stop { text[1..] } else { text })
@@ -32,10 +36,14 @@ fn Writer.close_with(edit self, mark: Str) {
 
 // Closes a numbered item with punctuation that comes from its list, and not from the template.
 fn Writer.close_item(edit self, ending: Str) {
+  claim adds(old @paragraphs, @paragraphs, ending.bytes)
+
   @close_with(punctuation.fit_ending(@last_text(), ending))
 }
 
 fn Writer.end_paragraph(edit self) {
+  claim adds(old @paragraphs, @paragraphs, [])
+
   match @flow {
     // A number that has no words yet stays open, so that they go beside it.
     :open => if @has_open_words() { @flow = :closed }
@@ -45,12 +53,20 @@ fn Writer.end_paragraph(edit self) {
 }
 
 fn Writer.begin(edit self, take paragraph: Paragraph) {
+  claim adds(
+    old @paragraphs,
+    @paragraphs,
+    (old paragraph).marker.bytes + (old paragraph).text.bytes,
+  )
+
   @end_paragraph()
   @paragraphs.push(paragraph)
   @flow = :open
 }
 
 fn Writer.add_words(edit self, words: Str, depth: Size) {
+  claim adds(old @paragraphs, @paragraphs, words.bytes)
+
   match @flow {
     :open => @append(words)
     :closed => @begin(Paragraph { depth, text: words })
@@ -58,33 +74,61 @@ fn Writer.add_words(edit self, words: Str, depth: Size) {
       mark = prose.leading_punctuation(words)
       if mark.is_empty() { @close_item(",") } else { @close_with(mark) }
       rest = words[mark.size..].trim_start()
+      proof wording.ignores_leading_spaces(words[mark.size..])
+      prove words.bytes == mark.bytes + words[mark.size..].bytes
+      prove wording.bare(words.bytes) == wording.bare(mark.bytes) + wording.bare(rest.bytes)
       if not rest.is_empty() { @begin(Paragraph { depth, text: rest }) }
     }
   }
 }
 
+fn Writer.add_reference(edit self, planned: Plan, label: Text, depth: Size) {
+  claim adds(old @paragraphs, @paragraphs, wording.cited(planned, label))
+
+  @add_words(numbering.citation(planned.number(planned.template.target(label))), depth)
+}
+
 fn Writer.add_body(edit self, planned: Plan, id: ClauseId, depth: Size) {
-  for piece in planned.template.clauses[id].body {
+  claim adds(
+    old @paragraphs,
+    @paragraphs,
+    wording.of_pieces(planned, id, planned.template.clauses[id].body),
+  )
+
+  body = planned.template.clauses[id].body
+  proof outline.holds_its_children(planned.template, id)
+  for done, piece in body {
+    invariant adds(old @paragraphs, @paragraphs, wording.of_pieces(planned, id, body[..done]))
+
+    spec before = @paragraphs
     match piece {
       :words(words) => @add_words(words, depth)
       :blank(question, _) => @add_words(planned.printed_answer(question), depth)
-      :reference(label, _) =>
-        @add_words(numbering.citation(planned.number(planned.template.target(label))), depth)
+      :reference(label, _) => @add_reference(planned, label, depth)
       :space => if @has_open_words() and not @last_text().ends_with("(") { @append(" ") }
       :line_break => if @has_open_words() { @append("\n") }
       :paragraph_break => @end_paragraph()
       :lead_in(_) => {}
-      :list(series) => @add_list(planned, series, depth)
+      :list(series) => @add_list(planned, proof_only(id), series, depth)
       :passage(child) => if planned.is_kept(child) { @add_body(planned, child, depth) }
       :clause(child) => {
         if planned.is_kept(child) { @add_numbered(planned, child) }
         @end_paragraph()
       }
     }
+
+    prove adds(before, @paragraphs, wording.of_piece(planned, id, piece))
   }
 }
 
 fn Writer.add_numbered(edit self, planned: Plan, id: ClauseId) {
+  claim adds(
+    old @paragraphs,
+    @paragraphs,
+    wording.opening(planned, id)
+      + wording.of_pieces(planned, id, planned.template.clauses[id].body),
+  )
+
   number = planned.number(id)
   heading = planned.template.clauses[id].heading
   @begin(Paragraph { depth: number.size, marker: numbering.marker(number), text: heading })
@@ -92,10 +136,32 @@ fn Writer.add_numbered(edit self, planned: Plan, id: ClauseId) {
   @add_body(planned, id, number.size)
 }
 
-fn Writer.add_list(edit self, planned: Plan, series: Series, depth: Size) {
+fn Writer.add_list(
+  edit self,
+  planned: Plan,
+  owner: ProofOnly<ClauseId>,
+  series: Series,
+  depth: Size,
+) {
+  proved require every item in series.items {
+    owner < item < planned.fates.size
+      and planned.template.clauses[item].kind.is_numbered == (series.style is :numbered)
+  }
+
+  claim adds(
+    old @paragraphs,
+    @paragraphs,
+    wording.of_items(planned, owner, series, wording.kept_items(planned, series).size),
+  )
+
   items = series.items.filter(item => planned.is_kept(item))
+  prove items == wording.kept_items(planned, series)
   for position, item in items {
+    invariant adds(old @paragraphs, @paragraphs, wording.of_items(planned, owner, series, position))
+
     separator = punctuation.separator(position, items.size, series.style, series.conjunction)
+    prove wording.bare(separator.bytes)
+      == if position == items.size - 2 { wording.bare(series.conjunction.word.bytes) } else { [] }
     match series.style {
       :run_in => {
         @add_body(planned, item, depth)
@@ -112,6 +178,12 @@ fn Writer.add_list(edit self, planned: Plan, series: Series, depth: Size) {
 }
 
 pub fn paragraphs(planned: Plan) -> List<Paragraph> {
+  claim adds(
+    [],
+    result,
+    wording.of_pieces(planned, template.root, planned.template.clauses[template.root].body),
+  )
+
   var writer = Writer {}
   writer.add_body(planned, template.root, 0)
   writer.end_paragraph()

@@ -23,9 +23,12 @@ pub type Plan {
   pub readonly answers: Answers,
   // There's a fate and a number for each of the template's clauses.
   pub readonly fates: List<Fate>,
-  numbers: List<Number?>,
+  pub readonly numbers: List<Number?>,
 }
   claim is_well_formed(@template) and @fates.size == @template.clauses.size
+  claim @numbers.size == @fates.size and every id in 0..@fates.size {
+    (@numbers[id] is not none) == (@fates[id] == :kept and @template.clauses[id].kind.is_numbered)
+  }
 
 pub fn Plan.is_kept(self, id: ClauseId) -> Bool { @fates[id] is :kept }
 

@@ -1,0 +1,97 @@
+// What a document should say, for the claims in document.stet. It's stated apart from spacing and
+// from full stops, commas and semicolons, which depend on what was printed just before.
+import ./layout { Paragraph }
+import ./numbering
+import ./plan { Plan }
+import ./template { ClauseId, Piece, Series }
+
+// Each paragraph's number and words, one after another.
+pub spec fn written(paragraphs: [Paragraph]) -> [u8] {
+  last = paragraphs.last() else return []
+  written(paragraphs[..paragraphs.size - 1]) + last.marker.bytes + last.text.bytes
+}
+
+pub spec fn bare(text: [u8]) -> [u8] {
+  text.filter(byte => not byte.is_space() and byte is not '.' | ',' | ';')
+}
+
+pub proof fn ignores_leading_spaces(text: Str) {
+  claim bare(text.trim_start()) == bare(text.bytes)
+
+  skipped = text.size - text.trim_start().size
+  prove text.bytes == text.bytes[..skipped] + text.trim_start()
+  prove bare(text.bytes[..skipped]).size == 0
+}
+
+// All that was written is still there, and what has been added after it reads as `text`.
+pub spec fn adds(before: [Paragraph], after: [Paragraph], text: [u8]) -> Bool {
+  written(before).is_prefix_of(written(after))
+    and bare(written(after)) == bare(written(before)) + bare(text)
+}
+
+// The full number of the clause that has this label.
+pub spec fn cited(planned: Plan, label: Text) -> [u8] {
+  target = planned.template.labels.get(label) else return []
+  some(some(number)) = planned.numbers.get(target) else return []
+  numbering.in_full(number)
+}
+
+// A numbered clause begins with that same number, as it stands in the margin, and its heading.
+pub spec fn opening(planned: Plan, id: Int) -> [u8] {
+  clause = planned.template.clauses.get(id) else return []
+  some(some(number)) = planned.numbers.get(id) else return []
+  numbering.in_margin(number) + clause.heading.bytes
+}
+
+// The client's own words, or their choice as the template spells it.
+pub spec fn answer_to(planned: Plan, name: Text) -> [u8] {
+  answer = planned.answers.given.get(name) else return []
+  question = planned.template.questions.get(name) else return []
+  if question.choices.size == 0 { return answer.bytes }
+  spelling = question.spellings.get(answer) else return []
+  spelling.bytes
+}
+
+pub spec fn kept_items(planned: Plan, series: Series) -> [ClauseId] {
+  series.items.filter(item => planned.fates.get(item) == :kept)
+}
+
+// What a kept clause inside `owner` says. An omitted one says nothing.
+pub spec fn of_child(planned: Plan, owner: Int, child: Int) -> [u8] {
+  decreases (max(planned.fates.size - owner, 0), 0, 0)
+
+  if child <= owner or planned.fates.get(child) != :kept { return [] }
+  opening(planned, child) + of_pieces(planned, child, planned.template.clauses[child].body)
+}
+
+// The first `count` of the items that are left, with the conjunction before the last and nowhere
+// else.
+pub spec fn of_items(planned: Plan, owner: Int, series: Series, count: Int) -> [u8] {
+  decreases (max(planned.fates.size - owner, 0), 1, max(count, 0))
+
+  items = kept_items(planned, series)
+  item = items.get(count - 1) else return []
+  of_items(planned, owner, series, count - 1)
+    + of_child(planned, owner, item)
+    + if count == items.size - 1 { series.conjunction.word.bytes } else { [] }
+}
+
+pub spec fn of_piece(planned: Plan, owner: Int, piece: Piece) -> [u8] {
+  decreases (max(planned.fates.size - owner, 0), 2, 0)
+
+  match piece {
+    :words(words) => words.bytes
+    :blank(question, _) => answer_to(planned, question)
+    :reference(label, _) => cited(planned, label)
+    :clause(child) | :passage(child) => of_child(planned, owner, child)
+    :list(series) => of_items(planned, owner, series, kept_items(planned, series).size)
+    :space | :line_break | :paragraph_break | :lead_in(_) => []
+  }
+}
+
+pub spec fn of_pieces(planned: Plan, owner: Int, pieces: [Piece]) -> [u8] {
+  decreases (max(planned.fates.size - owner, 0), 3, pieces.size)
+
+  last = pieces.last() else return []
+  of_pieces(planned, owner, pieces[..pieces.size - 1]) + of_piece(planned, owner, last)
+}

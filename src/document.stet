@@ -6,7 +6,7 @@ import ./plan { Plan }
 import ./prose
 import ./punctuation
 import ./template { ClauseId, Series }
-import ./wording { adds }
+import ./wording { adds, written }
 
 // Where the next words go.
 type Flow =
@@ -23,6 +23,7 @@ fn Writer.has_open_words(self) -> Bool { @flow is :open and not @last_text().is_
 // Adds to the last paragraph. The full stop of "Acme Ltd." can end the sentence too.
 fn Writer.append(edit self, text: Str) {
   claim adds(old @paragraphs, @paragraphs, text.bytes)
+  claim text.starts_with(".") or written(@paragraphs) == written(old @paragraphs) + text.bytes
 
   is_second_stop =
     @last_text().ends_with(".") and text.starts_with(".") and not text.starts_with("..")
@@ -37,6 +38,11 @@ fn Writer.close_with(edit self, mark: Str) {
 // Closes a numbered item with punctuation that comes from its list, and not from the template.
 fn Writer.close_item(edit self, ending: Str) {
   claim adds(old @paragraphs, @paragraphs, ending.bytes)
+
+  // After a question or an exclamation, the last item gets no comma or full stop.
+  claim if wording.is_punctuated(old @paragraphs) and (ending == "," or ending == ".") {
+    written(@paragraphs) == written(old @paragraphs)
+  }
 
   @close_with(punctuation.fit_ending(@last_text(), ending))
 }
@@ -66,6 +72,9 @@ fn Writer.begin(edit self, take paragraph: Paragraph) {
 
 fn Writer.add_words(edit self, words: Str, depth: Size) {
   claim adds(old @paragraphs, @paragraphs, words.bytes)
+  claim if words.get(0) is none | some('0'..='9' | '-') {
+    written(@paragraphs).ends_with(words.bytes)
+  }
 
   match @flow {
     :open => @append(words)
@@ -85,6 +94,10 @@ fn Writer.add_words(edit self, words: Str, depth: Size) {
 fn Writer.add_reference(edit self, planned: Plan, label: Text, depth: Size) {
   claim adds(old @paragraphs, @paragraphs, wording.cited(planned, label))
 
+  // The number is printed exactly, with its full stops.
+  claim written(@paragraphs).ends_with(wording.cited(planned, label))
+
+  proof numbering.begins_with_its_count(planned.number(planned.template.target(label)))
   @add_words(numbering.citation(planned.number(planned.template.target(label))), depth)
 }
 
@@ -163,15 +176,23 @@ fn Writer.add_list(
     prove wording.bare(separator.bytes)
       == if position == items.size - 2 { wording.bare(series.conjunction.word.bytes) } else { [] }
     match series.style {
-      :run_in => {
-        @add_body(planned, item, depth)
-        @append(separator)
-      }
-      :numbered => {
-        @add_numbered(planned, item)
-        @close_item(separator)
-      }
+      :run_in => @add_body(planned, item, depth)
+      :numbered => @add_numbered(planned, item)
     }
+
+    spec before = @paragraphs
+    match series.style {
+      :run_in => @append(separator)
+      :numbered => @close_item(separator)
+    }
+
+    // This is a rule, and not a hint: each item is followed by exactly the right punctuation.
+    prove written(@paragraphs)
+      == written(before) + wording.ending_after(
+        before,
+        series,
+        wording.kept_items(planned, series).size - 1 - position,
+      )
   }
 
   if series.style is :numbered { @flow = :after_list }

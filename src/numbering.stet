@@ -215,6 +215,12 @@ pub spec fn in_full(number: [Int]) -> [u8] {
   in_full(number[..number.size - 1]) + step_at(number.size, last)
 }
 
+pub proof fn begins_with_its_count(number: [Int]) {
+  claim in_full(number).get(0) is none | some('0'..='9' | '-')
+
+  if number.size > 1 { begins_with_its_count(number[..number.size - 1]) }
+}
+
 pub fn citation(number: [Int]) -> Text {
   claim result.bytes == in_full(number)
 

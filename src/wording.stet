@@ -56,6 +56,22 @@ pub spec fn kept_items(planned: Plan, series: Series) -> [ClauseId] {
   series.items.filter(item => planned.fates.get(item) == :kept)
 }
 
+pub spec fn is_punctuated(paragraphs: [Paragraph]) -> Bool {
+  paragraphs.last() is some(last) and last.text.bytes.last() is some('?' | '!')
+}
+
+// Exactly what a list prints after an item, which ends `paragraphs` and has `to_come` after it.
+pub spec fn ending_after(paragraphs: [Paragraph], series: Series, to_come: Int) -> [u8] {
+  if to_come == 0 { return [] }
+
+  mark = match series.style {
+    :run_in => if to_come == 1 { [] } else { ",".bytes }
+    :numbered => if is_punctuated(paragraphs) { [] } else { ";".bytes }
+  }
+
+  mark + if to_come == 1 { " ".bytes + series.conjunction.word.bytes } else { [] }
+}
+
 // What a kept clause inside `owner` says. An omitted one says nothing.
 pub spec fn of_child(planned: Plan, owner: Int, child: Int) -> [u8] {
   decreases (max(planned.fates.size - owner, 0), 0, 0)

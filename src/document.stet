@@ -102,11 +102,7 @@ fn Writer.add_reference(edit self, planned: Plan, label: Text, depth: Size) {
 }
 
 fn Writer.add_body(edit self, planned: Plan, id: ClauseId, depth: Size) {
-  claim adds(
-    old @paragraphs,
-    @paragraphs,
-    wording.of_pieces(planned, id, planned.template.clauses[id].body),
-  )
+  claim adds(old @paragraphs, @paragraphs, wording.of_body(planned, id))
 
   body = planned.template.clauses[id].body
   proof outline.holds_its_children(planned.template, id)
@@ -138,8 +134,7 @@ fn Writer.add_numbered(edit self, planned: Plan, id: ClauseId) {
   claim adds(
     old @paragraphs,
     @paragraphs,
-    wording.opening(planned, id)
-      + wording.of_pieces(planned, id, planned.template.clauses[id].body),
+    wording.opening(planned, id) + wording.of_body(planned, id),
   )
 
   number = planned.number(id)
@@ -199,11 +194,7 @@ fn Writer.add_list(
 }
 
 pub fn paragraphs(planned: Plan) -> List<Paragraph> {
-  claim adds(
-    [],
-    result,
-    wording.of_pieces(planned, template.root, planned.template.clauses[template.root].body),
-  )
+  claim adds([], result, wording.of_body(planned, template.root))
 
   var writer = Writer {}
   writer.add_body(planned, template.root, 0)

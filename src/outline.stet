@@ -59,10 +59,11 @@ pub proof fn is_deeper_inside(clauses: [Clause]) {
   }
 }
 
+// Each label leads to the one clause that has it.
 pub spec fn labels_agree(parsed: Template) -> Bool {
-  every label, id in parsed.labels {
-    id < parsed.clauses.size and parsed.clauses[id].label == label
-  }
+  (every label, id in parsed.labels {
+    0 < id < parsed.clauses.size and parsed.clauses[id].label == label
+  }) and every id in 1..parsed.clauses.size { parsed.labels.get(parsed.clauses[id].label) == id }
 }
 
 pub spec fn held_by(piece: Piece) -> [ClauseId] {

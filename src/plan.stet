@@ -26,6 +26,7 @@ pub type Plan {
   pub readonly numbers: List<Number?>,
 }
   claim is_well_formed(@template) and @fates.size == @template.clauses.size
+  claim selection.keeps_parents(@template.clauses, @fates)
   claim @numbers.size == @fates.size and every id in 0..@fates.size {
     (@numbers[id] is not none) == (@fates[id] == :kept and @template.clauses[id].kind.is_numbered)
   }

@@ -52,6 +52,12 @@ pub spec fn goes_with_outer(clauses: [Clause], fates: [Fate]) -> Bool {
   }
 }
 
+pub spec fn keeps_parents(clauses: [Clause], fates: [Fate]) -> Bool {
+  fates.size <= clauses.size and every id in 1..fates.size {
+    if fates[id] == :kept { fates.get(outline.parent_of(clauses[id])) == :kept }
+  }
+}
+
 fn fate_of(clause: Clause, earlier: [Fate], given: Map<Text, Text>) -> Fate {
   if clause.parent is some(parent) {
     match earlier[parent] {
@@ -77,7 +83,7 @@ pub fn select(clauses: [Clause], given: Map<Text, Text>) -> List<Fate> {
     is_accounted_for(clauses[id], result[id], result[..id], given)
   }
 
-  claim goes_with_outer(clauses, result)
+  claim goes_with_outer(clauses, result) and keeps_parents(clauses, result)
 
   // No answer that's still to come could bring back a clause that's omitted, or remove one that's
   // kept.

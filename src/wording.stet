@@ -1,7 +1,10 @@
 // What a document should say, for the claims in document.stet. It's stated apart from spacing and
 // from full stops, commas and semicolons, which depend on what was printed just before.
+part proofs/wording
+
 import ./layout { Paragraph }
 import ./numbering
+import ./outline { held, held_by }
 import ./plan { Plan }
 import ./template { ClauseId, Piece, Series }
 
@@ -110,4 +113,31 @@ pub spec fn of_pieces(planned: Plan, owner: Int, pieces: [Piece]) -> [u8] {
 
   last = pieces.last() else return []
   of_pieces(planned, owner, pieces[..pieces.size - 1]) + of_piece(planned, owner, last)
+}
+
+// All that's inside a clause, or for the root, the whole document.
+pub spec fn of_body(planned: Plan, id: Int) -> [u8] {
+  clause = planned.template.clauses.get(id) else return []
+  of_pieces(planned, id, clause.body)
+}
+
+// No kept clause is lost: the document has it whole, under the number that its references show.
+pub proof fn has_each_kept_clause(planned: Plan, id: ClauseId) {
+  require 0 < id < planned.fates.size, planned.fates[id] == :kept
+  claim of_body(planned, template.root).contains(opening(planned, id) + of_body(planned, id))
+  decreases id
+
+  parent = outline.parent_of(planned.template.clauses[id])
+  own = opening(planned, id) + of_body(planned, id)
+  prove own == of_child(planned, parent, id)
+  is_in_pieces(planned, parent, planned.template.clauses[parent].body, id)
+  if parent > 0 {
+    has_each_kept_clause(planned, parent)
+    is_in_join(opening(planned, parent), of_body(planned, parent), own)
+    is_in_part(
+      of_body(planned, template.root),
+      opening(planned, parent) + of_body(planned, parent),
+      own,
+    )
+  }
 }

@@ -54,3 +54,16 @@ test "a number hangs in the margin, and a long one pushes its words along" {
     == "123456. a\n        b\n"
   expect page([Paragraph { depth: 1, marker: "1." }], 72) == "1.\n"
 }
+
+data Drawn { depth: Depth, marker: Text, text: Text }
+type Depth = Size where 1 <= it <= 9
+
+test "a page has each paragraph's number and words, in order and unbroken" (
+  drawn: List<Drawn>,
+  width: u8,
+) {
+  paragraphs =
+    drawn.map(each => Paragraph { depth: each.depth, marker: each.marker, text: each.text })
+  expected = drawn.map(each => "{each.marker} {each.text}").join(" ")
+  expect page(paragraphs, width).words().list() == expected.words().list()
+}

@@ -32,6 +32,13 @@ fn check_not_an_input(output: cli.File?, inputs: [Path]) {
 }
 
 pub fn Outputs.deliver(self, document: Str, note: Str, inputs: [Path]) {
+  // Nothing is saved until each output has been checked against the inputs and the other one.
+  claim before io.save_or_print(_, _) {
+    check_not_an_input(@document, inputs) returned _
+      and check_not_an_input(@note, inputs) returned _
+      and Outputs.check_apart returned _
+  }
+
   check_not_an_input(@document, inputs)
   check_not_an_input(@note, inputs)
   @check_apart()

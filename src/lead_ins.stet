@@ -39,9 +39,6 @@ pub fn introduced(following: [Piece]) -> List<ClauseId> {
   var run = List<ClauseId>(), is_mid_sentence = false
   for done, piece in following {
     invariant every at in 0..done { not is_wording(following[at]) }
-    invariant every id: ClauseId {
-      run.has(id) == any at in 0..done { part_in(following[at]) == id }
-    }
 
     invariant is_mid_sentence == any last in 0..done {
       following[last] is :passage(_)

@@ -99,14 +99,6 @@ pub fn assign(depths: [Size?]) -> List<Number?> {
       }
     }
 
-    invariant every inner in 0..done {
-      every outer in 0..inner {
-        if depths[inner] is not none and stays_below(depths, outer, inner + 1) {
-          is_under(numbers[inner], numbers[outer])
-        }
-      }
-    }
-
     if depth is some(level) {
       next = after(previous, level)
       prove every at in 0..done {
@@ -225,11 +217,7 @@ pub fn citation(number: [Int]) -> Text {
   claim result.bytes == in_full(number)
 
   var text = ""
-  for index, count in number {
-    invariant text.bytes == in_full(number[..index])
-
-    text.add(step(index + 1, count))
-  }
+  for index, count in number { text.add(step(index + 1, count)) }
 
   text
 }

@@ -220,7 +220,6 @@ fn parse_list(
   var items = List<ClauseId>()
   for child in line.children {
     invariant is_open(parsed, owner) and has_grown(old parsed.clauses, parsed.clauses, owner, items)
-    invariant every item in items { parsed.clauses[item].kind == kind }
 
     some((:item, rest)) = directive_of(child) else fail child.place.mistake("expected an @item")
     items.push(add_clause(edit parsed, child, kind, rest, owner))

@@ -96,11 +96,7 @@ pub fn select(clauses: [Clause], given: Map<Text, Text>) -> List<Fate> {
   }
 
   var fates = List<Fate>()
-  for done, clause in clauses {
-    invariant fates.size == done and goes_with_outer(clauses, fates)
-
-    fates.push(fate_of(clause, fates, given))
-  }
+  for clause in clauses { fates.push(fate_of(clause, fates, given)) }
 
   fates
 }

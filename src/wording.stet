@@ -22,7 +22,6 @@ pub proof fn ignores_leading_spaces(text: Str) {
   claim bare(text.trim_start()) == bare(text.bytes)
 
   skipped = text.size - text.trim_start().size
-  prove text.bytes == text.bytes[..skipped] + text.trim_start()
   prove bare(text.bytes[..skipped]).size == 0
 }
 
@@ -128,16 +127,6 @@ pub proof fn has_each_kept_clause(planned: Plan, id: ClauseId) {
   decreases id
 
   parent = outline.parent_of(planned.template.clauses[id])
-  own = opening(planned, id) + of_body(planned, id)
-  prove own == of_child(planned, parent, id)
   is_in_pieces(planned, parent, planned.template.clauses[parent].body, id)
-  if parent > 0 {
-    has_each_kept_clause(planned, parent)
-    is_in_join(opening(planned, parent), of_body(planned, parent), own)
-    is_in_part(
-      of_body(planned, template.root),
-      opening(planned, parent) + of_body(planned, parent),
-      own,
-    )
-  }
+  if parent > 0 { has_each_kept_clause(planned, parent) }
 }

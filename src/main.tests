@@ -313,6 +313,29 @@ test "a full disk is reported" with scenarios {
   })
 }
 
+test "whatever fails, each output is whole, and a new document has its new note" with scenarios {
+  with_letter(() => {
+    printed = run_command("t a")
+    var result = CommandResult {}
+    simulate(() => { result = run_command("t a -o letter -n note") })
+
+    (letter, note) = (read_file("letter"), read_file("note"))
+    expect letter == "old letter" or letter == printed.stdout
+    expect note == "old note" or note == printed.stderr
+    if result.exit_code == 0 { expect letter == printed.stdout }
+    if letter == printed.stdout { expect note == printed.stderr }
+  })
+}
+
+test "a wrong command line exits with 2, and writes nothing" with scenarios {
+  arguments = each("t", "t a a", "t a --width -1", "t a --wide")
+  with_letter(() => {
+    result = run_command("{arguments} -o letter -n note")
+    expect result.exit_code == 2 and result.stdout == ""
+    expect_old_outputs()
+  })
+}
+
 const sample_template: [u8] = embed "../examples/tenancy.txt"
 const sample_part: [u8] = embed "../examples/parts/pets.txt"
 const sample_answers: [u8] = embed "../examples/amara.txt"

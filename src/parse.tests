@@ -106,6 +106,8 @@ test "a word that only looks like a conjunction is allowed" {
 }
 
 test "a reason belongs to a condition, and doesn't hide an item's ending" {
+  expect mistake_in("@question q (yes/no): Q?\n@clause a if q\n  @why\n  x")
+    == "3: expected a reason after @why"
   expect mistake_in("@clause a\n  @why x\n  x").starts_with("2: @why has to be indented under")
   expect mistake_in("@question q (yes/no): Q?\n@list or\n  @item a if q: x or\n    @why y")
     .starts_with("3: an item can't end")

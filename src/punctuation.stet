@@ -71,9 +71,13 @@ const marks = ascii_set(",;:.|")
 const word_ends = ascii_set(",;:.|?!")
 const commas = ascii_set(",;")
 
-// The words that a reader sees, whichever kind of space parts them.
-fn visible_words(line: Str) -> List<Str> {
-  unicode.words(line).map(word => source.trim(word)).filter(word => not word.is_empty())
+// These two find the word that a reader sees, whichever kind of space parts it from the rest.
+fn first_word(line: Str) -> Str {
+  source.trim(unicode.split_prefix_where(source.trim(line), c => not c.is_space()).0)
+}
+
+fn last_word(line: Str) -> Str {
+  source.trim(unicode.split_suffix_where(source.trim(line), c => not c.is_space()).1)
 }
 
 fn is_conjunction(word: Str) -> Bool {
@@ -83,14 +87,16 @@ fn is_conjunction(word: Str) -> Bool {
 // An item can't bring its own punctuation or conjunction, since it would dangle when the item next
 // to it was omitted. These two take a line as it's written in the template.
 pub fn begins_with_joint(line: Str) -> Bool {
-  word = visible_words(line.trim_prefix("|")).first() else return false
+  word = first_word(line.trim_prefix("|"))
+  if word.is_empty() { return false }
+
   before_comma = word[..word.bytes.find_in(commas) else word.size]
   before_comma.is_empty() or is_conjunction(before_comma.trim_chars(marks))
 }
 
 pub fn ends_with_joint(line: Str) -> Bool {
-  written = visible_words(line).last() else return false
-  if written.ends_with("\\|") { return false }
+  written = last_word(line)
+  if written.is_empty() or written.ends_with("\\|") { return false }
   if marks.has(written[written.size - 1]) and not written.ends_with("\\.") { return true }
 
   word = written.trim_suffix("\\.")

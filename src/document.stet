@@ -49,6 +49,9 @@ fn Writer.close_item(edit self, ending: Str) {
 
 fn Writer.end_paragraph(edit self) {
   claim adds(old @paragraphs, @paragraphs, [])
+  claim if wording.is_punctuated(old @paragraphs) {
+    written(@paragraphs) == written(old @paragraphs)
+  }
 
   match @flow {
     // A number that has no words yet stays open, so that they go beside it.
@@ -74,6 +77,13 @@ fn Writer.add_words(edit self, words: Str, depth: Size) {
   claim adds(old @paragraphs, @paragraphs, words.bytes)
   claim if words.get(0) is none | some('0'..='9' | '-') {
     written(@paragraphs).ends_with(words.bytes)
+  }
+
+  // No comma comes between a question and the words that carry its sentence on.
+  claim if wording.is_punctuated(old @paragraphs)
+      and words.get(0) is some(first)
+      and first.is_letter() {
+    written(@paragraphs) == written(old @paragraphs) + words.bytes
   }
 
   match @flow {

@@ -205,6 +205,8 @@ fn Plan.obstacles_in(self, id: ClauseId) -> List<Obstacle> {
 // The plan as it is before anything has been checked.
 fn draft(parsed: Template, given: Answers) -> Plan {
   proved require is_well_formed(parsed)
+  claim identical(result.template, parsed) and identical(result.answers, given)
+  claim result.fates == selection.select(parsed.clauses, given.given)
 
   fates = selection.select(parsed.clauses, given.given)
   depths = List.filled_by(fates.size, id => if fates[id] is :kept {

@@ -88,13 +88,27 @@ A line such as "We enclose:" can't go out with nothing after it. There's one rul
 To be safe, put a lead-in and just what it introduces in a clause or passage of their own.
 
 ## What's proved, and what's only tested
-These are proved for every parsed template and set of answers:
-- **An unanswered question is never taken as no.** When a document goes ahead, the clauses selected are just those that apply, whatever the unanswered questions turn out to be. Once an answer is read from its line, a blank or a `?` counts as unanswered, and a choice is only taken if it's spelled out.
-- **A reference to an omitted clause stops the document.** So does an unanswered blank, or a list with no item left. Nothing is saved or sent to standard output, apart from help, until those checks have passed.
-- **A lead-in never goes out when all that it introduces has been omitted,** unless its sentence carries on. Finding the lead-ins, what each introduces and whether its sentence carries on is only tested, and so is counting an emptied passage as nothing. src/lead_ins.tests checks those on generated templates.
-- **The selected clauses are numbered by depth,** in order, with no gap and no number twice. An omitted clause has no number.
-- **The separator chosen for a list's last or only item is empty,** and the conjunction is chosen only for the item before it.
-- **The ending chosen for a numbered item after `?` or `!` has no punctuation,** and keeps the conjunction if it's the item before the last.
-- **Each omission has a cause:** its own condition is no, or it goes with an omitted clause. The answers picked out as the reason are enough to settle that condition.
+The proofs begin with a template's parsed clauses and the answers that were read, and end with the document's paragraphs, before they're wrapped and indented. They cover every run that doesn't crash.
 
-The rest is only tested. That includes parsing, which works out each clause's parent and depth, finding included files, keeping the outputs from replacing other files, printing a choice as it's spelled, and stopping only when there's a reason to. It also includes turning the results above into text: that a cross-reference prints its target's number, that a list prints its separators and fits them to its items' last words, and that the note mentions each omission. src/model.tests checks those three against a separate plain model, on generated templates with every combination of yes, no and unanswered. test/large.sh runs 200,000 clauses, and lists nested 1,000 deep.
+| Proved | Where the proof stops |
+|-|-|
+| **Every cross-reference shows the final number of its target.** It prints, exactly, the full number of the one clause that has its label. That clause is in the document, with the same number in its margin. | The full stops in the margin are only tested. The rule for spelling roman numerals shares its table with the code, so examples check it too. |
+| **A reference to an omitted clause stops the document.** So does an unanswered blank, or a list or a clause with nothing left in it. Nothing is saved or sent to standard output, apart from help, until those checks have passed. | What the message says is only tested. |
+| **An unanswered question is never taken as no.** When a document goes ahead, it has just the clauses that apply, whatever the unanswered questions turn out to be. A blank or a `?` counts as unanswered, and a choice is only taken if it's spelled out. | Reading conditions, and gathering the answers from their file, are only tested. |
+| **A list has no dangling conjunction.** It prints just its kept items, each followed by exactly the right comma, semicolon or conjunction. It adds no conjunction to an only item, and otherwise one, before the last. | Refusing an item that brings its own "and" or "or" is only tested. So is the mark that ends a numbered list's sentence. |
+| **A numbered list adds no punctuation between items after `?` or `!`,** and keeps its conjunction. Nor does it after the last item, where the paragraph ends or the sentence carries on with a letter from a to z. | Other ways of carrying on are only tested. |
+| **The document says what the kept clauses say, and nothing else:** their numbers, headings, words and answers, in order. A choice is printed in the spelling that was recorded for it. | This leaves out spacing, paragraph breaks, full stops, commas and semicolons, except as above. Those, and recording the first declaration's spelling, are only tested. |
+| **Clauses are numbered by depth,** in order, with no gap and no number twice. A number begins with that of each clause around it, and an omitted clause has none. The parser gives each clause the parent that it's printed in, and a depth to match. | That this nesting is the one that the file's indentation shows is only tested. |
+| **A lead-in stops the document just when the rule above says so,** including what it introduces, emptied passages and the exception. A line of words is marked as a lead-in just when it ends with a colon. | Turning blank lines, comments and includes into a clause's sequence of words and breaks is only tested. |
+| **A document is only stopped for a reason:** one of those above, or a condition that's undecided and has an unanswered question. | That a correct template isn't refused as a mistake is only tested. |
+| **Each omission has a cause:** its own condition is no, or it's inside the omitted clause that it goes with. The answers picked out as the reason are enough to settle that condition. | Writing those into the note is only tested. |
+| **Nothing is saved until the outputs have been checked** against the inputs and each other. | The checks themselves are only tested. |
+
+These are checked on every run, by the limits in package.stet and by the library: only `--out` and `--note` can be written, and an included file is inside the template's folder.
+
+The main tests are these:
+- src/model.tests compares the document, the note and a stop's reasons with a separate plain model's. It generates templates with headings, blanks, references, questions of each kind and nested lists of both kinds, and tries each with 216 sets of answers. It also runs the whole command on them, with any lines moved to included files and at any width. It doesn't compare indentation or the words that the note quotes from a clause, which have example tests.
+- src/lead_ins.tests checks which lead-ins stop a document, on generated templates.
+- src/layout.stet checks that wrapping keeps every word, on generated paragraphs.
+- src/main.tests kills the command, cuts its power and fails its disk as it saves. Each output is then the old one or the new one, and a new document has its new note.
+- test/large.sh runs 200,000 clauses, and lists nested 1,000 deep.

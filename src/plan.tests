@@ -81,3 +81,22 @@ test "a lead-in doesn't reach out of its passage, or past other words" {
   text = "@question a (yes/no): A?\n{lead_in}\n@clause c if a\n  x"
   expect stops(text, "a: no") == "it goes ahead"
 }
+
+test "a full stop doesn't carry a lead-in's sentence on" {
+  ending = each(".", ". Please reply.", ".\nPlease reply.", ".\n\n@clause c\n  x")
+  text = "@question a (yes/no): A?\nWe enclose:\n@passage p if a: photographs\n{ending}"
+  expect stops(text, "a: yes") == "it goes ahead"
+  expect stops(text, "a: no") == "t:2: {stranded}"
+}
+
+test "nothing is left of a clause that has only its full stop" {
+  text = """
+    @question period (week/month/year): How often is rent due?
+    @clause rent
+      @passage weekly if period is week: Rent is due each Monday
+      @passage monthly if period is month: Rent is due on the first of each month
+      .
+    """
+  expect stops(text, "period: week") == "it goes ahead"
+  expect stops(text, "period: year") == "t:2: nothing is left of rent for this client"
+}

@@ -15,13 +15,21 @@ const questions = """
 
 const replies = "kept: yes\nomitted: no\nlabel: Enclosed:"
 
-table Wording      | text: Str        | is_lead_in: Bool {
-  colon            | "We enclose:"    | true
-  colon_on_new_row | "| We enclose:"  | true
-  colon_past_blank | "\{label} here:" | true
-  colon_inside     | "Note: a copy"   | false
-  colon_in_answer  | "\{label}"       | false
-  full_stop        | "."              | false
+// Any of these ends a run. One that begins by closing the sentence doesn't carry it on.
+table Wording      | text: Str         | is_lead_in: Bool | has_words: Bool | carries_on: Bool {
+  colon            | "We enclose:"     | true             | true            | true
+  colon_on_new_row | "| We enclose:"   | true             | true            | true
+  colon_past_blank | "\{label} here:"  | true             | true            | true
+  colon_inside     | "Note: a copy"    | false            | true            | true
+  colon_in_answer  | "\{label}"        | false            | true            | true
+  lone_colon       | ":"               | true             | false           | false
+  full_stop        | "."               | false            | false           | false
+  semicolon        | ";"               | false            | false           | false
+  barred_marks     | "| )?"            | false            | false           | false
+  next_sentence    | ". Please reply." | false            | true            | false
+  after_comma      | ", and a report"  | false            | true            | true
+  decimal          | ".5 acres"        | false            | true            | true
+  dotted_line      | "........"        | false            | true            | true
 }
 
 table Gap           | text: Str   | is_blank: Bool {
@@ -59,7 +67,8 @@ fn filled(rows: [Row]) -> List<Row> {
 
 fn Row.may_be_left(self) -> Bool {
   match @content {
-    :words(_) | :list => true
+    :words(wording) => wording.has_words
+    :list => true
     :question | :why | :bar => false
     :phrase(fate) | :clause(fate, _) => fate is not :omitted
     :passage(fate, inner) =>
@@ -72,6 +81,7 @@ fn stops_lead_in(below: [Row]) -> Bool {
   last = below[..end].find_last_where(row => row.is_part()) else return false
   carries_on = below[last].content is not :clause(_, _)
     and end < below.size
+    and (if below[end].content is :words(wording) { wording.carries_on } else { true })
     and not below[last + 1..end + 1].any(row => row.above.is_blank)
 
   not carries_on and not below[..end].any(row => row.may_be_left())
@@ -144,9 +154,10 @@ test "a lead-in stops the document just when nothing that it introduces is left"
 }
 
 test "so it does before any two short rows" {
-  var contents: List<Content> = [:words(:colon), :words(:colon_in_answer), :list, :question, :bar]
+  var contents: List<Content> = [:list, :question, :bar]
+  contents.extend(Wording.all.map(wording => Content.words(wording)))
   for fate in Fate.all {
-    for inner in [lead_in, omitted] {
+    for inner in [lead_in, omitted, Row { above: :no_gap, content: :words(:full_stop) }] {
       contents.extend([Content.passage(fate, [inner]), :clause(fate, [inner])])
     }
   }

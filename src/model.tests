@@ -79,9 +79,17 @@ table ending_before(sequel: Sequel) -> Ending {
   :semicolon => Ending { rest: "; / then" }
 }
 
+// A line that says nothing by itself.
+table Mark  | written: Str {
+  full_stop | "."
+  comma     | ","
+  bracket   | ")?"
+}
+
 type Node =
   | see(u8)  // A reference, to one of the numbered clauses and items.
   | blank(Name)
+  | mark(Mark)
   | clause(Rule, List<Node>)
   | heading(Rule, Node, List<Node>)  // A clause with a heading, and no words of its own.
   | passage(Rule, List<Node>)
@@ -176,6 +184,7 @@ fn Author.nodes(edit self, nodes: [Node], path: Str, indent: Size) {
     match node {
       :see(n) => @line(indent, "See <{n}>", label)
       :blank(name) => @line(indent, "It's \{{name.name}}", label)
+      :mark(mark) => @line(indent, mark.written)
       :heading(rule, first, rest) => {
         @numbered.push(label)
         @header("clause", label, rule, "About {label}", indent)
@@ -392,6 +401,7 @@ fn Model.nodes(edit self, nodes: [Node], path: Str, under: Str, depth: Int) -> B
         answer = @fill(name, label)
         @paragraphs.push("It's {answer}")
       }
+      :mark(mark) => @paragraphs.push(mark.written)
       :clause(rule, inner) => if @decide(rule, label) is :kept {
         _ = @nodes(inner, label, @number(label, label, under, depth), depth + 1)
       }
@@ -415,7 +425,8 @@ fn Model.nodes(edit self, nodes: [Node], path: Str, under: Str, depth: Int) -> B
   }
 
   any index in 0..min(nodes.size, breadth) {
-    not @omissions.any(omission => omission.label == "{path}-{index}")
+    nodes[index] is not :mark(_)
+      and not @omissions.any(omission => omission.label == "{path}-{index}")
   }
 }
 

@@ -1,6 +1,7 @@
 # Notes
 
 ## Open questions
+- **Does a full stop count as the "words" that carry a lead-in's sentence on?** Not for now, since that sent out "We enclose:." Nor does a line of other closing punctuation alone. A comma with words after it on its line still does, and gives "We enclose:, and a report".
 - **Can a lead-in's sentence carry on outside its own passage?** Not for now. Only words or a list in the same clause, passage or document as the lead-in count for the exception, so otherwise the document stops. That's the choice that can't send a wrong document.
 - **Does a blank line at the top or the bottom of an included file count?** Not for now. It doesn't part paragraphs, so it doesn't keep a lead-in's sentence from carrying on either. One above or below the `@include` does both.
 
@@ -17,7 +18,7 @@
 10. A choice is printed as the template spells it.
 
 ## Other rules that a user would notice
-- A list or a clause with nothing left in it stops the document, and isn't dropped.
+- A list or a clause with nothing left in it stops the document, and isn't dropped. A line of closing punctuation alone counts as nothing, but a row of dots counts as words.
 - Only the questions that could change this client's document need answers. `a and b` is left out when `a` is no, whatever `b` would be.
 - An answer that the template doesn't ask for is allowed, so that one client's file serves several templates. The note lists it, in case it's a misspelling.
 - Names, labels and choices are made of a-z, 0-9, `_` and `-`, and ignore case. A label is used once across a template and its included files.
@@ -30,7 +31,7 @@
 - Numbered items count along with the clauses beside them, so a second list in a clause carries on from the first, and every number is unique. After (z) comes (aa), then (ab).
 - A heading can't have a blank or a reference in it, and is never a lead-in. The words on a `@passage` line can be one.
 - A `|` on its own is neither words nor a blank line, so it doesn't end what a lead-in introduces.
-- A line that begins with closing punctuation joins the line before with no space. A full stop isn't doubled after one such as that of "Ltd.".
+- A line that begins with closing punctuation, which is any of `.,;:!?)`, joins the line before with no space. A full stop isn't doubled after one such as that of "Ltd.".
 - It's a numbered item's last printed character that counts as `?` or `!`, even if it comes from an answer. So one that ends with `?"` or `?)` still gets its semicolon.
 - An item that begins or ends with "and" or "or" is refused, whichever kind of space or comma parts it from the rest, and even below a `|` on its own. Other joining words and signs, such as "nor" and "&", aren't noticed, and nor is one that comes from an answer.
 - Blank lines inside an item are ignored, and runs of spaces become one.

@@ -121,7 +121,7 @@ fn Writer.add_body(edit self, planned: Plan, id: ClauseId, depth: Size) {
 
     spec before = @paragraphs
     match piece {
-      :words(words) => @add_words(words, depth)
+      :words(words) | :closing(words) => @add_words(words, depth)
       :blank(question, _) => @add_words(planned.printed_answer(question), depth)
       :reference(label, _) => @add_reference(planned, label, depth)
       :space => if @has_open_words() and not @last_text().ends_with("(") { @append(" ") }

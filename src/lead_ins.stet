@@ -6,6 +6,8 @@ pub spec fn is_wording(piece: Piece) -> Bool {
   piece is :words(_) | :blank(_, _) | :reference(_, _) | :list(_)
 }
 
+spec fn ends_run(piece: Piece) -> Bool { is_wording(piece) or piece is :closing(_) }
+
 pub spec fn part_in(piece: Piece) -> ClauseId? {
   match piece {
     :clause(id) | :passage(id) => id
@@ -13,17 +15,17 @@ pub spec fn part_in(piece: Piece) -> ClauseId? {
   }
 }
 
-// A lead-in introduces the clauses and passages that come before the next words or list.
+// A lead-in introduces the clauses and passages before the next words, list or closing punctuation.
 pub spec fn introduces(following: [Piece], id: ClauseId) -> Bool {
   any at in 0..following.size {
-    part_in(following[at]) == id and every before in 0..at { not is_wording(following[before]) }
+    part_in(following[at]) == id and every before in 0..at { not ends_run(following[before]) }
   }
 }
 
 // The last of them is a passage, and the next words or list follow it with no blank line.
 pub spec fn carries_on(following: [Piece]) -> Bool {
-  next = following.find_where(piece => is_wording(piece)) else return false
-  any last in 0..next {
+  next = following.find_where(piece => ends_run(piece)) else return false
+  is_wording(following[next]) and any last in 0..next {
     following[last] is :passage(_)
       and every at in last + 1..next { following[at] is :space | :line_break | :lead_in(_) }
   }
@@ -38,7 +40,7 @@ pub fn introduced(following: [Piece]) -> List<ClauseId> {
 
   var run = List<ClauseId>(), is_mid_sentence = false
   for done, piece in following {
-    invariant every at in 0..done { not is_wording(following[at]) }
+    invariant every at in 0..done { not ends_run(following[at]) }
 
     invariant is_mid_sentence == any last in 0..done {
       following[last] is :passage(_)
@@ -52,6 +54,7 @@ pub fn introduced(following: [Piece]) -> List<ClauseId> {
       }
       :paragraph_break => is_mid_sentence = false
       :space | :line_break | :lead_in(_) => {}
+      :closing(_) => break
       :words(_) | :blank(_, _) | :reference(_, _) | :list(_) => {
         if is_mid_sentence { return [] }
         break

@@ -13,7 +13,7 @@ fn opening(clause: Clause) -> Text {
   var text = ""
   for piece in clause.body {
     match piece {
-      :words(words) => text.add(words)
+      :words(words) | :closing(words) => text.add(words)
       :blank(question, _) => text.add("\{{question}}")
       :reference(label, _) => text.add("\{#{label}}")
       :space | :line_break | :paragraph_break => text.add(" ")

@@ -66,14 +66,14 @@ fn Plan.is_left(self, id: ClauseId) -> Bool {
   }
 }
 
-// Whether anything is left of a clause but its heading.
+// Whether anything is left of a clause but its heading and its closing punctuation.
 fn Plan.has_contents(self, id: ClauseId) -> Bool {
   require id < @fates.size
   claim result == @may_have_contents(id)
 
   proof outline.holds_its_children(@template, id)
   @template.clauses[id].body.any(piece => match piece {
-    :space | :line_break | :paragraph_break | :lead_in(_) => false
+    :closing(_) | :space | :line_break | :paragraph_break | :lead_in(_) => false
     :words(_) | :blank(_, _) | :reference(_, _) | :list(_) => true
     :clause(child) | :passage(child) => @is_left(child)
   })
@@ -104,19 +104,44 @@ spec fn Plan.follows_up_lead_ins(self, body: [Piece]) -> Bool {
   }
 }
 
-spec fn Plan.never_ends_at_a_lead_in(self, body: [Piece]) -> Bool {
-  every at in 0..body.size {
-    if body[at] is :lead_in(_) and any piece in body[at + 1..] { part_in(piece) is not none } {
-      any piece in body[at + 1..] {
-        is_wording(piece) or (part_in(piece) is some(id) and @may_be_left(id))
-      }
-    }
+// The template has a clause or a passage among these pieces, before their sentence is closed.
+spec fn has_part_to_come(following: [Piece]) -> Bool {
+  any at in 0..following.size {
+    part_in(following[at]) is not none
+      and every before in 0..at { following[before] is not :closing(_) }
   }
 }
 
-proof fn Plan.leaves_more(self, body: [Piece]) {
+spec fn Plan.says_more(self, following: [Piece]) -> Bool {
+  any piece in following {
+    is_wording(piece) or (part_in(piece) is some(id) and @may_be_left(id))
+  }
+}
+
+spec fn Plan.never_ends_at_a_lead_in(self, body: [Piece]) -> Bool {
+  every at in 0..body.size {
+    if body[at] is :lead_in(_) and has_part_to_come(body[at + 1..]) { @says_more(body[at + 1..]) }
+  }
+}
+
+proof fn Plan.leaves_more(self, following: [Piece]) {
+  require not @strands(following), has_part_to_come(following)
+  claim @says_more(following)
+
+  first = following.find_where(piece => part_in(piece) is not none) else return
+  id = part_in(following[first]) else return
+  prove introduces(following, id) or any piece in following { is_wording(piece) }
+}
+
+proof fn Plan.leaves_more_after_each(self, body: [Piece]) {
   require @follows_up_lead_ins(body)
   claim @never_ends_at_a_lead_in(body)
+
+  prove every at in 0..body.size {
+    if body[at] is :lead_in(_) and has_part_to_come(body[at + 1..]) { @says_more(body[at + 1..]) }
+  } by {
+    if body[at] is :lead_in(_) and has_part_to_come(body[at + 1..]) { @leaves_more(body[at + 1..]) }
+  }
 }
 
 spec fn Plan.is_all_decided(self) -> Bool {
@@ -159,7 +184,8 @@ fn Plan.obstacle_at(self, piece: Piece) -> Obstacle? {
     } else {
       none
     }
-    :words(_) | :space | :line_break | :paragraph_break | :clause(_) | :passage(_) => none
+    :words(_) | :closing(_) | :space | :line_break | :paragraph_break => none
+    :clause(_) | :passage(_) => none
     :lead_in(_) => none  // `stranded_lead_ins` judges it, by the pieces that follow.
   }
 }
@@ -259,13 +285,15 @@ pub fn make(parsed: Template, given: Answers) -> Plan {
     }
   }
 
-  // So a lead-in is never the last thing left of its clause, if the template has more after it.
+  // So a lead-in is never the last words left of its clause, if the template has more after it.
   claim if succeeds {
     every id in 0..parsed.clauses.size {
       if result.fates[id] == :kept { result.never_ends_at_a_lead_in(parsed.clauses[id].body) }
     }
   } by {
-    if succeeds and result.fates[id] == :kept { result.leaves_more(parsed.clauses[id].body) }
+    if succeeds and result.fates[id] == :kept {
+      result.leaves_more_after_each(parsed.clauses[id].body)
+    }
   }
 
   // Its numbers run on with no gap, and an omitted clause has none.

@@ -6,6 +6,7 @@ import ./template { Piece }
 
 const escapable = ascii_set("\\\{}@|/.")
 const closing = ascii_set(".,;:!?)")
+const sentence_ends = ascii_set(".!?")
 
 // The punctuation at the start of the text that belongs to the word before it. ".5" has none.
 pub fn leading_punctuation(text: Str) -> Str {
@@ -15,6 +16,14 @@ pub fn leading_punctuation(text: Str) -> Str {
   } else {
     text[..end]
   }
+}
+
+// A line's leading punctuation, if that's all there is or it ends a sentence. A row of dots is
+// something to read, or to sign on.
+fn closing_marks(text: Str) -> Str {
+  marks = leading_punctuation(text)
+  is_closing = marks == text or marks.find_in(sentence_ends) is not none
+  if is_closing and not marks.contains("..") { marks } else { "" }
 }
 
 // A line of words holds no clause, passage or list.
@@ -80,15 +89,17 @@ pub fn parse_line(text: Str, place: Place) -> List<Piece> {
     }
   }
 
-  var pieces = List<Piece>()
+  var pieces = List<Piece>(), printed = text
   if text.strip_prefix("|") is some(rest) {
     pieces.push(:line_break)
-    pieces.append(parse_words(rest.trim(), place))
-  } else {
-    if leading_punctuation(text).is_empty() { pieces.push(:space) }
-    pieces.append(parse_words(text, place))
+    printed = rest.trim()
+  } else if leading_punctuation(text).is_empty() {
+    pieces.push(:space)
   }
 
+  marks = closing_marks(printed)
+  if not marks.is_empty() { pieces.push(:closing(marks)) }
+  pieces.append(parse_words(printed[marks.size..], place))
   if text.ends_with(":") { pieces.push(:lead_in(place)) }
   pieces
 }

@@ -21,6 +21,7 @@ pub data Series { style: Style, conjunction: Conjunction, items: List<ClauseId>,
 
 pub type Piece =
   | words(Text)
+  | closing(Text)  // Punctuation that closes what came before its line, and says nothing itself.
   | blank(question: Text, place: Place)
   | reference(label: Text, place: Place)
   | space

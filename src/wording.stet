@@ -98,7 +98,7 @@ pub spec fn of_piece(planned: Plan, owner: Int, piece: Piece) -> [u8] {
   decreases (max(planned.fates.size - owner, 0), 2, 0)
 
   match piece {
-    :words(words) => words.bytes
+    :words(words) | :closing(words) => words.bytes
     :blank(question, _) => answer_to(planned, question)
     :reference(label, _) => cited(planned, label)
     :clause(child) | :passage(child) => of_child(planned, owner, child)

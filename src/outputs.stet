@@ -1,6 +1,7 @@
 // Delivers the document and the note, to the files that were named or else to the terminal.
 import cli
 import io
+import unix { Stderr }
 
 pub data Outputs { document: cli.File?, note: cli.File? }
 
@@ -38,6 +39,10 @@ pub fn Outputs.deliver(self, document: Str, note: Str, inputs: [Path]) {
       and check_not_an_input(@note, inputs) returned _
       and Outputs.check_apart returned _
   }
+
+  // It never succeeds after a write has failed, wherever that was going.
+  claim if succeeds { io.save_or_print never failed }
+  claim if succeeds and @note is none { last Stderr.write returned :done }
 
   check_not_an_input(@document, inputs)
   check_not_an_input(@note, inputs)

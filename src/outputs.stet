@@ -1,6 +1,7 @@
 // Delivers the document and the note, to the files that were named or else to the terminal.
 import cli
 import io
+import printf
 import unix { Stderr }
 
 pub data Outputs { document: cli.File?, note: cli.File? }
@@ -32,6 +33,12 @@ fn check_not_an_input(output: cli.File?, inputs: [Path]) {
   }
 }
 
+// A file's name in the note may have control characters, which a terminal would act on.
+fn print_note(note: Str) {
+  safe = note.lines().map(line => printf.replace_control_chars(line) + "\n").join("")
+  if Stderr.write(safe) is :failed(reason) { fail io.error("standard error", reason) }
+}
+
 pub fn Outputs.deliver(self, document: Str, note: Str, inputs: [Path]) {
   // Nothing is saved until each output has been checked against the inputs and the other one.
   claim before io.save_or_print(_, _) {
@@ -48,16 +55,21 @@ pub fn Outputs.deliver(self, document: Str, note: Str, inputs: [Path]) {
   check_not_an_input(@note, inputs)
   @check_apart()
 
-  // The note is saved once the document's file has been opened, and before that's replaced. So a
+  // On a terminal, the document would read as part of the note if it came second.
+  is_note_last = @document is none and @note is none
+
+  // The note is written once the document's file has been opened, and before that's replaced. So a
   // mistyped path changes neither, and a document never appears without its note.
   io.save_or_print(@document?.path(), add => {
     if @note is some(file) {
       io.save_or_print(file.path(), add_to_note => add_to_note(note))
       @check_apart()  // A link to a new file only shows where it leads once that exists.
+    } else if not is_note_last {
+      print_note(note)
     }
 
     add(document)
   })
 
-  if @note is none { io.print_error(note.trim_end()) }
+  if is_note_last { print_note(note) }
 }

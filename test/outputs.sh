@@ -18,3 +18,12 @@ run '--out letter 2> /dev/full'
 [ "$code" = 3 ] && [ "$(cat letter)" = 'old letter' ] || fail 'a lost note'
 run '2> /dev/full'
 [ "$code" = 3 ] || fail 'a lost note, with the document printed'
+
+# One output can't replace the other when the shell has opened that, or through a link to a new file.
+run '--note both > both'
+[ "$code" = 2 ] || fail 'the note replacing the printed document'
+run '--out both 2> both'
+[ "$code" = 2 ] || fail 'the document replacing the printed note'
+ln -s new to_new
+run '--out new --note to_new'
+[ "$code" = 2 ] && [ ! -e new ] || fail 'the note left under the name of the document'

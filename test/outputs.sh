@@ -27,3 +27,44 @@ run '--out both 2> both'
 ln -s new to_new
 run '--out new --note to_new'
 [ "$code" = 2 ] && [ ! -e new ] || fail 'the note left under the name of the document'
+
+# For every two ways to name a file, each output arrives whole, or else neither is written. The
+# part of a name after its last / or _ is the file that it leads to.
+names='old ./old to_old hard_old new ./new to_new via_to_new sub/up_new here/new'
+"$PROGRAM" template answers > document 2> note
+
+fresh_files() {
+  rm -rf files
+  mkdir -p files/sub
+  (
+    cd files
+    cp ../template ../answers .
+    : > old
+    ln old hard_old
+    ln -s old to_old
+    ln -s new to_new
+    ln -s to_new via_to_new
+    ln -s ../new sub/up_new
+    ln -s . here
+  )
+}
+
+try_pair() {
+  fresh_files
+  cd files
+  run "$1 $2 $3 $4"
+  if [ "${2##*[/_]}" = "${4##*[/_]}" ]; then
+    [ "$code" = 2 ] && ! grep -qs 'Dear\|CASEWORKER' "$2" "$4" || fail "$*"
+  else
+    [ "$code" = 0 ] && cmp -s ../document "$2" && cmp -s ../note "$4" || fail "$*"
+  fi
+  cd ..
+}
+
+for first in $names; do
+  for second in $names; do
+    try_pair --out "$first" --note "$second"
+    try_pair --out "$first" '2>' "$second"
+    try_pair '>' "$first" --note "$second"
+  done
+done

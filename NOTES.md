@@ -37,5 +37,6 @@
 - Blank lines inside an item are ignored, and runs of spaces become one.
 - Tabs and special spaces are refused in indentation, and control characters are refused anywhere but in a comment.
 - An included file can't be reached by `..`, or by a link that leaves the template's folder.
+- `--out` and `--note` can't name the file that the other output is redirected to. Redirecting both to one file, as `> log 2>&1` does, isn't refused. On a disk that ignores case, two new names that differ only in capitals are refused once the note has been saved.
 - The note is written just before the document. If the disk fails between the two, the exit code is 3, and the new note is beside the old document. With neither `--out` nor `--note`, the document is printed first, and the exit code is 3 if the note then can't be.
 - There are no limits on size or depth but the machine's. Nesting that's hundreds of thousands deep ends the program with a stack error, and nothing is written.

@@ -1,5 +1,6 @@
 // Delivers the document and the note, to the files that were named or else to the terminal.
 import cli
+import file_details
 import io
 import printf
 import unix { Stderr }
@@ -13,16 +14,34 @@ fn would_replace(output: Path, other: Path) -> Bool {
   io.stat(output)?.kind == :file and io.is_same_file(output, other)
 }
 
-fn is_same_new_file(first: cli.File, second: cli.File) -> Bool {
-  not io.exists(first.path())
-    and first.path().name() == second.path().name()
-    and io.is_same_file("{first.setting().parent_folder()}", "{second.setting().parent_folder()}")
+// Where a save would put this output, which may be through a link to a file that isn't there yet.
+fn folder_and_name(output: cli.File) -> (Path, Text?) {
+  path = file_details.resolve_link(output.path())
+  (path.parent() else ".", path.name().map(name => "{name}"))
 }
 
+fn is_same_new_file(first: cli.File, second: cli.File) -> Bool {
+  if io.stat(first.path()) is not none { return false }
+
+  (first_folder, first_name) = folder_and_name(first)
+  (second_folder, second_name) = folder_and_name(second)
+  first_name == second_name and io.is_same_file(first_folder, second_folder)
+}
+
+// An output that's printed may be going to a file too, which the shell has opened.
 fn Outputs.check_apart(self) {
-  (some(document), some(note)) = (@document, @note) else return
-  if would_replace(document.path(), note.path()) or is_same_new_file(document, note) {
-    fail Clash { message: "--out and --note are the same file" }
+  match (@document, @note) {
+    (some(document), some(note)) => if would_replace(document.path(), note.path())
+        or is_same_new_file(document, note) {
+      fail Clash { message: "--out and --note are the same file" }
+    }
+    (some(document), none) => if would_replace(document.path(), "/dev/stderr") {
+      fail Clash { message: "--out is the file that the note is being printed to" }
+    }
+    (none, some(note)) => if would_replace(note.path(), "/dev/stdout") {
+      fail Clash { message: "--note is the file that the document is being printed to" }
+    }
+    (none, none) => {}
   }
 }
 
@@ -63,7 +82,7 @@ pub fn Outputs.deliver(self, document: Str, note: Str, inputs: [Path]) {
   io.save_or_print(@document?.path(), add => {
     if @note is some(file) {
       io.save_or_print(file.path(), add_to_note => add_to_note(note))
-      @check_apart()  // A link to a new file only shows where it leads once that exists.
+      @check_apart()  // On a disk that ignores case, two new names only clash once one exists.
     } else if not is_note_last {
       print_note(note)
     }

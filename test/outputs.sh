@@ -56,7 +56,9 @@ try_pair() {
   if [ "${2##*[/_]}" = "${4##*[/_]}" ]; then
     [ "$code" = 2 ] && ! grep -qs 'Dear\|CASEWORKER' "$2" "$4" || fail "$*"
   else
-    [ "$code" = 0 ] && cmp -s ../document "$2" && cmp -s ../note "$4" || fail "$*"
+    [ "$code" = 0 ] && cmp -s ../document "$2" || fail "$*"
+    # The runtime may warn on standard error that it has replaced one name of a hard link.
+    grep -v '^A saved file had other names' "$4" | cmp -s ../note - || fail "$*"
   fi
   cd ..
 }

@@ -99,6 +99,11 @@ test "nor can it hide one behind a special space, a mark or a bar on its own" {
   }
 }
 
+test "nor can it end with a sign or a bracketed word that stands for one" {
+  ending = each("damp &", "damp nor", "damp [and]", "damp; [OR]", "damp—and")
+  expect mistake_in("@list and\n  @item a: {ending}").contains("an item can't end with")
+}
+
 test "a word that only looks like a conjunction is allowed" {
   expect mistake_in(
     "@list and\n  @item a: {each("order the land", "his/her door", ".5 or 1", "Ltd\\.", "a less\u{ad}or", "or.example", "|\n    x")}"

@@ -104,6 +104,48 @@ test "nor can it end with a sign or a bracketed word that stands for one" {
   expect mistake_in("@list and\n  @item a: {ending}").contains("an item can't end with")
 }
 
+table Word   | text: Str   | is_joint: Bool {
+  all_of     | "and"       | true
+  any_of     | "OR"        | true
+  none_of    | "nor"       | true
+  both       | "and/or"    | true
+  ampersand  | "&"         | true
+  land       | "land"      | false
+  order      | "order"     | false
+  manor      | "manor"     | false
+  north      | "north"     | false
+  shop       | "B&Q"       | false
+  either_way | "either/or" | false
+  initials   | "(OR)"      | false
+}
+
+table Gap    | text: Str {
+  space      | " "
+  no_break   | "\u{a0}"
+  comma      | ","
+  semicolon  | "; "
+  dash       | "—"
+  short_dash | "–"
+  new_line   | "\n    "
+  new_row    | "\n    | "
+}
+
+data Token { word: Word, is_bracketed: Bool }
+
+fn Token.written(self) -> Text {
+  if @is_bracketed { "[{@word.text}]" } else { @word.text }
+}
+
+test "an item is refused just when its first or its last word is a conjunction" (
+  first: Token,
+  rest: List<(Gap, Token)>,
+) {
+  words = first.written() + rest.map(((gap, token)) => gap.text + token.written()).join("")
+  last = rest.last()?.1 else first
+  is_refused = mistake_in("@list and\n  @item a: {words}").contains("an item can't")
+  expect is_refused == (first.word.is_joint or last.word.is_joint)
+}
+
 test "a word that only looks like a conjunction is allowed" {
   expect mistake_in(
     "@list and\n  @item a: {each("order the land", "his/her door", ".5 or 1", "Ltd\\.", "a less\u{ad}or", "or.example", "|\n    x")}"

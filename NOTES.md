@@ -33,7 +33,7 @@
 - A `|` on its own is neither words nor a blank line, so it doesn't end what a lead-in introduces.
 - A line that begins with closing punctuation, which is any of `.,;:!?)`, joins the line before with no space. A full stop isn't doubled after one such as that of "Ltd.".
 - It's a numbered item's last printed character that counts as `?` or `!`, even if it comes from an answer. So one that ends with `?"` or `?)` still gets its semicolon.
-- An item that begins or ends with "and" or "or" is refused, whichever kind of space or comma parts it from the rest, and even below a `|` on its own. Other joining words and signs, such as "nor" and "&", aren't noticed, and nor is one that comes from an answer.
+- An item that begins or ends with "and", "or", "nor" or "&" is refused, whichever kind of space, comma or long dash parts it from the rest, and even in square brackets or below a `|` on its own. Other joining words, such as "plus", aren't noticed, and nor is one in round brackets or from an answer.
 - Blank lines inside an item are ignored, and runs of spaces become one.
 - Tabs and special spaces are refused in indentation, and control characters are refused anywhere but in a comment.
 - An included file can't be reached by `..`, or by a link that leaves the template's folder.

@@ -70,18 +70,25 @@ pub proof fn only_the_conjunction_follows(
 const marks = ascii_set(",;:.|")
 const word_ends = ascii_set(",;:.|?!")
 const commas = ascii_set(",;")
+const square_brackets = ascii_set("[]")
+const joints: List<Text> = ["and", "or", "nor", "&"]
 
-// These two find the word that a reader sees, whichever kind of space parts it from the rest.
+fn is_in_word(c: Char) -> Bool { not c.is_space() and c is not '—' | '–' }
+
+// These two find the word that a reader sees, whichever space or dash parts it from the rest.
 fn first_word(line: Str) -> Str {
-  source.trim(unicode.split_prefix_where(source.trim(line), c => not c.is_space()).0)
+  source.trim(unicode.split_prefix_where(source.trim(line), is_in_word).0)
 }
 
 fn last_word(line: Str) -> Str {
-  source.trim(unicode.split_suffix_where(source.trim(line), c => not c.is_space()).1)
+  source.trim(unicode.split_suffix_where(source.trim(line), is_in_word).1)
 }
 
+// Precedents write "[and]". Round brackets are left alone, for "the Official Receiver (OR)".
 fn is_conjunction(word: Str) -> Bool {
-  word.split('/').all(part => Conjunction.from_word(part) is not none)
+  word.trim_chars(square_brackets)
+    .split('/')
+    .all(part => joints.any(joint => joint.equals_no_case_ascii(part)))
 }
 
 // An item can't bring its own punctuation or conjunction, since it would dangle when the item next

@@ -159,3 +159,16 @@ test "a reason belongs to a condition, and doesn't hide an item's ending" {
   expect mistake_in("@question q (yes/no): Q?\n@list or\n  @item a if q: x or\n    @why y")
     .starts_with("3: an item can't end")
 }
+
+test "a blank line can come between an item's own list and its reason" {
+  text = """
+    @question q (yes/no): Q?
+    @numbered and
+      @item a if q: not
+        @numbered or
+          @item b: smoke
+
+        @why Only in shared homes.
+    """
+  expect mistake_in(text) == "no mistake"
+}

@@ -172,3 +172,30 @@ test "a blank line can come between an item's own list and its reason" {
     """
   expect mistake_in(text) == "no mistake"
 }
+
+table ItemPart | lines: Str {
+  words        | "  more words"
+  joint        | "  and"
+  bar          | "  |"
+  why          | "  @why Because."
+  run_in       | "  @list or\n   @item LABEL: inner"
+  numbered     | "  @numbered and\n   @item LABEL: inner"
+  next_item    | " @item LABEL if q: next"
+}
+
+// The document, or else the template's mistake without its line number.
+fn outcome_of_list(parts: [(ItemPart, Bool)], gap: Str) -> Text {
+  var text = "@question q (yes/no): Q?\n@numbered and\n @item first if q: first\n"
+  for index, (item_part, is_after_gap) in parts {
+    if is_after_gap { text.add(gap) }
+    text.add(item_part.lines.replace("LABEL", "n{index}").replace("\n", "\n{gap}") + "\n")
+  }
+
+  mistake_in(text).cut(':').1 else helpers.page(text, "q: yes")
+}
+
+test "blank lines anywhere inside a list change nothing" (parts: List<(ItemPart, Bool)>) {
+  for end in 0..=min(parts.size, 8) {
+    expect outcome_of_list(parts[..end], "\n") == outcome_of_list(parts[..end], "")
+  }
+}

@@ -179,13 +179,13 @@ fn add_clause(
   }
 
   if kind.is_item {
-    check_item_edges(line, header.words, body)
     proof filter_flat_map(
       body,
       piece => piece is not :paragraph_break,
       piece => outline.held_by(piece),
     )
     body.retain(piece => piece is not :paragraph_break)
+    check_item_edges(line, header.words, body)
   }
 
   prove held(body) == children and kinds_agree(parsed.clauses, body)

@@ -309,3 +309,8 @@ test "capitals change how the first declaration's choice is printed, and nothing
   expect layout.page(note.paragraphs(helpers.planned(text, in_hull), "a"), 0)
     .ends_with("It applies only if town is york.\n      Asked \"?\", the answer was hull.\n")
 }
+
+test "a name keeps the invisible character that shapes its last letter" {
+  name = each("രാജന്\u{200d}", "辻\u{e0100}")
+  expect page("@question who: Who?\nDear \{who},", "who: {name}") == "Dear {name},\n"
+}

@@ -24,7 +24,15 @@ pub data Line {
 fn is_invisible(c: Char) -> Bool { c.is_space() or unicode.is_default_ignorable(c) }
 
 // Word processors leave no-break and zero-width spaces, which nobody can see to delete.
-pub fn trim(text: Str) -> Str { unicode.trim_where(text, is_invisible) }
+pub fn trim(text: Str) -> Str {
+  rest = unicode.split_prefix_where(text, is_invisible).1
+  visible = unicode.split_suffix_where(rest, is_invisible).0
+  if visible.bytes.last_items(1).is_ascii() { return visible }
+
+  // Beyond ASCII, a joiner or a variation selector decides how the letter before it is drawn.
+  start = unicode.grapheme_start(rest, visible.size - 1)
+  rest[..start + unicode.first_graphemes(rest[start..], 1).size]
+}
 
 // Returns the lines one after another, with no children.
 pub fn flat_lines(file: Str, contents: Str) -> List<Line> {

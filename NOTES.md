@@ -4,6 +4,12 @@
 - **Does a full stop count as the "words" that carry a lead-in's sentence on?** Not for now, since that sent out "We enclose:." Nor does a line of other closing punctuation alone. A comma with words after it on its line still does, and gives "We enclose:, and a report".
 - **Can a lead-in's sentence carry on outside its own passage?** Not for now. Only words or a list in the same clause, passage or document as the lead-in count for the exception, so otherwise the document stops. That's the choice that can't send a wrong document.
 - **Does a blank line at the top or the bottom of an included file count?** Not for now. It doesn't part paragraphs, so it doesn't keep a lead-in's sentence from carrying on either. One above or below the `@include` does both.
+- **Should a lead-in's sentence carry on past a passage of whole clauses?** It does for now, as the exception is worded. With that passage omitted and no blank line after it, "Losses:" runs into "Yours faithfully". It could stop the document, as an omitted clause there does.
+- **Should ":-" make a lead-in?** Not for now, since the rule names the colon. So "We enclose:-" can go out with nothing after it.
+- **Should punctuation that an omitted passage leaves behind stop the document?** Only after a lead-in, or where it's all that's left of a clause. Elsewhere it's printed, as in "We let, the garden.", or as a paragraph that's only a full stop.
+- **Should an answer at the end of an item be checked as the item's own words are?** Not for now, since it's printed as it's written. So the answer "bills and" can give "Bring bills and.", and "It broke." can give "It broke.; and". Refusing those would refuse "Portland, OR" and "Acme Ltd." too.
+- **Should `??`, `TBC`, or a `?` with a `|` line under it count as unanswered?** Not for now. For a question with no choices they're printed, and for any other they're refused.
+- **Should a `|` line carry an answer on past a comment?** It does for now, so that one line of an address can be commented out. But if only the first line of an answer is commented out, the rest joins the answer above it.
 
 ## Rules that must always hold
 1. Every cross-reference shows the final number of its target.
@@ -27,16 +33,17 @@
 - The questions inside a clause are only asked once its own condition is settled, so answering one round can bring up another.
 - A question can be needed even though both answers would agree, as in `a or not a`.
 - An answer that isn't one of the question's choices, such as `n`, is refused. So is a second answer to a question.
-- An answer is printed as it's written, apart from spacing. The note and the messages give a choice in lower case.
+- An answer is printed as it's written, apart from spacing and from invisible characters at its ends that don't shape its last letter. The note and the messages give a choice in lower case.
 - Numbered items count along with the clauses beside them, so a second list in a clause carries on from the first, and every number is unique. After (z) comes (aa), then (ab).
 - A heading can't have a blank or a reference in it, and is never a lead-in. The words on a `@passage` line can be one.
+- Braces and backslashes in a `@why` or in a question's wording are printed as they're written, so a reference there shows no number and isn't checked.
 - A `|` on its own is neither words nor a blank line, so it doesn't end what a lead-in introduces.
 - A line that begins with closing punctuation, which is any of `.,;:!?)`, joins the line before with no space. A full stop isn't doubled after one such as that of "Ltd.".
 - It's a numbered item's last printed character that counts as `?` or `!`, even if it comes from an answer. So one that ends with `?"` or `?)` still gets its semicolon.
 - An item that begins or ends with "and", "or", "nor" or "&" is refused, whichever kind of space, comma or long dash parts it from the rest, and even in square brackets or below a `|` on its own. Other joining words, such as "plus", aren't noticed, and nor is one in round brackets or from an answer.
 - Blank lines inside an item are ignored, and runs of spaces become one.
-- Tabs and special spaces are refused in indentation, and control characters are refused anywhere but in a comment.
-- An included file can't be reached by `..`, or by a link that leaves the template's folder.
+- Tabs and special spaces are refused in indentation, and control characters and marks that change the direction of text are refused within any line but a comment.
+- An included file can't be reached by `..`, or by a link that leaves the template's folder. If the template is itself a link, that's the link's folder.
 - `--out` and `--note` can't name the file that the other output is redirected to. Redirecting both to one file, as `> log 2>&1` does, isn't refused. On a disk that ignores case, two new names that differ only in capitals are refused once the note has been saved.
 - The note is written just before the document. If the disk fails between the two, the exit code is 3, and the new note is beside the old document. With neither `--out` nor `--note`, the document is printed first, and the exit code is 3 if the note then can't be.
 - There are no limits on size or depth but the machine's. Nesting that's hundreds of thousands deep ends the program with a stack error, and nothing is written.

@@ -83,7 +83,7 @@ A line such as "We enclose:" can't go out with nothing after it. There's one rul
 A line that's only closing punctuation, or that begins by ending the sentence, as ". Please reply." does, ends the run but doesn't carry the sentence on. So "We enclose:." stops the document.
 
 **Its limit** is that it goes by the colon and the layout, and not by what the words mean. So these go out unchecked:
-- words that introduce something without a colon, such as "We enclose the following.", or whose colon comes from an answer
+- words that don't end with a colon, such as "We enclose the following." or "We enclose:-", or whose colon comes from an answer
 - a lead-in that ends its own clause or passage, when what it introduces is outside that
 - a lead-in whose run ends with an unrelated clause that's kept, or whose last passage has unrelated words straight after it.
 
@@ -95,16 +95,17 @@ The proofs begin with a template's parsed clauses and the answers that were read
 | Proved | Where the proof stops |
 |-|-|
 | **Every cross-reference shows the final number of its target.** It prints, exactly, the full number of the one clause that has its label. That clause is in the document, with the same number in its margin. | The full stops in the margin are only tested. The rule for spelling roman numerals shares its table with the code, so examples check it too. |
-| **A reference to an omitted clause stops the document.** So does an unanswered blank, or a list or a clause with nothing left in it. Nothing is saved or sent to standard output, apart from help, until those checks have passed. | What the message says is only tested. |
+| **A reference to an omitted clause stops the document.** So does an unanswered blank, or a list or a clause with nothing left in it. Nothing is saved or sent to standard output, apart from help, until those checks have passed. | What the message says is only tested. So is telling a line of closing punctuation, which counts as nothing, from words. |
 | **An unanswered question is never taken as no.** When a document goes ahead, it has just the clauses that apply, whatever the unanswered questions turn out to be. A blank or a `?` counts as unanswered, and a choice is only taken if it's spelled out. | Reading conditions, and gathering the answers from their file, are only tested. |
-| **A list has no dangling conjunction.** It prints just its kept items, each followed by exactly the right comma, semicolon or conjunction. It adds no conjunction to an only item, and otherwise one, before the last. | Refusing an item that brings its own "and" or "or" is only tested. So is the mark that ends a numbered list's sentence. |
+| **A list has no dangling conjunction.** It prints just its kept items, each followed by exactly the right comma, semicolon or conjunction. It adds no conjunction to an only item, and otherwise one, before the last. | Refusing an item that brings its own conjunction is only tested, and one that comes from an answer isn't refused. The mark that ends a numbered list's sentence is only tested. |
 | **A numbered list adds no punctuation between items after `?` or `!`,** and keeps its conjunction. Nor does it after the last item, where the paragraph ends or the sentence carries on with a letter from a to z. | Other ways of carrying on are only tested. |
 | **The document says what the kept clauses say, and nothing else:** their numbers, headings, words and answers, in order. A choice is printed in the spelling that was recorded for it. | This leaves out spacing, paragraph breaks, full stops, commas and semicolons, except as above. Those, and recording the first declaration's spelling, are only tested. |
 | **Clauses are numbered by depth,** in order, with no gap and no number twice. A number begins with that of each clause around it, and an omitted clause has none. The parser gives each clause the parent that it's printed in, and a depth to match. | That this nesting is the one that the file's indentation shows is only tested. |
-| **A lead-in stops the document just when the rule above says so,** including what it introduces, emptied passages and the exception. A line of words is marked as a lead-in just when it ends with a colon. | Turning blank lines, comments and includes into a clause's sequence of words and breaks is only tested. |
+| **A lead-in stops the document just when the rule above says so,** including what it introduces, emptied passages and the exception. A line of words is marked as a lead-in just when it ends with a colon. | Turning a clause's lines into words, closing punctuation and breaks is only tested. |
 | **A document is only stopped for a reason:** one of those above, or a condition that's undecided and has an unanswered question. | That a correct template isn't refused as a mistake is only tested. |
 | **Each omission has a cause:** its own condition is no, or it's inside the omitted clause that it goes with. The answers picked out as the reason are enough to settle that condition. | Writing those into the note is only tested. |
-| **Nothing is saved until the outputs have been checked** against the inputs and each other. | The checks themselves are only tested. |
+| **Nothing is saved until the outputs have been checked** against the inputs and each other. | The checks themselves are only tested, and so is that the document and the note each go to the right place. |
+| **A write that fails is never passed over,** even the note's to standard error. | That this gives exit code 3 is only tested. |
 
 These are checked on every run, by the limits in package.stet and by the library: only `--out` and `--note` can be written, and an included file is inside the template's folder.
 
@@ -113,4 +114,5 @@ The main tests are these:
 - src/lead_ins.tests checks which lead-ins stop a document, on generated templates.
 - src/layout.stet checks that wrapping keeps every word, on generated paragraphs.
 - src/main.tests kills the command, cuts its power and fails its disk as it saves. Each output is then the old one or the new one, and a new document has its new note.
+- test/outputs.sh names the two outputs in 300 ways, with links and redirections. Both arrive whole, or neither is written.
 - test/large.sh runs 200,000 clauses, and lists nested 1,000 deep.

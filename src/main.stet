@@ -18,7 +18,8 @@ claim before io.save_or_print(_, _) { plan.make returned _ }
 claim never uses files except [files.read, io.save_or_print]
 claim never uses Stdout except [io.save_or_print, cli.read, cli.report]  // cli prints --help.
 
-// What goes out as the document is the page that was set from its paragraphs, and never the note.
+// What's handed over as the document is the page that was set from its paragraphs, and never the
+// note.
 claim before Outputs.deliver(_, text, _, _) {
   any layout.page(set, _) returned page {
     page == text and any document.paragraphs(_) returned made { made == set }

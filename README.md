@@ -105,7 +105,7 @@ The proofs begin with a template's parsed clauses and the answers that were read
 | **A document is only stopped for a reason:** one of those above, or a condition that's undecided and has an unanswered question. | That a correct template isn't refused as a mistake is only tested. |
 | **Each omission has a cause:** its own condition is no, or it's inside the omitted clause that it goes with. The answers picked out as the reason are enough to settle that condition. | Writing those into the note is only tested. |
 | **Nothing is saved until the outputs have been checked** against the inputs and each other. | The checks themselves are only tested, and so is that the document and the note each go to the right place. |
-| **A write that fails is never passed over,** even the note's to standard error. | That this gives exit code 3 is only tested. |
+| **A failure to write the document or the note is never passed over,** even on standard error. | That this gives exit code 3 is only tested. |
 
 These are checked on every run, by the limits in package.stet and by the library: only `--out` and `--note` can be written, and an included file is inside the template's folder.
 

@@ -173,7 +173,6 @@ fn add_clause(
 
   body.append(parse_body(edit parsed, line.children, id))
   prove has_grown(opened, parsed.clauses, id, held(body)) and kinds_agree(parsed.clauses, body)
-  spec children = held(body)
   if body.all(piece => piece is :paragraph_break) {
     fail line.place.mistake("{header.label} has no words. Indent them under this line")
   }
@@ -188,7 +187,6 @@ fn add_clause(
     check_item_edges(line, header.words, body)
   }
 
-  prove held(body) == children and kinds_agree(parsed.clauses, body)
   spec unfinished = parsed.clauses
   parsed.clauses[id].body = body
   proof outline.finishes(old parsed.clauses, opened, unfinished, parsed.clauses, owner)

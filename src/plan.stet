@@ -71,7 +71,6 @@ fn Plan.has_contents(self, id: ClauseId) -> Bool {
   require id < @fates.size
   claim result == @may_have_contents(id)
 
-  proof outline.holds_its_children(@template, id)
   @template.clauses[id].body.any(piece => match piece {
     :closing(_) | :space | :line_break | :paragraph_break | :lead_in(_) => false
     :words(_) | :blank(_, _) | :reference(_, _) | :list(_) => true
@@ -124,23 +123,12 @@ spec fn Plan.never_ends_at_a_lead_in(self, body: [Piece]) -> Bool {
   }
 }
 
-proof fn Plan.leaves_more(self, following: [Piece]) {
-  require not @strands(following), has_part_to_come(following)
-  claim @says_more(following)
-
-  first = following.find_where(piece => part_in(piece) is not none) else return
-  id = part_in(following[first]) else return
-  prove introduces(following, id) or any piece in following { is_wording(piece) }
-}
-
-proof fn Plan.leaves_more_after_each(self, body: [Piece]) {
+proof fn Plan.leaves_more(self, body: [Piece]) {
   require @follows_up_lead_ins(body)
   claim @never_ends_at_a_lead_in(body)
 
   prove every at in 0..body.size {
     if body[at] is :lead_in(_) and has_part_to_come(body[at + 1..]) { @says_more(body[at + 1..]) }
-  } by {
-    if body[at] is :lead_in(_) and has_part_to_come(body[at + 1..]) { @leaves_more(body[at + 1..]) }
   }
 }
 
@@ -291,9 +279,7 @@ pub fn make(parsed: Template, given: Answers) -> Plan {
       if result.fates[id] == :kept { result.never_ends_at_a_lead_in(parsed.clauses[id].body) }
     }
   } by {
-    if succeeds and result.fates[id] == :kept {
-      result.leaves_more_after_each(parsed.clauses[id].body)
-    }
+    if succeeds and result.fates[id] == :kept { result.leaves_more(parsed.clauses[id].body) }
   }
 
   // Its numbers run on with no gap, and an omitted clause has none.

@@ -210,8 +210,12 @@ fn Plan.obstacles_in(self, id: ClauseId) -> List<Obstacle> {
       own.reasons(@answers.given).map(question => Obstacle.unanswered(question, clause.place))
     }
     :kept => {
-      if clause.kind is not :passage and not @has_contents(id) { return [:emptied_clause(id)] }
-      clause.body.filter_map(piece => @obstacle_at(piece)) + @stranded_lead_ins(clause.body)
+      stranded = @stranded_lead_ins(clause.body)
+      if clause.kind is not :passage and not @has_contents(id) {
+        return [Obstacle.emptied_clause(id)] + stranded
+      }
+
+      clause.body.filter_map(piece => @obstacle_at(piece)) + stranded
     }
   }
 }

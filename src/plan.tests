@@ -100,3 +100,8 @@ test "nothing is left of a clause that has only its full stop" {
   expect stops(text, "period: week") == "it goes ahead"
   expect stops(text, "period: year") == "t:2: nothing is left of rent for this client"
 }
+
+test "a colon on its own is a lead-in, even where it's all that's left of a clause" {
+  text = "@question a (yes/no): A?\n@clause c\n  :\n  @passage p if a: x"
+  expect stops(text, "a: no") == "t:2: nothing is left of c for this client\nt:3: {stranded}"
+}

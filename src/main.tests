@@ -105,12 +105,15 @@ const losses = """
     Please reply within 20 working days.
   """
 
-fn stop_at_lead_in(place: Str) -> CommandResult {
-  reason = "{place}: nothing is left of what this line introduces for this client"
+fn stop_for(reason: Str) -> CommandResult {
   CommandResult {
     exit_code: 1,
     stderr: "assemble: the document is stopped, and nothing was written:\n  {reason}\n",
   }
+}
+
+fn stop_at_lead_in(place: Str) -> CommandResult {
+  stop_for("{place}: nothing is left of what this line introduces for this client")
 }
 
 test "a lead-in with nothing left after it stops the document" with scenarios {
@@ -239,6 +242,65 @@ test "a blank prints a choice as its first declaration spells it" with scenarios
     write_file("a", "court: LEEDS\nbenefit: pip")
     expect document_from(run_command("t a"))
       == "We may issue a claim in the county court at Leeds. Our client receives\nPIP.\n"
+  })
+}
+
+test "an answer can't leave a conjunction dangling from a list of one" with scenarios {
+  letter = """
+    @question papers: Which papers do they hold?
+    @question employed (yes/no): Is the client in work?
+    Bring
+    @list and
+      @item held: \{papers}
+      @item pay if employed: payslips
+    .
+    """
+  with_tool(() => {
+    write_file("t", letter)
+    write_file("a", "papers: bills and\nemployed: no")
+    expect run_command("t a") == stop_for(
+      "t:5: the answer to papers ends an item, so it can't end with a comma, a semicolon, a colon or a word such as \"and\""
+    )
+  })
+}
+
+test "nor can it bring one to the start of an item" with scenarios {
+  letter = """
+    @question first: What is the first defect?
+    @question second: What is the second defect?
+    @clause defects
+      The home has:
+      @numbered and
+        @item one: \{first}
+        @item two: \{second} in the kitchen
+    """
+  with_tool(() => {
+    write_file("t", letter)
+    write_file("a", "first: a leaking roof\nsecond: and damp")
+    expect run_command("t a") == stop_for(
+      "t:7: the answer to second begins an item, so it can't begin with a comma, a semicolon or a word such as \"and\""
+    )
+  })
+}
+
+test "capitals, the middle of an item and an omitted item don't count" with scenarios {
+  letter = """
+    @question witness: Who saw it?
+    @question town: Where do they live?
+    @question papers: Which papers do they hold?
+    @question owner (yes/no): Do they own the home?
+    We rely on
+    @list and
+      @item seen: \{witness} of \{town}
+      @item held: the \{papers} receipts
+      @item deeds if owner: \{papers}
+    .
+    """
+  with_tool(() => {
+    write_file("t", letter)
+    write_file("a", "witness: Nor Azman\ntown: Portland, OR\npapers: bills and\nowner: no")
+    expect document_from(run_command("t a"))
+      == "We rely on Nor Azman of Portland, OR and the bills and receipts.\n"
   })
 }
 

@@ -23,6 +23,15 @@ fn Name.listed(self) -> Text {
   if @choices.is_empty() { "" } else { " ({@choices})" }
 }
 
+// The answers to the question that has no choices, and the ends of an item that each can't be at.
+table Reply    | text: Str          | spoils_start: Bool | spoils_end: Bool {
+  question     | "why?"             | false              | false
+  capitals     | "Nor Portland, OR" | false              | false
+  joined_start | "and damp"         | true               | false
+  joined_end   | "bills or."        | false              | true
+  commas       | "; rent,"          | true               | true
+}
+
 // One comparison in a condition. It passes if the answer is `choice`, unless it's negated.
 table Test | written: Str       | question: Name | choice: Str | is_negated: Bool {
   p        | "p"                | :p             | "yes"       | false
@@ -39,12 +48,25 @@ table Test | written: Str       | question: Name | choice: Str | is_negated: Boo
 type Rule = always | when(Test) | both(Test, Test) | either(Test, Test) | neither(Test, Test)
 
 // What follows the label in a numbered item's words.
-table Tail    | written: Str | takes_marks: Bool {
-  plain       | ""           | true
-  question    | "?"          | false
-  exclamation | "!"          | false
-  quoted      | "?'"         | true
-  answer      | " \{query}"  | false
+table Tail    | written: Str {
+  plain       | ""
+  question    | "?"
+  exclamation | "!"
+  quoted      | "?'"
+  answer      | " \{query}"
+}
+
+// What an item has before its label.
+table Head | written: Str {
+  plain    | ""
+  answer   | "\{query} "
+}
+
+// The line that ends an item of a list in a sentence, if it has more than its own.
+table LastLine | written: Str {
+  nothing      | ""
+  words        | "too"
+  answer       | "\{query}"
 }
 
 table Joint | word: Str {
@@ -53,13 +75,13 @@ table Joint | word: Str {
 }
 
 // An item of a list in a sentence, which may have a list of its own and then more words.
-data Phrase { rule: Rule, inner: RunIn?, has_more_words: Bool }
+data Phrase { rule: Rule, head: Head, inner: RunIn?, last_line: LastLine }
 data RunIn { joint: Joint, first: Box<Phrase>, rest: List<Phrase> }
 
 fn RunIn.phrases(self) -> List<Phrase> { [@first.value] + @rest }
 
 // A numbered item. After its own words, it may have a list of each kind.
-data Item { rule: Rule, tail: Tail, run_in: RunIn?, joint: Joint, inner: List<Item> }
+data Item { rule: Rule, head: Head, tail: Tail, run_in: RunIn?, joint: Joint, inner: List<Item> }
 
 // What the template has straight after a numbered list.
 table Sequel | written: Str {
@@ -160,9 +182,11 @@ fn Author.run_in(edit self, list: RunIn, path: Str, indent: Size) {
   @line(indent, "@list {list.joint.word}", "{path} list")
   for index, phrase in list.phrases() {
     label = "{path}-{index}"
-    @header("item", label, phrase.rule, label, indent + 1)
+    @header("item", label, phrase.rule, phrase.head.written + label, indent + 1)
     if phrase.inner is some(inner) { @run_in(inner, label, indent + 2) }
-    if phrase.has_more_words { @line(indent + 2, "too") }
+    if phrase.last_line is not :nothing {
+      @line(indent + 2, phrase.last_line.written, "{label} last")
+    }
   }
 }
 
@@ -171,7 +195,7 @@ fn Author.items(edit self, joint: Joint, items: [Item], path: Str, indent: Size)
   for index, item in items.first_items(breadth) {
     label = "{path}-{index}"
     @numbered.push(label)
-    @header("item", label, item.rule, label + item.tail.written, indent + 1)
+    @header("item", label, item.rule, item.head.written + label + item.tail.written, indent + 1)
     if item.run_in is some(list) { @run_in(list, "{label}-in", indent + 2) }
     if not item.inner.is_empty() { @items(item.joint, item.inner, label, indent + 2) }
   }
@@ -282,6 +306,7 @@ type Model {
   references: List<(Text, Int)> = [],     // The place and the n of each that's in the document.
   needed: Map<Name, List<Text>> = Map(),  // The places that need each unanswered question.
   emptied: List<Text> = [],
+  dangling: List<Text> = [],
 }
 
 type Fate = kept | omitted | undecided
@@ -318,6 +343,34 @@ fn Model.fill(edit self, name: Name, label: Str) -> Text {
   name.choices.split('/').first_where(choice => choice.lower_ascii() == answer) else answer
 }
 
+fn Model.reply(self) -> Reply? {
+  answer = try @answers.get(:query)
+  Reply.all.first_where(reply => reply.text == answer)
+}
+
+// What an item prints before its label.
+fn Model.fill_head(edit self, head: Head, label: Str) -> Text {
+  if head is :plain { return "" }
+  if @reply()?.spoils_start == true {
+    @dangling.push(
+      "{@author.place(label)}: the answer to query begins an item, so it can't begin with a comma, a semicolon or a word such as \"and\""
+    )
+  }
+
+  "{@fill(:query, label)} "
+}
+
+// What a blank prints at the very end of an item.
+fn Model.fill_end(edit self, label: Str) -> Text {
+  if @reply()?.spoils_end == true {
+    @dangling.push(
+      "{@author.place(label)}: the answer to query ends an item, so it can't end with a comma, a semicolon, a colon or a word such as \"and\""
+    )
+  }
+
+  " {@fill(:query, label)}"
+}
+
 // Returns the positions of the items that are kept.
 fn Model.kept_items(edit self, rules: [Rule], path: Str) -> List<Int> {
   var fates = List<Fate>()
@@ -352,9 +405,16 @@ fn Model.run_in(edit self, list: RunIn, path: Str) -> Text {
   phrases = list.phrases()
   var kept = List<Text>()
   for index in @kept_items(phrases.map(phrase => phrase.rule), path) {
-    label = "{path}-{index}"
-    inner = if phrases[index].inner is some(own) { " {@run_in(own, label)}" } else { "" }
-    kept.push(label + inner + if phrases[index].has_more_words { " too" } else { "" })
+    (phrase, label) = (phrases[index], "{path}-{index}")
+    head = @fill_head(phrase.head, label)
+    inner = if phrase.inner is some(own) { " {@run_in(own, label)}" } else { "" }
+    last_line = match phrase.last_line {
+      :nothing => ""
+      :words => " too"
+      :answer => @fill_end("{label} last")
+    }
+
+    kept.push(head + label + inner + last_line)
   }
 
   last = kept.pop() else return ""
@@ -376,11 +436,18 @@ fn Model.items(
     to_come = kept.count(other => other > index)
     own_ending =
       [ending, Ending { mark: ";", rest: " {joint.word}" }, Ending { mark: ";" }][to_come]
-    tail = if item.tail is :answer { " {@fill(:query, label)}" } else { item.tail.written }
+    head = @fill_head(item.head, label)
+    tail = match item.tail {
+      :answer if item.run_in is none and item.inner.is_empty() => @fill_end(label)
+      :answer => " {@fill(:query, label)}"
+      else => item.tail.written
+    }
+
     phrases = if item.run_in is some(list) { " {@run_in(list, "{label}-in")}" } else { "" }
-    citation = @number(label, label + tail + phrases, under, depth)
+    words = head + label + tail + phrases
+    citation = @number(label, words, under, depth)
     if item.inner.is_empty() {
-      mark = if item.tail.takes_marks or item.run_in is not none { own_ending.mark } else { "" }
+      mark = if words.ends_with("?") or words.ends_with("!") { "" } else { own_ending.mark }
       @paragraphs[@paragraphs.size - 1].add(mark + own_ending.rest)
     } else {
       @items(item.joint, item.inner, label, citation, depth + 1, own_ending)
@@ -442,7 +509,7 @@ fn with_references(text: Str, spell: fn(Int) -> Text) -> Text {
 
 // All the reasons to stop but the unanswered questions.
 fn Model.faults(self) -> List<Text> {
-  @emptied + @references.filter_map(((place, n)) => {
+  @emptied + @dangling + @references.filter_map(((place, n)) => {
     target = try @author.target(n)
     cause =
       try @omissions.first_where(each => each.label == target or is_inside(target, each.label))
@@ -548,17 +615,26 @@ fn compare_command(model: Model, width: u8) {
   expect helpers.shortened(wrapped.stderr) == helpers.shortened(result.stderr)
 }
 
-// Each question is left unanswered, and is given each of its choices.
+// Each question is left unanswered, and is given each of its choices. The other replies to the
+// query are only tried with complete sets, to save time.
 fn every_set_of_answers() -> List<Map<Name, Text>> {
   var sets: List<Map<Name, Text>> = [Map()]
   for name in Name.all {
-    choices = if name is :query { "why?" } else { name.choices.lower_ascii() }
+    choices = if name is :query { Reply.question.text } else { name.choices.lower_ascii() }
     for without in copy sets {
       for choice in choices.split('/') {
         var answered = copy without
         answered[name] = choice
         sets.push(answered)
       }
+    }
+  }
+
+  for complete in sets.filter(given => given.size == Name.all.size) {
+    for reply in Reply.all.filter(reply => reply is not :question) {
+      var answered = copy complete
+      answered[:query] = reply.text
+      sets.push(answered)
     }
   }
 
@@ -577,7 +653,7 @@ test "the document, the note and a stop's reasons match a plain model's, for all
 test "so do the command's, at any width and with any lines in included files" (
   nodes: List<Node>,
   cuts: List<Cut>,
-  pick: u8,
+  pick: u16,
   width: u8,
 ) with scenarios {
   author = Author(nodes, cuts)

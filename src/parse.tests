@@ -146,6 +146,45 @@ test "an item is refused just when its first or its last word is a conjunction" 
   expect is_refused == (first.word.is_joint or last.word.is_joint)
 }
 
+fn Token.joins_in_an_answer(self) -> Bool {
+  @word.is_joint and @word.text == @word.text.lower_ascii()
+}
+
+// What an answer has before its first word, or after its last.
+table Trimming | text: Str | spoils_start: Bool | spoils_end: Bool {
+  comma        | ","       | true               | true
+  semicolon    | " ; "     | true               | true
+  colon        | ":"       | false              | true
+  full_stop    | "."       | false              | false
+}
+
+test "the same words can't be at an item's edge in an answer, if they're in lower case" (
+  before: Trimming?,
+  first: Token,
+  rest: List<(Gap, Token)>,
+  after: Trimming?,
+) {
+  words = first.written() + rest.map(((gap, token)) => gap.text + token.written()).join("")
+  answer = (before?.text else "") + words + (after?.text else "")
+  replies = "x: {answer.replace("\n    | ", "\n").replace("\n", "\n| ")}"
+  spoils_start = first.joins_in_an_answer() or before?.spoils_start == true
+  spoils_end = (rest.last()?.1 else first).joins_in_an_answer() or after?.spoils_end == true
+
+  for list in ["@list and", "@numbered or"] {
+    for (item, is_stopped) in [
+      ("\{x}", spoils_start or spoils_end),
+      ("\{x} too", spoils_start),
+      ("\n    |\n    |\u{a0}\{x} too", spoils_start),
+      ("the \{x}", spoils_end),
+      ("the\n    | \{x}\u{200b}\n\n    @why Because.", spoils_end),
+      ("the \{x} too", false),
+    ] {
+      text = "@question x: X?\n@question q (yes/no): Q?\n\{x}\n{list}\n  @item a if q: {item}"
+      expect (helpers.stops(text, "q: yes\n{replies}") != "it goes ahead") == is_stopped
+    }
+  }
+}
+
 test "a word that only looks like a conjunction is allowed" {
   expect mistake_in(
     "@list and\n  @item a: {each("order the land", "his/her door", ".5 or 1", "Ltd\\.", "a less\u{ad}or", "or.example", "|\n    x")}"

@@ -1,13 +1,13 @@
 # Notes
 
 ## Open questions
+- **Is a blank at an item's end if only the template's punctuation follows it,** as in `{papers}?` or `{papers}\.`? Not for now, since the item doesn't end with the blank. So the answer "bills and" goes out there.
 - **Does a full stop count as the "words" that carry a lead-in's sentence on?** Not for now, since that sent out "We enclose:." Nor does a line of other closing punctuation alone. A comma with words after it on its line still does, and gives "We enclose:, and a report".
 - **Can a lead-in's sentence carry on outside its own passage?** Not for now. Only words or a list in the same clause, passage or document as the lead-in count for the exception, so otherwise the document stops. That's the choice that can't send a wrong document.
 - **Does a blank line at the top or the bottom of an included file count?** Not for now. It doesn't part paragraphs, so it doesn't keep a lead-in's sentence from carrying on either. One above or below the `@include` does both.
 - **Should a lead-in's sentence carry on past a passage of whole clauses?** It does for now, as the exception is worded. With that passage omitted and no blank line after it, "Losses:" runs into "Yours faithfully". It could stop the document, as an omitted clause there does.
 - **Should ":-" make a lead-in?** Not for now, since the rule names the colon. So "We enclose:-" can go out with nothing after it.
 - **Should punctuation that an omitted passage leaves behind stop the document?** Only after a lead-in, or where it's all that's left of a clause. Elsewhere it's printed, as in "We let, the garden.", or as a paragraph that's only a full stop.
-- **Should an answer at the end of an item be checked as the item's own words are?** Not for now, since it's printed as it's written. So the answer "bills and" can give "Bring bills and.", and "It broke." can give "It broke.; and". Refusing those would refuse "Portland, OR" and "Acme Ltd." too.
 - **Should `??`, `TBC`, or a `?` with a `|` line under it count as unanswered?** Not for now. For a question with no choices they're printed, and for any other they're refused.
 - **Should a `|` line carry an answer on past a comment?** It does for now, so that one line of an address can be commented out. But if only the first line of an answer is commented out, the rest joins the answer above it.
 
@@ -15,7 +15,7 @@
 1. Every cross-reference shows the final number of its target.
 2. A reference to an omitted clause stops the document.
 3. An unanswered question is never taken as no.
-4. A list left with one item has no dangling conjunction, and a longer one has just one, before its last item.
+4. A list left with one item has no dangling conjunction, whether the joining word came from the template or from an answer, and a longer one has just one, before its last item.
 5. A clause is in the document exactly when it applies to this client, and the note explains each one that isn't.
 6. Clauses are numbered by depth, with no gap and no number used twice.
 7. A stopped document writes nothing, and no output replaces an input or the other output.
@@ -40,7 +40,8 @@
 - A `|` on its own is neither words nor a blank line, so it doesn't end what a lead-in introduces.
 - A line that begins with closing punctuation, which is any of `.,;:!?)`, joins the line before with no space. A full stop isn't doubled after one such as that of "Ltd.".
 - It's a numbered item's last printed character that counts as `?` or `!`, even if it comes from an answer. So one that ends with `?"` or `?)` still gets its semicolon.
-- An item that begins or ends with "and", "or", "nor" or "&" is refused, whichever kind of space, comma or long dash parts it from the rest, and even in square brackets or below a `|` on its own. Other joining words, such as "plus", aren't noticed, and nor is one in round brackets or from an answer.
+- An item that begins or ends with "and", "or", "nor" or "&" is refused, whichever kind of space, comma or long dash parts it from the rest, and even in square brackets or below a `|` on its own. Other joining words, such as "plus", aren't noticed, and nor is one in round brackets, or with `?` or `!` after it.
+- An answer at an item's end is judged without its full stops, so "bills and..." and "bills,." stop the document too. A choice is judged as the template spells it.
 - Blank lines inside an item are ignored, and runs of spaces become one.
 - Tabs and special spaces are refused in indentation, and control characters and marks that change the direction of text are refused within any line but a comment.
 - An included file can't be reached by `..`, or by a link that leaves the template's folder. If the template is itself a link, that's the link's folder.

@@ -11,7 +11,7 @@ Without `--out` the document is printed, and without `--note` the note goes to s
 | Exit code | Meaning |
 |-|-|
 | 0 | The document and the note were written. |
-| 1 | The document is stopped for this client, and nothing was written. The message lists each question that needs an answer, each reference to an omitted clause, each list or clause that has nothing left in it, and each lead-in that has nothing left after it. |
+| 1 | The document is stopped for this client, and nothing was written. The message lists each question that needs an answer, each reference to an omitted clause, each list or clause that has nothing left in it, each lead-in that has nothing left after it, and each answer that would dangle from an item. |
 | 2 | The command line or a file has a mistake, or a file can't be read. |
 | 3 | An output couldn't be written. |
 
@@ -73,6 +73,15 @@ The `if CONDITION` and the colon with what follows it are optional in a clause, 
 
 In the answers, a question is unanswered if it's left out, blank or `?`. A line that begins with `|` continues the answer above on a new line. examples/ has a longer template, with an included file.
 
+### Answers in lists
+A list supplies its own commas and conjunction, so an answer can't bring more. However many items are left, the document stops if a kept item:
+- begins with a blank whose answer begins with a comma, a semicolon or a joining word
+- ends with a blank whose answer ends with a comma, a semicolon, a colon or a joining word, even one with a full stop after it.
+
+The message names the question, and gives the blank's file and line. The joining words are "and", "or", "nor" and "&", as in an item's own words.
+
+**Its limit** is that in an answer only lower case counts. So "Portland, OR" and "Nor Azman" go out, and so does "bills AND". A blank in the middle of an item, in an omitted item or outside any list isn't checked.
+
 ### Lead-ins
 A line such as "We enclose:" can't go out with nothing after it. There's one rule:
 - A lead-in is a line of words that ends with a colon in the template. It introduces the clauses and passages that come straight after it, within the same clause, passage or document, up to the next words or list. Blank lines, comments, `@question` and `@why` don't end that run, and included lines count as if written there.
@@ -97,7 +106,7 @@ The proofs begin with a template's parsed clauses and the answers that were read
 | **Every cross-reference shows the final number of its target.** It prints, exactly, the full number of the one clause that has its label. That clause is in the document, with the same number in its margin. | The full stops in the margin are only tested. The rule for spelling roman numerals shares its table with the code, so examples check it too. |
 | **A reference to an omitted clause stops the document.** So does an unanswered blank, or a list or a clause with nothing left in it. Nothing is saved or sent to standard output, apart from help, until those checks have passed. | What the message says is only tested. So is telling a line of closing punctuation, which counts as nothing, from words. |
 | **An unanswered question is never taken as no.** When a document goes ahead, it has just the clauses that apply, whatever the unanswered questions turn out to be. A blank or a `?` counts as unanswered, and a choice is only taken if it's spelled out. | Reading conditions, and gathering the answers from their file, are only tested. |
-| **A list has no dangling conjunction.** It prints just its kept items, each followed by exactly the right comma, semicolon or conjunction. It adds no conjunction to an only item, and otherwise one, before the last. | Refusing an item that brings its own conjunction is only tested, and one that comes from an answer isn't refused. The mark that ends a numbered list's sentence is only tested. |
+| **A list has no dangling conjunction.** It prints just its kept items, each followed by exactly the right comma, semicolon or conjunction. It adds no conjunction to an only item, and otherwise one, before the last. | Refusing an item that brings its own conjunction is only tested, and so is stopping for one that comes from an answer. The mark that ends a numbered list's sentence is only tested. |
 | **A numbered list adds no punctuation between items after `?` or `!`,** and keeps its conjunction. Nor does it after the last item, where the paragraph ends or the sentence carries on with a letter from a to z. | Other ways of carrying on are only tested. |
 | **The document says what the kept clauses say, and nothing else:** their numbers, headings, words and answers, in order. A choice is printed in the spelling that was recorded for it. | This leaves out spacing, paragraph breaks, full stops, commas and semicolons, except as above. Those, and recording the first declaration's spelling, are only tested. |
 | **Clauses are numbered by depth,** in order, with no gap and no number twice. A number begins with that of each clause around it, and an omitted clause has none. The parser gives each clause the parent that it's printed in, and a depth to match. | That this nesting is the one that the file's indentation shows is only tested. |
@@ -110,7 +119,7 @@ The proofs begin with a template's parsed clauses and the answers that were read
 These are checked on every run, by the limits in package.stet and by the library: only `--out` and `--note` can be written, and an included file is inside the template's folder.
 
 The main tests are these:
-- src/model.tests compares the document, the note and a stop's reasons with a separate plain model's. It generates templates with headings, blanks, references, questions of each kind and nested lists of both kinds, and tries each with 216 sets of answers. It also runs the whole command on them, with any lines moved to included files and at any width. It doesn't compare indentation or the words that the note quotes from a clause, which have example tests.
+- src/model.tests compares the document, the note and a stop's reasons with a separate plain model's. It generates templates with headings, blanks, references, questions of each kind and nested lists of both kinds, and tries each with 312 sets of answers. It also runs the whole command on them, with any lines moved to included files and at any width. It doesn't compare indentation or the words that the note quotes from a clause, which have example tests.
 - src/lead_ins.tests checks which lead-ins stop a document, on generated templates.
 - src/layout.stet checks that wrapping keeps every word, on generated paragraphs.
 - src/main.tests kills the command, cuts its power and fails its disk as it saves. Each output is then the old one or the new one, and a new document has its new note.

@@ -1,6 +1,7 @@
 // Tells the caseworker why a document is stopped.
 import ./answers { Answers }
 import ./plan { Stopped }
+import ./punctuation { Edge }
 import ./template { Clause, Template }
 
 // The name and the answer of each question that rules an omitted clause out.
@@ -8,6 +9,11 @@ pub fn settling_answers(clause: Clause, given: Answers) -> List<(Text, Text)> {
   own = clause.condition else panic("only a condition omits a clause")
   Set.of(own.reasons(given.given))
     .map(name => (name, given.given.get(name) else panic("it's a reason")))
+}
+
+table rule_at(edge: Edge) -> Str {
+  :start => "begins an item, so it can't begin with a comma, a semicolon"
+  :end   => "ends an item, so it can't end with a comma, a semicolon, a colon"
 }
 
 // Returns a line for each obstacle. A question is asked once, where it's first needed.
@@ -33,6 +39,8 @@ pub fn obstacles(stopped: Stopped, parsed: Template, given: Answers) -> List<Tex
       :emptied_list(place) => lines.push("{place}: no item of this list is left for this client")
       :stranded_lead_in(place) =>
         lines.push("{place}: nothing is left of what this line introduces for this client")
+      :dangling_answer(name, edge, place) =>
+        lines.push("{place}: the answer to {name} {rule_at(edge)} or a word such as \"and\"")
       :emptied_clause(id) => {
         clause = parsed.clauses[id]
         lines.push("{clause.place}: nothing is left of {clause.label} for this client")

@@ -4,9 +4,10 @@ import ./condition { bears_out }
 import ./lead_ins { carries_on, introduces, is_wording, part_in }
 import ./numbering { Number, is_numbered_right, is_under }
 import ./outline { is_inside, is_well_formed }
+import ./punctuation { Edge }
 import ./selection { Fate, applies, goes_with_outer, is_accounted_for, is_decided }
 import ./source { Place }
-import ./template { ClauseId, Piece, Template }
+import ./template { Clause, ClauseId, Piece, Template }
 
 pub type Obstacle =
   | unanswered(question: Text, place: Place)
@@ -14,6 +15,7 @@ pub type Obstacle =
   | emptied_list(Place)
   | emptied_clause(ClauseId)
   | stranded_lead_in(Place)
+  | dangling_answer(question: Text, edge: Edge, place: Place)
 
 pub data Stopped { obstacles: List<Obstacle> }
 
@@ -198,6 +200,15 @@ fn Plan.stranded_lead_ins(self, body: [Piece]) -> List<Obstacle> {
   obstacles
 }
 
+fn Plan.dangling_answer(self, clause: Clause, edge: Edge) -> Obstacle? {
+  (question, place) = try clause.blank_at(edge)
+  if @answers.given.has(question) and punctuation.answer_dangles(@printed_answer(question), edge) {
+    :dangling_answer(question, edge, place)
+  } else {
+    none
+  }
+}
+
 fn Plan.obstacles_in(self, id: ClauseId) -> List<Obstacle> {
   claim if @fates[id] == :undecided { result.size > 0 }
   claim if @is_all_decided() { (result.size == 0) == @is_clear(id) }
@@ -215,7 +226,8 @@ fn Plan.obstacles_in(self, id: ClauseId) -> List<Obstacle> {
         return [Obstacle.emptied_clause(id)] + stranded
       }
 
-      clause.body.filter_map(piece => @obstacle_at(piece)) + stranded
+      dangling = Edge.all.filter_map(edge => @dangling_answer(clause, edge))
+      clause.body.filter_map(piece => @obstacle_at(piece)) + stranded + dangling
     }
   }
 }

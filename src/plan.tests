@@ -105,3 +105,20 @@ test "a colon on its own is a lead-in, even where it's all that's left of a clau
   text = "@question a (yes/no): A?\n@clause c\n  :\n  @passage p if a: x"
   expect stops(text, "a: no") == "t:2: nothing is left of c for this client\nt:3: {stranded}"
 }
+
+test "a choice at an item's edge is judged as it's printed" {
+  text = "@question land (NOR/SWE): ?\n@question word (nor/neither): ?\n@list or\n  @item a: "
+  expect stops(text + "\{land}", "land: nor") == "it goes ahead"
+  expect stops(text + "\{word} this", "word: NOR").starts_with("t:4: the answer to word begins")
+}
+
+test "full stops don't hide what an answer ends with" {
+  answer = each("bills and...", "bills and .", "bills,.")
+  expect stops("@question x: X?\n@list or\n  @item a: \{x}", "x: {answer}")
+    .starts_with("t:3: the answer to x ends")
+}
+
+test "a blank isn't at an item's edge if the item has punctuation or a list beyond it" {
+  item = each("\{x}?", "\{x}\\.", "\{x}\n    @list or\n      @item b: rent")
+  expect stops("@question x: X?\n@list or\n  @item a: {item}", "x: bills and") == "it goes ahead"
+}

@@ -1,7 +1,7 @@
 // A template as it is after parsing, and before any client's answers are applied.
 import ./answers { Question }
 import ./condition { Condition }
-import ./punctuation { Conjunction, Style }
+import ./punctuation { Conjunction, Edge, Style }
 import ./source { Place }
 
 // A position in `Template.clauses`.
@@ -48,6 +48,24 @@ pub data Clause {
 // How many parts its number has, or none if it takes no number.
 pub fn Clause.number_depth(self) -> Size? {
   if @kind.is_numbered { @depth } else { none }
+}
+
+// Words can be invisible, as a no-break space after a bar is.
+fn is_spacing(piece: Piece) -> Bool {
+  piece is :space | :line_break or (piece is :words(words) and source.trim(words).is_empty())
+}
+
+// If this is an item that begins or ends with a blank, returns the blank's question and place.
+pub fn Clause.blank_at(self, edge: Edge) -> (Text, Place)? {
+  if not @kind.is_item { return none }
+
+  outermost = match edge {
+    :start => try @body.find_where(piece => not is_spacing(piece))
+    :end => try @body.find_last_where(piece => not is_spacing(piece))
+  }
+
+  :blank(question, place) = @body[outermost] else return none
+  (question, place)
 }
 
 pub data Template {

@@ -304,6 +304,30 @@ test "capitals, the middle of an item and an omitted item don't count" with scen
   })
 }
 
+test "the note warns of an answer's full stop in a list, and the document keeps it" with scenarios {
+  letter = """
+    @question first: What happened first?
+    @question second: What happened next?
+    @clause said
+      You told us:
+      @numbered and
+        @item one: \{first}
+        @item two: \{second}
+    """
+  with_tool(() => {
+    write_file("t", letter)
+    write_file("a", "first: It broke.\nsecond: It leaks.")
+    result = run_command("t a")
+    expect document_from(result)
+      == "1.    You told us:\n\n      1.1   It broke.; and\n\n      1.2   It leaks.\n"
+    expect result.stderr.ends_with(
+      "\n\nCheck the full stop that ends these answers in a list: first, second\n"
+    )
+    expect run_command("t a --width 40").stderr
+      .ends_with("\n\nCheck the full stop that ends these\nanswers in a list: first, second\n")
+  })
+}
+
 // Starts with the outputs of an earlier run in place.
 fn with_letter(scene: fn()) {
   with_tool(() => {

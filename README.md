@@ -119,7 +119,7 @@ The proofs begin with a template's parsed clauses and the answers that were read
 These are checked on every run, by the limits in package.stet and by the library: only `--out` and `--note` can be written, and an included file is inside the template's folder.
 
 The main tests are these:
-- src/model.tests compares the document, the note and a stop's reasons with a separate plain model's. It generates templates with headings, blanks, references, questions of each kind and nested lists of both kinds, and tries each with 312 sets of answers. It also runs the whole command on them, with any lines moved to included files and at any width. It doesn't compare indentation or the words that the note quotes from a clause, which have example tests.
+- src/model.tests compares the document, the note and a stop's reasons with a separate plain model's. It generates templates with headings, blanks, references, questions of each kind and nested lists of both kinds, and tries each with 336 sets of answers. It also runs the whole command on them, with any lines moved to included files and at any width. It doesn't compare indentation or the words that the note quotes from a clause, which have example tests.
 - src/lead_ins.tests checks which lead-ins stop a document, on generated templates.
 - src/layout.stet checks that wrapping keeps every word, on generated paragraphs.
 - src/main.tests kills the command, cuts its power and fails its disk as it saves. Each output is then the old one or the new one, and a new document has its new note.

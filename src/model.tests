@@ -27,6 +27,7 @@ fn Name.listed(self) -> Text {
 table Reply    | text: Str          | spoils_start: Bool | spoils_end: Bool {
   question     | "why?"             | false              | false
   capitals     | "Nor Portland, OR" | false              | false
+  full_stop    | "Acme Ltd."        | false              | false
   joined_start | "and damp"         | true               | false
   joined_end   | "bills or."        | false              | true
   commas       | "; rent,"          | true               | true
@@ -307,6 +308,7 @@ type Model {
   needed: Map<Name, List<Text>> = Map(),  // The places that need each unanswered question.
   emptied: List<Text> = [],
   dangling: List<Text> = [],
+  has_full_stop_to_check: Bool = false,
 }
 
 type Fate = kept | omitted | undecided
@@ -368,7 +370,9 @@ fn Model.fill_end(edit self, label: Str) -> Text {
     )
   }
 
-  " {@fill(:query, label)}"
+  answer = @fill(:query, label)
+  if answer.ends_with(".") { @has_full_stop_to_check = true }
+  " {answer}"
 }
 
 // Returns the positions of the items that are kept.
@@ -448,7 +452,10 @@ fn Model.items(
     citation = @number(label, words, under, depth)
     if item.inner.is_empty() {
       mark = if words.ends_with("?") or words.ends_with("!") { "" } else { own_ending.mark }
-      @paragraphs[@paragraphs.size - 1].add(mark + own_ending.rest)
+      added = mark + own_ending.rest
+      @paragraphs[@paragraphs.size - 1].add(
+        if words.ends_with(".") { added.trim_prefix(".") } else { added }
+      )
     } else {
       @items(item.joint, item.inner, label, citation, depth + 1, own_ending)
     }
@@ -541,6 +548,10 @@ fn Model.note(self) -> List<Text> {
     for inner in @author.labels.filter(each => is_inside(each, label)) {
       lines.push("Omitted with it: {inner} ({@author.place(inner)})")
     }
+  }
+
+  if @has_full_stop_to_check {
+    lines.push("Check the full stop that ends these answers in a list: query")
   }
 
   lines

@@ -55,3 +55,48 @@ test "a reason for the caseworker stays out of the document" {
   expect helpers.brief(lease, "pets: yes\nterm: fixed\nname: Ann")
     == "Dear Ann, / 1. Pets / 1.1 Ann feeds them under 1 every day of the week."
 }
+
+// These are in alphabetical order.
+table Asked | answer: Str         | ends_with_stop: Bool {
+  agent     | "Acme Ltd."         | true
+  damp      | "It's wet.\n| Very" | false
+  fault     | "It\n| broke."      | true
+  rent      | "£4.50"             | false
+  wait      | "and so on..."      | true
+}
+
+// BLANK is where the drawn question's blank goes.
+table Use    | lines: Str                                     | ends_item: Bool {
+  run_in     | "@list or\n @item A: the BLANK"                | true
+  numbered   | "@numbered or\n @item A: x\n  | BLANK\n @item B: y" | true
+  nested     | "@numbered or\n @item A: x\n  @list or\n   @item B: y BLANK" | true
+  middle     | "@list or\n @item A: the BLANK too"            | false
+  above_list | "@list or\n @item A: x BLANK\n  @list or\n   @item B: y" | false
+  omitted    | "@list or\n @item A if q: BLANK\n @item B: y"  | false
+  gone_with  | "@passage A if q\n @list or\n  @item B: BLANK" | false
+  clause     | "@clause A\n BLANK"                            | false
+}
+
+test "the note ends by naming each answer whose full stop ends a kept item, once and in order" (
+  drawn: List<(Asked, Use)>,
+) {
+  var text = "@question q (yes/no): Q?\nDear Ann\n", replies = "q: no\nextra: x\n"
+  for asked in Asked.all.reversed() {
+    text.add("@question {asked.name}: What?\n")
+    replies.add("{asked.name}: {asked.answer}\n")
+  }
+
+  for index, (asked, use) in drawn {
+    labeled = use.lines.replace(" A", " a{index}").replace(" B:", " b{index}:")
+    text.add(labeled.replace("BLANK", "\{{asked.name}}") + "\n")
+  }
+
+  named = Asked.all
+    .filter(
+      asked => asked.ends_with_stop and drawn.any(((used, use)) => used == asked and use.ends_item)
+    )
+    .map(asked => asked.name)
+  warning = "\nCheck the full stop that ends these answers in a list: {named.join(", ")}\n"
+  expect note_for(text, replies)
+    .ends_with("for these answers: extra\n{if named.is_empty() { "" } else { warning }}")
+}

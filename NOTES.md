@@ -1,7 +1,7 @@
 # Notes
 
 ## Open questions
-- **Is a blank at an item's end if only the template's punctuation follows it,** as in `{papers}?` or `{papers}\.`? Not for now, since the item doesn't end with the blank. So the answer "bills and" goes out there.
+- **Is a blank at an item's end if only the template's punctuation follows it,** as in `{papers}?` or `{papers}\.`? Not for now, since the item doesn't end with the blank. So the answer "bills and" goes out there, and the note doesn't mention a full stop.
 - **Does a full stop count as the "words" that carry a lead-in's sentence on?** Not for now, since that sent out "We enclose:." Nor does a line of other closing punctuation alone. A comma with words after it on its line still does, and gives "We enclose:, and a report".
 - **Can a lead-in's sentence carry on outside its own passage?** Not for now. Only words or a list in the same clause, passage or document as the lead-in count for the exception, so otherwise the document stops. That's the choice that can't send a wrong document.
 - **Does a blank line at the top or the bottom of an included file count?** Not for now. It doesn't part paragraphs, so it doesn't keep a lead-in's sentence from carrying on either. One above or below the `@include` does both.

@@ -82,6 +82,8 @@ The message names the question, and gives the blank's file and line. The joining
 
 **Its limit** is that in an answer only lower case counts. So "Portland, OR" and "Nor Azman" go out, and so does "bills AND". A blank in the middle of an item, in an omitted item or outside any list isn't checked.
 
+An answer's full stop is printed, since it could be the one in "Acme Ltd.". So "It broke." can give "It broke.; and". Where a kept item ends with such an answer, the note's last paragraph asks you to check it, and names each of those questions once, in alphabetical order.
+
 ### Lead-ins
 A line such as "We enclose:" can't go out with nothing after it. There's one rule:
 - A lead-in is a line of words that ends with a colon in the template. It introduces the clauses and passages that come straight after it, within the same clause, passage or document, up to the next words or list. Blank lines, comments, `@question` and `@why` don't end that run, and included lines count as if written there.

@@ -44,6 +44,23 @@ fn explanation(planned: Plan, clause: Clause) -> Text {
   lines.join("\n")
 }
 
+// Such a full stop meets the list's own punctuation, and only a person can tell whether it ends a
+// sentence or an abbreviation.
+fn full_stops_to_check(planned: Plan) -> List<Text> {
+  var questions = List<Text>()
+  for id, clause in planned.template.clauses {
+    if planned.is_kept(id)
+        and clause.blank_at(:end) is some((question, _))
+        and planned.printed_answer(question).ends_with(".") {
+      questions.push(question)
+    }
+  }
+
+  questions.sort()
+  questions.dedup()
+  questions
+}
+
 pub fn paragraphs(planned: Plan, answers_file: Str) -> List<Paragraph> {
   clauses = planned.template.clauses
   count = planned.fates.count(fate => fate is :omitted)
@@ -71,6 +88,13 @@ pub fn paragraphs(planned: Plan, answers_file: Str) -> List<Paragraph> {
   if not unasked.is_empty() {
     note.push(Paragraph {
       text: "The template has no question for these answers: {unasked.join(", ")}",
+    })
+  }
+
+  to_check = full_stops_to_check(planned)
+  if not to_check.is_empty() {
+    note.push(Paragraph {
+      text: "Check the full stop that ends these answers in a list: {to_check.join(", ")}",
     })
   }
 

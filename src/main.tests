@@ -328,6 +328,18 @@ test "the note warns of an answer's full stop in a list, and the document keeps 
   })
 }
 
+test "the rest of a commented-out answer is refused, and doesn't join the one above"
+    with scenarios {
+  asked = each("", "@question address: What is their address?\n")
+  with_tool(() => {
+    write_file("t", "@question name: What is the client's name?\n{asked}We act for \{name}.")
+    write_file("a", "name: Ms Reid\n// address: The Refuge\n// | Flat 2\n| 14 Mill Lane\n| Leeds")
+    expect run_command("t a") == refusal(
+      "a:4: a | line can't carry an answer on past a comment. Comment this line out too, or move the comment"
+    )
+  })
+}
+
 // Starts with the outputs of an earlier run in place.
 fn with_letter(scene: fn()) {
   with_tool(() => {

@@ -40,3 +40,77 @@ test "a line that isn't an answer is refused" {
 test "an answer to another template's question is set aside" {
   expect answers_in("pet: yes") == Answers { unasked: ["pet"] }
 }
+
+table Comment | written: Str {
+  tight       | "//"
+  spaced      | "//   "
+  indented    | "  // "
+  no_break    | "//\u{a0}"
+}
+
+// A line of an answers file. The first line of an answer, or a later one, may be commented out.
+type Row = first(is_asked: Bool, comment: Comment?) | later(Comment?) | remark(Remark) | blank
+
+table Remark | written: Str {
+  words      | "// Ask again."
+  empty      | "//"
+  bar_inside | "// or | and"
+  slashes    | "/// | x"
+}
+
+fn Row.is_read(self) -> Bool { self is :first(_, none) | :later(none) }
+
+// Each line's words are its own number, and each answer is named after its first line.
+fn read_rows(rows: [Row]) -> Answers {
+  var contents = "", questions = ""
+  for index, row in rows {
+    line = index + 1
+    if row is :first(true, _) { questions.add("@question q{line}: What?\n") }
+    contents.add(match row {
+      :first(_, comment) => "{comment?.written else ""}q{line}: {line}\n"
+      :later(comment) => "{comment?.written else ""}| {line}\n"
+      :remark(remark) => "{remark.written}\n"
+      :blank => "\n"
+    })
+  }
+
+  parse("a", contents, helpers.parsed(questions).questions)
+}
+
+fn refused_line(rows: [Row]) -> Int? {
+  _ = read_rows(rows) catch e { return e.place.line }
+  none
+}
+
+const opening = Row.first(true, none)
+
+test "an answer has its own lines that aren't commented out, and never another's" (
+  drawn: List<Row>,
+) {
+  rows = [opening] + drawn
+  var own = Map<Text, Text>(), name = ""
+  for index, row in rows {
+    if row is :first(_, _) { name = "q{index + 1}" }
+    if row is :first(true, none) { own[name] = "{index + 1}" }
+    if row is :later(none) and edit own.get(name) is some(answer) { answer.add("\n{index + 1}") }
+
+    answers = read_rows(rows[..index + 1]) catch _ { return }
+    expect answers.given == own
+  }
+}
+
+test "a file is refused at the first bar that's past any comment but a commented-out bar" (
+  drawn: List<Row>,
+) {
+  rows = [opening] + drawn
+  for index, row in rows {
+    above = rows[..index].find_last_where(each => each.is_read()) else 0
+    if row is :later(none)
+        and rows[above..index].any(each => each is :remark(_) | :first(_, some(_))) {
+      expect refused_line(rows) == index + 1
+      return
+    }
+  }
+
+  expect refused_line(rows) is none
+}

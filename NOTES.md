@@ -9,7 +9,6 @@
 - **Should ":-" make a lead-in?** Not for now, since the rule names the colon. So "We enclose:-" can go out with nothing after it.
 - **Should punctuation that an omitted passage leaves behind stop the document?** Only after a lead-in, or where it's all that's left of a clause. Elsewhere it's printed, as in "We let, the garden.", or as a paragraph that's only a full stop.
 - **Should `??`, `TBC`, or a `?` with a `|` line under it count as unanswered?** Not for now. For a question with no choices they're printed, and for any other they're refused.
-- **Should a `|` line carry an answer on past a comment?** It does for now, so that one line of an address can be commented out. But if only the first line of an answer is commented out, the rest joins the answer above it.
 
 ## Rules that must always hold
 1. Every cross-reference shows the final number of its target.
@@ -22,6 +21,7 @@
 8. A lead-in never goes out when all that it introduces has been omitted. README.md says what a lead-in introduces, and gives the one exception.
 9. A numbered list never adds punctuation after a question mark or an exclamation mark, and still has its one conjunction before its last item.
 10. A choice is printed as the template spells it.
+11. No line of a commented-out answer is ever printed as part of another answer.
 
 ## Other rules that a user would notice
 - A list or a clause with nothing left in it stops the document, and isn't dropped. A line of closing punctuation alone counts as nothing, but a row of dots counts as words.

@@ -71,7 +71,9 @@ Together they make this:
 
 The `if CONDITION` and the colon with what follows it are optional in a clause, a passage or an item. A condition is a yes/no question's name, `NAME is CHOICE` or `NAME is not CHOICE`, or these joined by `not`, `and`, `or` and brackets. Mixing `and` with `or` needs brackets.
 
-In the answers, a question is unanswered if it's left out, blank or `?`. A line that begins with `|` continues the answer above on a new line. examples/ has a longer template, with an included file.
+In the answers, a question is unanswered if it's left out, blank or `?`. A line that begins with `|` continues the answer above on a new line. You can comment out such a line, as in `// | Flat 2`, but a `|` line past any other comment is refused, even in an answer that the template doesn't ask for. So to comment out a whole answer, comment out each of its lines.
+
+examples/ has a longer template, with an included file.
 
 ### Answers in lists
 A list supplies its own commas and conjunction, so an answer can't bring more. However many items are left, the document stops if a kept item:
@@ -123,6 +125,7 @@ These are checked on every run, by the limits in package.stet and by the library
 The main tests are these:
 - src/model.tests compares the document, the note and a stop's reasons with a separate plain model's. It generates templates with headings, blanks, references, questions of each kind and nested lists of both kinds, and tries each with 336 sets of answers. It also runs the whole command on them, with any lines moved to included files and at any width. It doesn't compare indentation or the words that the note quotes from a clause, which have example tests.
 - src/lead_ins.tests checks which lead-ins stop a document, on generated templates.
+- src/answers.tests checks that no answer gets another's lines, on generated files with any lines commented out.
 - src/layout.stet checks that wrapping keeps every word, on generated paragraphs.
 - src/main.tests kills the command, cuts its power and fails its disk as it saves. Each output is then the old one or the new one, and a new document has its new note.
 - test/outputs.sh names the two outputs in 300 ways, with links and redirections. Both arrive whole, or neither is written.

@@ -352,3 +352,7 @@ test "words lose the invisible litter around them, and nothing of their own" (
   invisible = shaped.text.char_list().last() else panic("it isn't empty")
   expect helpers.stops(text, "who: ?{invisible}{around}") == "t:5: who is unanswered: Who?"
 }
+
+test "in a template, a bar can follow any comment" {
+  expect page("| Yours,\n// Sign here.\n| Ann") == "Yours,\nAnn\n"
+}

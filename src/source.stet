@@ -18,6 +18,7 @@ pub data Line {
   indent: Size,
   text: Text,
   follows_blank: Bool,
+  comments: List<Text>,  // The words of each comment between this line and the one before.
   children: List<Line> = [],
 }
 
@@ -36,11 +37,15 @@ pub fn trim(text: Str) -> Str {
 
 // Returns the lines one after another, with no children.
 pub fn flat_lines(file: Str, contents: Str) -> List<Line> {
-  var lines = List<Line>(), follows_blank = false
+  var lines = List<Line>(), follows_blank = false, comments = List<Text>()
   for index, raw in contents.lines() {
     place = Place { file, line: index + 1 }
     text = trim(raw)
-    if text.starts_with("//") { continue }
+    if text.strip_prefix("//") is some(comment) {
+      comments.push(trim(comment))
+      continue
+    }
+
     if text.is_empty() {
       follows_blank = true
       continue
@@ -55,7 +60,7 @@ pub fn flat_lines(file: Str, contents: Str) -> List<Line> {
       fail place.mistake("this line begins with a tab or a special space. Use ordinary spaces")
     }
 
-    lines.push(Line { place, indent, text, follows_blank })
+    lines.push(Line { place, indent, text, follows_blank, comments: replace(edit comments, []) })
     follows_blank = false
   }
 

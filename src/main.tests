@@ -340,6 +340,56 @@ test "the rest of a commented-out answer is refused, and doesn't join the one ab
   })
 }
 
+test "a line of question marks leaves a question unanswered" with scenarios {
+  with_tool(() => {
+    write_file("t", "@question rent: How much is the rent?\nThe rent is \{rent} a month.")
+    write_file("a", "rent: ??")
+    expect run_command("t a") == stop_for("t:2: rent is unanswered: How much is the rent?")
+
+    write_file("t", "@question name: Who?\n@question address: Where?\n| \{name}\n| \{address}")
+    write_file("a", "name: Ms Reid\naddress: 14 Mill Lane\n| ?\n| Leeds")
+    expect run_command("t a") == stop_for("t:4: address is unanswered: Where?")
+  })
+}
+
+test "doubtful words are printed, and question marks only matter if they're needed" with scenarios {
+  letter = """
+    @question name: What is the client's name?
+    @question address: What is their address?
+    @question rent: How much is the rent?
+    @question hearing: When is the hearing?
+    @question pets (yes/no): Are there pets?
+    @question garden (yes/no): Is there a garden?
+    | \{name}
+    | \{address}
+
+    The hearing date is \{hearing}. Is the rent \{rent}
+
+    @clause fence if pets and garden
+      Please mend the fence.
+    """
+  replies = """
+    name: Ms Reid
+    address: 14 Mill Lane
+    // | Headingley
+    | Leeds
+    // Ask again on Monday.
+    rent: £400?
+    hearing: TBC
+    pets: no
+    garden: ??
+    """
+  with_tool(() => {
+    write_file("t", letter)
+    write_file("a", replies)
+    expect document_from(run_command("t a"))
+      == "Ms Reid\n14 Mill Lane\nLeeds\n\nThe hearing date is TBC. Is the rent £400?\n"
+
+    write_file("a", replies.replace("pets: no", "pets: yes"))
+    expect run_command("t a") == stop_for("t:12: garden is unanswered: Is there a garden? (yes/no)")
+  })
+}
+
 // Starts with the outputs of an earlier run in place.
 fn with_letter(scene: fn()) {
   with_tool(() => {

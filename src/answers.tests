@@ -114,3 +114,29 @@ test "a file is refused at the first bar that's past any comment but a commented
 
   expect refused_line(rows) is none
 }
+
+table Keystroke | text: Str  | is_word: Bool {
+  question_mark | "?"        | false
+  space         | " "        | false
+  tab           | "\t"       | false
+  no_break      | "\u{a0}"   | false
+  zero_width    | "\u{200b}" | false
+  word          | "no"       | true
+  sign          | "£"        | true
+}
+
+fn is_doubtful(line: [Keystroke]) -> Bool {
+  line.has(:question_mark) and not line.any(key => key.is_word)
+}
+
+test "a question is unanswered just when it's blank, or has a line of only question marks" (
+  lines: List<List<Keystroke>>,
+) {
+  written = lines.map(line => line.map(key => key.text).join("")).join("\n|")
+  has_words = lines.any(line => line.any(key => key.is_word))
+  if has_words and not lines.any(line => is_doubtful(line)) {
+    expect answers_in("address:{written}").given.has("address")
+  } else {
+    expect answers_in("address:{written}\npets:{written}") == Answers {}
+  }
+}

@@ -585,8 +585,22 @@ fn Model.new(nodes: [Node], author: Author, answers: Map<Name, Text>) -> Model {
   model
 }
 
-fn Model.replies(self) -> Text {
-  @answers.map((name, answer) => "{name.name}: {answer}\n").join("")
+// How the file leaves a question unanswered.
+table Silence | written: Str {
+  left_out    | ""
+  blank       | "NAME:\n"
+  marks       | "NAME: ? ??\n"
+  after_no    | "NAME: no\n| ?\n"
+}
+
+fn Model.replies(self, silence: Silence) -> Text {
+  Name.all
+    .map(name => if @answers.get(name) is some(answer) {
+      "{name.name}: {answer}\n"
+    } else {
+      silence.written.replace("NAME", name.name)
+    })
+    .join("")
 }
 
 fn Model.expect_document(self, document: Str, note: Str) {
@@ -595,8 +609,8 @@ fn Model.expect_document(self, document: Str, note: Str) {
   @expect_note(note)
 }
 
-fn compare(model: Model, parsed: Template) {
-  client = answers.parse("a", model.replies(), parsed.questions)
+fn compare(model: Model, parsed: Template, silence: Silence) {
+  client = answers.parse("a", model.replies(silence), parsed.questions)
   planned = plan.make(parsed, client) catch e {
     model.expect_stop(explain.obstacles(e, parsed, client))
     expect not e.obstacles.is_empty()
@@ -610,7 +624,7 @@ fn compare(model: Model, parsed: Template) {
 }
 
 fn compare_command(model: Model, width: u8) {
-  write_file("a", model.replies())
+  write_file("a", model.replies(:left_out))
   result = run_command("t a --width 0")
   if result.exit_code != 0 {
     reasons = result.stderr.lines()[1..].map(line => "{line.trim()}")
@@ -654,10 +668,11 @@ fn every_set_of_answers() -> List<Map<Name, Text>> {
 
 test "the document, the note and a stop's reasons match a plain model's, for all answers" (
   nodes: List<Node>,
+  silence: Silence,
 ) {
   author = Author(nodes, [])
   parsed = helpers.parsed(author.files.get("t") else panic("it was written"))
-  for given in every_set_of_answers() { compare(Model(nodes, author, given), parsed) }
+  for given in every_set_of_answers() { compare(Model(nodes, author, given), parsed, silence) }
 }
 
 // Most sets of answers stop the document, so this also tries one that's complete.

@@ -8,7 +8,6 @@
 - **Should a lead-in's sentence carry on past a passage of whole clauses?** It does for now, as the exception is worded. With that passage omitted and no blank line after it, "Losses:" runs into "Yours faithfully". It could stop the document, as an omitted clause there does.
 - **Should ":-" make a lead-in?** Not for now, since the rule names the colon. So "We enclose:-" can go out with nothing after it.
 - **Should punctuation that an omitted passage leaves behind stop the document?** Only after a lead-in, or where it's all that's left of a clause. Elsewhere it's printed, as in "We let, the garden.", or as a paragraph that's only a full stop.
-- **Should `??`, `TBC`, or a `?` with a `|` line under it count as unanswered?** Not for now. For a question with no choices they're printed, and for any other they're refused.
 
 ## Rules that must always hold
 1. Every cross-reference shows the final number of its target.
@@ -22,6 +21,7 @@
 9. A numbered list never adds punctuation after a question mark or an exclamation mark, and still has its one conjunction before its last item.
 10. A choice is printed as the template spells it.
 11. No line of a commented-out answer is ever printed as part of another answer.
+12. An answer with a line of only question marks is never printed, and is never taken as no.
 
 ## Other rules that a user would notice
 - A list or a clause with nothing left in it stops the document, and isn't dropped. A line of closing punctuation alone counts as nothing, but a row of dots counts as words.
@@ -32,6 +32,7 @@
 - A mistake in a template is refused for every client, even if it's in a clause that this client's document omits. Only the first mistake is reported.
 - The questions inside a clause are only asked once its own condition is settled, so answering one round can bring up another.
 - A question can be needed even though both answers would agree, as in `a or not a`.
+- Only `?` is a question mark, and not one from another script, such as `？`. Tabs and invisible characters count as spaces beside it, and between a comment's `//` and its `|`.
 - An answer that isn't one of the question's choices, such as `n`, is refused. So is a second answer to a question.
 - An answer is printed as it's written, apart from spacing and from invisible characters at its ends that don't shape its last letter. The note and the messages give a choice in lower case.
 - Numbered items count along with the clauses beside them, so a second list in a clause carries on from the first, and every number is unique. After (z) comes (aa), then (ab).

@@ -31,12 +31,22 @@ pub data Answers {
 
 data Entry { text: Text, place: Place }
 
+fn is_only_question_marks(line: Str) -> Bool {
+  line.has('?') and line.char_list().all(c => c == '?' or source.is_invisible(c))
+}
+
+// One line that isn't known, as in an address, leaves the whole answer unknown.
+fn is_unanswered(text: Str) -> Bool {
+  text.is_empty() or text.lines().any(line => is_only_question_marks(line))
+}
+
 // Returns none if the words leave the question unanswered.
 fn Question.interpret(self, text: Str, place: Place) -> Text? {
   claim if text == "" or text == "?" { succeeds and result is none }
+  claim if is_unanswered(text) { succeeds and result is none }
 
   // An answer is never guessed at: it's the client's own words, or a choice that they spell out.
-  claim if succeeds and text != "" and text != "?" {
+  claim if succeeds and not is_unanswered(text) {
     result is some(answer)
       and if @choices.is_empty() {
         answer == text
@@ -45,7 +55,7 @@ fn Question.interpret(self, text: Str, place: Place) -> Text? {
       }
   }
 
-  if text == "" or text == "?" { return none }
+  if is_unanswered(text) { return none }
   if @choices.is_empty() { return text }
 
   choice = text.lower_ascii()

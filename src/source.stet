@@ -22,7 +22,7 @@ pub data Line {
   children: List<Line> = [],
 }
 
-fn is_invisible(c: Char) -> Bool { c.is_space() or unicode.is_default_ignorable(c) }
+pub fn is_invisible(c: Char) -> Bool { c.is_space() or unicode.is_default_ignorable(c) }
 
 // Word processors leave no-break and zero-width spaces, which nobody can see to delete.
 pub fn trim(text: Str) -> Str {

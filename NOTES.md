@@ -2,12 +2,6 @@
 
 ## Open questions
 - **Is a blank at an item's end if only the template's punctuation follows it,** as in `{papers}?` or `{papers}\.`? Not for now, since the item doesn't end with the blank. So the answer "bills and" goes out there, and the note doesn't mention a full stop.
-- **Does a full stop count as the "words" that carry a lead-in's sentence on?** Not for now, since that sent out "We enclose:." Nor does a line of other closing punctuation alone. A comma with words after it on its line still does, and gives "We enclose:, and a report".
-- **Can a lead-in's sentence carry on outside its own passage?** Not for now. Only words or a list in the same clause, passage or document as the lead-in count for the exception, so otherwise the document stops. That's the choice that can't send a wrong document.
-- **Does a blank line at the top or the bottom of an included file count?** Not for now. It doesn't part paragraphs, so it doesn't keep a lead-in's sentence from carrying on either. One above or below the `@include` does both.
-- **Should a lead-in's sentence carry on past a passage of whole clauses?** It does for now, as the exception is worded. With that passage omitted and no blank line after it, "Losses:" runs into "Yours faithfully". It could stop the document, as an omitted clause there does.
-- **Should ":-" make a lead-in?** Not for now, since the rule names the colon. So "We enclose:-" can go out with nothing after it.
-- **Should punctuation that an omitted passage leaves behind stop the document?** Only after a lead-in, or where it's all that's left of a clause. Elsewhere it's printed, as in "We let, the garden.", or as a paragraph that's only a full stop.
 
 ## Rules that must always hold
 1. Every cross-reference shows the final number of its target.
@@ -38,6 +32,9 @@
 - Numbered items count along with the clauses beside them, so a second list in a clause carries on from the first, and every number is unique. After (z) comes (aa), then (ab).
 - A heading can't have a blank or a reference in it, and is never a lead-in. The words on a `@passage` line can be one.
 - Braces and backslashes in a `@why` or in a question's wording are printed as they're written, so a reference there shows no number and isn't checked.
+- A comma with words after it on its line carries a lead-in's sentence on, and gives "We enclose:, and a report".
+- Blank lines at the top or the bottom of an included file don't count. They don't part paragraphs, or keep a lead-in's sentence from carrying on. One above or below the `@include` does both.
+- Punctuation outside an omitted passage is still printed, as in "We let, the garden.", or as a paragraph that's only a full stop. It only stops the document after a lead-in, or where it's all that's left of a clause.
 - A `|` on its own is neither words nor a blank line, so it doesn't end what a lead-in introduces.
 - A line that begins with closing punctuation, which is any of `.,;:!?)`, joins the line before with no space. A full stop isn't doubled after one such as that of "Ltd.".
 - It's a numbered item's last printed character that counts as `?` or `!`, even if it comes from an answer. So one that ends with `?"` or `?)` still gets its semicolon.

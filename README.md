@@ -93,12 +93,12 @@ A line such as "We enclose:" can't go out with nothing after it. There's one rul
 - A kept passage with nothing left in it counts as nothing. A clause or passage that's undecided only asks its question.
 - There's one exception. Where the last of the run is a passage, and words or a list follow it with no blank line, the sentence carries on, and nothing stops.
 
-A line that's only closing punctuation, or that begins by ending the sentence, as ". Please reply." does, ends the run but doesn't carry the sentence on. So "We enclose:." stops the document.
+A line that's only closing punctuation, or that begins by ending the sentence, as ". Please reply." does, ends the run but doesn't carry the sentence on. So "We enclose:." stops the document. Nor do words outside the lead-in's own passage carry it on.
 
 **Its limit** is that it goes by the colon and the layout, and not by what the words mean. So these go out unchecked:
 - words that don't end with a colon, such as "We enclose the following." or "We enclose:-", or whose colon comes from an answer
 - a lead-in that ends its own clause or passage, when what it introduces is outside that
-- a lead-in whose run ends with an unrelated clause that's kept, or whose last passage has unrelated words straight after it.
+- a lead-in whose run ends with an unrelated clause that's kept, or whose last passage has unrelated words straight after it. That goes for a passage of whole clauses too, so with no blank line after one that's omitted, "Losses:" runs into "Yours faithfully".
 
 To be safe, put a lead-in and just what it introduces in a clause or passage of their own.
 

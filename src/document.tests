@@ -210,6 +210,16 @@ test "words straight after an omitted passage carry a lead-in's sentence on" {
     == "The home is at:\n\n14 Mill Lane\n\nSigned:\n"
 }
 
+test "so do words straight after an omitted passage of whole clauses" {
+  text = yes_or_no + "Losses:\n@passage p if a\n  @clause c\n    Ill health.\nYours faithfully"
+  expect brief(text, "a: no") == "Losses: Yours faithfully"
+}
+
+test "punctuation outside an omitted passage is still printed" {
+  text = yes_or_no + "We let\n@passage p if a: the house\n, the garden.\n\n@passage q if a: Sign\n."
+  expect brief(text, "a: no") == "We let, the garden. / ."
+}
+
 test "a numbered list adds no punctuation after a question mark" {
   text = """
     @question reported (yes/no): Was it reported before?

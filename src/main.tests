@@ -188,6 +188,14 @@ test "a blank line counts above an include that has only comments" with scenario
   })
 }
 
+test "blank lines at the top and the bottom of an included file don't count" with scenarios {
+  with_tool(() => {
+    write_file("t", "one\n@include part\nthree")
+    write_file("part", "\n\ntwo\n\n")
+    expect document_from(run_command("t a")) == "one two three\n"
+  })
+}
+
 // Blank lines at the top and the bottom of an included file don't count, so these have none.
 table Part | text: Str {
   empty    | ""

@@ -77,7 +77,12 @@ test "the words on a passage's own line can be a lead-in" {
 }
 
 test "a lead-in doesn't reach out of its passage, or past other words" {
-  lead_in = each("@passage p: We enclose:", "We enclose:\n(copies only)", "We enclose these.")
+  lead_in = each(
+    "@passage p: We enclose:",
+    "We enclose:\n(copies only)",
+    "We enclose these.",
+    "We enclose:-",
+  )
   text = "@question a (yes/no): A?\n{lead_in}\n@clause c if a\n  x"
   expect stops(text, "a: no") == "it goes ahead"
 }

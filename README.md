@@ -109,8 +109,10 @@ The proofs begin with a template's parsed clauses and the answers that were read
 |-|-|
 | **Every cross-reference shows the final number of its target.** It prints, exactly, the full number of the one clause that has its label. That clause is in the document, with the same number in its margin. | The full stops in the margin are only tested. The rule for spelling roman numerals shares its table with the code, so examples check it too. |
 | **A reference to an omitted clause stops the document.** So does an unanswered blank, or a list or a clause with nothing left in it. Nothing is saved or sent to standard output, apart from help, until those checks have passed. | What the message says is only tested. So is telling a line of closing punctuation, which counts as nothing, from words. |
-| **An unanswered question is never taken as no.** When a document goes ahead, it has just the clauses that apply, whatever the unanswered questions turn out to be. A blank or a `?` counts as unanswered, and a choice is only taken if it's spelled out. | Reading conditions, and gathering the answers from their file, are only tested. |
-| **A list has no dangling conjunction.** It prints just its kept items, each followed by exactly the right comma, semicolon or conjunction. It adds no conjunction to an only item, and otherwise one, before the last. | Refusing an item that brings its own conjunction is only tested, and so is stopping for one that comes from an answer. The mark that ends a numbered list's sentence is only tested. |
+| **An unanswered question is never taken as no.** When a document goes ahead, it has just the clauses that apply, whatever the unanswered questions turn out to be. A blank or a `?` counts as unanswered, and so does any answer in which a line of only question marks was found. A choice is only taken if it's spelled out. | Finding such a line is only tested. So are reading conditions, and gathering the answers from their file, which includes keeping a commented-out answer's lines out of the others. |
+| **A list has no dangling conjunction.** It prints just its kept items, each followed by exactly the right comma, semicolon or conjunction. It adds no conjunction to an only item, and otherwise one, before the last. | Refusing an item that brings its own conjunction is only tested. So is the mark that ends a numbered list's sentence. |
+| **An answer at either end of a kept item is always checked,** as it's printed, and the document stops if it's found to dangle. | Finding the joining words and marks in an answer is only tested, and so is what counts as spacing between a blank and the item's end. |
+| **The full stops to check are just those of the answers that end kept items,** each question once and in order. | Writing them into the note is only tested. |
 | **A numbered list adds no punctuation between items after `?` or `!`,** and keeps its conjunction. Nor does it after the last item, where the paragraph ends or the sentence carries on with a letter from a to z. | Other ways of carrying on are only tested. |
 | **The document says what the kept clauses say, and nothing else:** their numbers, headings, words and answers, in order. A choice is printed in the spelling that was recorded for it. | This leaves out spacing, paragraph breaks, full stops, commas and semicolons, except as above. Those, and recording the first declaration's spelling, are only tested. |
 | **Clauses are numbered by depth,** in order, with no gap and no number twice. A number begins with that of each clause around it, and an omitted clause has none. The parser gives each clause the parent that it's printed in, and a depth to match. | That this nesting is the one that the file's indentation shows is only tested. |

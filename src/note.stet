@@ -47,6 +47,17 @@ fn explanation(planned: Plan, clause: Clause) -> Text {
 // Such a full stop meets the list's own punctuation, and only a person can tell whether it ends a
 // sentence or an abbreviation.
 fn full_stops_to_check(planned: Plan) -> List<Text> {
+  claim every name: Text {
+    result.has(name) == any id in 0..planned.fates.size {
+      planned.fates[id] == :kept
+        and planned.template.clauses[id].blank_at(:end) is some((question, _))
+        and question == name
+        and planned.printed_answer(name).ends_with(".")
+    }
+  }
+
+  claim every at in 1..result.size { result[at - 1] < result[at] }
+
   var questions = List<Text>()
   for id, clause in planned.template.clauses {
     if planned.is_kept(id)

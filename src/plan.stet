@@ -134,6 +134,17 @@ proof fn Plan.leaves_more(self, body: [Piece]) {
   }
 }
 
+// If the clause is an item with a blank at this edge, its answer brings no joining word or mark.
+spec fn Plan.has_clean_edge(self, clause: Clause, edge: Edge) -> Bool {
+  every at, piece in clause.body {
+    if piece is :blank(question, _)
+        and clause.has_at_edge(at, edge)
+        and @answers.given.has(question) {
+      not punctuation.answer_dangles(@printed_answer(question), edge)
+    }
+  }
+}
+
 spec fn Plan.is_all_decided(self) -> Bool {
   every fate in @fates { is_decided(fate) }
 }
@@ -144,6 +155,8 @@ spec fn Plan.is_clear(self, id: Int) -> Bool {
   @fates[id] != :kept
     or ((clause.kind is :passage or @may_have_contents(id))
       and @follows_up_lead_ins(clause.body)
+      and @has_clean_edge(clause, :start)
+      and @has_clean_edge(clause, :end)
       and every piece in clause.body { @can_print(piece) })
 }
 
@@ -201,6 +214,8 @@ fn Plan.stranded_lead_ins(self, body: [Piece]) -> List<Obstacle> {
 }
 
 fn Plan.dangling_answer(self, clause: Clause, edge: Edge) -> Obstacle? {
+  claim (result is none) == @has_clean_edge(clause, edge)
+
   (question, place) = try clause.blank_at(edge)
   if @answers.given.has(question) and punctuation.answer_dangles(@printed_answer(question), edge) {
     :dangling_answer(question, edge, place)
@@ -278,6 +293,16 @@ pub fn make(parsed: Template, given: Answers) -> Plan {
     every id in 0..parsed.clauses.size {
       if result.fates[id] == :kept {
         every piece in parsed.clauses[id].body { result.can_print(piece) }
+      }
+    }
+  }
+
+  // No answer dangles from either end of an item, however many items are left.
+  claim if succeeds {
+    every id in 0..parsed.clauses.size {
+      if result.fates[id] == :kept {
+        result.has_clean_edge(parsed.clauses[id], :start)
+          and result.has_clean_edge(parsed.clauses[id], :end)
       }
     }
   }

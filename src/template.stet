@@ -55,8 +55,26 @@ fn is_spacing(piece: Piece) -> Bool {
   piece is :space | :line_break or (piece is :words(words) and source.trim(words).is_empty())
 }
 
+// The piece at `at` is the first or the last of an item, apart from spacing.
+pub spec fn Clause.has_at_edge(self, at: Int, edge: Edge) -> Bool {
+  @kind.is_item and 0 <= at < @body.size and match edge {
+    :start => every before in 0..at { is_spacing(@body[before]) }
+    :end => every after in at + 1..@body.size { is_spacing(@body[after]) }
+  }
+}
+
 // If this is an item that begins or ends with a blank, returns the blank's question and place.
 pub fn Clause.blank_at(self, edge: Edge) -> (Text, Place)? {
+  claim every at, piece in @body {
+    if piece is :blank(question, place) and @has_at_edge(at, edge) { result == (question, place) }
+  }
+
+  claim if result is some((question, place)) {
+    any at in 0..@body.size {
+      @body[at] == :blank(question, place) and @has_at_edge(at, edge)
+    }
+  }
+
   if not @kind.is_item { return none }
 
   outermost = match edge {

@@ -131,4 +131,4 @@ The main tests are these:
 - src/layout.stet checks that wrapping keeps every word, on generated paragraphs.
 - src/main.tests kills the command, cuts its power and fails its disk as it saves. Each output is then the old one or the new one, and a new document has its new note.
 - test/outputs.sh names the two outputs in 300 ways, with links and redirections. Both arrive whole, or neither is written.
-- test/large.sh runs 200,000 clauses, and lists nested 1,000 deep.
+- test/large.sh runs 200,000 clauses, 100,000 answers, and lists nested 1,000 deep.

@@ -39,3 +39,23 @@ code=0
 [ "$code" = 1 ]
 [ "$(grep -c 'nothing is left' reasons)" = 1 ]
 grep -q 'leads:300003: nothing is left' reasons
+
+# 100,000 items that are each an answer with a full stop, and one more of 100,000 lines and comments.
+awk 'BEGIN {
+  for (i = 0; i <= 100000; i++) printf "@question q%d: Q?\n", i
+  print "@numbered and"
+  for (i = 0; i <= 100000; i++) printf " @item i%d: {q%d}\n", i, i
+}' > blanks
+awk 'BEGIN {
+  for (i = 1; i <= 100000; i++) printf "q%d: Acme Ltd.\n", i
+  print "q0: first"
+  for (i = 1; i <= 100000; i++) print "// | gone\n| more"
+}' > replies
+"$PROGRAM" blanks replies --width 0 --out document --note note
+[ "$(grep -c ' more' document)" = 100000 ]
+[ "$(tail -n 1 note | tr ' ' '\n' | grep -c '^q[1-9]')" = 100000 ]
+sed 's/Ltd\./and/' replies > dangling
+code=0
+"$PROGRAM" blanks dangling 2> reasons || code=$?
+[ "$code" = 1 ]
+[ "$(grep -c 'ends an item' reasons)" = 100000 ]

@@ -44,6 +44,7 @@ fn is_unanswered(text: Str) -> Bool {
 fn Question.interpret(self, text: Str, place: Place) -> Text? {
   claim if text == "" or text == "?" { succeeds and result is none }
   claim if is_unanswered(text) { succeeds and result is none }
+  claim if succeeds and result is none { text == "" or text.has('?') }
 
   // An answer is never guessed at: it's the client's own words, or a choice that they spell out.
   claim if succeeds and not is_unanswered(text) {

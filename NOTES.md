@@ -7,7 +7,7 @@
 1. Every cross-reference shows the final number of its target.
 2. A reference to an omitted clause stops the document.
 3. An unanswered question is never taken as no.
-4. A list left with one item has no dangling conjunction, whether the joining word came from the template or from an answer, and a longer one has just one, before its last item.
+4. A list left with one item has no dangling conjunction, whether the joining word came from the template or from an answer. A longer list has just one, before its last item.
 5. A clause is in the document exactly when it applies to this client, and the note explains each one that isn't.
 6. Clauses are numbered by depth, with no gap and no number used twice.
 7. A stopped document writes nothing, and no output replaces an input or the other output.

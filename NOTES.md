@@ -1,7 +1,7 @@
 # Notes
 
 ## Open questions
-- **Is a blank at an item's end if only the template's punctuation follows it,** as in `{papers}?` or `{papers}\.`? Not for now, since the item doesn't end with the blank. So the answer "bills and" goes out there, and the note doesn't mention a full stop.
+None.
 
 ## Rules that must always hold
 1. Every cross-reference shows the final number of its target.
@@ -16,6 +16,9 @@
 10. A choice is printed as the template spells it.
 11. No line of a commented-out answer is ever printed as part of another answer.
 12. An answer with a line of only question marks is never printed, and is never taken as no.
+13. No document goes out while a requirement that applies is unmet or undecided.
+14. If the check finds no stop, no client who meets the requirements and answers every question is stopped, except by an answer given in words.
+15. Every stop that the check reports really happens to a client who meets the requirements, and what it calls unused applies to no such client.
 
 ## Other rules that a user would notice
 - A list or a clause with nothing left in it stops the document, and isn't dropped. A line of closing punctuation alone counts as nothing, but a row of dots counts as words.
@@ -31,7 +34,7 @@
 - An answer is printed as it's written, apart from spacing and from invisible characters at its ends that don't shape its last letter. The note and the messages give a choice in lower case.
 - Numbered items count along with the clauses beside them, so a second list in a clause carries on from the first, and every number is unique. After (z) comes (aa), then (ab).
 - A heading can't have a blank or a reference in it, and is never a lead-in. The words on a `@passage` line can be one.
-- Braces and backslashes in a `@why` or in a question's wording are printed as they're written, so a reference there shows no number and isn't checked.
+- Braces and backslashes in a `@why`, a requirement's words or a question's wording are printed as they're written, so a reference there shows no number and isn't checked.
 - A comma with words after it on its line carries a lead-in's sentence on, and gives "We enclose:, and a report".
 - Blank lines at the top or the bottom of an included file don't count. They don't part paragraphs, or keep a lead-in's sentence from carrying on. One above or below the `@include` does both.
 - Punctuation outside an omitted passage is still printed, as in "We let, the garden.", or as a paragraph that's only a full stop. It only stops the document after a lead-in, or where it's all that's left of a clause.
@@ -45,4 +48,8 @@
 - An included file can't be reached by `..`, or by a link that leaves the template's folder. If the template is itself a link, that's the link's folder.
 - `--out` and `--note` can't name the file that the other output is redirected to. Redirecting both to one file, as `> log 2>&1` does, isn't refused. On a disk that ignores case, two new names that differ only in capitals are refused once the note has been saved.
 - The note is written just before the document. If the disk fails between the two, the exit code is 3, and the new note is beside the old document. With neither `--out` nor `--note`, the document is printed first, and the exit code is 3 if the note then can't be.
+- A requirement isn't words, so a clause or a passage that holds nothing else is a mistake. One in a kept passage applies even if nothing is left in that passage.
+- A stop in a file that's included twice is one finding. It's listed at the first inclusion where it stops a client, and its answers are worked out from all of them.
+- "nothing left of the document" is at line 1 of the template, and comes before the findings of a file that's included on that line.
+- The check's alphabetical order goes by the words after `FILE:LINE: `, with a space first, then `-`, digits, `_` and letters.
 - There are no limits on size or depth but the machine's. Nesting that's hundreds of thousands deep ends the program with a stack error, and nothing is written.

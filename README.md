@@ -82,7 +82,7 @@ A list supplies its own commas and conjunction, so an answer can't bring more. H
 
 The message names the question, and gives the blank's file and line. The joining words are "and", "or", "nor" and "&", as in an item's own words.
 
-**Its limit** is that in an answer only lower case counts. So "Portland, OR" and "Nor Azman" go out, and so does "bills AND". A blank in the middle of an item, in an omitted item or outside any list isn't checked.
+**Its limit** is that in an answer only lower case counts. So "Portland, OR" and "Nor Azman" go out, and so does "bills AND". A blank in the middle of an item, in an omitted item or outside any list isn't checked. In `{papers}?` or `{papers}\.` the blank doesn't end its item, so "bills and" goes out there, and the note doesn't mention a full stop.
 
 An answer's full stop is printed, since it could be the one in "Acme Ltd.". So "It broke." can give "It broke.; and". Where a kept item ends with such an answer, the note's last paragraph asks you to check it, and names each of those questions once, in alphabetical order.
 

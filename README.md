@@ -11,7 +11,7 @@ Without `--out` the document is printed, and without `--note` the note goes to s
 | Exit code | Meaning |
 |-|-|
 | 0 | The document and the note were written. |
-| 1 | The document is stopped for this client, and nothing was written. The message lists each question that needs an answer, each reference to an omitted clause, each list or clause that has nothing left in it, each lead-in that has nothing left after it, and each answer that would dangle from an item. |
+| 1 | The document is stopped for this client, and nothing was written. The message lists each question that needs an answer, each requirement that isn't met, each reference to an omitted clause, each list or clause that has nothing left in it, each lead-in that has nothing left after it, and each answer that would dangle from an item. |
 | 2 | The command line or a file has a mistake, or a file can't be read. |
 | 3 | An output couldn't be written. |
 
@@ -62,6 +62,7 @@ Together they make this:
 | `@numbered and`, `@numbered or` | A list with a number for each item: "a;", "b; and", "c." If words follow with no blank line, they carry the sentence on, and the last item ends with a comma. After an item that ends with `?` or `!`, the list adds no punctuation: "a?", "b? and", "c?" Any that you write after the list is still printed. |
 | `@item LABEL if CONDITION: words` | An item of either list, which may hold more words and lists. Leave off "and", "or" and any closing punctuation but `?` or `!`. |
 | `@why Reason` | Under anything with an `if`, what the note should say when it's omitted. |
+| `@require CONDITION: words` | Whom the template is for. For anyone else, the document stops with these words. |
 | `@include parts/pets.txt` | That file's lines, as if they were written here. It's named from the main template's folder, and has to be inside it. |
 | `{NAME}` | The answer to a question. A choice is printed as the question spells it, however the answer is capitalised. |
 | `{#LABEL}` | The full number of a clause or a numbered item, such as 3.2(a). |
@@ -74,6 +75,11 @@ The `if CONDITION` and the colon with what follows it are optional in a clause, 
 In the answers, a question is unanswered if it's left out or blank, or if any line of its answer has question marks and nothing else but spaces, as `?` and `??` do. "TBC" and "£400?" are words, and are printed. A line that begins with `|` continues the answer above on a new line. You can comment out such a line, as in `// | Flat 2`, but a `|` line past any other comment is refused, even in an answer that the template doesn't ask for. So to comment out a whole answer, comment out each of its lines.
 
 examples/ has a longer template, with an included file.
+
+### Requirements
+    @require home is rented: Homeowners need the mortgage letter.
+
+A requirement prints nothing. It goes wherever `@question` can, which is anywhere but in a list, and it applies only when the clause or passage that it's inside is kept. If its condition is no, the document stops, and the message gives its file, its line and its words, along with any other reasons. If it's undecided, its questions are asked.
 
 ### Answers in lists
 A list supplies its own commas and conjunction, so an answer can't bring more. However many items are left, the document stops if a kept item:
@@ -88,7 +94,7 @@ An answer's full stop is printed, since it could be the one in "Acme Ltd.". So "
 
 ### Lead-ins
 A line such as "We enclose:" can't go out with nothing after it. There's one rule:
-- A lead-in is a line of words that ends with a colon in the template. It introduces the clauses and passages that come straight after it, within the same clause, passage or document, up to the next words or list. Blank lines, comments, `@question` and `@why` don't end that run, and included lines count as if written there.
+- A lead-in is a line of words that ends with a colon in the template. It introduces the clauses and passages that come straight after it, within the same clause, passage or document, up to the next words or list. Blank lines, comments, `@question`, `@require` and `@why` don't end that run, and included lines count as if written there.
 - If a lead-in is in the document, introduces at least one, and nothing is left of any of them, the document stops. The message gives the lead-in's file and line.
 - A kept passage with nothing left in it counts as nothing. A clause or passage that's undecided only asks its question.
 - There's one exception. Where the last of the run is a passage, and words or a list follow it with no blank line, the sentence carries on, and nothing stops.

@@ -41,6 +41,7 @@ pub fn obstacles(stopped: Stopped, parsed: Template, given: Answers) -> List<Tex
         lines.push("{place}: nothing is left of what this line introduces for this client")
       :dangling_answer(name, edge, place) =>
         lines.push("{place}: the answer to {name} {rule_at(edge)} or a word such as \"and\"")
+      :unmet_requirement(words, place) => lines.push("{place}: {words}")
       :emptied_clause(id) => {
         clause = parsed.clauses[id]
         lines.push("{clause.place}: nothing is left of {clause.label} for this client")

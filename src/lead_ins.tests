@@ -46,6 +46,7 @@ type Content =
   | words(Wording)
   | list
   | question
+  | requirement
   | why
   | bar
 
@@ -69,7 +70,7 @@ fn Row.may_be_left(self) -> Bool {
   match @content {
     :words(wording) => wording.has_words
     :list => true
-    :question | :why | :bar => false
+    :question | :requirement | :why | :bar => false
     :phrase(fate) | :clause(fate, _) => fate is not :omitted
     :passage(fate, inner) =>
       fate is :undecided or (fate is :kept and filled(inner).any(row => row.may_be_left()))
@@ -105,6 +106,7 @@ fn Author.rows(edit self, rows: [Row], indent: Str, is_in_document: Bool) {
       :list => @text.add("@list and\n{indent} @item {label}: item\n")
       :why if not indent.is_empty() => @text.add("@why As follows:\n")
       :question | :why => @text.add("@question {label}: Which of these:\n")
+      :requirement => @text.add("@require kept: As follows:\n")
       :bar => @text.add("|\n")
       :phrase(fate) => @text.add("@passage {label} if {fate.name}: a copy\n")
       :passage(fate, inner) | :clause(fate, inner) => {
@@ -154,7 +156,7 @@ test "a lead-in stops the document just when nothing that it introduces is left"
 }
 
 test "so it does before any two short rows" {
-  var contents: List<Content> = [:list, :question, :bar]
+  var contents: List<Content> = [:list, :question, :requirement, :bar]
   contents.extend(Wording.all.map(wording => Content.words(wording)))
   for fate in Fate.all {
     for inner in [lead_in, omitted, Row { above: :no_gap, content: :words(:full_stop) }] {

@@ -398,6 +398,45 @@ test "doubtful words are printed, and question marks only matter if they're need
   })
 }
 
+test "a client whom the template isn't for is stopped, and so is one who may not be"
+    with scenarios {
+  letter = """
+    @question home (rented/owned): Is the home rented or owned?
+    @require home is rented: Homeowners need the mortgage letter.
+    We act for your tenant.
+    """
+  with_tool(() => {
+    write_file("t", letter)
+    write_file("a", "home: owned")
+    expect run_command("t a") == stop_for("t:2: Homeowners need the mortgage letter.")
+
+    write_file("a", "home: ?")
+    expect run_command("t a")
+      == stop_for("t:2: home is unanswered: Is the home rented or owned? (rented/owned)")
+  })
+}
+
+test "a requirement prints nothing, and only asks what it needs to" with scenarios {
+  letter = """
+    @question deposit (yes/no): Was a deposit paid?
+    @question protected (yes/no): Was it protected?
+    @question home (rented/owned): Is the home rented or owned?
+    @question lodger (yes/no): Is the client a lodger?
+    We ask for the following:
+    @require home is rented or lodger: Homeowners need the mortgage letter.
+    @clause penalty if deposit
+      @require not protected: There is no penalty for a protected deposit.
+      A penalty.
+    @clause repairs
+      Repairs.
+    """
+  with_tool(() => {
+    write_file("t", letter)
+    write_file("a", "deposit: no\nhome: rented")
+    expect document_from(run_command("t a")) == "We ask for the following:\n\n1.    Repairs.\n"
+  })
+}
+
 // Starts with the outputs of an earlier run in place.
 fn with_letter(scene: fn()) {
   with_tool(() => {

@@ -113,6 +113,7 @@ type Node =
   | see(u8)  // A reference, to one of the numbered clauses and items.
   | blank(Name)
   | mark(Mark)
+  | requirement(Rule)
   | clause(Rule, List<Node>)
   | heading(Rule, Node, List<Node>)  // A clause with a heading, and no words of its own.
   | passage(Rule, List<Node>)
@@ -210,6 +211,13 @@ fn Author.nodes(edit self, nodes: [Node], path: Str, indent: Size) {
       :see(n) => @line(indent, "See <{n}>", label)
       :blank(name) => @line(indent, "It's \{{name.name}}", label)
       :mark(mark) => @line(indent, mark.written)
+      :requirement(rule) => {
+        // A clause can't hold only a requirement, so a line that says nothing goes with it.
+        @line(indent, Mark.full_stop.written)
+        if rule is not :always {
+          @line(indent, "@require {rule.worded(each => each.written)}: Not for {label}.", label)
+        }
+      }
       :heading(rule, first, rest) => {
         @numbered.push(label)
         @header("clause", label, rule, "About {label}", indent)
@@ -308,12 +316,14 @@ type Model {
   needed: Map<Name, List<Text>> = Map(),  // The places that need each unanswered question.
   emptied: List<Text> = [],
   dangling: List<Text> = [],
+  unmet: List<Text> = [],
   has_full_stop_to_check: Bool = false,
 }
 
 type Fate = kept | omitted | undecided
 
-fn Model.decide(edit self, rule: Rule, label: Str) -> Fate {
+// Returns the answers that count against the rule too.
+fn Model.judge(edit self, rule: Rule, label: Str) -> (Fate, List<(Name, Text)>) {
   var passed = 0, because = List<(Name, Text)>(), missing = List<Name>()
   for (each, wanted) in rule.wants() {
     if @answers.get(each.question) is some(answer) {
@@ -325,14 +335,17 @@ fn Model.decide(edit self, rule: Rule, label: Str) -> Fate {
   }
 
   enough = if rule is :either(_, _) { 1 } else { rule.wants().size }
-  if passed >= enough { return :kept }
-  if passed + missing.size < enough {
-    @omissions.push(Omission { label, rule, because })
-    return :omitted
-  }
+  if passed >= enough { return (:kept, because) }
+  if passed + missing.size < enough { return (:omitted, because) }
 
   for name in missing { @needed.get_or_insert(name, []).push(@author.place(label)) }
-  :undecided
+  (:undecided, because)
+}
+
+fn Model.decide(edit self, rule: Rule, label: Str) -> Fate {
+  (fate, because) = @judge(rule, label)
+  if fate is :omitted { @omissions.push(Omission { label, rule, because }) }
+  fate
 }
 
 // What a blank prints.
@@ -476,6 +489,12 @@ fn Model.nodes(edit self, nodes: [Node], path: Str, under: Str, depth: Int) -> B
         @paragraphs.push("It's {answer}")
       }
       :mark(mark) => @paragraphs.push(mark.written)
+      :requirement(rule) => {
+        @paragraphs.push(Mark.full_stop.written)
+        if @judge(rule, label).0 is :omitted {
+          @unmet.push("{@author.place(label)}: Not for {label}.")
+        }
+      }
       :clause(rule, inner) => if @decide(rule, label) is :kept {
         _ = @nodes(inner, label, @number(label, label, under, depth), depth + 1)
       }
@@ -499,7 +518,7 @@ fn Model.nodes(edit self, nodes: [Node], path: Str, under: Str, depth: Int) -> B
   }
 
   any index in 0..min(nodes.size, breadth) {
-    nodes[index] is not :mark(_)
+    nodes[index] is not :mark(_) | :requirement(_)
       and not @omissions.any(omission => omission.label == "{path}-{index}")
   }
 }
@@ -516,7 +535,7 @@ fn with_references(text: Str, spell: fn(Int) -> Text) -> Text {
 
 // All the reasons to stop but the unanswered questions.
 fn Model.faults(self) -> List<Text> {
-  @emptied + @dangling + @references.filter_map(((place, n)) => {
+  @emptied + @dangling + @unmet + @references.filter_map(((place, n)) => {
     target = try @author.target(n)
     cause =
       try @omissions.first_where(each => each.label == target or is_inside(target, each.label))

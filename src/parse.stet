@@ -8,11 +8,11 @@ import ./outline { has_grown, held, is_open, is_well_formed, kinds_agree }
 import ./prose
 import ./punctuation { Conjunction, Style }
 import ./source { Line, Place }
-import ./template { Clause, ClauseId, Kind, Piece, Series, Template }
+import ./template { Clause, ClauseId, Kind, Piece, Requirement, Series, Template }
 
 const blanks = ascii_set(" \t")
 
-pub type Directive = question | clause | passage | list | numbered | item | why | include
+pub type Directive = question | clause | passage | list | numbered | item | why | include | require
 
 // Splits "@clause rent: Rent" into the directive and what follows it. Words have no directive.
 pub fn directive_of(line: Line) -> (Directive, Str)? {
@@ -133,6 +133,22 @@ fn add_why(edit clause: Clause, line: Line, text: Str) {
 
   if text.is_empty() { fail line.place.mistake("expected a reason after @why") }
   clause.why.push(text)
+}
+
+fn parse_requirement(parsed: Template, line: Line, text: Str) -> Requirement {
+  refuse_children(line)
+  (before_colon, after_colon) = text.cut(':')
+  if before_colon.is_blank() {
+    fail line.place.mistake("expected a condition after @require")
+  }
+
+  condition = condition_syntax.parse(before_colon, parsed.questions, line.place)
+  words = source.trim(after_colon else "")
+  if words.is_empty() {
+    fail line.place.mistake("expected a colon, and then what to say if this isn't met")
+  }
+
+  Requirement { condition, words, place: line.place }
 }
 
 fn add_clause(
@@ -265,6 +281,10 @@ fn parse_body(edit parsed: Template, lines: [Line], owner: ClauseId) -> List<Pie
       :why => add_why(edit parsed.clauses[owner], line, rest)
       :item => fail line.place.mistake("an @item has to be indented under a list")
       :question => add_question(edit parsed, line, rest)
+      :require => {
+        requirement = parse_requirement(parsed, line, rest)
+        parsed.clauses[owner].requirements.push(requirement)
+      }
       :passage => body.push(:passage(add_clause(edit parsed, line, :passage, rest, owner)))
       :clause => body.push(:clause(add_clause(edit parsed, line, :clause, rest, owner)))
     }

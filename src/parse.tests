@@ -44,6 +44,20 @@ test "only a condition can come between a label and its colon" {
   expect mistake_in("@clause a if: A\n  x").starts_with("1: expected a question's name")
 }
 
+test "a requirement needs a condition and words, and goes where a question can" {
+  asked = "@question q (yes/no): Q?\n"
+  expect mistake_in(asked + each("@require", "@require: No.", "@require : No."))
+    == "2: expected a condition after @require"
+  expect mistake_in(asked + "@require q{each("", ":", ": \u{200b}")}")
+    == "2: expected a colon, and then what to say if this isn't met"
+  expect mistake_in("@require q: No.\n" + asked) == "1: no @question above this line is named q"
+  expect mistake_in(asked + "@require q: No.\n  More.").starts_with("3: this line is indented")
+  expect mistake_in(asked + "@clause c\n  @require q: No.").starts_with("2: c has no words")
+  expect mistake_in(asked + "@list or\n  @require q: No.") == "3: expected an @item"
+  expect mistake_in(asked + "@list or\n  @item a: x\n    @require q: No.")
+    == "4: @require can't go inside this item"
+}
+
 test "a reference names a numbered clause, even where it may be omitted" {
   expect mistake_in("@question a (yes/no): A?\n@passage p if a: \{#q}")
     == "2: no clause has the label q"

@@ -1,13 +1,13 @@
 // Applies a client's answers to a template, and decides whether the document can go ahead.
 import ./answers { Answers }
-import ./condition { bears_out }
+import ./condition { Condition, bears_out }
 import ./lead_ins { carries_on, introduces, is_wording, part_in }
 import ./numbering { Number, is_numbered_right, is_under }
 import ./outline { is_inside, is_well_formed }
 import ./punctuation { Edge }
 import ./selection { Fate, applies, goes_with_outer, is_accounted_for, is_decided }
 import ./source { Place }
-import ./template { Clause, ClauseId, Piece, Template }
+import ./template { Clause, ClauseId, Piece, Requirement, Template }
 
 pub type Obstacle =
   | unanswered(question: Text, place: Place)
@@ -16,6 +16,7 @@ pub type Obstacle =
   | emptied_clause(ClauseId)
   | stranded_lead_in(Place)
   | dangling_answer(question: Text, edge: Edge, place: Place)
+  | unmet_requirement(words: Text, place: Place)
 
 pub data Stopped { obstacles: List<Obstacle> }
 
@@ -145,6 +146,10 @@ spec fn Plan.has_clean_edge(self, clause: Clause, edge: Edge) -> Bool {
   }
 }
 
+spec fn Plan.meets_requirements(self, clause: Clause) -> Bool {
+  every requirement in clause.requirements { requirement.condition.verdict(@answers.given) == :yes }
+}
+
 spec fn Plan.is_all_decided(self) -> Bool {
   every fate in @fates { is_decided(fate) }
 }
@@ -154,6 +159,7 @@ spec fn Plan.is_clear(self, id: Int) -> Bool {
   clause = @template.clauses.get(id) else return false
   @fates[id] != :kept
     or ((clause.kind is :passage or @may_have_contents(id))
+      and @meets_requirements(clause)
       and @follows_up_lead_ins(clause.body)
       and @has_clean_edge(clause, :start)
       and @has_clean_edge(clause, :end)
@@ -224,6 +230,20 @@ fn Plan.dangling_answer(self, clause: Clause, edge: Edge) -> Obstacle? {
   }
 }
 
+fn Plan.questions_for(self, undecided: Condition, place: Place) -> List<Obstacle> {
+  undecided.reasons(@answers.given).map(question => Obstacle.unanswered(question, place))
+}
+
+fn Plan.obstacles_from(self, requirement: Requirement) -> List<Obstacle> {
+  claim (result.size == 0) == (requirement.condition.verdict(@answers.given) == :yes)
+
+  match requirement.condition.verdict(@answers.given) {
+    :yes => []
+    :no => [:unmet_requirement(requirement.words, requirement.place)]
+    :unknown => @questions_for(requirement.condition, requirement.place)
+  }
+}
+
 fn Plan.obstacles_in(self, id: ClauseId) -> List<Obstacle> {
   claim if @fates[id] == :undecided { result.size > 0 }
   claim if @is_all_decided() { (result.size == 0) == @is_clear(id) }
@@ -233,16 +253,17 @@ fn Plan.obstacles_in(self, id: ClauseId) -> List<Obstacle> {
     :omitted | :omitted_with(_) | :inside_undecided => []
     :undecided => {
       own = clause.condition else panic("only a condition leaves a clause undecided")
-      own.reasons(@answers.given).map(question => Obstacle.unanswered(question, clause.place))
+      @questions_for(own, clause.place)
     }
     :kept => {
+      unmet = clause.requirements.flat_map(requirement => @obstacles_from(requirement))
       stranded = @stranded_lead_ins(clause.body)
       if clause.kind is not :passage and not @has_contents(id) {
-        return [Obstacle.emptied_clause(id)] + stranded
+        return unmet + [Obstacle.emptied_clause(id)] + stranded
       }
 
       dangling = Edge.all.filter_map(edge => @dangling_answer(clause, edge))
-      clause.body.filter_map(piece => @obstacle_at(piece)) + stranded + dangling
+      unmet + clause.body.filter_map(piece => @obstacle_at(piece)) + stranded + dangling
     }
   }
 }
@@ -284,6 +305,20 @@ pub fn make(parsed: Template, given: Answers) -> Plan {
           (result.fates[id] == :kept) == applies(parsed.clauses, id, facts)
         }
       }
+    }
+  }
+
+  // The answers meet each requirement of a clause that's kept.
+  claim if succeeds {
+    every id in 0..parsed.clauses.size {
+      if result.fates[id] == :kept { result.meets_requirements(parsed.clauses[id]) }
+    }
+  }
+
+  // So nothing that's learned later could show that the template wasn't for this client.
+  claim if succeeds {
+    every facts: Map<Text, Text> {
+      if bears_out(facts, given.given) { selection.qualifies(parsed.clauses, facts) }
     }
   }
 

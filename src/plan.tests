@@ -127,3 +127,37 @@ test "a blank isn't at an item's edge if the item has punctuation or a list beyo
   item = each("\{x}?", "\{x}\\.", "\{x}\n    @list or\n      @item b: rent")
   expect stops("@question x: X?\n@list or\n  @item a: {item}", "x: bills and") == "it goes ahead"
 }
+
+const for_tenants = """
+  @question home (rented/owned): Home?
+  @question deposit (yes/no): Deposit?
+  @question protected (yes/no): Protected?
+  @require home is rented: Homeowners need \{another}  letter: see Jo.
+  Dear Sir,
+  @clause penalty if deposit
+    @require not protected: There is no penalty.
+    A penalty.
+  """
+
+test "an unmet requirement stops the document with its words, along with any other reasons" {
+  expect stops(for_tenants, "home: owned\ndeposit: yes\nprotected: yes")
+    == "t:4: Homeowners need \{another}  letter: see Jo.\nt:7: There is no penalty."
+  expect stops("@question a (yes/no): A?\n@require a: No.\n@passage p if a: x", "a: no")
+    == "t:2: No.\nt:1: nothing is left of the document for this client"
+}
+
+test "an undecided requirement asks its questions" {
+  expect stops(for_tenants, "home: ?\ndeposit: yes")
+    == "t:4: home is unanswered: Home? (rented/owned)\nt:7: protected is unanswered: Protected? (yes/no)"
+}
+
+test "a requirement only applies when what it's inside is kept" {
+  expect stops(for_tenants, "home: rented\ndeposit: no\nprotected: yes") == "it goes ahead"
+  expect stops(for_tenants, "home: rented\nprotected: yes")
+    == "t:6: deposit is unanswered: Deposit? (yes/no)"
+}
+
+test "a requirement applies in a kept passage that has nothing left in it" {
+  text = "@question a (yes/no): A?\nDear\n@passage p\n  @require a: No.\n  @passage q if a: x"
+  expect stops(text, "a: no") == "t:4: No."
+}

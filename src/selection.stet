@@ -23,6 +23,15 @@ pub spec fn applies(clauses: [Clause], id: Int, facts: Map<Text, Text>) -> Bool 
     })
 }
 
+// The client meets the requirements of every clause that applies to them.
+pub spec fn qualifies(clauses: [Clause], facts: Map<Text, Text>) -> Bool {
+  every id in 0..clauses.size {
+    every requirement in clauses[id].requirements {
+      if applies(clauses, id, facts) { holds(requirement.condition, facts) }
+    }
+  }
+}
+
 pub spec fn is_decided(fate: Fate) -> Bool { fate is :kept | :omitted | :omitted_with(_) }
 
 // Each fate has the cause that the note and the list of obstacles give for it.

@@ -32,6 +32,9 @@ pub type Piece =
   | list(Series)
   | passage(ClauseId)  // This has no number, and reads as if its body were written here.
 
+// What has to be true of a client, and what the author tells a caseworker if it isn't.
+pub data Requirement { condition: Condition, words: Text, place: Place }
+
 // Anything with a label: a numbered clause, a passage or an item. The whole document is one too.
 pub data Clause {
   label: Text,
@@ -41,6 +44,7 @@ pub data Clause {
   depth: Size,  // How many numbered clauses it's in, counting itself.
   condition: Condition? = none,
   why: List<Text> = [],  // What the author tells a caseworker if the condition omits it.
+  requirements: List<Requirement> = [],
   heading: Text = "",
   body: List<Piece> = [],
 }

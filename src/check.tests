@@ -1,0 +1,135 @@
+import ./helpers
+
+fn checked(text: Str) -> Text { report(helpers.parsed(text)).text.trim_end() }
+
+test "each stop is listed with the answers that cause it" {
+  letter = """
+    @question damp (yes/no): Is there damp?
+    @question roof (yes/no): Does the roof leak?
+    @question told (yes/no): Was the landlord told?
+    @question ill (yes/no): Was anyone ill?
+    @question landlord: Who is the landlord?
+    Dear \{landlord},
+    @clause defects
+      The home has
+      @list and
+        @item d1 if damp: damp
+        @item d2 if roof: a leak
+      .
+    @clause notice if told
+      You were told.
+    @clause losses
+      The losses are:
+      @clause health if ill
+        Ill health since the notice in paragraph \{#notice}.
+    """
+  expect checked(letter) == """
+    t:9: nothing left of this list
+      damp: no
+      roof: no
+    t:16: nothing left after this lead-in
+      ill: no
+    t:18: reference to omitted notice
+      told: no
+      ill: yes
+    Stops: 3. Unused: 0.
+    """
+  expect not report(helpers.parsed(letter)).has_passed
+}
+
+test "requirements narrow the clients, and what's inside an unused clause isn't listed" {
+  letter = """
+    @question damp (yes/no): Is there damp?
+    @question roof (yes/no): Does the roof leak?
+    @question told (yes/no): Was the landlord told?
+    @question ill (yes/no): Was anyone ill?
+    @question landlord: Who is the landlord?
+    @require damp or roof: This letter needs a defect.
+    Dear \{landlord},
+    @clause defects
+      The home has
+      @list and
+        @item d1 if damp: damp
+        @item d2 if roof: a leak
+      .
+    @clause notice if told
+      You were told.
+    @clause losses if ill
+      The losses are:
+      @require told: Give notice before claiming for illness.
+      @clause health
+        Ill health since the notice in paragraph \{#notice}.
+    @clause sound if not damp and not roof
+      @clause thanks
+        Thank you, as in paragraph \{#notice}.
+    """
+  expect checked(letter) == """
+    t:21: no client gets sound
+    Stops: 0. Unused: 1.
+    """
+  expect report(helpers.parsed(letter)).has_passed
+}
+
+test "requirements that nobody meets are all that's reported" {
+  letter = """
+    @question home (rented/owned): Is the home rented or owned?
+    @question arrears (yes/no): Are there arrears?
+    @require arrears: This letter is about arrears.
+    @require home is rented: This letter is for tenants.
+    @clause plan if arrears
+      @require home is owned: A plan needs a mortgage.
+      We offer a plan.
+    """
+  expect checked(letter) == "No client meets the requirements."
+  expect not report(helpers.parsed(letter)).has_passed
+}
+
+test "one client in 2^60 is found" {
+  var text = "", expected = "t:62: nothing left of this list\n"
+  for n in 1..=60 {
+    text.add("@question q{n} (yes/no): Question {n}?\n")
+    expected.add("  q{n}: {if n % 2 == 1 { "no" } else { "yes" }}\n")
+  }
+
+  text.add("Bring\n@list and\n")
+  for n in 1..=60 {
+    text.add("  @item a{n} if {if n % 2 == 1 { "" } else { "not " }}q{n}: paper {n}\n")
+  }
+
+  text.add(".\n\nSend\n@list and\n")
+  for n in 1..=57 by 2 { text.add("  @item b{n} if q{n} and q{n + 1}: form {n}\n") }
+  text.add("  @item one if q60: your name\n  @item both if not q60: both names\n.\n")
+  expect checked(text) == expected + "Stops: 1. Unused: 0."
+}
+
+const asked = "@question a (yes/no): A?\n@question b (yes/no): B?\n"
+
+test "a stop that every client meets needs no answers" {
+  expect checked("") == "t:1: nothing left of the document\nStops: 1. Unused: 0."
+}
+
+test "an answer stays if assembling would ask for it, even though either choice would do" {
+  expect checked(asked + "See \{#inner}\n@passage p if a\n  @clause inner if b\n    x")
+    == "t:3: reference to omitted inner\n  a: yes\n  b: no\nStops: 1. Unused: 0."
+}
+
+test "findings on one line are in alphabetical order, whichever kind they are" {
+  text = "@passage p: \{#z} \{#y}:\n  @clause y if a and not a\n    @clause z\n      x"
+  expect checked(asked + text) == """
+    t:3: nothing left after this lead-in
+      a: yes
+    t:3: reference to omitted y
+      a: yes
+    t:3: reference to omitted z
+      a: yes
+    t:4: no client gets y
+    Stops: 3. Unused: 1.
+    """
+}
+
+test "an answer in words is harmless, and a choice is judged as it's printed" {
+  text = "@question w: W?\n@question c (x/NOR): C?\n@list or\n  @item i: \{w}\n  @item j: \{c}"
+  expect checked(text) == "Stops: 0. Unused: 0."
+  expect checked(text.replace("NOR", "nor"))
+    == "t:5: dangling answer to c\n  c: nor\nStops: 1. Unused: 0."
+}

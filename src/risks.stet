@@ -1,0 +1,148 @@
+// Lists where a template could go wrong, and says for which clients it does. This is plan.stet's
+// reasoning for all clients at once, so a new kind of obstacle there needs a risk here.
+import ./formula { Formula, never_met }
+import ./lead_ins
+import ./punctuation { Edge }
+import ./source { Place }
+import ./template { Clause, ClauseId, Piece, Template }
+
+// What stops the document, if it's in something that's kept.
+pub type Cause =
+  | omitted(ClauseId)
+  | nothing_left_of(List<ClauseId>)
+  | choosing(question: Text, choices: List<Text>)
+
+// A risk with no cause is that no client gets its owner.
+pub data Risk { owner: ClauseId, place: Place, words: Text, cause: Cause? }
+
+// The clauses and passages in a body, or none if it has words of its own, which are always left.
+fn optional_contents(body: [Piece]) -> List<ClauseId>? {
+  var contents = List<ClauseId>()
+  for piece in body {
+    match piece {
+      :closing(_) | :space | :line_break | :paragraph_break | :lead_in(_) => {}
+      :words(_) | :blank(_, _) | :reference(_, _) | :list(_) => return none
+      :clause(child) | :passage(child) => contents.push(child)
+    }
+  }
+
+  contents
+}
+
+pub fn kept(clauses: [Clause], id: ClauseId) -> Formula {
+  var conditions = List<Formula>(), next: ClauseId? = id
+  while next is some(at) {
+    if clauses[at].condition is some(own) { conditions.push(:met(own)) }
+    next = clauses[at].parent
+  }
+
+  :all_of(conditions)
+}
+
+// The clause's own condition omits it, or else keeps it and `inside` is met. Nothing inside it is
+// settled while it's undecided.
+fn omitted_or(clause: Clause, take inside: Formula) -> Formula {
+  own = clause.condition else return inside
+  :any_of([:met(:negated(own)), :all_of([:met(own), inside])])
+}
+
+fn omitted(clauses: [Clause], id: ClauseId) -> Formula {
+  var whole = never_met, next: ClauseId? = id
+  while next is some(at) {
+    whole = omitted_or(clauses[at], whole)
+    next = clauses[at].parent
+  }
+
+  whole
+}
+
+// These are inside something that's kept. A kept passage is only as much as is left in it.
+fn nothing_left_of(clauses: [Clause], ids: [ClauseId]) -> Formula {
+  :all_of(ids.map(id => {
+    clause = clauses[id]
+    contents = if clause.kind is :passage { optional_contents(clause.body) } else { none }
+    omitted_or(clause, nothing_left_of(clauses, contents else return omitted_or(clause, never_met)))
+  }))
+}
+
+// The clients whom `cause` stops, where it's in the clause `owner`.
+pub fn stopped(clauses: [Clause], owner: ClauseId, cause: Cause) -> Formula {
+  happens: Formula = match cause {
+    :omitted(target) => omitted(clauses, target)
+    :nothing_left_of(ids) => nothing_left_of(clauses, ids)
+    :choosing(question, choices) =>
+      :any_of(choices.map(choice => Formula.met(:chosen(question, choice))))
+  }
+
+  :all_of([kept(clauses, owner), happens])
+}
+
+// The clients who meet every requirement that applies to them.
+pub fn qualified(clauses: [Clause]) -> Formula {
+  var parts = List<Formula>()
+  for id, clause in clauses {
+    if clause.requirements.is_empty() { continue }
+    all_met = Formula.all_of(clause.requirements.map(each => Formula.met(each.condition)))
+    parts.push(:any_of([omitted(clauses, id), all_met]))
+  }
+
+  :all_of(parts)
+}
+
+// An answer in words has no choices, so it counts as harmless.
+fn dangling_answer(parsed: Template, owner: ClauseId, edge: Edge) -> Risk? {
+  (name, place) = try parsed.clauses[owner].blank_at(edge)
+  question = parsed.question(name)
+  choices =
+    question.choices.filter(each => punctuation.answer_dangles(question.printed(each), edge))
+  if choices.is_empty() { return none }
+
+  Risk { owner, place, words: "dangling answer to {name}", cause: :choosing(name, choices) }
+}
+
+fn add_risks(edit risks: List<Risk>, parsed: Template, owner: ClauseId) {
+  Clause { label, kind, place: start, body, .. } = parsed.clauses[owner]
+  risks.push(Risk { owner, place: start, words: "no client gets {label}", cause: none })
+  if kind is not :passage and optional_contents(body) is some(contents) {
+    words = "nothing left of {label}"
+    risks.push(Risk { owner, place: start, words, cause: :nothing_left_of(contents) })
+  }
+
+  if dangling_answer(parsed, owner, :start) is some(risk) { risks.push(risk) }
+  for at, piece in body {
+    match piece {
+      :reference(target, place) => {
+        words = "reference to omitted {target}"
+        risks.push(Risk { owner, place, words, cause: :omitted(parsed.target(target)) })
+      }
+      :list(series) => {
+        words = "nothing left of this list"
+        risks.push(Risk {
+          owner,
+          place: series.place,
+          words,
+          cause: :nothing_left_of(series.items),
+        })
+
+        for item in series.items { add_risks(edit risks, parsed, item) }
+      }
+      :lead_in(place) => {
+        run = lead_ins.introduced(body[at + 1..])
+        if run.is_empty() { continue }
+        words = "nothing left after this lead-in"
+        risks.push(Risk { owner, place, words, cause: :nothing_left_of(run) })
+      }
+      :clause(child) | :passage(child) => add_risks(edit risks, parsed, child)
+      :words(_) | :closing(_) | :blank(_, _) | :space | :line_break | :paragraph_break => {}
+    }
+  }
+
+  if dangling_answer(parsed, owner, :end) is some(risk) { risks.push(risk) }
+}
+
+// In the order of their lines, and on one line, of their words.
+pub fn all_in(parsed: Template) -> List<Risk> {
+  var risks = List<Risk>()
+  add_risks(edit risks, parsed, template.root)
+  risks.chunks_by(risk => risk.place).flat_map(line => line.sorted_by(risk => risk.words[..]))
+}

@@ -1,11 +1,9 @@
 // Says which clients something happens to, in terms of a template's conditions.
 import ./condition { Condition }
 
-// There's no "not", since assembling does nothing about a condition that's undecided.
+// There's no "not", since assembling does nothing about a condition that's undecided. With no
+// parts, `all_of` is always met and `any_of` never is.
 pub type Formula = met(Condition) | all_of(List<Formula>) | any_of(List<Formula>)
-
-pub const always = Formula.all_of([])
-pub const never_met = Formula.any_of([])
 
 // Whether these answers are enough to make it so.
 pub fn Formula.is_met(self, given: Map<Text, Text>) -> Bool {

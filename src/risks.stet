@@ -1,6 +1,6 @@
 // Lists where a template could go wrong, and says for which clients it does. This is plan.stet's
 // reasoning for all clients at once, so a new kind of obstacle there needs a risk here.
-import ./formula { Formula, never_met }
+import ./formula { Formula }
 import ./lead_ins
 import ./punctuation { Edge }
 import ./source { Place }
@@ -47,7 +47,7 @@ fn omitted_or(clause: Clause, take inside: Formula) -> Formula {
 }
 
 fn omitted(clauses: [Clause], id: ClauseId) -> Formula {
-  var whole = never_met, next: ClauseId? = id
+  var whole = Formula.any_of([]), next: ClauseId? = id
   while next is some(at) {
     whole = omitted_or(clauses[at], whole)
     next = clauses[at].parent
@@ -61,7 +61,10 @@ fn nothing_left_of(clauses: [Clause], ids: [ClauseId]) -> Formula {
   :all_of(ids.map(id => {
     clause = clauses[id]
     contents = if clause.kind is :passage { optional_contents(clause.body) } else { none }
-    omitted_or(clause, nothing_left_of(clauses, contents else return omitted_or(clause, never_met)))
+    omitted_or(
+      clause,
+      if contents is some(inner) { nothing_left_of(clauses, inner) } else { :any_of([]) },
+    )
   }))
 }
 

@@ -19,6 +19,11 @@ run '--out letter 2> /dev/full'
 run '2> /dev/full'
 [ "$code" = 3 ] || fail 'a lost note, with the document printed'
 
+# So is a check whose findings can't be written.
+code=0
+"$PROGRAM" --check template > /dev/full 2> stderr || code=$?
+[ "$code" = 3 ] || fail 'lost findings'
+
 # One output can't replace the other when the shell has opened that, or through a link to a new file.
 run '--note both > both'
 [ "$code" = 2 ] || fail 'the note replacing the printed document'

@@ -14,10 +14,10 @@ pub fn opposite(literal: Literal) -> Literal { literal ^ 1 }
 data Constraint { literals: List<Literal>, is_learned: Bool }
 
 data Variable {
-  level: Size = 0,       // How many guesses stood when it was set.
-  reason: Size? = none,  // The constraint that forced it, if it depends on a guess.
-  activity: F64 = 0.0,   // How much it has had to do with recent conflicts.
-  was_true: Bool = false,
+  level: Size = 0,        // How many guesses stood when it was set.
+  reason: Size? = none,   // The constraint that forced it, if it depends on a guess.
+  activity: F64 = 0.0,    // How much it has had to do with recent conflicts.
+  was_true: Bool = true,  // Its last value, which is what's guessed first.
   is_marked: Bool = false,
 }
 
@@ -234,26 +234,44 @@ fn Solver.next_guess(self) -> Literal? {
   best
 }
 
-// Returns each literal's value in a solution where `wanted` is true, if there is one.
-fn Solver.search(edit self, wanted: Literal) -> List<Bool>? {
-  var conflicts = 0
+// Returns each literal's value in a solution, or none if there's none where `needed` is true, or if
+// it's time to restart. The wishes are guessed in order, so one is only false in the solution if
+// those before it rule it out.
+fn Solver.attempt(edit self, needed: Literal, wishes: [Literal]) -> List<Bool>? {
+  var conflicts = 0, settled = 0
   while not @is_impossible {
     if @propagate() is some(conflict) {
-      conflicts += 1
       if @guesses.is_empty() { @is_impossible = true } else { @learn(conflict) }
-    } else if @is_false(wanted) {
-      break  // It's always the first guess, so no other guess has ruled it out.
-    } else if conflicts > @restart_after {
-      conflicts = 0
+      conflicts += 1
+      settled = 0
+      continue
+    }
+
+    // It's always the first guess, so it can only be false when no guess stands.
+    if @is_false(needed) { return none }
+    if conflicts > @restart_after {
       @restart()
-    } else if (if @is_open(wanted) { wanted } else { @next_guess() }) is some(guess) {
-      @guesses.push(@trail.size)
-      @set(guess, none)
-    } else {
+      return none
+    }
+
+    while settled < wishes.size and not @is_open(wishes[settled]) { settled += 1 }
+    guess = if @is_open(needed) { needed } else { wishes.get(settled) else @next_guess() }
+    literal = guess else {
       solution = copy @is_true
       @back_to(0)
       return solution
     }
+
+    @guesses.push(@trail.size)
+    @set(literal, none)
+  }
+
+  none
+}
+
+fn Solver.search(edit self, needed: Literal) -> List<Bool>? {
+  while not @is_impossible and not @is_false(needed) {
+    if @attempt(needed, []) is some(solution) { return solution }
   }
 
   none
@@ -264,6 +282,9 @@ pub fn Solver.has_solution(edit self) -> Bool { @search(always) is not none }
 // Makes each of `wishes` true in turn, unless the constraints and those before it rule that out.
 // Returns each literal's value, or none if there's no solution.
 pub fn Solver.best_solution(take self, wishes: [Literal]) -> List<Bool>? {
+  if @attempt(always, wishes) is some(best) { return best }
+
+  // A hard problem needs its guesses in an order of its own, so the wishes get a search each.
   var solution = try @search(always)
   for wish in wishes {
     if not solution[wish] and @search(wish) is some(better) { solution = better }

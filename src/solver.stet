@@ -160,6 +160,14 @@ fn Solver.back_to(edit self, level: Size) {
   @propagated = start
 }
 
+// Such a literal adds nothing to a lesson that has the marked ones.
+fn Solver.follows_from_marked(self, literal: Literal) -> Bool {
+  reason = @variables[literal / 2].reason else return false
+  @constraints[reason].literals.all(
+    other => @variables[other / 2].is_marked or @variables[other / 2].level == 0
+  )
+}
+
 // Follows a conflict's reasons back until just one literal is left from the latest guess. Returns a
 // constraint that follows from those reasons, with that literal first.
 fn Solver.lesson_from(edit self, conflict: Size) -> List<Literal> {
@@ -181,9 +189,10 @@ fn Solver.lesson_from(edit self, conflict: Size) -> List<Literal> {
     id = @variables[@trail[at] / 2].reason else panic("only a level's first literal is a guess")
   }
 
+  var needed = earlier.filter(literal => not @follows_from_marked(literal))
   for literal in earlier { @variables[literal / 2].is_marked = false }
-  earlier.sort_by_int(literal => -@variables[literal / 2].level)
-  [opposite(@trail[at])] + earlier
+  needed.sort_by_int(literal => -@variables[literal / 2].level)
+  [opposite(@trail[at])] + needed
 }
 
 // Goes back to where the conflict's lesson first forces something.

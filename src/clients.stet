@@ -76,7 +76,7 @@ pub fn meeting(take requirements: Formula, questions: Map<Text, Question>) -> Cl
 }
 
 pub fn Clients.has_any(self, wanted: Formula) -> Bool {
-  var circuit = @circuit.narrowed(wanted, @questions)
+  var circuit = (copy @circuit).narrowed(wanted, @questions)
   circuit.solver.has_solution()
 }
 
@@ -85,7 +85,7 @@ pub fn Clients.has_any(self, wanted: Formula) -> Bool {
 pub fn Clients.first(self, wanted: Formula) -> Map<Text, Text>? {
   claim if result is some(client) { wanted.is_met(client) and @requirements.is_met(client) }
 
-  Circuit { solver: search, inputs } = @circuit.narrowed(wanted, @questions)
+  Circuit { solver: search, inputs } = (copy @circuit).narrowed(wanted, @questions)
   asked = inputs.entry_list()
     .sorted_by(entry => @positions.get(entry.key) else panic("every question has a position"))
   solution = try search.best_solution(asked.flat_map(entry => entry.value))

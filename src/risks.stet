@@ -1,8 +1,11 @@
 // Lists where a template could go wrong, and says for which clients it does. This is plan.stet's
 // reasoning for all clients at once, so a new kind of obstacle there needs a risk here.
+import ./condition { holds }
 import ./formula { Formula }
 import ./lead_ins
+import ./outline { is_tree }
 import ./punctuation { Edge }
+import ./selection { applies, qualifies }
 import ./source { Place }
 import ./template { Clause, ClauseId, Piece, Template }
 
@@ -29,9 +32,25 @@ fn optional_contents(body: [Piece]) -> List<ClauseId>? {
   contents
 }
 
+// The clause applies, or there's no clause left to ask about.
+spec fn reaches(clauses: [Clause], next: ClauseId?, facts: Map<Text, Text>) -> Bool {
+  if next is some(id) { applies(clauses, id, facts) } else { true }
+}
+
 pub fn kept(clauses: [Clause], id: ClauseId) -> Formula {
+  claim if is_tree(clauses) {
+    every facts: Map<Text, Text> { result.covers(facts) == applies(clauses, id, facts) }
+  }
+
   var conditions = List<Formula>(), next: ClauseId? = id
   while next is some(at) {
+    invariant if is_tree(clauses) {
+      every facts: Map<Text, Text> {
+        applies(clauses, id, facts)
+          == (reaches(clauses, next, facts) and every part in conditions { part.covers(facts) })
+      }
+    }
+
     if clauses[at].condition is some(own) { conditions.push(:met(own)) }
     next = clauses[at].parent
   }
@@ -42,13 +61,28 @@ pub fn kept(clauses: [Clause], id: ClauseId) -> Formula {
 // The clause's own condition omits it, or else keeps it and `inside` is met. Nothing inside it is
 // settled while it's undecided.
 fn omitted_or(clause: Clause, take inside: Formula) -> Formula {
+  claim every facts: Map<Text, Text> {
+    result.covers(facts)
+      == ((old inside).covers(facts) or (clause.condition is some(own) and not holds(own, facts)))
+  }
+
   own = clause.condition else return inside
   :any_of([:met(:negated(own)), :all_of([:met(own), inside])])
 }
 
 fn omitted(clauses: [Clause], id: ClauseId) -> Formula {
+  claim if is_tree(clauses) {
+    every facts: Map<Text, Text> { result.covers(facts) == not applies(clauses, id, facts) }
+  }
+
   var whole = Formula.any_of([]), next: ClauseId? = id
   while next is some(at) {
+    invariant if is_tree(clauses) {
+      every facts: Map<Text, Text> {
+        applies(clauses, id, facts) == (reaches(clauses, next, facts) and not whole.covers(facts))
+      }
+    }
+
     whole = omitted_or(clauses[at], whole)
     next = clauses[at].parent
   }
@@ -70,6 +104,14 @@ fn nothing_left_of(clauses: [Clause], ids: [ClauseId]) -> Formula {
 
 // The clients whom `cause` stops, where it's in the clause `owner`.
 pub fn stopped(clauses: [Clause], owner: ClauseId, cause: Cause) -> Formula {
+  // A reference stops just the clients who get it and don't get its target.
+  claim if is_tree(clauses) and cause is :omitted(target) {
+    every facts: Map<Text, Text> {
+      result.covers(facts)
+        == (applies(clauses, owner, facts) and not applies(clauses, target, facts))
+    }
+  }
+
   happens: Formula = match cause {
     :omitted(target) => omitted(clauses, target)
     :nothing_left_of(ids) => nothing_left_of(clauses, ids)
@@ -82,8 +124,19 @@ pub fn stopped(clauses: [Clause], owner: ClauseId, cause: Cause) -> Formula {
 
 // The clients who meet every requirement that applies to them.
 pub fn qualified(clauses: [Clause]) -> Formula {
+  claim if is_tree(clauses) {
+    every facts: Map<Text, Text> { result.covers(facts) == qualifies(clauses, facts) }
+  }
+
   var parts = List<Formula>()
   for id, clause in clauses {
+    invariant if is_tree(clauses) {
+      every facts: Map<Text, Text> {
+        (every part in parts { part.covers(facts) })
+          == every done in 0..id { selection.satisfies(clauses, done, facts) }
+      }
+    }
+
     if clause.requirements.is_empty() { continue }
     all_met = Formula.all_of(clause.requirements.map(each => Formula.met(each.condition)))
     parts.push(:any_of([omitted(clauses, id), all_met]))

@@ -23,13 +23,14 @@ pub spec fn applies(clauses: [Clause], id: Int, facts: Map<Text, Text>) -> Bool 
     })
 }
 
-// The client meets the requirements of every clause that applies to them.
+// The client meets this clause's requirements, if it applies to them.
+pub spec fn satisfies(clauses: [Clause], id: Int, facts: Map<Text, Text>) -> Bool {
+  not applies(clauses, id, facts)
+    or every requirement in clauses[id].requirements { holds(requirement.condition, facts) }
+}
+
 pub spec fn qualifies(clauses: [Clause], facts: Map<Text, Text>) -> Bool {
-  every id in 0..clauses.size {
-    every requirement in clauses[id].requirements {
-      if applies(clauses, id, facts) { holds(requirement.condition, facts) }
-    }
-  }
+  every id in 0..clauses.size { satisfies(clauses, id, facts) }
 }
 
 pub spec fn is_decided(fate: Fate) -> Bool { fate is :kept | :omitted | :omitted_with(_) }

@@ -22,7 +22,5 @@ proof fn is_in_items(planned: Plan, owner: Int, series: Series, count: Int, chil
   decreases count
 
   item = kept_items(planned, series)[count - 1]
-  own = of_child(planned, owner, child)
   if item != child { is_in_items(planned, owner, series, count - 1, child) }
-  prove appears_at(own, own, 0)
 }

@@ -1,17 +1,18 @@
 # Conditional Clause Assembler
 
-Assembles a legal document from a template of optional clauses and a client's answers. It picks the clauses that apply, numbers them, fills in the cross-references and punctuates the lists that are left. It also writes a caseworker's note that explains each omission.
+Assembles a legal document from a template of optional clauses and a client's answers. It picks the clauses that apply, numbers them, fills in the cross-references and punctuates the lists that are left. It also writes a caseworker's note that explains each omission, and can check a template for every client.
 
     stet build -o tmp/assemble
     tmp/assemble examples/tenancy.txt examples/amara.txt
     tmp/assemble examples/tenancy.txt examples/amara.txt --out tmp/lease.txt --note tmp/note.txt
+    tmp/assemble --check examples/tenancy.txt
 
 Without `--out` the document is printed, and without `--note` the note goes to standard error. Lines wrap at 72 columns. `--width N` changes that, and `--width 0` turns it off, for pasting into a word processor.
 
 | Exit code | Meaning |
 |-|-|
-| 0 | The document and the note were written. |
-| 1 | The document is stopped for this client, and nothing was written. The message lists each question that needs an answer, each requirement that isn't met, each reference to an omitted clause, each list or clause that has nothing left in it, each lead-in that has nothing left after it, and each answer that would dangle from an item. |
+| 0 | The document and the note were written, or the check found no stop. |
+| 1 | The document is stopped for this client, and nothing was written. The message lists each question that needs an answer, each requirement that isn't met, each reference to an omitted clause, each list or clause that has nothing left in it, each lead-in that has nothing left after it, and each answer that would dangle from an item. With `--check`, some client is stopped, or no client meets the requirements. |
 | 2 | The command line or a file has a mistake, or a file can't be read. |
 | 3 | An output couldn't be written. |
 
@@ -108,8 +109,39 @@ A line that's only closing punctuation, or that begins by ending the sentence, a
 
 To be safe, put a lead-in and just what it introduces in a clause or passage of their own.
 
+## Checking a template
+`--check TEMPLATE` considers every client who picks a choice for each question that has choices, and meets every requirement that applies. It never samples them. It takes no answers file, `--out` or `--note`, and ignores `--width`. It prints its findings on standard output:
+
+    letter.txt:9: nothing left of this list
+      damp: no
+      roof: no
+    letter.txt:21: no client gets sound
+    Stops: 1. Unused: 1.
+
+| Finding | Meaning |
+|-|-|
+| `reference to omitted LABEL` | Some client gets this reference, and not its target. |
+| `nothing left of this list` | Some client gets the list, and none of its items. |
+| `nothing left of LABEL` | Some client gets this clause or item, or "the document", with nothing in it. |
+| `nothing left after this lead-in` | Some client gets the lead-in, and nothing that it introduces. |
+| `dangling answer to NAME` | Some client's choice, such as "nor", dangles from this item. |
+| `no client gets LABEL` | This clause, passage or item is unused. That isn't a stop, and what's inside it isn't listed. |
+
+Each finding is listed once. They come in the order of their lines, with included lines counted as if written there, and those on one line are in alphabetical order. If no client meets the requirements, that's all that it says.
+
+The lines under a stop are answers that cause it. Save them as an answers file and assemble the template to see the stop, along with any questions that they leave unanswered. They come from the first client who's stopped, going by the first question's choices as declared, then by the second's, and so on. Then, from the last question to the first, each answer is dropped if assembling would report the stop without it.
+
+To mend a stop, change the template, or add a `@require` that says it isn't for those clients.
+
+**What it can't see** is any answer given in words, which it takes to be given and harmless. So a template that passes can still stop for a blank that's left unanswered, or for an answer such as "bills and" at an item's edge. Nor does it notice an answer's full stop in a list, or words that read badly.
+
+**What makes it slow** isn't the number of clients. 200 questions, 2,000 nested clauses and a dozen requirements take under a second, and 200,000 simple clauses take a few. It never gives up, so these can take minutes, or longer than anyone would wait:
+- Conditions that make a hard puzzle. That takes hundreds that share their questions and all bear on one finding, so that almost no client, or only just none, meets it. They could be requirements, one list's items, or the clauses of a document with no words of its own. With 200 yes/no questions, 2,000 such clauses that each join four answers at random with `and` are out of reach, and questions with many choices make it harder. One item with no `if`, or a line of words in the document, settles such a case at once.
+- Thousands of stops that each depend on thousands of conditions, as with thousands of requirements, or clauses nested 2,000 deep.
+- One stop that depends on tens of thousands of questions.
+
 ## What's proved, and what's only tested
-The proofs begin with a template's parsed clauses and the answers that were read, and end with the document's paragraphs, before they're wrapped and indented. They cover every run that doesn't crash.
+The proofs begin with a template's parsed clauses and the answers that were read, and end with the document's paragraphs, before they're wrapped and indented. Little of the check is proved, and its rows below say which part. They cover every run that doesn't crash.
 
 | Proved | Where the proof stops |
 |-|-|
@@ -123,18 +155,24 @@ The proofs begin with a template's parsed clauses and the answers that were read
 | **The document says what the kept clauses say, and nothing else:** their numbers, headings, words and answers, in order. A choice is printed in the spelling that was recorded for it. | This leaves out spacing, paragraph breaks, full stops, commas and semicolons, except as above. Those, and recording the first declaration's spelling, are only tested. |
 | **Clauses are numbered by depth,** in order, with no gap and no number twice. A number begins with that of each clause around it, and an omitted clause has none. The parser gives each clause the parent that it's printed in, and a depth to match. | That this nesting is the one that the file's indentation shows is only tested. |
 | **A lead-in stops the document just when the rule above says so,** including what it introduces, emptied passages and the exception. A line of words is marked as a lead-in just when it ends with a colon. | Turning a clause's lines into words, closing punctuation and breaks is only tested. |
+| **No document goes out while a requirement that applies is unmet or undecided,** whatever the unanswered questions turn out to be. | Reading a `@require` line into the clause that it's inside is only tested, and so is what the message says. |
 | **A document is only stopped for a reason:** one of those above, or a condition that's undecided and has an unanswered question. | That a correct template isn't refused as a mistake is only tested. |
 | **Each omission has a cause:** its own condition is no, or it's inside the omitted clause that it goes with. The answers picked out as the reason are enough to settle that condition. | Writing those into the note is only tested. |
 | **Nothing is saved until the outputs have been checked** against the inputs and each other. | The checks themselves are only tested, and so is that the document and the note each go to the right place. |
-| **A failure to write the document or the note is never passed over,** even on standard error. | That this gives exit code 3 is only tested. |
+| **A failure to write the document or the note is never passed over,** even on standard error. | That this gives exit code 3 is only tested. So is a failure to write the check's findings. |
+| **The check asks the right questions** about whom a clause applies to, who meets the requirements and whom a reference stops. For every client, these agree with assembling. | Its questions about the other four kinds of stop are only tested. So is that it asks about every place, and that its search is right when it finds nobody. **So it's only tested that the check misses no stop, and that what it calls unused is unused.** |
+| **The answers under a stop are enough:** they're all one client's, and every client who gives them is among those that the check was looking for. | That assembling reports the stop from just those answers is only tested. So are starting from the first client, which answers are dropped, and the order and wording of the findings. |
 
-These are checked on every run, by the limits in package.stet and by the library: only `--out` and `--note` can be written, and an included file is inside the template's folder.
+These are checked on every run, by the limits in package.stet and by the library: only `--out` and `--note` can be written, and an included file is inside the template's folder. The check also tests each client that its search finds against the requirements and what it was looking for, and would crash before it reported a wrong one.
 
 The main tests are these:
-- src/model.tests compares the document, the note and a stop's reasons with a separate plain model's. It generates templates with headings, blanks, references, questions of each kind and nested lists of both kinds, and tries each with 336 sets of answers. It also runs the whole command on them, with any lines moved to included files and at any width. It doesn't compare indentation or the words that the note quotes from a clause, which have example tests.
+- src/model.tests compares the document, the note and a stop's reasons with a separate plain model's. It generates templates with headings, blanks, references, requirements, questions of each kind and nested lists of both kinds, and tries each with 336 sets of answers. It also runs the whole command on them, with any lines moved to included files and at any width. It doesn't compare indentation or the words that the note quotes from a clause, which have example tests.
+- src/every_client.tests compares the check's whole report with what assembling shows for each client in turn, on generated templates with 24 clients. Included files have example tests.
+- src/solver.tests compares the check's search with truth tables, on generated circuits.
 - src/lead_ins.tests checks which lead-ins stop a document, on generated templates.
 - src/answers.tests checks that no answer gets another's lines, on generated files with any lines commented out.
 - src/layout.stet checks that wrapping keeps every word, on generated paragraphs.
 - src/main.tests kills the command, cuts its power and fails its disk as it saves. Each output is then the old one or the new one, and a new document has its new note.
 - test/outputs.sh names the two outputs in 300 ways, with links and redirections. Both arrive whole, or neither is written.
 - test/large.sh runs 200,000 clauses, 100,000 answers, and lists nested 1,000 deep.
+- test/check.sh checks templates of 200 questions and 2,000 clauses, and one with 100,000 stops.

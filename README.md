@@ -136,7 +136,7 @@ To mend a stop, change the template, or add a `@require` that says it isn't for 
 **What it can't see** is any answer given in words, which it takes to be given and harmless. So a template that passes can still stop for a blank that's left unanswered, or for an answer such as "bills and" at an item's edge. Nor does it notice an answer's full stop in a list, or words that read badly.
 
 **What makes it slow** isn't the number of clients. 200 questions, 2,000 nested clauses and a dozen requirements take under a second, and 200,000 simple clauses take a few. It never gives up, so these can take minutes, or longer than anyone would wait:
-- Conditions that make a hard puzzle. That takes hundreds that share their questions and all bear on one finding, so that almost no client, or only just none, meets it. They could be requirements, one list's items, or the clauses of a document with no words of its own. With 200 yes/no questions, 2,000 such clauses that each join four answers at random with `and` are out of reach, and questions with many choices make it harder. One item with no `if`, or a line of words in the document, settles such a case at once.
+- Conditions that make a hard puzzle. That takes hundreds that share their questions and all bear on one finding, so that almost no client, or only just none, meets it. They could be requirements, one list's items, or the clauses of a document with no words of its own. With 200 yes/no questions, 2,000 such clauses that each join four answers at random with `and` are out of reach, and questions with many choices make it harder. For a list, one item with no `if` settles it at once, and for a document, so does one line of words.
 - Thousands of stops that each depend on thousands of conditions, as with thousands of requirements, or clauses nested 2,000 deep.
 - One stop that depends on tens of thousands of questions.
 

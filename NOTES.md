@@ -1,13 +1,13 @@
 # Notes
 
 ## Open questions
-None.
+- Should an `either` or `both` list that's left with one item keep its opening word? The ticket only leaves "both" off three or more. "Send us either an offer." has the dangling conjunction that SPEC.md and rule 4 forbid, so the word is left off.
 
 ## Rules that must always hold
 1. Every cross-reference shows the final number of its target.
 2. A reference to an omitted clause stops the document.
 3. An unanswered question is never taken as no.
-4. A list left with one item has no dangling conjunction, whether the joining word came from the template or from an answer. A longer list has just one, before its last item.
+4. A list left with one item has no dangling conjunction, whether the joining word came from the template or from an answer. Nor does it open with "either" or "both". A longer list has just one joining word, before its last item.
 5. A clause is in the document exactly when it applies to this client, and the note explains each one that isn't.
 6. Clauses are numbered by depth, with no gap and no number used twice.
 7. A stopped document writes nothing, and no output replaces an input or the other output.
@@ -19,6 +19,7 @@ None.
 13. No document goes out while a requirement that applies is unmet or undecided.
 14. If the check finds no stop, no client who meets the requirements and answers every question is stopped, except by an answer given in words.
 15. Every stop that the check reports really happens to a client who meets the requirements, and what it calls unused applies to no such client.
+16. A list prints its opening word once at most, and nowhere but at the start of its first kept item.
 
 ## Other rules that a user would notice
 - A list or a clause with nothing left in it stops the document, and isn't dropped. A line of closing punctuation alone counts as nothing, but a row of dots counts as words.
@@ -43,6 +44,7 @@ None.
 - It's a numbered item's last printed character that counts as `?` or `!`, even if it comes from an answer. So one that ends with `?"` or `?)` still gets its semicolon.
 - An item that begins or ends with "and", "or", "nor" or "&" is refused, whichever kind of space, comma or long dash parts it from the rest, and even in square brackets or below a `|` on its own. Other joining words, such as "plus", aren't noticed, and nor is one in round brackets, or with `?` or `!` after it.
 - An answer at an item's end is judged without its full stops, so "bills and..." and "bills,." stop the document too. A choice is judged as the template spells it.
+- A list's "either" or "both" is spaced as if it were its item's first line. So it comes before a `|` that begins the item, and closing punctuation there joins it. If a numbered item begins with a numbered list, the word stands alone beside the outer number.
 - Blank lines inside an item are ignored, and runs of spaces become one.
 - Tabs and special spaces are refused in indentation, and control characters and marks that change the direction of text are refused within any line but a comment.
 - An included file can't be reached by `..`, or by a link that leaves the template's folder. If the template is itself a link, that's the link's folder.

@@ -101,6 +101,18 @@ fn Writer.add_words(edit self, words: Str, depth: Size) {
   }
 }
 
+fn Writer.add_space(edit self) {
+  if @has_open_words() and not @last_text().ends_with("(") { @append(" ") }
+}
+
+// The item's first line brings the space that follows the word.
+fn Writer.add_opening_word(edit self, word: Str, depth: Size) {
+  if word.is_empty() { return }
+
+  @add_space()
+  @add_words(word, depth)
+}
+
 fn Writer.add_reference(edit self, planned: Plan, label: Text, depth: Size) {
   claim adds(old @paragraphs, @paragraphs, wording.cited(planned, label))
 
@@ -124,7 +136,7 @@ fn Writer.add_body(edit self, planned: Plan, id: ClauseId, depth: Size) {
       :words(words) | :closing(words) => @add_words(words, depth)
       :blank(question, _) => @add_words(planned.printed_answer(question), depth)
       :reference(label, _) => @add_reference(planned, label, depth)
-      :space => if @has_open_words() and not @last_text().ends_with("(") { @append(" ") }
+      :space => @add_space()
       :line_break => if @has_open_words() { @append("\n") }
       :paragraph_break => @end_paragraph()
       :lead_in(_) => {}
@@ -140,7 +152,7 @@ fn Writer.add_body(edit self, planned: Plan, id: ClauseId, depth: Size) {
   }
 }
 
-fn Writer.add_numbered(edit self, planned: Plan, id: ClauseId) {
+fn Writer.add_numbered(edit self, planned: Plan, id: ClauseId, opening_word: Str = "") {
   claim adds(
     old @paragraphs,
     @paragraphs,
@@ -151,6 +163,7 @@ fn Writer.add_numbered(edit self, planned: Plan, id: ClauseId) {
   heading = planned.template.clauses[id].heading
   @begin(Paragraph { depth: number.size, marker: numbering.marker(number), text: heading })
   @end_paragraph()
+  @add_opening_word(opening_word, number.size)
   @add_body(planned, id, number.size)
 }
 
@@ -180,9 +193,13 @@ fn Writer.add_list(
     separator = punctuation.separator(position, items.size, series.style, series.conjunction)
     prove wording.bare(separator.bytes)
       == if position == items.size - 2 { wording.bare(series.conjunction.word.bytes) } else { [] }
+    opening_word = punctuation.opening_word(position, items.size, series.conjunction)
     match series.style {
-      :run_in => @add_body(planned, item, depth)
-      :numbered => @add_numbered(planned, item)
+      :run_in => {
+        @add_opening_word(opening_word, depth)
+        @add_body(planned, item, depth)
+      }
+      :numbered => @add_numbered(planned, item, opening_word)
     }
 
     spec before = @paragraphs

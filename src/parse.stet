@@ -223,8 +223,8 @@ fn parse_list(
       and kinds_agree(parsed.clauses, [:list(result)])
   }
 
-  conjunction = Conjunction.from_word(word)
-    else fail line.place.mistake("expected just \"and\" or \"or\", to go before the last item")
+  conjunction = Conjunction.from_keyword(word)
+    else fail line.place.mistake("expected just \"and\", \"or\", \"either\" or \"both\"")
 
   if line.children.is_empty() {
     fail line.place.mistake("expected an @item indented under this line")

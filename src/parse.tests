@@ -65,7 +65,9 @@ test "a reference names a numbered clause, even where it may be omitted" {
 }
 
 test "a list has a conjunction and items, and an item has words and lists" {
-  expect mistake_in("@list but\n  @item a: x").starts_with("1: expected just \"and\" or \"or\"")
+  word = each("but", "", "neither", "either or", "both and")
+  expect mistake_in("@{each("list", "numbered")} {word}\n  @item a: x")
+    == `1: expected just "and", "or", "either" or "both"`
   expect mistake_in("@list and") == "1: expected an @item indented under this line"
   expect mistake_in("@list and\n  words") == "2: expected an @item"
   expect mistake_in("@list or\n  @item a\n    @numbered or\n      @item b: x")

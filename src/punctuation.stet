@@ -1,24 +1,37 @@
-// What goes between the items that are left in a list.
+// What goes before and between the items that are left in a list.
 import unicode
 import ./source
 
 // A list either runs in its sentence, or has a numbered paragraph for each item.
 pub type Style = run_in | numbered
 
-pub table Conjunction | word: Str {
-  all_of              | "and"
-  any_of              | "or"
+// A template asks for one by its `keyword`, and its `word` goes before the last item.
+pub table Conjunction | keyword: Str | word: Str {
+  all_of              | "and"        | "and"
+  any_of              | "or"         | "or"
+  either              | "either"     | "or"
+  both                | "both"       | "and"
 }
 
-pub fn Conjunction.from_word(word: Str) -> Conjunction? {
-  Conjunction.all.first_where(each => each.word.equals_no_case_ascii(word))
+pub fn Conjunction.from_keyword(keyword: Str) -> Conjunction? {
+  Conjunction.all.first_where(each => each.keyword.equals_no_case_ascii(keyword))
+}
+
+// What opens the item at `position` of the `count` that are left. An only item has no opening word,
+// which would dangle with no "or" or "and" to come.
+pub fn opening_word(position: Size, count: Size, conjunction: Conjunction) -> Str {
+  match conjunction {
+    :all_of | :any_of => ""
+    :either => if position == 0 and count >= 2 { "either" } else { "" }
+    :both => if position == 0 and count == 2 { "both" } else { "" }
+  }
 }
 
 table before_last_item(style: Style, conjunction: Conjunction) -> Str {
-  :run_in   | :all_of => " and"
-  :run_in   | :any_of => " or"
-  :numbered | :all_of => "; and"
-  :numbered | :any_of => "; or"
+  :run_in   | :all_of or :both   => " and"
+  :run_in   | :any_of or :either => " or"
+  :numbered | :all_of or :both   => "; and"
+  :numbered | :any_of or :either => "; or"
 }
 
 table before_other_item(style: Style) -> Str {

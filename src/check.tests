@@ -37,6 +37,28 @@ test "each stop is listed with the answers that cause it" {
   expect not report(helpers.parsed(letter)).has_passed
 }
 
+test "a list with an opening word is checked like any other" {
+  letter = """
+    @question ill (yes/no): Was anyone ill?
+    @clause health if ill
+      Ill health.
+    @clause reply
+      Send us
+      @list either
+        @item plan: a schedule of works
+        @item offer: an offer for paragraph \{#health}
+        @item never if ill and not ill: an apology
+      .
+    """
+  expect checked(letter) == """
+    t:8: reference to omitted health
+      ill: no
+    t:9: no client gets never
+    Stops: 1. Unused: 1.
+    """
+  expect not report(helpers.parsed(letter)).has_passed
+}
+
 test "requirements narrow the clients, and what's inside an unused clause isn't listed" {
   letter = """
     @question damp (yes/no): Is there damp?

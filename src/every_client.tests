@@ -222,6 +222,12 @@ test "it passes just when there are clients, and each gets their document" (seed
   expect check.report(parsed).has_passed == (all_go_ahead and not clients.is_empty())
 }
 
+test "an opening word changes no finding" (seed: u32) {
+  text = template_from(seed)
+  opened = text.replace(" and\n", each(" either\n", " both\n"))
+  expect check.report(helpers.parsed(opened)).text == expected_report(helpers.parsed(text))
+}
+
 test "the first 2,000 seeds agree too, and have every kind of outcome" {
   set_time_limit(120s)
   var reports = ""

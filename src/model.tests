@@ -70,9 +70,19 @@ table LastLine | written: Str {
   answer       | "\{query}"
 }
 
-table Joint | word: Str {
-  all_of    | "and"
-  any_of    | "or"
+table Joint | written: Str | word: Str {
+  all_of    | "and"        | "and"
+  any_of    | "or"         | "or"
+  either    | "Either"     | "or"
+  both      | "BOTH"       | "and"
+}
+
+// What the first item begins with, when `count` are left.
+table opening(joint: Joint, count: Size) -> Str {
+  _       | 1 => ""
+  :either | _ => "either "
+  :both   | 2 => "both "
+  _       | _ => ""
 }
 
 // An item of a list in a sentence, which may have a list of its own and then more words.
@@ -181,7 +191,7 @@ fn Author.header(edit self, directive: Str, label: Str, rule: Rule, words: Str, 
 }
 
 fn Author.run_in(edit self, list: RunIn, path: Str, indent: Size) {
-  @line(indent, "@list {list.joint.word}", "{path} list")
+  @line(indent, "@list {list.joint.written}", "{path} list")
   for index, phrase in list.phrases() {
     label = "{path}-{index}"
     @header("item", label, phrase.rule, phrase.head.written + label, indent + 1)
@@ -193,7 +203,7 @@ fn Author.run_in(edit self, list: RunIn, path: Str, indent: Size) {
 }
 
 fn Author.items(edit self, joint: Joint, items: [Item], path: Str, indent: Size) {
-  @line(indent, "@numbered {joint.word}", "{path} list")
+  @line(indent, "@numbered {joint.written}", "{path} list")
   for index, item in items.first_items(breadth) {
     label = "{path}-{index}"
     @numbered.push(label)
@@ -434,8 +444,9 @@ fn Model.run_in(edit self, list: RunIn, path: Str) -> Text {
     kept.push(head + label + inner + last_line)
   }
 
+  start = opening(list.joint, kept.size)
   last = kept.pop() else return ""
-  if kept.is_empty() { last } else { "{kept.join(", ")} {list.joint.word} {last}" }
+  start + if kept.is_empty() { last } else { "{kept.join(", ")} {list.joint.word} {last}" }
 }
 
 fn Model.items(
@@ -461,7 +472,8 @@ fn Model.items(
     }
 
     phrases = if item.run_in is some(list) { " {@run_in(list, "{label}-in")}" } else { "" }
-    words = head + label + tail + phrases
+    start = if index == kept[0] { opening(joint, kept.size) } else { "" }
+    words = start + head + label + tail + phrases
     citation = @number(label, words, under, depth)
     if item.inner.is_empty() {
       mark = if words.ends_with("?") or words.ends_with("!") { "" } else { own_ending.mark }

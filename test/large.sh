@@ -26,6 +26,21 @@ questions() { printf '@question a (yes/no): A?\n@question b (yes/no): B?\n'; }
 [ "$(grep -c ' x$' document)" = 999 ]
 tail -n 1 document | grep -q '(i) *x\.$'
 
+# 100,000 lists in one paragraph, which each lose their first item, and 1,000 nested in first items.
+{
+  questions
+  awk 'BEGIN { for (i = 1; i <= 100000; i++)
+    printf "@list both\n @item gone%d if b: x\n @item y%d: y\n @item z%d: z\n", i, i, i }'
+} > pairs
+"$PROGRAM" pairs answers --width 0 --out document --note note
+[ "$(grep -o 'both y and z' document | grep -c .)" = 100000 ]
+awk 'BEGIN {
+  for (i = 0; i < 1000; i++) printf "%" 2 * i "s@list either\n%" 2 * i "s @item x%d: x\n", "", "", i
+  for (i = 999; i >= 0; i--) printf "%" 2 * i "s @item y%d: y\n", "", i
+}' > choices
+"$PROGRAM" choices answers --width 0 --out document --note note
+grep -Eqx '(either x ){1000}or y( or y){999}' document
+
 # 100,000 lead-ins that each keep a passage, and then one whose 100,000 passages are all omitted.
 {
   questions

@@ -107,6 +107,8 @@ fn Writer.add_space(edit self) {
 
 // The item's first line brings the space that follows the word.
 fn Writer.add_opening_word(edit self, word: Str, depth: Size) {
+  claim adds(old @paragraphs, @paragraphs, word.bytes)
+
   if word.is_empty() { return }
 
   @add_space()
@@ -156,7 +158,7 @@ fn Writer.add_numbered(edit self, planned: Plan, id: ClauseId, opening_word: Str
   claim adds(
     old @paragraphs,
     @paragraphs,
-    wording.opening(planned, id) + wording.of_body(planned, id),
+    wording.opening(planned, id) + opening_word.bytes + wording.of_body(planned, id),
   )
 
   number = planned.number(id)
@@ -165,6 +167,26 @@ fn Writer.add_numbered(edit self, planned: Plan, id: ClauseId, opening_word: Str
   @end_paragraph()
   @add_opening_word(opening_word, number.size)
   @add_body(planned, id, number.size)
+}
+
+fn Writer.add_separator(edit self, series: Series, position: Size, count: Size) {
+  claim adds(
+    old @paragraphs,
+    @paragraphs,
+    if position == count - 2 { series.conjunction.word.bytes } else { [] },
+  )
+
+  claim written(@paragraphs)
+    == written(old @paragraphs)
+      + wording.ending_after(old @paragraphs, series, count - 1 - position)
+
+  separator = punctuation.separator(position, count, series.style, series.conjunction)
+  prove wording.bare(separator.bytes)
+    == if position == count - 2 { wording.bare(series.conjunction.word.bytes) } else { [] }
+  match series.style {
+    :run_in => @append(separator)
+    :numbered => @close_item(separator)
+  }
 }
 
 fn Writer.add_list(
@@ -190,10 +212,10 @@ fn Writer.add_list(
   for position, item in items {
     invariant adds(old @paragraphs, @paragraphs, wording.of_items(planned, owner, series, position))
 
-    separator = punctuation.separator(position, items.size, series.style, series.conjunction)
-    prove wording.bare(separator.bytes)
-      == if position == items.size - 2 { wording.bare(series.conjunction.word.bytes) } else { [] }
     opening_word = punctuation.opening_word(position, items.size, series.conjunction)
+    prove opening_word.bytes
+      == if position == 0 { wording.opening_word(planned, series) } else { [] }
+    spec start = @paragraphs
     match series.style {
       :run_in => {
         @add_opening_word(opening_word, depth)
@@ -202,11 +224,9 @@ fn Writer.add_list(
       :numbered => @add_numbered(planned, item, opening_word)
     }
 
+    prove adds(start, @paragraphs, wording.of_child(planned, owner, item, opening_word.bytes))
     spec before = @paragraphs
-    match series.style {
-      :run_in => @append(separator)
-      :numbered => @close_item(separator)
-    }
+    @add_separator(series, position, items.size)
 
     // This is a rule, and not a hint: each item is followed by exactly the right punctuation.
     prove written(@paragraphs)

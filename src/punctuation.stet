@@ -20,6 +20,11 @@ pub fn Conjunction.from_keyword(keyword: Str) -> Conjunction? {
 // What opens the item at `position` of the `count` that are left. An only item has no opening word,
 // which would dangle with no "or" or "and" to come.
 pub fn opening_word(position: Size, count: Size, conjunction: Conjunction) -> Str {
+  // It never dangles: "either" has an "or" to come, and "both" has "and" and just one more item.
+  claim result == ""
+    or (result == "either" and conjunction.word == "or" and position < count - 1)
+    or (result == "both" and conjunction.word == "and" and position == count - 2)
+
   match conjunction {
     :all_of | :any_of => ""
     :either => if position == 0 and count >= 2 { "either" } else { "" }

@@ -74,23 +74,32 @@ pub spec fn ending_after(paragraphs: [Paragraph], series: Series, to_come: Int) 
   mark + if to_come == 1 { " ".bytes + series.conjunction.word.bytes } else { [] }
 }
 
-// What a kept clause inside `owner` says. An omitted one says nothing.
-pub spec fn of_child(planned: Plan, owner: Int, child: Int) -> [u8] {
+// The word that a list opens with, if it has one for as many items as are left.
+pub spec fn opening_word(planned: Plan, series: Series) -> [u8] {
+  left = kept_items(planned, series).size
+  if left < 2 { return [] }
+  if series.conjunction is :either { return "either".bytes }
+  if series.conjunction is :both and left < 3 { "both".bytes } else { [] }
+}
+
+// What a kept clause inside `owner` says, with any word that its list puts after its number. An
+// omitted one says nothing.
+pub spec fn of_child(planned: Plan, owner: Int, child: Int, word: [u8]) -> [u8] {
   decreases (max(planned.fates.size - owner, 0), 0, 0)
 
   if child <= owner or planned.fates.get(child) != :kept { return [] }
-  opening(planned, child) + of_pieces(planned, child, planned.template.clauses[child].body)
+  opening(planned, child) + word + of_pieces(planned, child, planned.template.clauses[child].body)
 }
 
-// The first `count` of the items that are left, with the conjunction before the last and nowhere
-// else.
+// The first `count` of the items that are left, with any opening word in the first and the
+// conjunction before the last, and neither anywhere else.
 pub spec fn of_items(planned: Plan, owner: Int, series: Series, count: Int) -> [u8] {
   decreases (max(planned.fates.size - owner, 0), 1, max(count, 0))
 
   items = kept_items(planned, series)
   item = items.get(count - 1) else return []
   of_items(planned, owner, series, count - 1)
-    + of_child(planned, owner, item)
+    + of_child(planned, owner, item, if count == 1 { opening_word(planned, series) } else { [] })
     + if count == items.size - 1 { series.conjunction.word.bytes } else { [] }
 }
 
@@ -101,7 +110,7 @@ pub spec fn of_piece(planned: Plan, owner: Int, piece: Piece) -> [u8] {
     :words(words) | :closing(words) => words.bytes
     :blank(question, _) => answer_to(planned, question)
     :reference(label, _) => cited(planned, label)
-    :clause(child) | :passage(child) => of_child(planned, owner, child)
+    :clause(child) | :passage(child) => of_child(planned, owner, child, [])
     :list(series) => of_items(planned, owner, series, kept_items(planned, series).size)
     :space | :line_break | :paragraph_break | :lead_in(_) => []
   }
@@ -120,13 +129,29 @@ pub spec fn of_body(planned: Plan, id: Int) -> [u8] {
   of_pieces(planned, id, clause.body)
 }
 
+// The opening word of the list among these pieces whose first kept item is `child`, if there is
+// one.
+spec fn word_for(planned: Plan, pieces: [Piece], child: ClauseId) -> [u8] {
+  last = pieces.last() else return []
+  if not held_by(last).has(child) { return word_for(planned, pieces[..pieces.size - 1], child) }
+  if last is :list(series) { word_in_list(planned, series, child) } else { [] }
+}
+
+spec fn word_in_list(planned: Plan, series: Series, item: ClauseId) -> [u8] {
+  if kept_items(planned, series).first() == item { opening_word(planned, series) } else { [] }
+}
+
 // No kept clause is lost: the document has it whole, under the number that its references show.
+// Only its list's opening word can come between the two.
 pub proof fn has_each_kept_clause(planned: Plan, id: ClauseId) {
   require 0 < id < planned.fates.size, planned.fates[id] == :kept
-  claim of_body(planned, template.root).contains(opening(planned, id) + of_body(planned, id))
+
+  spec parent = outline.parent_of(planned.template.clauses[id])
+  spec word = word_for(planned, planned.template.clauses[parent].body, id)
+  claim of_body(planned, template.root).contains(opening(planned, id) + word + of_body(planned, id))
+
   decreases id
 
-  parent = outline.parent_of(planned.template.clauses[id])
   is_in_pieces(planned, parent, planned.template.clauses[parent].body, id)
   if parent > 0 { has_each_kept_clause(planned, parent) }
 }

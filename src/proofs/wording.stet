@@ -3,7 +3,8 @@ part of wording
 
 proof fn is_in_pieces(planned: Plan, owner: Int, pieces: [Piece], child: ClauseId) {
   require held(pieces).has(child), planned.fates.get(child) == :kept
-  claim of_pieces(planned, owner, pieces).contains(of_child(planned, owner, child))
+  claim of_pieces(planned, owner, pieces)
+    .contains(of_child(planned, owner, child, word_for(planned, pieces, child)))
   decreases pieces.size
 
   (rest, last) = (pieces[..pieces.size - 1], pieces[pieces.size - 1])
@@ -18,9 +19,11 @@ proof fn is_in_pieces(planned: Plan, owner: Int, pieces: [Piece], child: ClauseI
 proof fn is_in_items(planned: Plan, owner: Int, series: Series, count: Int, child: ClauseId) {
   require 0 <= count <= kept_items(planned, series).size,
     kept_items(planned, series)[..count].has(child)
-  claim of_items(planned, owner, series, count).contains(of_child(planned, owner, child))
+  claim of_items(planned, owner, series, count)
+    .contains(of_child(planned, owner, child, word_in_list(planned, series, child)))
   decreases count
 
-  item = kept_items(planned, series)[count - 1]
-  if item != child { is_in_items(planned, owner, series, count - 1, child) }
+  if kept_items(planned, series)[..count - 1].has(child) {
+    is_in_items(planned, owner, series, count - 1, child)
+  }
 }

@@ -61,6 +61,7 @@ Together they make this:
 | `@passage LABEL if CONDITION: words` | Anything optional that takes no number, from a few words of a sentence to a group of clauses. |
 | `@list and`, `@list or` | A list inside a sentence: "a, b and c". If it ends the sentence, put the full stop on the next line. |
 | `@numbered and`, `@numbered or` | A list with a number for each item: "a;", "b; and", "c." If words follow with no blank line, they carry the sentence on, and the last item ends with a comma. After an item that ends with `?` or `!`, the list adds no punctuation: "a?", "b? and", "c?" Any that you write after the list is still printed. |
+| `@list either`, `@list both`, `@numbered either`, `@numbered both` | A list that supplies its own opening word: "either a or b", "both a and b". See below. |
 | `@item LABEL if CONDITION: words` | An item of either list, which may hold more words and lists. Leave off "and", "or" and any closing punctuation but `?` or `!`. |
 | `@why Reason` | Under anything with an `if`, what the note should say when it's omitted. |
 | `@require CONDITION: words` | Whom the template is for. For anyone else, the document stops with these words. |
@@ -81,6 +82,17 @@ examples/ has a longer template, with an included file.
     @require home is rented: Homeowners need the mortgage letter.
 
 A requirement prints nothing. It goes wherever `@question` can, which is anywhere but in a list, and it applies only when the clause or passage that it's inside is kept. If its condition is no, the document stops, and the message gives its file, its line and its words, along with any other reasons. If it's undecided, its questions are asked.
+
+### Opening a list with "either" or "both"
+| Items left | `either` | `both` |
+|-|-|-|
+| One | a | a |
+| Two | either a or b | both a and b |
+| Three or more | either a, b or c | a, b and c |
+
+The word goes before everything in the first item that's kept, and after its number if it has one. A list inside an item opens for itself, and counts only its own items. In all else these are `or` and `and` lists.
+
+The word is always printed in lower case, however you write it, so **it isn't for the start of a sentence.** An "either" or "both" that you type, or that's in an answer, is an ordinary word, so don't type one as well.
 
 ### Answers in lists
 A list supplies its own commas and conjunction, so an answer can't bring more. However many items are left, the document stops if a kept item:
@@ -149,6 +161,7 @@ The proofs begin with a template's parsed clauses and the answers that were read
 | **A reference to an omitted clause stops the document.** So does an unanswered blank, or a list or a clause with nothing left in it. Nothing is saved or sent to standard output, apart from help, until those checks have passed. | What the message says is only tested. So is telling a line of closing punctuation, which counts as nothing, from words. |
 | **An unanswered question is never taken as no.** When a document goes ahead, it has just the clauses that apply, whatever the unanswered questions turn out to be. A blank or a `?` counts as unanswered, and so does any answer in which a line of only question marks was found. A choice is only taken if it's spelled out. | Finding such a line is only tested. So are reading conditions, and gathering the answers from their file, which includes keeping a commented-out answer's lines out of the others. |
 | **A list has no dangling conjunction.** It prints just its kept items, each followed by exactly the right comma, semicolon or conjunction. It adds no conjunction to an only item, and otherwise one, before the last. | Refusing an item that brings its own conjunction is only tested. So is the mark that ends a numbered list's sentence. |
+| **A list prints its opening word once at most,** at the start of its first kept item, after any number. It prints "either" just when two or more items are left, and "both" just when two are, so neither dangles from an only item. | The spaces around the word are only tested, and so is reading it from the `@list` or `@numbered` line. |
 | **An answer at either end of a kept item is always checked,** as it's printed, and the document stops if it's found to dangle. | Finding the joining words and marks in an answer is only tested, and so is what counts as spacing between a blank and the item's end. |
 | **The full stops to check are just those of the answers that end kept items,** each question once and in order. | Writing them into the note is only tested. |
 | **A numbered list adds no punctuation between items after `?` or `!`,** and keeps its conjunction. Nor does it after the last item, where the paragraph ends or the sentence carries on with a letter from a to z. | Other ways of carrying on are only tested. |
@@ -166,7 +179,7 @@ The proofs begin with a template's parsed clauses and the answers that were read
 These are checked on every run, by the limits in package.stet and by the library: only `--out` and `--note` can be written, and an included file is inside the template's folder. The check also tests each client that its search finds against the requirements and what it was looking for, and would crash before it reported a wrong one.
 
 The main tests are these:
-- src/model.tests compares the document, the note and a stop's reasons with a separate plain model's. It generates templates with headings, blanks, references, requirements, questions of each kind and nested lists of both kinds, and tries each with 336 sets of answers. It also runs the whole command on them, with any lines moved to included files and at any width. It doesn't compare indentation or the words that the note quotes from a clause, which have example tests.
+- src/model.tests compares the document, the note and a stop's reasons with a separate plain model's. It generates templates with headings, blanks, references, requirements, questions of each kind and nested lists of both kinds, with and without opening words, and tries each with 336 sets of answers. It also runs the whole command on them, with any lines moved to included files and at any width. It doesn't compare indentation or the words that the note quotes from a clause, which have example tests.
 - src/every_client.tests compares the check's whole report with what assembling shows for each client in turn, on generated templates with 24 clients. Included files have example tests.
 - src/solver.tests compares the check's search with truth tables, on generated circuits.
 - src/lead_ins.tests checks which lead-ins stop a document, on generated templates.
@@ -174,5 +187,5 @@ The main tests are these:
 - src/layout.stet checks that wrapping keeps every word, on generated paragraphs.
 - src/main.tests kills the command, cuts its power and fails its disk as it saves. Each output is then the old one or the new one, and a new document has its new note.
 - test/outputs.sh names the two outputs in 300 ways, with links and redirections. Both arrive whole, or neither is written.
-- test/large.sh runs 200,000 clauses, 100,000 answers, and lists nested 1,000 deep.
+- test/large.sh runs 200,000 clauses, 100,000 answers, 100,000 lists, and lists nested 1,000 deep.
 - test/check.sh checks templates of 200 questions and 2,000 clauses, and one with 100,000 stops.

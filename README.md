@@ -153,28 +153,32 @@ To mend a stop, change the template, or add a `@require` that says it isn't for 
 - One stop that depends on tens of thousands of questions.
 
 ## What's proved, and what's only tested
-The proofs begin with a template's parsed clauses and the answers that were read, and end with the document's paragraphs, before they're wrapped and indented. Little of the check is proved, and its rows below say which part. They cover every run that doesn't crash.
+The proofs cover choosing, numbering and wording a document's clauses, on every run that doesn't crash. They cover little of `--check`. These jobs are only tested, apart from the pieces that the table names:
+- **Reading the files:** the template's directives, conditions, words and indentation, its included files, and the answers. That includes accepting every correct template, and keeping a commented-out answer's lines out of the others.
+- **Spacing, full stops, commas and semicolons.** It's proved that a reference keeps its full stops, and that a list puts the right mark between its items. It's only tested that no such mark is lost or added anywhere else, even within an answer such as "£1,250.00".
+- **Setting the page:** paragraph breaks, wrapping and indentation.
+- **Writing the note, the messages and the check's findings,** and choosing the exit code.
 
-| Proved | Where the proof stops |
+| Proved | What else is only tested |
 |-|-|
-| **Every cross-reference shows the final number of its target.** It prints, exactly, the full number of the one clause that has its label. That clause is in the document, with the same number in its margin. | The full stops in the margin are only tested. The rule for spelling roman numerals shares its table with the code, so examples check it too. |
-| **A reference to an omitted clause stops the document.** So does an unanswered blank, or a list or a clause with nothing left in it. Nothing is saved or sent to standard output, apart from help, until those checks have passed. | What the message says is only tested. So is telling a line of closing punctuation, which counts as nothing, from words. |
-| **An unanswered question is never taken as no.** When a document goes ahead, it has just the clauses that apply, whatever the unanswered questions turn out to be. A blank or a `?` counts as unanswered, and so does any answer in which a line of only question marks was found. A choice is only taken if it's spelled out. | Finding such a line is only tested. So are reading conditions, and gathering the answers from their file, which includes keeping a commented-out answer's lines out of the others. |
-| **A list has no dangling conjunction.** It prints just its kept items, each followed by exactly the right comma, semicolon or conjunction. It adds no conjunction to an only item, and otherwise one, before the last. | Refusing an item that brings its own conjunction is only tested. So is the mark that ends a numbered list's sentence. |
-| **A list prints its opening word once at most,** at the start of its first kept item, after any number. It prints "either" just when two or more items are left, and "both" just when two are, so neither dangles from an only item. | The spaces around the word are only tested, and so is reading it from the `@list` or `@numbered` line. |
-| **An answer at either end of a kept item is always checked,** as it's printed, and the document stops if it's found to dangle. | Finding the joining words and marks in an answer is only tested, and so is what counts as spacing between a blank and the item's end. |
-| **The full stops to check are just those of the answers that end kept items,** each question once and in order. | Writing them into the note is only tested. |
-| **A numbered list adds no punctuation between items after `?` or `!`,** and keeps its conjunction. Nor does it after the last item, where the paragraph ends or the sentence carries on with a letter from a to z. | Other ways of carrying on are only tested. |
-| **The document says what the kept clauses say, and nothing else:** their numbers, headings, words and answers, in order. A choice is printed in the spelling that was recorded for it. | This leaves out spacing, paragraph breaks, full stops, commas and semicolons, except as above. Those, and recording the first declaration's spelling, are only tested. |
-| **Clauses are numbered by depth,** in order, with no gap and no number twice. A number begins with that of each clause around it, and an omitted clause has none. The parser gives each clause the parent that it's printed in, and a depth to match. | That this nesting is the one that the file's indentation shows is only tested. |
-| **A lead-in stops the document just when the rule above says so,** including what it introduces, emptied passages and the exception. A line of words is marked as a lead-in just when it ends with a colon. | Turning a clause's lines into words, closing punctuation and breaks is only tested. |
-| **No document goes out while a requirement that applies is unmet or undecided,** whatever the unanswered questions turn out to be. | Reading a `@require` line into the clause that it's inside is only tested, and so is what the message says. |
-| **A document is only stopped for a reason:** one of those above, or a condition that's undecided and has an unanswered question. | That a correct template isn't refused as a mistake is only tested. |
-| **Each omission has a cause:** its own condition is no, or it's inside the omitted clause that it goes with. The answers picked out as the reason are enough to settle that condition. | Writing those into the note is only tested. |
-| **Nothing is saved until the outputs have been checked** against the inputs and each other. | The checks themselves are only tested, and so is that the document and the note each go to the right place. |
-| **A failure to write the document or the note is never passed over,** even on standard error. | That this gives exit code 3 is only tested. So is a failure to write the check's findings. |
-| **The check asks the right questions** about whom a clause applies to, who meets the requirements and whom a reference stops. For every client, these agree with assembling. | Its questions about the other four kinds of stop are only tested. So is that it asks about every place, and that its search is right when it finds nobody. **So it's only tested that the check misses no stop, and that what it calls unused is unused.** |
-| **The answers under a stop are enough:** they're all one client's, and every client who gives them is among those that the check was looking for. | That assembling reports the stop from just those answers is only tested. So are starting from the first client, which answers are dropped, and the order and wording of the findings. |
+| **Every cross-reference shows the final number of its target.** It prints the full number of the one clause that has its label. That clause is in the document, with the same number in its margin. | The table of roman digits, which the proof shares with the code. |
+| **A reference to an omitted clause stops the document.** So does an unanswered blank, or a list or a clause with nothing left in it. A stopped document is neither saved nor printed. | Telling words from a line of closing punctuation, which counts as nothing. |
+| **An unanswered question is never taken as no.** A document that goes ahead has just the clauses that apply, whatever the unanswered questions turn out to be. An empty answer or a `?` counts as unanswered, and a choice is only taken if it's spelled out. | Noticing any other answer that has a line of only question marks, such as `??`. |
+| **A list adds no dangling conjunction.** It prints just its kept items, with the right comma, semicolon or conjunction between them. It adds one conjunction, before the last item, and none to an only item. | Refusing an item that brings its own conjunction. |
+| **A list prints its opening word once at most,** at the start of its first kept item, after any number. An `either` list has it just when two or more items are left, and a `both` list just when two are. | |
+| **An answer at either end of a kept item is always checked,** and the document stops if it's found to dangle. | Finding the joining words and marks in an answer, and deciding what counts as spacing between a blank and the item's end. |
+| **The full stops for a caseworker to check are just those of the answers that end kept items.** Each question is picked once, in alphabetical order. | |
+| **After an item that ends with `?` or `!`, a numbered list leaves out its semicolon,** and keeps its conjunction. | How the list's last item ends, with or without `?` or `!`. |
+| **The document says what the kept clauses say, and nothing else:** their numbers, headings, words and answers, in order. | That a choice is spelled as its question first declares it. |
+| **Clauses are numbered by depth,** in order, with no gap and no number twice. A number begins with that of each clause around it, and an omitted clause has none. | |
+| **A lead-in stops the document just when the rule under "Lead-ins" says so.** A line of words is taken as a lead-in just when it ends with a colon. | Telling whether what follows it is words, closing punctuation or a blank line. |
+| **No document goes out while a requirement that applies is unmet or undecided,** whatever the unanswered questions turn out to be. | |
+| **A document is only stopped for a reason:** one of those above, or a condition that needs an answer. | |
+| **Each omission has a cause:** its own condition is no, or it's inside an omitted clause. The answers picked out as the reason are enough to settle that condition. | |
+| **Nothing is saved until the outputs have been checked** against the inputs and each other. | The checks themselves, that they're given every input, and that the document and the note each go to the right place. |
+| **A failure to write the document or the note is always noticed,** even on standard error. | Reporting it, and noticing a failure to write the check's findings. |
+| **`--check` works out the right conditions for three things:** getting a clause, meeting the requirements, and being stopped by a reference. | Its conditions for the other four kinds of stop, that it looks at every place, and its search for a client who meets a condition. **So it's only tested that the check misses no stop, and that what it calls unused is unused.** |
+| **When `--check` shortens a client's answers, those that are left still meet the stop's condition,** whatever the dropped ones are. | That assembling with just those answers reports the stop, that they come from the first client, and which ones are dropped. |
 
 These are checked on every run, by the limits in package.stet and by the library: only `--out` and `--note` can be written, and an included file is inside the template's folder. The check also tests each client that its search finds against the requirements and what it was looking for, and would crash before it reported a wrong one.
 

@@ -1,7 +1,7 @@
 # Notes
 
 ## Open questions
-- Should an `either` or `both` list that's left with one item keep its opening word? The ticket only leaves "both" off three or more. "Send us either an offer." has the dangling conjunction that SPEC.md and rule 4 forbid, so the word is left off.
+None.
 
 ## Rules that must always hold
 1. Every cross-reference shows the final number of its target.

@@ -348,6 +348,37 @@ test "the rest of a commented-out answer is refused, and doesn't join the one ab
   })
 }
 
+test "a comment at the end of an answer is refused" with scenarios {
+  letter = """
+    @question name: What is the client's name?
+    @question rent: How much is the rent?
+    The rent that \{name} pays is \{rent}.
+    """
+  with_tool(() => {
+    write_file("t", letter)
+    write_file("a", "name: Ms Reid\nrent: ? // ask Monday\n")
+    expect run_command("t a") == refusal("a:2: a comment needs a line of its own")
+  })
+}
+
+test "so is one after a template's words, even if they're omitted" with scenarios {
+  letter = """
+    @question offer (yes/no): Is the client making an offer?
+    Dear Sir,
+
+    @clause offer if offer
+      Our client offers £500. // would go to £800
+    """
+  with_tool(() => {
+    write_file("t", letter)
+    write_file("a", "offer: no\n")
+    for arguments in ["t a", "--check t"] {
+      expect run_command(arguments)
+        == refusal(`t:5: a comment needs a line of its own. To print // here, write \//`)
+    }
+  })
+}
+
 test "a line of question marks leaves a question unanswered" with scenarios {
   with_tool(() => {
     write_file("t", "@question rent: How much is the rent?\nThe rent is \{rent} a month.")

@@ -31,6 +31,7 @@ None.
 - The questions inside a clause are only asked once its own condition is settled, so answering one round can bring up another.
 - A question can be needed even though both answers would agree, as in `a or not a`.
 - Only `?` is a question mark, and not one from another script, such as `？`. Tabs and invisible characters count as spaces beside it, and between a comment's `//` and its `|`.
+- Tabs and invisible characters count as spaces before a `//` too, so it's refused after one.
 - An answer that isn't one of the question's choices, such as `n`, is refused. So is a second answer to a question.
 - An answer is printed as it's written, apart from spacing and from invisible characters at its ends that don't shape its last letter. The note and the messages give a choice in lower case.
 - Numbered items count along with the clauses beside them, so a second list in a clause carries on from the first, and every number is unique. After (z) comes (aa), then (ab).

@@ -69,7 +69,7 @@ Together they make this:
 | `{NAME}` | The answer to a question. A choice is printed as the question spells it, however the answer is capitalised. |
 | `{#LABEL}` | The full number of a clause or a numbered item, such as 3.2(a). |
 | `\| words` | Words that begin a new line, as in an address. |
-| `// words` | A line that's a comment. |
+| `// words` | A line that's a comment. See below. |
 | `\{`, `\}`, `\@`, `\/`, `\.`, `\\`, or `\` and a bar | That character itself. End an item with `etc\.` to keep its full stop. |
 
 The `if CONDITION` and the colon with what follows it are optional in a clause, a passage or an item. A condition is a yes/no question's name, `NAME is CHOICE` or `NAME is not CHOICE`, or these joined by `not`, `and`, `or` and brackets. Mixing `and` with `or` needs brackets.
@@ -77,6 +77,11 @@ The `if CONDITION` and the colon with what follows it are optional in a clause, 
 In the answers, a question is unanswered if it's left out or blank, or if any line of its answer has question marks and nothing else but spaces, as `?` and `??` do. "TBC" and "£400?" are words, and are printed. A line that begins with `|` continues the answer above on a new line. You can comment out such a line, as in `// | Flat 2`, but a `|` line past any other comment is refused, even in an answer that the template doesn't ask for. So to comment out a whole answer, comment out each of its lines.
 
 examples/ has a longer template, with an included file.
+
+### Comments
+A comment needs a line of its own. In any answer, asked for or not, and in a template's words or headings, `//` is refused with exit code 2 where it begins them or follows a space. That includes `| // Flat 2`. So `https://gov.uk` is printed, and a template can write `\//` for two slashes anywhere. An answer has no such escape.
+
+**Its limit** is that it goes by the space, so `£500// would go to £800` is printed whole. In a `@why`, a requirement's words or a question's wording, `//` is ordinary text, which only the caseworker sees.
 
 ### Requirements
     @require home is rented: Homeowners need the mortgage letter.

@@ -68,8 +68,15 @@ fn parse_words(text: Str, place: Place) -> List<Piece> {
   pieces
 }
 
+fn refuse_comment(words: Str, place: Place) {
+  if source.has_comment(words) {
+    fail place.mistake("a comment needs a line of its own. To print // here, write \\//")
+  }
+}
+
 // A heading is only words, since the note shows it even when its blanks couldn't be filled.
 pub fn parse_heading(text: Str, place: Place) -> Text {
+  refuse_comment(text, place)
   match parse_words(text.trim(), place) {
     [] => ""
     [:words(words)] => words
@@ -97,6 +104,7 @@ pub fn parse_line(text: Str, place: Place) -> List<Piece> {
     pieces.push(:space)
   }
 
+  refuse_comment(printed, place)
   marks = closing_marks(printed)
   if not marks.is_empty() { pieces.push(:closing(marks)) }
   pieces.append(parse_words(printed[marks.size..], place))

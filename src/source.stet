@@ -35,6 +35,16 @@ pub fn trim(text: Str) -> Str {
   rest[..start + unicode.first_graphemes(rest[start..], 1).size]
 }
 
+fn ends_with_space(text: Str) -> Bool {
+  not unicode.split_suffix_where(text, is_invisible).1.is_empty()
+}
+
+// Whether "//" begins these words or follows a space in them, as it doesn't in "https://gov.uk".
+pub fn has_comment(words: Str) -> Bool {
+  parts = words.split_text("//")
+  words.starts_with("//") or parts[..parts.size - 1].any(part => ends_with_space(part))
+}
+
 // Returns the lines one after another, with no children.
 pub fn flat_lines(file: Str, contents: Str) -> List<Line> {
   var lines = List<Line>(), follows_blank = false, comments = List<Text>()

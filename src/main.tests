@@ -379,6 +379,74 @@ test "so is one after a template's words, even if they're omitted" with scenario
   })
 }
 
+fn refusal_under_comment(place: Str) -> CommandResult {
+  refusal(
+    "{place}: this line is indented under a clause, passage or item that's commented out. Comment this line out too, or move the comment"
+  )
+}
+
+test "the words of a commented-out clause are refused, and don't join the one above"
+    with scenarios {
+  letter = """
+    @question pets (yes/no): Does the tenant have a pet?
+    @clause rent
+      Pay the rent.
+    // @clause pets if pets
+    //   @why They have no pet.
+
+      The tenant may keep a dog.
+    """
+  with_tool(() => {
+    write_file("t", letter)
+    write_file("outer", "Dear\n@passage p\n    @include t")
+    write_file("a", "pets: no\n")
+    for arguments in ["t a", "--check t", "outer a"] {
+      expect run_command(arguments) == refusal_under_comment("t:7")
+    }
+  })
+}
+
+test "a commented-out clause is only measured against its own template file" with scenarios {
+  with_tool(() => {
+    write_file("t", "@question x: X?\n@passage p\n  @include part\n  \{x}")
+    write_file("part", "Dear\n// @clause old")
+    write_file("a", "// @clause old needed this.\n  x: Ann")
+    expect document_from(run_command("t a")) == "Dear Ann\n"
+  })
+}
+
+test "whole clauses can be commented out, and other slashes are printed" with scenarios {
+  letter = """
+    @question site: Which page gives the rules?
+    @clause rent: Rent
+      @clause due
+        See \{site} for the rules.
+    //  @clause late
+    //    Pay interest.
+      @clause mark
+        Mark each cheque \\// thus.
+      // @clause old
+      //   Pay in cash.
+    // @clause bills if bills
+    @clause bills
+      Pay the bills.
+    """
+  with_tool(() => {
+    write_file("t", letter)
+    write_file("a", "// Checked on Monday.\nsite: https://gov.uk/renting\n")
+    expect document_from(run_command("t a")) == """
+      1.    Rent
+
+            1.1   See https://gov.uk/renting for the rules.
+
+            1.2   Mark each cheque // thus.
+
+      2.    Pay the bills.
+
+      """
+  })
+}
+
 test "a line of question marks leaves a question unanswered" with scenarios {
   with_tool(() => {
     write_file("t", "@question rent: How much is the rent?\nThe rent is \{rent} a month.")

@@ -1,6 +1,7 @@
-// Checks that no comment goes out, on generated files.
+// Checks that no comment goes out, nor what's under a commented-out clause, on generated files.
 import ./answers
 import ./helpers
+import ./source { Line }
 
 // Each place for words, which go in place of WORDS.
 table Spot     | template: Str                      | replies: Str          | place: Str | is_printed: Bool {
@@ -79,4 +80,76 @@ test "words that are only for the caseworker can have any slashes" (keys: Keystr
       @why {words}
     """
   expect helpers.page(text, "q: no") == "Dear\n"
+}
+
+table Content | text: Str          | can_hold: Bool {
+  clause      | "@clause c if q"   | true
+  passage     | "@passage p: more" | true
+  item        | "@item i"          | true
+  words       | "Pay."             | false
+}
+
+// How a line is commented out, by what goes before and after its indentation.
+table Style       | before: Str | after: Str {
+  margin          | "//"        | ""
+  margin_spaced   | "// "       | ""
+  indented        | ""          | "//"
+  indented_spaced | ""          | "// "
+  no_break        | ""          | "//\u{a0}"
+}
+
+// It goes inside the row above if it can, and then `outdent` levels back out.
+data Row { content: Content, outdent: Outdent, comment: Style?, follows_blank: Bool }
+type Outdent = Size where it <= 2
+
+// Each line's number and its parent's, which is 0 at the top.
+fn parents_in(lines: [Line], parent: Int) -> List<(Int, Int)> {
+  lines.flat_map(line => [(line.place.line, parent)] + parents_in(line.children, line.place.line))
+}
+
+fn refused_line(text: Str) -> Int? {
+  _ = source.nested_lines("t", text) catch e { return e.place.line }
+  none
+}
+
+test "a line stays under its own parent, or is refused if that's commented out" (rows: List<Row>) {
+  var text = "", open = List<(Int, Row)>(), parents = List<(Int, Int)>()
+  for row in rows {
+    open.truncate(max(open.size - row.outdent, 0))
+    if row.follows_blank { text.add("\n") }
+    line = text.count("\n") + 1
+    indent = "  ".repeat(open.size)
+    text.add(
+      "{row.comment?.before else ""}{indent}{row.comment?.after else ""}{row.content.text}\n"
+    )
+    if row.comment is none {
+      if open.any(((_, outer)) => outer.comment is not none) {
+        expect refused_line(text) == line
+        return
+      }
+
+      parents.push((line, open.last()?.0 else 0))
+    }
+
+    expect parents_in(source.nested_lines("t", text), 0) == parents
+    if row.content.can_hold { open.push((line, row)) }
+  }
+}
+
+table Remark      | words: Str      | is_measured: Bool {
+  clause          | "@clause"       | true
+  passage         | "@passage\tp"   | true
+  item            | "@item: x"      | true
+  other_directive | "@list and"     | false
+  longer_word     | "@items follow" | false
+  mention         | "See @clause c" | false
+}
+
+test "a line is refused just when it's indented further than the comment would be without its //" {
+  (before, after, indent) = (each(0..3), each(0..3), each(0..6))
+  for remark in Remark.all {
+    comment = "{" ".repeat(before)}//{" ".repeat(after)}{remark.words}"
+    expect refused_line("first\n{comment}\n\n//       @item\n// x\n{" ".repeat(indent)}next")
+      == if remark.is_measured and indent > before + after { 6 } else { none }
+  }
 }

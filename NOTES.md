@@ -20,6 +20,7 @@ None.
 14. If the check finds no stop, no client who meets the requirements and answers every question is stopped, except by an answer given in words.
 15. Every stop that the check reports really happens to a client who meets the requirements, and what it calls unused applies to no such client.
 16. A list prints its opening word once at most, and nowhere but at the start of its first kept item.
+17. Words left indented under a commented-out clause, passage or item never go out. README.md says how that's measured.
 
 ## Other rules that a user would notice
 - A list or a clause with nothing left in it stops the document, and isn't dropped. A line of closing punctuation alone counts as nothing, but a row of dots counts as words.
@@ -32,6 +33,7 @@ None.
 - A question can be needed even though both answers would agree, as in `a or not a`.
 - Only `?` is a question mark, and not one from another script, such as `？`. Tabs and invisible characters count as spaces beside it, and between a comment's `//` and its `|`.
 - Tabs and invisible characters count as spaces before a `//` too, so it's refused after one.
+- Only ordinary spaces count towards how far a commented-out clause is indented. A comment that begins with a longer word, such as `@items`, isn't one.
 - An answer that isn't one of the question's choices, such as `n`, is refused. So is a second answer to a question.
 - An answer is printed as it's written, apart from spacing and from invisible characters at its ends that don't shape its last letter. The note and the messages give a choice in lower case.
 - Numbered items count along with the clauses beside them, so a second list in a clause carries on from the first, and every number is unique. After (z) comes (aa), then (ab).

@@ -83,6 +83,12 @@ A comment needs a line of its own. In any answer, asked for or not, and in a tem
 
 **Its limit** is that it goes by the space, so `£500// would go to £800` is printed whole. In a `@why`, a requirement's words or a question's wording, `//` is ordinary text, which only the caseworker sees.
 
+To comment out a clause, a passage or an item, comment out each of its lines. Where a template's comment begins with `@clause`, `@passage` or `@item`, the next line in its file that's neither blank nor a comment can't be indented further than the comment would be with its `//` deleted. If it is, the template is refused with exit code 2, with or without `--check`, and the message gives that line.
+
+**Its limit** is that it goes by the comment's first word, and counts every space after the `//`. So these still give their words to the clause above:
+- words that are indented by just one more space than their clause was, under `// @clause pets`
+- words under a line that's commented out twice, as in `// // @clause pets`, or that's deleted.
+
 ### Requirements
     @require home is rented: Homeowners need the mortgage letter.
 

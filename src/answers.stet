@@ -77,7 +77,8 @@ fn parse_entries(file: Str, contents: Str) -> Map<Text, Entry> {
   var entries = Map<Text, Entry>(), latest: Text? = none
   for line in source.flat_lines(file, contents) {
     // Any other comment could be the first line of the answer that this line belongs to.
-    if line.text.starts_with("|") and not line.comments.all(comment => comment.starts_with("|")) {
+    if line.text.starts_with("|")
+        and not line.comments.all(comment => comment.words.starts_with("|")) {
       fail line.place.mistake(
         "a | line can't carry an answer on past a comment. Comment this line out too, or move the comment"
       )

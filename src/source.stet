@@ -1,5 +1,6 @@
 // Splits a template or an answers file into lines, and nests the lines by their indentation.
 import unicode
+import ./names
 
 pub data Place { file: Text, line: Int }
 
@@ -12,13 +13,16 @@ pub data Mistake { place: Place, message: Text }
 
 pub fn Place.mistake(self, message: Str) -> Mistake { Mistake { place: self, message } }
 
+// `indent` is how far its words would be indented with the "//" deleted.
+pub data Comment { indent: Size, words: Text }
+
 // A line that's neither blank nor a comment. Its children are the lines indented under it.
 pub data Line {
   place: Place,
   indent: Size,
   text: Text,
   follows_blank: Bool,
-  comments: List<Text>,  // The words of each comment between this line and the one before.
+  comments: List<Comment>,  // Those between this line and the one before.
   children: List<Line> = [],
 }
 
@@ -45,14 +49,21 @@ pub fn has_comment(words: Str) -> Bool {
   words.starts_with("//") or parts[..parts.size - 1].any(part => ends_with_space(part))
 }
 
+// Only ordinary spaces count towards its indent, since nobody can say how wide the others are.
+fn parse_comment(raw: Str) -> Comment {
+  uncommented = raw.replace_first("//", "")
+  margin = unicode.split_prefix_where(uncommented, is_invisible).0
+  Comment { indent: margin.count(" "), words: trim(uncommented) }
+}
+
 // Returns the lines one after another, with no children.
 pub fn flat_lines(file: Str, contents: Str) -> List<Line> {
-  var lines = List<Line>(), follows_blank = false, comments = List<Text>()
+  var lines = List<Line>(), follows_blank = false, comments = List<Comment>()
   for index, raw in contents.lines() {
     place = Place { file, line: index + 1 }
     text = trim(raw)
-    if text.strip_prefix("//") is some(comment) {
-      comments.push(trim(comment))
+    if text.starts_with("//") {
+      comments.push(parse_comment(raw))
       continue
     }
 
@@ -77,11 +88,23 @@ pub fn flat_lines(file: Str, contents: Str) -> List<Line> {
   lines
 }
 
+// Whether it's the first line of a clause, a passage or an item.
+fn Comment.opens_clause(self) -> Bool {
+  rest = @words.strip_prefix("@") else return false
+  rest[..rest.bytes.skip(0, names.characters)] is "clause" | "passage" | "item"
+}
+
 // Takes lines from the end of `rest` for as long as they're indented by `indent` or more.
 fn nest(edit rest: List<Line>, indent: Size) -> List<Line> {
   var lines = List<Line>()
   while rest.last() is some(next) and next.indent >= indent {
     var line = rest.pop() else panic("the loop has just seen this line")
+    if line.comments.any(comment => comment.opens_clause() and line.indent > comment.indent) {
+      fail line.place.mistake(
+        "this line is indented under a clause, passage or item that's commented out. Comment this line out too, or move the comment"
+      )
+    }
+
     if line.indent != indent {
       fail line.place.mistake("this line's indentation matches none of the lines above it")
     }

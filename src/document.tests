@@ -66,6 +66,11 @@ test "an abbreviation's full stop isn't doubled" {
   expect brief(text, "who: Acme Ltd.") == "Pay Acme Ltd. Ask Acme Ltd...."
 }
 
+test "an answer keeps its decimal point after a full stop" {
+  text = "@question amount: How much?\n@question firm: Who?\nPay Rs.\{amount} to \{firm}."
+  expect page(text, "amount: .50\nfirm: Acme Ltd.") == "Pay Rs..50 to Acme Ltd.\n"
+}
+
 const yes_or_no = "@question a (yes/no): A?\n@question b (yes/no): B?\n"
 
 test "the numbers close up over an omitted clause, and all that's inside it goes too" {

@@ -115,6 +115,13 @@ fn Writer.add_opening_word(edit self, word: Str, depth: Size) {
   @add_words(word, depth)
 }
 
+fn Writer.add_answer(edit self, planned: Plan, question: Text, depth: Size) {
+  claim adds(old @paragraphs, @paragraphs, wording.answer_to(planned, question))
+  claim wording.adds_whole(old @paragraphs, @paragraphs, wording.answer_to(planned, question))
+
+  @add_words(planned.printed_answer(question), depth)
+}
+
 fn Writer.add_reference(edit self, planned: Plan, label: Text, depth: Size) {
   claim adds(old @paragraphs, @paragraphs, wording.cited(planned, label))
 
@@ -136,7 +143,7 @@ fn Writer.add_body(edit self, planned: Plan, id: ClauseId, depth: Size) {
     spec before = @paragraphs
     match piece {
       :words(words) | :closing(words) => @add_words(words, depth)
-      :blank(question, _) => @add_words(planned.printed_answer(question), depth)
+      :blank(question, _) => @add_answer(planned, question, depth)
       :reference(label, _) => @add_reference(planned, label, depth)
       :space => @add_space()
       :line_break => if @has_open_words() { @append("\n") }

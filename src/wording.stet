@@ -1,4 +1,4 @@
-// What a document should say, for the claims in document.stet. It's stated apart from spacing and
+// What a document should say, for the claims in document.stet. Most is stated apart from spacing and
 // from full stops, commas and semicolons, which depend on what was printed just before.
 part proofs/wording
 
@@ -29,6 +29,14 @@ pub proof fn ignores_leading_spaces(text: Str) {
 pub spec fn adds(before: [Paragraph], after: [Paragraph], text: [u8]) -> Bool {
   written(before).is_prefix_of(written(after))
     and bare(written(after)) == bare(written(before)) + bare(text)
+}
+
+pub spec fn unspaced(text: [u8]) -> [u8] { text.filter(byte => not byte.is_space()) }
+
+// What has been added is `text` with every mark that it has, after any comma that ends a list.
+pub spec fn adds_whole(before: [Paragraph], after: [Paragraph], text: [u8]) -> Bool {
+  unspaced(written(after)) == unspaced(written(before)) + unspaced(text)
+    or unspaced(written(after)) == unspaced(written(before)) + ",".bytes + unspaced(text)
 }
 
 // The full number of the clause that has this label.

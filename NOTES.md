@@ -21,6 +21,7 @@ None.
 15. Every stop that the check reports really happens to a client who meets the requirements, and what it calls unused applies to no such client.
 16. A list prints its opening word once at most, and nowhere but at the start of its first kept item.
 17. Words left indented under a commented-out clause, passage or item never go out. README.md says how that's measured.
+18. An answer is printed with every mark that it has, or the document doesn't go out.
 
 ## Other rules that a user would notice
 - A list or a clause with nothing left in it stops the document, and isn't dropped. A line of closing punctuation alone counts as nothing, but a row of dots counts as words.
@@ -43,7 +44,7 @@ None.
 - Blank lines at the top or the bottom of an included file don't count. They don't part paragraphs, or keep a lead-in's sentence from carrying on. One above or below the `@include` does both.
 - Punctuation outside an omitted passage is still printed, as in "We let, the garden.", or as a paragraph that's only a full stop. It only stops the document after a lead-in, or where it's all that's left of a clause.
 - A `|` on its own is neither words nor a blank line, so it doesn't end what a lead-in introduces.
-- A line that begins with closing punctuation, which is any of `.,;:!?)`, joins the line before with no space. A full stop isn't doubled after one such as that of "Ltd.".
+- A line that begins with closing punctuation, which is any of `.,;:!?)`, joins the line before with no space. A template's full stop isn't doubled after one such as that of "Ltd.", but an answer's is always printed, so `Rs.{amount}` can give "Rs..50".
 - It's a numbered item's last printed character that counts as `?` or `!`, even if it comes from an answer. So one that ends with `?"` or `?)` still gets its semicolon.
 - An item that begins or ends with "and", "or", "nor" or "&" is refused, whichever kind of space, comma or long dash parts it from the rest, and even in square brackets or below a `|` on its own. Other joining words, such as "plus", aren't noticed, and nor is one in round brackets, or with `?` or `!` after it.
 - An answer at an item's end is judged without its full stops, so "bills and..." and "bills,." stop the document too. A choice is judged as the template spells it.

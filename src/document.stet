@@ -14,6 +14,9 @@ type Flow =
   | closed      // In a new paragraph.
   | after_list  // In a new one too, but the last is a list's last item, and has no punctuation yet.
 
+// Whose words they are. A client's marks are part of what they said, so none is dropped.
+type Voice = template | client
+
 type Writer { paragraphs: List<Paragraph> = [], flow: Flow = :closed }
 
 fn Writer.last_text(self) -> edit Text { @paragraphs[@paragraphs.size - 1].text }
@@ -21,17 +24,21 @@ fn Writer.last_text(self) -> edit Text { @paragraphs[@paragraphs.size - 1].text 
 fn Writer.has_open_words(self) -> Bool { @flow is :open and not @last_text().is_empty() }
 
 // Adds to the last paragraph. The full stop of "Acme Ltd." can end the sentence too.
-fn Writer.append(edit self, text: Str) {
+fn Writer.append(edit self, text: Str, voice: Voice = :template) {
   claim adds(old @paragraphs, @paragraphs, text.bytes)
-  claim text.starts_with(".") or written(@paragraphs) == written(old @paragraphs) + text.bytes
+  claim if voice is :client or not text.starts_with(".") {
+    written(@paragraphs) == written(old @paragraphs) + text.bytes
+  }
 
-  is_second_stop =
-    @last_text().ends_with(".") and text.starts_with(".") and not text.starts_with("..")
+  is_second_stop = voice is :template
+    and @last_text().ends_with(".")
+    and text.starts_with(".")
+    and not text.starts_with("..")
   @last_text().add(if is_second_stop { text[1..] } else { text })
 }
 
-fn Writer.close_with(edit self, mark: Str) {
-  @append(mark)
+fn Writer.close_with(edit self, mark: Str, voice: Voice = :template) {
+  @append(mark, voice)
   @flow = :closed
 }
 
@@ -73,8 +80,12 @@ fn Writer.begin(edit self, take paragraph: Paragraph) {
   @flow = :open
 }
 
-fn Writer.add_words(edit self, words: Str, depth: Size) {
+fn Writer.add_words(edit self, words: Str, depth: Size, voice: Voice = :template) {
   claim adds(old @paragraphs, @paragraphs, words.bytes)
+  claim if voice is :client {
+    wording.adds_whole(old @paragraphs, @paragraphs, words.bytes)
+  }
+
   claim if words.get(0) is none | some('0'..='9' | '-') {
     written(@paragraphs).ends_with(words.bytes)
   }
@@ -87,11 +98,11 @@ fn Writer.add_words(edit self, words: Str, depth: Size) {
   }
 
   match @flow {
-    :open => @append(words)
+    :open => @append(words, voice)
     :closed => @begin(Paragraph { depth, text: words })
     :after_list => {
       mark = prose.leading_punctuation(words)
-      if mark.is_empty() { @close_item(",") } else { @close_with(mark) }
+      if mark.is_empty() { @close_item(",") } else { @close_with(mark, voice) }
       rest = words[mark.size..].trim_start()
       proof wording.ignores_leading_spaces(words[mark.size..])
       prove words.bytes == mark.bytes + words[mark.size..].bytes
@@ -119,7 +130,7 @@ fn Writer.add_answer(edit self, planned: Plan, question: Text, depth: Size) {
   claim adds(old @paragraphs, @paragraphs, wording.answer_to(planned, question))
   claim wording.adds_whole(old @paragraphs, @paragraphs, wording.answer_to(planned, question))
 
-  @add_words(planned.printed_answer(question), depth)
+  @add_words(planned.printed_answer(question), depth, :client)
 }
 
 fn Writer.add_reference(edit self, planned: Plan, label: Text, depth: Size) {

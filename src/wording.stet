@@ -1,5 +1,5 @@
-// What a document should say, for the claims in document.stet. Most is stated apart from spacing and
-// from full stops, commas and semicolons, which depend on what was printed just before.
+// What a document should say, for the claims in document.stet. Most is stated apart from spacing
+// and from full stops, commas and semicolons, which depend on what was printed just before.
 part proofs/wording
 
 import ./layout { Paragraph }

@@ -195,6 +195,58 @@ test "words straight after a numbered list carry its sentence on" {
   expect brief(list + ".\nThen pay.") == "{start} / Then pay."
 }
 
+test "a bar after a numbered list keeps its dots, and the list ends with a full stop" {
+  text = """
+    I agree to:
+    @numbered and
+      @item pay: pay the rent
+      @item leave: leave by 1 May
+    | ............ (tenant)
+    | ............ (landlord)
+    """
+  expect page(text) == """
+    I agree to:
+
+    1.    pay the rent; and
+
+    2.    leave by 1 May.
+
+    ............ (tenant)
+    ............ (landlord)
+
+    """
+}
+
+test "inside an item, the list above a bar ends with a comma" {
+  text = """
+    I agree to:
+    @numbered and
+      @item leave: leave by 1 May
+      @item pay: pay by:
+        @numbered or
+          @item cash: cash
+          @item cheque: cheque
+        | ...... pounds
+    | Signed
+    """
+  expect page(text) == """
+    I agree to:
+
+    1.    leave by 1 May; and
+
+    2.    pay by:
+
+          2.1   cash; or
+
+          2.2   cheque,
+
+          ...... pounds.
+
+    Signed
+
+    """
+}
+
 test "items and clauses in one parent share a count" {
   text = "@numbered and\n  @item x: one\n@clause y\n  Two.\n@numbered or\n  @item z: three"
   expect brief(text) == "1. one. / 2. Two. / 3. three."

@@ -58,3 +58,45 @@ test "an answer is printed with every mark that it has, whatever is around it" (
     }
   }
 }
+
+// What's above a bar, with the bar's indentation, and the lines that it's printed as.
+table Above        | text: Str                                    | printed: Str {
+  words            | "Pay (\n"                                    | "Pay ("
+  answer           | "\{firm}\n"                                  | "Acme Ltd."
+  heading          | "@clause c: Rent\n "                         | "1. Rent"
+  run_in           | "@list or\n @item i: go\n"                   | "go"
+  list             | "@numbered or\n @item i: go\n"               | "1. go."
+  abbreviation     | "@numbered or\n @item i: \{firm}\n"          | "1. Acme Ltd."
+  question         | "@numbered or\n @item i: go?\n"              | "1. go?"
+  nested_list      | "@numbered or\n @item i: go\n  @numbered or\n   @item j: on\n" | "1. go\n1.1 on."
+  list_in_passage  | "@passage p\n @numbered or\n  @item i: go\n" | "1. go."
+  bar_in_passage   | "@numbered or\n @item i: go\n@passage p:"    | "1. go."
+  omitted_passage  | "@numbered or\n @item i: go\n@passage p if q: then\n" | "1. go."
+  bar_in_clause    | "@clause c\n @numbered or\n  @item i: go\n " | "1.\n1.1 go."
+  bar_in_item      | "@numbered or\n @item i: go\n  @numbered or\n   @item j: on\n  " | "1. go\n1.1 on,"
+  bar_in_next_list | "@numbered or\n @item i: go\n@list or\n @item j: | at\n  " | "1. go,\nat"
+}
+
+// The lines that have words, with single spaces.
+fn rows(text: Str) -> List<Text> {
+  text.lines().map(line => line.words().list().join(" ")).filter(line => not line.is_empty())
+}
+
+test "a bar's words have a line to themselves, and only in an item do they carry a list on" (
+  tokens: Tokens,
+) {
+  words = "{typed(tokens)} here"
+  for above in Above.all {
+    closing = if above is :bar_in_item { "." } else { "" }
+    for written in [words, "\{said}"] {
+      expect rows(page("{above.text}| {written}", words))
+        == rows("{above.printed}\n{words}{closing}")
+    }
+  }
+}
+
+test "outside an item, a bar ends a list as a blank line does" (bar: Tokens, below: Tokens) {
+  list = "@numbered or\n @item i: go\n"
+  rest = "|{typed(bar)}\n{typed(below).trim()}"
+  expect page("{list}{rest}") == page("{list}\n{rest}")
+}

@@ -91,8 +91,16 @@ data RunIn { joint: Joint, first: Box<Phrase>, rest: List<Phrase> }
 
 fn RunIn.phrases(self) -> List<Phrase> { [@first.value] + @rest }
 
-// A numbered item. After its own words, it may have a list of each kind.
-data Item { rule: Rule, head: Head, tail: Tail, run_in: RunIn?, joint: Joint, inner: List<Item> }
+// A numbered item. After its own words, it may have a list of each kind, and then a dotted line.
+data Item {
+  rule: Rule,
+  head: Head,
+  tail: Tail,
+  run_in: RunIn?,
+  joint: Joint,
+  inner: List<Item>,
+  has_dotted_line: Bool,
+}
 
 // What the template has straight after a numbered list.
 table Sequel | written: Str {
@@ -100,16 +108,21 @@ table Sequel | written: Str {
   words      | "then"
   full_stop  | "."
   semicolon  | "; then"
+  bar        | "| then"
+  empty_bar  | "|\nthen"
+  dotted     | "| ... here"
 }
 
 // What follows an item: a mark of the list's own, and then what's printed whatever the item is.
 data Ending { mark: Text = "", rest: Text = "" }
 
 table ending_before(sequel: Sequel) -> Ending {
-  :nothing   => Ending { mark: "." }
-  :words     => Ending { mark: ",", rest: " / then" }
-  :full_stop => Ending { rest: "." }
-  :semicolon => Ending { rest: "; / then" }
+  :nothing           => Ending { mark: "." }
+  :words             => Ending { mark: ",", rest: " / then" }
+  :full_stop         => Ending { rest: "." }
+  :semicolon         => Ending { rest: "; / then" }
+  :bar or :empty_bar => Ending { mark: ".", rest: " / then" }
+  :dotted            => Ending { mark: ".", rest: " / ... here" }
 }
 
 // A line that says nothing by itself.
@@ -210,6 +223,7 @@ fn Author.items(edit self, joint: Joint, items: [Item], path: Str, indent: Size)
     @header("item", label, item.rule, item.head.written + label + item.tail.written, indent + 1)
     if item.run_in is some(list) { @run_in(list, "{label}-in", indent + 2) }
     if not item.inner.is_empty() { @items(item.joint, item.inner, label, indent + 2) }
+    if item.has_dotted_line { @line(indent + 2, "| ... pounds") }
   }
 }
 
@@ -242,7 +256,7 @@ fn Author.nodes(edit self, nodes: [Node], path: Str, indent: Size) {
       :run_in(list) => @run_in(list, label, indent)
       :numbered(joint, first, rest, sequel) => {
         @items(joint, [first] + rest, label, indent)
-        if sequel is not :nothing { @line(indent, sequel.written) }
+        for line in sequel.written.lines() { @line(indent, line) }
       }
     }
   }
@@ -466,14 +480,16 @@ fn Model.items(
       [ending, Ending { mark: ";", rest: " {joint.word}" }, Ending { mark: ";" }][to_come]
     head = @fill_head(item.head, label)
     tail = match item.tail {
-      :answer if item.run_in is none and item.inner.is_empty() => @fill_end(label)
+      :answer if item.run_in is none and item.inner.is_empty() and not item.has_dotted_line =>
+        @fill_end(label)
       :answer => " {@fill(:query, label)}"
       else => item.tail.written
     }
 
     phrases = if item.run_in is some(list) { " {@run_in(list, "{label}-in")}" } else { "" }
     start = if index == kept[0] { opening(joint, kept.size) } else { "" }
-    words = start + head + label + tail + phrases
+    dots = if item.has_dotted_line and item.inner.is_empty() { " ... pounds" } else { "" }
+    words = start + head + label + tail + phrases + dots
     citation = @number(label, words, under, depth)
     if item.inner.is_empty() {
       mark = if words.ends_with("?") or words.ends_with("!") { "" } else { own_ending.mark }
@@ -481,6 +497,9 @@ fn Model.items(
       @paragraphs[@paragraphs.size - 1].add(
         if words.ends_with(".") { added.trim_prefix(".") } else { added }
       )
+    } else if item.has_dotted_line {
+      rest = " / ... pounds" + own_ending.mark + own_ending.rest
+      @items(item.joint, item.inner, label, citation, depth + 1, Ending { mark: ",", rest })
     } else {
       @items(item.joint, item.inner, label, citation, depth + 1, own_ending)
     }

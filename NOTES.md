@@ -22,6 +22,7 @@ None.
 16. A list prints its opening word once at most, and nowhere but at the start of its first kept item.
 17. Words left indented under a commented-out clause, passage or item never go out. README.md says how that's measured.
 18. An answer is printed with every mark that it has, or the document doesn't go out.
+19. No part of a template's `|` line is ever joined to the words above it.
 
 ## Other rules that a user would notice
 - A list or a clause with nothing left in it stops the document, and isn't dropped. A line of closing punctuation alone counts as nothing, but a row of dots counts as words.

@@ -60,7 +60,7 @@ Together they make this:
 | `@clause LABEL if CONDITION: Heading` | A numbered clause, with its words under it. By depth, the numbers are 1, 1.1, (a), (i), (A), (I), and then (a) again. |
 | `@passage LABEL if CONDITION: words` | Anything optional that takes no number, from a few words of a sentence to a group of clauses. |
 | `@list and`, `@list or` | A list inside a sentence: "a, b and c". If it ends the sentence, put the full stop on the next line. |
-| `@numbered and`, `@numbered or` | A list with a number for each item: "a;", "b; and", "c." If words follow with no blank line, they carry the sentence on, and the last item ends with a comma. After an item that ends with `?` or `!`, the list adds no punctuation: "a?", "b? and", "c?" Any that you write after the list is still printed. |
+| `@numbered and`, `@numbered or` | A list with a number for each item: "a;", "b; and", "c." If words follow with no blank line, they carry the sentence on, and the last item ends with a comma. A `\|` line is different: see "Joining lines". After an item that ends with `?` or `!`, the list adds no punctuation: "a?", "b? and", "c?" Any that you write after the list is still printed. |
 | `@list either`, `@list both`, `@numbered either`, `@numbered both` | A list that supplies its own opening word: "either a or b", "both a and b". See below. |
 | `@item LABEL if CONDITION: words` | An item of either list, which may hold more words and lists. Leave off "and", "or" and any closing punctuation but `?` or `!`. |
 | `@why Reason` | Under anything with an `if`, what the note should say when it's omitted. |
@@ -88,6 +88,11 @@ To comment out a clause, a passage or an item, comment out each of its lines. Wh
 **Its limit** is that it goes by the comment's first word, and counts every space after the `//`. So these still give their words to the clause above:
 - words that are indented by just one more space than their clause was, under `// @clause pets`
 - words under a line that's commented out twice, as in `// // @clause pets`, or that's deleted.
+
+### Joining lines
+No part of a template's `|` line is joined to the words above it. Straight after a numbered list, a `|` line doesn't carry the sentence on, even if it's empty. The list ends as it would before a blank line, with "leave by 1 May.", and the line begins a new paragraph. Only where the `|` line is itself inside an item does the list above it end with a comma.
+
+**Its limit** is that it goes by the `|`. A row of dots with no `|` is punctuation, and still joins the line or the item above it. And `| .` after a list is a full stop on a line of its own.
 
 ### Requirements
     @require home is rented: Homeowners need the mortgage letter.

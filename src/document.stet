@@ -116,6 +116,17 @@ fn Writer.add_space(edit self) {
   if @has_open_words() and not @last_text().ends_with("(") { @append(" ") }
 }
 
+// A numbered list ends here, so that nothing on the new line can move up to its last item.
+fn Writer.add_line_break(edit self, is_in_item: Bool) {
+  claim adds(old @paragraphs, @paragraphs, [])
+
+  match @flow {
+    :open => if @has_open_words() { @append("\n") }
+    :closed => {}
+    :after_list => @close_item(if is_in_item { "," } else { "." })
+  }
+}
+
 // The item's first line brings the space that follows the word.
 fn Writer.add_opening_word(edit self, word: Str, depth: Size) {
   claim adds(old @paragraphs, @paragraphs, word.bytes)
@@ -157,7 +168,7 @@ fn Writer.add_body(edit self, planned: Plan, id: ClauseId, depth: Size) {
       :blank(question, _) => @add_answer(planned, question, depth)
       :reference(label, _) => @add_reference(planned, label, depth)
       :space => @add_space()
-      :line_break => if @has_open_words() { @append("\n") }
+      :line_break => @add_line_break(planned.template.clauses[id].kind.is_item)
       :paragraph_break => @end_paragraph()
       :lead_in(_) => {}
       :list(series) => @add_list(planned, proof_only(id), series, depth)

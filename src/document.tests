@@ -52,6 +52,42 @@ test "punctuation at the start of a line joins the line before" {
   expect brief("one (\ntwo\n), and\n.5 more\n.") == "one (two), and .5 more."
 }
 
+test "an answer's bracket opens nothing" {
+  expect page("@question said: What?\nShe wrote \{said}\nand left.", "said: so cold :(")
+    == "She wrote so cold :( and left.\n"
+}
+
+test "a template's curly quotation marks join as its brackets do" {
+  text = """
+    @question agent (yes/no): Is there an agent?
+    Say “
+    @list either
+      @item post: by post
+      @item hand: by hand
+    ”.
+
+    These are the
+    @list and
+      @item landlord: landlord
+      @item agent if agent: agent
+    ’s duties.
+    """
+  expect page(text, "agent: no")
+    == "Say “either by post or by hand”.\n\nThese are the landlord’s duties.\n"
+}
+
+test "an apostrophe takes its letters up to a numbered list's last item" {
+  list = "@numbered or\n  @item x: the agent\n"
+  expect brief(list + "’s duties.") == "1. the agent’s / duties."
+  expect brief(list + "’s.") == "1. the agent’s."
+  expect brief(list + ".” Then pay.") == "1. the agent.” / Then pay."
+}
+
+test "straight quotation marks keep their spaces, and so do a year and a bracketed letter" {
+  expect brief("Say \"\nyes\n\" or '\nno\n's") == "Say \" yes \" or ' no 's"
+  expect brief("the\n’90s\n)s") == "the ’90s )s"
+}
+
 test "a backslash only escapes what would mean something else" {
   expect brief(`\@home \\ and\or \`) == `@home \ and\or \`
 }

@@ -10,6 +10,7 @@ table Token     | text: Str {
   closing       | ")"
   opening_quote | "“"
   closing_quote | "”"
+  single_quote  | "‘"
   apostrophe    | "’"
   digits        | "50"
   letter        | "s"
@@ -99,4 +100,65 @@ test "outside an item, a bar ends a list as a blank line does" (bar: Tokens, bel
   list = "@numbered or\n @item i: go\n"
   rest = "|{typed(bar)}\n{typed(below).trim()}"
   expect page("{list}{rest}") == page("{list}\n{rest}")
+}
+
+test "whatever an answer begins or ends with, it's spaced from the lines around it" (
+  tokens: Tokens,
+) {
+  said = typed(tokens)
+  if said.is_blank() { return }
+
+  for text in [
+    "a\n\{said}\nb",
+    "a\n@passage p: \{said}\n@passage r if q: (\nb",
+    "a\n@passage p\n \{said}\n@list or\n @item i: b",
+  ] {
+    expect rows(page(text, said)) == rows("a {said} b")
+  }
+
+  expect rows(page("(\{said}\n@list both\n @item i: b\n @item j: c", said))
+    == rows("({said.trim()} both b and c")
+}
+
+test "nor does its quotation mark close a numbered list" {
+  said = each("’tis", "” and")
+  expect page("@numbered or\n @item i: go\n\{said}", said) == "1.    go,\n\n{said}\n"
+}
+
+// A place for a line of words, which go in place of WORDS.
+table Setting | text: Str {
+  line        | "WORDS"
+  paragraph   | "\nWORDS"
+  bar         | "| WORDS"
+  passage     | "@passage LABEL: WORDS"
+  clause      | "@clause LABEL\n WORDS"
+  run_in      | "@list either\n @item LABEL: WORDS\n @item LABEL-2: WORDS"
+  numbered    | "@numbered or\n @item LABEL: go\nWORDS"
+  lead_in     | "See:\n@passage LABEL if q: this\nWORDS"
+}
+
+type Settings = List<(Setting, Tokens)> where it.size <= 3
+
+// The document, or else why there's none.
+fn outcome(text: Str) -> Text {
+  mistake = helpers.mistake_in(questions + text)
+  if mistake != "no mistake" { return mistake }
+
+  stops = helpers.stops(questions + text, "q: no")
+  if stops == "it goes ahead" { page(text) } else { stops }
+}
+
+fn with_brackets(text: Str) -> Text {
+  text.replace("“", "(").replace("‘", "(").replace("”", ")").replace("’", ")")
+}
+
+test "between words, a template's curly quotation marks do just what brackets do" (
+  settings: Settings,
+) {
+  var text = "Dear\n"
+  for index, (setting, tokens) in settings {
+    words = typed(tokens).replace("s", " s").replace("50", " 50")
+    text.add(setting.text.replace("LABEL", "n{index}").replace("WORDS", words.trim()) + "\n")
+    expect with_brackets(outcome(text)) == outcome(with_brackets(text))
+  }
 }

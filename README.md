@@ -90,6 +90,10 @@ To comment out a clause, a passage or an item, comment out each of its lines. Wh
 - words under a line that's commented out twice, as in `// // @clause pets`, or that's deleted.
 
 ### Joining lines
+Lines are joined with a space, but there's none after a template's own line that ends with `(`, `“` or `‘`. Nor is there one before a line that begins with closing punctuation: any of `.,;:!?)`, `”` or `’`, as in `’s`. So `Say “`, a list and `”.` give `Say “by post or by hand”.` After a numbered list, that punctuation or `’s` moves up to the last item. The words on a `@passage` or `@item` line count as a line. An answer's marks are the client's, so one that ends with `:(` keeps the space after it.
+
+**Its limit** is that it goes by the character. Straight quotation marks could open or close, so they keep their spaces. `’tis` at the start of a line is joined as `’s` is, while `’90s`, `.5` and `)s` get a space.
+
 No part of a template's `|` line is joined to the words above it. Straight after a numbered list, a `|` line doesn't carry the sentence on, even if it's empty. The list ends as it would before a blank line, with "leave by 1 May.", and the line begins a new paragraph. Only where the `|` line is itself inside an item does the list above it end with a comma.
 
 **Its limit** is that it goes by the `|`. A row of dots with no `|` is punctuation, and still joins the line or the item above it. And `| .` after a list is a full stop on a line of its own.

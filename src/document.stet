@@ -14,10 +14,15 @@ type Flow =
   | closed      // In a new paragraph.
   | after_list  // In a new one too, but the last is a list's last item, and has no punctuation yet.
 
-// Whose words they are. A client's marks are part of what they said, so none is dropped.
+// Whose words they are. A client's marks are part of what they said, so none is dropped, and their
+// brackets and quotation marks open nothing in the template.
 type Voice = template | client
 
-type Writer { paragraphs: List<Paragraph> = [], flow: Flow = :closed }
+type Writer {
+  paragraphs: List<Paragraph> = [],
+  flow: Flow = :closed,
+  last_voice: Voice = :template,
+}
 
 fn Writer.last_text(self) -> edit Text { @paragraphs[@paragraphs.size - 1].text }
 
@@ -97,11 +102,16 @@ fn Writer.add_words(edit self, words: Str, depth: Size, voice: Voice = :template
     written(@paragraphs) == written(old @paragraphs) + words.bytes
   }
 
+  @last_voice = voice
   match @flow {
     :open => @append(words, voice)
     :closed => @begin(Paragraph { depth, text: words })
     :after_list => {
-      mark = prose.leading_punctuation(words)
+      mark = match voice {
+        :template => prose.joining_start(words)
+        :client => prose.leading_punctuation(words)
+      }
+
       if mark.is_empty() { @close_item(",") } else { @close_with(mark, voice) }
       rest = words[mark.size..].trim_start()
       proof wording.ignores_leading_spaces(words[mark.size..])
@@ -113,7 +123,8 @@ fn Writer.add_words(edit self, words: Str, depth: Size, voice: Voice = :template
 }
 
 fn Writer.add_space(edit self) {
-  if @has_open_words() and not @last_text().ends_with("(") { @append(" ") }
+  if not @has_open_words() { return }
+  if @last_voice is :client or not prose.ends_with_opening(@last_text()) { @append(" ") }
 }
 
 // A numbered list ends here, so that nothing on the new line can move up to its last item.

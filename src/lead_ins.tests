@@ -27,6 +27,9 @@ table Wording      | text: Str         | is_lead_in: Bool | has_words: Bool | ca
   semicolon        | ";"               | false            | false           | false
   barred_marks     | "| )?"            | false            | false           | false
   next_sentence    | ". Please reply." | false            | true            | false
+  quoted_end       | ".”Then"          | false            | true            | false
+  closing_quote    | "”"               | false            | false           | false
+  apostrophe       | "’s."             | false            | true            | true
   after_comma      | ", and a report"  | false            | true            | true
   decimal          | ".5 acres"        | false            | true            | true
   dotted_line      | "........"        | false            | true            | true

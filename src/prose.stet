@@ -1,5 +1,6 @@
 // Parses the words of a template, as opposed to its directives.
 import scan
+import unicode
 import ./names
 import ./source { Place }
 import ./template { Piece }
@@ -18,12 +19,37 @@ pub fn leading_punctuation(text: Str) -> Str {
   }
 }
 
+// Straight quotation marks could open or close, so they do neither.
+pub fn ends_with_opening(text: Str) -> Bool {
+  text.ends_with("(") or text.ends_with("“") or text.ends_with("‘")
+}
+
+fn is_closing(c: Char) -> Bool {
+  c is '”' | '’' or (u8.of(Int(c)) is some(byte) and closing.has(byte))
+}
+
+// What a template's own words begin with that belongs to the word before them. That takes in
+// closing quotation marks, and the whole of an ending such as ’s.
+pub fn joining_start(text: Str) -> Str {
+  (marks, rest) = unicode.split_prefix_where(text, is_closing)
+  (next, _) = rest.bytes.decode_char(0) else return marks
+  if unicode.is_letter(next) and (text.starts_with("”") or text.starts_with("’")) {
+    return unicode.split_prefix_where(text, c => not c.is_space()).0
+  }
+
+  if next is '0'..='9' | 'a'..='z' | 'A'..='Z' { leading_punctuation(text) } else { marks }
+}
+
 // A line's leading punctuation, if that's all there is or it ends a sentence. A row of dots is
 // something to read, or to sign on.
 fn closing_marks(text: Str) -> Str {
-  marks = leading_punctuation(text)
-  is_closing = marks == text or marks.find_in(sentence_ends) is not none
-  if is_closing and not marks.contains("..") { marks } else { "" }
+  marks = joining_start(text)
+  is_ending = marks == text or marks.find_in(sentence_ends) is not none
+  if is_ending and marks.char_list().all(is_closing) and not marks.contains("..") {
+    marks
+  } else {
+    ""
+  }
 }
 
 // A line of words holds no clause, passage or list.
@@ -100,7 +126,7 @@ pub fn parse_line(text: Str, place: Place) -> List<Piece> {
   if text.strip_prefix("|") is some(rest) {
     pieces.push(:line_break)
     printed = rest.trim()
-  } else if leading_punctuation(text).is_empty() {
+  } else if joining_start(text).is_empty() {
     pieces.push(:space)
   }
 

@@ -50,6 +50,10 @@ fn Writer.close_with(edit self, mark: Str, voice: Voice = :template) {
 // Closes a numbered item with punctuation that comes from its list, and not from the template.
 fn Writer.close_item(edit self, ending: Str) {
   claim adds(old @paragraphs, @paragraphs, ending.bytes)
+  claim @flow is :closed
+  claim if ending == "," and not wording.is_punctuated(old @paragraphs) {
+    written(@paragraphs) == written(old @paragraphs) + ",".bytes
+  }
 
   // After a question or an exclamation, the last item gets no comma or full stop.
   claim if wording.is_punctuated(old @paragraphs) and (ending == "," or ending == ".") {
@@ -79,6 +83,11 @@ fn Writer.begin(edit self, take paragraph: Paragraph) {
     @paragraphs,
     (old paragraph).marker.bytes + (old paragraph).text.bytes,
   )
+
+  claim if old @flow is :closed {
+    written(@paragraphs)
+      == written(old @paragraphs) + (old paragraph).marker.bytes + (old paragraph).text.bytes
+  }
 
   @end_paragraph()
   @paragraphs.push(paragraph)
@@ -113,11 +122,18 @@ fn Writer.add_words(edit self, words: Str, depth: Size, voice: Voice = :template
       }
 
       if mark.is_empty() { @close_item(",") } else { @close_with(mark, voice) }
+      prove if voice is :client { wording.adds_whole(old @paragraphs, @paragraphs, mark.bytes) }
+      spec ended = @paragraphs
       rest = words[mark.size..].trim_start()
       proof wording.ignores_leading_spaces(words[mark.size..])
       prove words.bytes == mark.bytes + words[mark.size..].bytes
       prove wording.bare(words.bytes) == wording.bare(mark.bytes) + wording.bare(rest.bytes)
+      prove wording.unspaced(words.bytes)
+        == wording.unspaced(mark.bytes) + wording.unspaced(rest.bytes)
       if not rest.is_empty() { @begin(Paragraph { depth, text: rest }) }
+      prove written(@paragraphs) == written(ended) + rest.bytes
+      prove wording.unspaced(written(@paragraphs))
+        == wording.unspaced(written(ended)) + wording.unspaced(rest.bytes)
     }
   }
 }

@@ -31,6 +31,9 @@ fn is_closing(c: Char) -> Bool {
 // What a template's own words begin with that belongs to the word before them. That takes in
 // closing quotation marks, and the whole of an ending such as ’s.
 pub fn joining_start(text: Str) -> Str {
+  claim text.starts_with(result)
+  claim if text.get(0) is some('0'..='9' | '-' | 'a'..='z' | 'A'..='Z') { result.is_empty() }
+
   (marks, rest) = unicode.split_prefix_where(text, is_closing)
   (next, _) = rest.bytes.decode_char(0) else return marks
   if unicode.is_letter(next) and (text.starts_with("”") or text.starts_with("’")) {

@@ -18,11 +18,15 @@ pub spec fn bare(text: [u8]) -> [u8] {
   text.filter(byte => not byte.is_space() and byte is not '.' | ',' | ';')
 }
 
+pub spec fn unspaced(text: [u8]) -> [u8] { text.filter(byte => not byte.is_space()) }
+
 pub proof fn ignores_leading_spaces(text: Str) {
   claim bare(text.trim_start()) == bare(text.bytes)
+  claim unspaced(text.trim_start()) == unspaced(text.bytes)
 
   skipped = text.size - text.trim_start().size
   prove bare(text.bytes[..skipped]).size == 0
+  prove unspaced(text.bytes[..skipped]).size == 0
 }
 
 // All that was written is still there, and what has been added after it reads as `text`.
@@ -30,8 +34,6 @@ pub spec fn adds(before: [Paragraph], after: [Paragraph], text: [u8]) -> Bool {
   written(before).is_prefix_of(written(after))
     and bare(written(after)) == bare(written(before)) + bare(text)
 }
-
-pub spec fn unspaced(text: [u8]) -> [u8] { text.filter(byte => not byte.is_space()) }
 
 // What has been added is `text` with every mark that it has, after any comma that ends a list.
 pub spec fn adds_whole(before: [Paragraph], after: [Paragraph], text: [u8]) -> Bool {

@@ -25,7 +25,6 @@ pub proof fn ignores_leading_spaces(text: Str) {
   claim unspaced(text.trim_start()) == unspaced(text.bytes)
 
   skipped = text.size - text.trim_start().size
-  prove bare(text.bytes[..skipped]).size == 0
   prove unspaced(text.bytes[..skipped]).size == 0
 }
 

@@ -107,6 +107,11 @@ test "an answer keeps its decimal point after a full stop" {
   expect page(text, "amount: .50\nfirm: Acme Ltd.") == "Pay Rs..50 to Acme Ltd.\n"
 }
 
+test "so does a template, after an answer's full stop" {
+  expect page("@question currency: Which?\nPay \{currency}.50 now.", "currency: Rs.")
+    == "Pay Rs..50 now.\n"
+}
+
 const yes_or_no = "@question a (yes/no): A?\n@question b (yes/no): B?\n"
 
 test "the numbers close up over an omitted clause, and all that's inside it goes too" {

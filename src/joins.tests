@@ -60,6 +60,15 @@ test "an answer is printed with every mark that it has, whatever is around it" (
   }
 }
 
+test "a sum reads the same, wherever the answer ends and the template takes over" (
+  currency: Tokens,
+  cents: u8,
+) {
+  sum = "Rs{typed(currency).replace(" ", "")}.{cents}"
+  point = sum.size - ".{cents}".size
+  for end in point..=sum.size { expect page("\{said}{sum[end..]}", sum[..end]) == "{sum}\n" }
+}
+
 // What's above a bar, with the bar's indentation, and the lines that it's printed as.
 table Above        | text: Str                                    | printed: Str {
   words            | "Pay (\n"                                    | "Pay ("

@@ -46,7 +46,7 @@ None.
 - Punctuation outside an omitted passage is still printed, as in "We let, the garden.", or as a paragraph that's only a full stop. It only stops the document after a lead-in, or where it's all that's left of a clause.
 - A `|` on its own is neither words nor a blank line, so it doesn't end what a lead-in introduces.
 - A line of only `”` or `’` is closing punctuation, as one of `)` is, so it counts as nothing. `’s` counts as words.
-- A template's full stop isn't doubled after one such as that of "Ltd.", but an answer's is always printed, so `Rs.{amount}` can give "Rs..50".
+- A template's full stop isn't doubled after one such as that of "Ltd.", unless a digit follows it in the template. An answer's is always printed. So `Rs.{amount}` and `{currency}.50` can each give "Rs..50".
 - It's a numbered item's last printed character that counts as `?` or `!`, even if it comes from an answer. So one that ends with `?"` or `?)` still gets its semicolon.
 - An item that begins or ends with "and", "or", "nor" or "&" is refused, whichever kind of space, comma or long dash parts it from the rest, and even in square brackets or below a `|` on its own. Other joining words, such as "plus", aren't noticed, and nor is one in round brackets, or with `?` or `!` after it.
 - An answer at an item's end is judged without its full stops, so "bills and..." and "bills,." stop the document too. A choice is judged as the template spells it.

@@ -28,7 +28,8 @@ fn Writer.last_text(self) -> edit Text { @paragraphs[@paragraphs.size - 1].text 
 
 fn Writer.has_open_words(self) -> Bool { @flow is :open and not @last_text().is_empty() }
 
-// Adds to the last paragraph. The full stop of "Acme Ltd." can end the sentence too.
+// Adds to the last paragraph. The full stop of "Acme Ltd." can end the sentence too, but it can't
+// stand in for a decimal point.
 fn Writer.append(edit self, text: Str, voice: Voice = :template) {
   claim adds(old @paragraphs, @paragraphs, text.bytes)
   claim if voice is :client or not text.starts_with(".") {
@@ -38,7 +39,7 @@ fn Writer.append(edit self, text: Str, voice: Voice = :template) {
   is_second_stop = voice is :template
     and @last_text().ends_with(".")
     and text.starts_with(".")
-    and not text.starts_with("..")
+    and text.get(1) is not some('.' | '0'..='9')
   @last_text().add(if is_second_stop { text[1..] } else { text })
 }
 

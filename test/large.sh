@@ -74,3 +74,20 @@ code=0
 "$PROGRAM" blanks dangling 2> reasons || code=$?
 [ "$code" = 1 ]
 [ "$(grep -c 'ends an item' reasons)" = 100000 ]
+
+# 100,000 clauses with quotations, sums and dotted lines, each below one that's commented out.
+awk 'BEGIN {
+  print "@question sum: Sum?"
+  for (i = 1; i <= 100000; i++)
+    printf "// @clause old%d\n//   Gone.\n@clause c%d\n  Pay “\n  Rs.{sum}\n  ” at https://gov.uk\n  @numbered or\n    @item i%d: now\n  | ..... sign\n", i, i, i
+}' > signed
+echo 'sum: .50' > sum
+"$PROGRAM" signed sum --out document --note note
+[ "$(grep -c 'Pay “Rs\.\.50” at https://gov\.uk$' document)" = 100000 ]
+[ "$(grep -c ' now\.$' document)" = 100000 ]
+[ "$(grep -c '^ *\.\.\.\.\. sign$' document)" = 100000 ]
+printf '// @clause last\n  Left behind.\n' >> signed
+code=0
+"$PROGRAM" signed sum 2> reasons || code=$?
+[ "$code" = 2 ]
+grep -q 'signed:900003: this line is indented under' reasons

@@ -208,6 +208,11 @@ fn Writer.add_body(edit self, planned: Plan, id: ClauseId, depth: Size) {
     }
 
     prove adds(before, @paragraphs, wording.of_piece(planned, id, piece))
+
+    // This is a rule, and not a hint: however a blank is filled, its answer loses no mark.
+    prove if piece is :blank(question, _) {
+      wording.adds_whole(before, @paragraphs, wording.answer_to(planned, question))
+    }
   }
 }
 

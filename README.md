@@ -174,8 +174,8 @@ To mend a stop, change the template, or add a `@require` that says it isn't for 
 
 ## What's proved, and what's only tested
 The proofs cover choosing, numbering and wording a document's clauses, on every run that doesn't crash. They cover little of `--check`. These jobs are only tested, apart from the pieces that the table names:
-- **Reading the files:** the template's directives, conditions, words and indentation, its included files, and the answers. That includes accepting every correct template, and keeping a commented-out answer's lines out of the others.
-- **Spacing, full stops, commas and semicolons.** It's proved that a reference keeps its full stops, and that a list puts the right mark between its items. It's only tested that no such mark is lost or added anywhere else, even within an answer such as "£1,250.00".
+- **Reading the files:** the template's directives, conditions, words and indentation, its included files, and the answers. That includes accepting every correct template, refusing a comment among words or a line left under a commented-out clause, and keeping a commented-out answer's lines out of the others.
+- **Spacing, full stops, commas and semicolons.** It's proved that a reference and an answer keep all their marks, and that a list puts the right mark between its items. It's only tested that no such mark is lost or added anywhere else, and that lines are joined as "Joining lines" says, `|` lines included.
 - **Setting the page:** paragraph breaks, wrapping and indentation.
 - **Writing the note, the messages and the check's findings,** and choosing the exit code.
 
@@ -190,6 +190,7 @@ The proofs cover choosing, numbering and wording a document's clauses, on every 
 | **The full stops for a caseworker to check are just those of the answers that end kept items.** Each question is picked once, in alphabetical order. | |
 | **After an item that ends with `?` or `!`, a numbered list leaves out its semicolon,** and keeps its conjunction. | How the list's last item ends, with or without `?` or `!`. |
 | **The document says what the kept clauses say, and nothing else:** their numbers, headings, words and answers, in order. | That a choice is spelled as its question first declares it. |
+| **An answer goes into the document with every mark that it has,** whatever is printed before it. | Its spacing, and that no mark is lost in reading the answers file or in setting the page. |
 | **Clauses are numbered by depth,** in order, with no gap and no number twice. A number begins with that of each clause around it, and an omitted clause has none. | |
 | **A lead-in stops the document just when the rule under "Lead-ins" says so.** A line of words is taken as a lead-in just when it ends with a colon. | Telling whether what follows it is words, closing punctuation or a blank line. |
 | **No document goes out while a requirement that applies is unmet or undecided,** whatever the unanswered questions turn out to be. | |
@@ -208,6 +209,8 @@ The main tests are these:
 - src/solver.tests compares the check's search with truth tables, on generated circuits.
 - src/lead_ins.tests checks which lead-ins stop a document, on generated templates.
 - src/answers.tests checks that no answer gets another's lines, on generated files with any lines commented out.
+- src/comments.tests checks that comments and the lines under a commented-out clause are refused, and that nothing else is, on generated files.
+- src/joins.tests checks answers' marks, `|` lines, brackets and quotation marks where one piece meets the next, on generated words.
 - src/layout.stet checks that wrapping keeps every word, on generated paragraphs.
 - src/main.tests kills the command, cuts its power and fails its disk as it saves. Each output is then the old one or the new one, and a new document has its new note.
 - test/outputs.sh names the two outputs in 300 ways, with links and redirections. Both arrive whole, or neither is written.

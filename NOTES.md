@@ -1,8 +1,5 @@
 # Notes
 
-## Open questions
-- Should an answer's opening punctuation move up to a numbered list's last item? With `{said}` on the line after the list, "; then pay" reads well, but "... and so on" gives "1 May..." and then "and so on". No mark is lost, and no ticket names it, so it still moves up. A `|` before the blank prevents it.
-
 ## Rules that must always hold
 1. Every cross-reference shows the final number of its target.
 2. A reference to an omitted clause stops the document.

@@ -141,6 +141,15 @@ A line that's only closing punctuation, or that begins by ending the sentence, a
 
 To be safe, put a lead-in and just what it introduces in a clause or passage of their own.
 
+### Slips that aren't caught
+The program doesn't refuse any of these, so read the document before you send it.
+- **A comment runs on past a lone carriage return or U+2028,** which some editors write for a soft line break. The words there look like the next line, but the comment swallows them.
+- **An answer that's wrapped without `|` is cut short if its next line looks like `said: get out`.** That line is read as the answer to `said`. The only sign is that the note lists `said` as an answer with no question.
+- **A directive after a colon is printed, and not followed.** `@passage pets: @include pets.txt` prints "@include pets.txt". Give the directive a line of its own.
+- **A `@why`, a `@require` or a `@question` is one line.** A second line beneath it is printed in the document, even if it was meant for the caseworker. Indenting that line further is refused, so keep it all on the first.
+- **An empty included file isn't noticed.** Its clauses are just missing, and "We enclose:" above it goes out with nothing enclosed.
+- **An answer's opening punctuation moves up to a numbered list's last item,** if its blank comes straight after the list. So "... and so on" gives "leave by 1 May...", and then "and so on". To prevent that, put a `|` before the blank, as in `| {said}`.
+
 ## Checking a template
 `--check TEMPLATE` considers every client who picks a choice for each question that has choices, and meets every requirement that applies. It never samples them. It takes no answers file, `--out` or `--note`, and ignores `--width`. It prints its findings on standard output:
 

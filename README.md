@@ -136,6 +136,7 @@ A line that's only closing punctuation, or that begins by ending the sentence, a
 
 **Its limit** is that it goes by the colon and the layout, and not by what the words mean. So these go out unchecked:
 - words that don't end with a colon, such as "We enclose the following." or "We enclose:-", or whose colon comes from an answer
+- a lead-in whose sentence is carried on by a comma with words after it, which gives "We enclose:, and a report"
 - a lead-in that ends its own clause or passage, when what it introduces is outside that
 - a lead-in whose run ends with an unrelated clause that's kept, or whose last passage has unrelated words straight after it. That goes for a passage of whole clauses too, so with no blank line after one that's omitted, "Losses:" runs into "Yours faithfully".
 
@@ -148,6 +149,7 @@ The program doesn't refuse any of these, so read the document before you send it
 - **A directive after a colon is printed, and not followed.** `@passage pets: @include pets.txt` prints "@include pets.txt". Give the directive a line of its own.
 - **A `@why`, a `@require` or a `@question` is one line.** A second line beneath it is printed in the document, even if it was meant for the caseworker. Indenting that line further is refused, so keep it all on the first.
 - **An empty included file isn't noticed.** Its clauses are just missing, and "We enclose:" above it goes out with nothing enclosed.
+- **Punctuation outside an omitted passage is printed without it,** as in "We let, the garden.", or as a paragraph that's only a full stop. It only stops the document after a lead-in, or where it's all that's left of a clause.
 - **An answer's opening punctuation moves up to a numbered list's last item,** if its blank comes straight after the list. So "... and so on" gives "leave by 1 May...", and then "and so on". To prevent that, put a `|` before the blank, as in `| {said}`.
 
 ## Checking a template

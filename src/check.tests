@@ -130,6 +130,22 @@ test "a stop that every client meets needs no answers" {
   expect checked("") == "t:1: nothing left of the document\nStops: 1. Unused: 0."
 }
 
+test "nothing is left of a document whose passages leave only a full stop" {
+  letter = """
+    @question damp (yes/no): Is there damp?
+    @passage defects
+      @passage wet if damp: The home is damp
+      .
+    @passage never if damp and not damp: It is dry.
+    """
+  expect checked(letter) == """
+    t:1: nothing left of the document
+      damp: no
+    t:5: no client gets never
+    Stops: 1. Unused: 1.
+    """
+}
+
 test "an answer stays if assembling would ask for it, even though either choice would do" {
   expect checked(asked + "See \{#inner}\n@passage p if a\n  @clause inner if b\n    x")
     == "t:3: reference to omitted inner\n  a: yes\n  b: no\nStops: 1. Unused: 0."

@@ -168,6 +168,45 @@ test "a reference shows its target's final number, whether that's ahead or behin
   expect brief(text, "a: no\nb: no") == "See 1.1(a). / 1. / 1.1 / (a) This is 1.1(a), in 1.1 and 1."
 }
 
+test "a reference six levels deep has a part for each clause and item around it" {
+  text = """
+    @question pets (yes/no): Are there pets?
+    @clause animals if pets
+      Keep the dog indoors.
+    @clause use: Use
+      @clause home
+        @clause noise
+          @clause hours
+            Be quiet:
+            @numbered and
+              @item bark if pets: with the dog
+              @item night: at night
+                @numbered or
+                  @item week: on weekdays
+                  @item holiday: on holidays
+
+    See clause \{#holiday}.
+    """
+  expect page(text, "pets: no") == """
+    1.    Use
+
+          1.1
+
+                (a)
+
+                      (i)   Be quiet:
+
+                            (A)   at night
+
+                                  (I)   on weekdays; or
+
+                                  (II)  on holidays.
+
+    See clause 1.1(a)(i)(A)(II).
+
+    """
+}
+
 const papers = yes_or_no + """
   Please bring
   @list and
@@ -428,6 +467,23 @@ test "an opening word doesn't dangle from an only item" {
   (replies, left) = each(("a: yes\nb: no", "stay"), ("a: no\nb: yes", "go"))
   expect brief("{yes_or_no}You may\n@list{items}", replies) == "You may {left}."
   expect brief("{yes_or_no}You may\n@numbered{items}", replies) == "You may / 1. {left}."
+}
+
+test "two lists in one document each lose their opening word when one item is left" {
+  text = """
+    @question roof (yes/no): Does the roof leak?
+    Send us
+    @list either
+      @item date if roof: a repair date
+      @item offer: an offer
+    .
+
+    You must:
+    @numbered both
+      @item reply: reply
+      @item mend if roof: mend the roof
+    """
+  expect page(text, "roof: no") == "Send us an offer.\n\nYou must:\n\n1.    reply.\n"
 }
 
 test "an opening word comes after its item's number" {

@@ -134,6 +134,35 @@ test "nor does its quotation mark close a numbered list" {
   expect page("@numbered or\n @item i: go\n\{said}", said) == "1.    go,\n\n{said}\n"
 }
 
+test "an answer's punctuation moves up to a numbered list's last item, unless it follows a bar" {
+  text = """
+    @question unit: Which currency?
+    @question said: What else must they do?
+    Pay \{unit}.50 for the
+    ’90s lease, marked "
+    paid
+    ".
+
+    You must:
+    @numbered and
+      @item pay: pay
+      @item leave: leave by 1 May
+
+    """
+  replies = "unit: Rs.\nsaid: ; then ring us."
+  start = """
+    Pay Rs..50 for the ’90s lease, marked " paid ".
+
+    You must:
+
+    1.    pay; and
+
+    2.    leave by 1 May
+    """
+  expect helpers.page(text + "\{said}", replies) == "{start};\n\nthen ring us.\n"
+  expect helpers.page(text + "| \{said}", replies) == "{start}.\n\n; then ring us.\n"
+}
+
 // A place for a line of words, which go in place of WORDS.
 table Setting | text: Str {
   line        | "WORDS"

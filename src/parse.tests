@@ -120,6 +120,11 @@ test "nor can it end with a sign or a bracketed word that stands for one" {
   expect mistake_in("@list and\n  @item a: {ending}").contains("an item can't end with")
 }
 
+test "an item that ends with a joining word is refused at its own line" {
+  text = "The home has\n@list and\n  @item damp: damp [and]\n  @item leak: a leak\n."
+  expect mistake_in(text).starts_with("3: an item can't end with")
+}
+
 table Word   | text: Str   | is_joint: Bool {
   all_of     | "and"       | true
   any_of     | "OR"        | true

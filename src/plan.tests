@@ -47,6 +47,19 @@ test "a reference to an omitted clause stops the document, and says why it's omi
     """
 }
 
+test "a reference from another clause stops the document if its target's parent is omitted" {
+  text = """
+    @question deposit (yes/no): Was a deposit paid?
+    @clause money if deposit: Deposit
+      @clause scheme
+        It is held in a scheme.
+    @clause ending
+      We will return what is held under clause \{#scheme}.
+    """
+  expect stops(text, "deposit: no")
+    == "t:6: this refers to scheme, which is omitted along with money because deposit is no"
+}
+
 test "a reference that's omitted itself does no harm" {
   expect stops(referring, "a: no\nb: no") == "it goes ahead"
 }

@@ -1,4 +1,5 @@
 // Writes out the words of the document.
+import ./joins { Voice }
 import ./layout { Paragraph }
 import ./numbering
 import ./outline
@@ -13,10 +14,6 @@ type Flow =
   | open        // In the last paragraph.
   | closed      // In a new paragraph.
   | after_list  // In a new one too, but the last is a list's last item, and has no punctuation yet.
-
-// Whose words they are. A client's marks are part of what they said, so none is dropped, and their
-// brackets and quotation marks open nothing in the template.
-type Voice = template | client
 
 type Writer {
   paragraphs: List<Paragraph> = [],
@@ -117,11 +114,7 @@ fn Writer.add_words(edit self, words: Str, depth: Size, voice: Voice = :template
     :open => @append(words, voice)
     :closed => @begin(Paragraph { depth, text: words })
     :after_list => {
-      mark = match voice {
-        :template => prose.joining_start(words)
-        :client => prose.leading_punctuation(words)
-      }
-
+      mark = joins.attached_start(words, voice)
       if mark.is_empty() { @close_item(",") } else { @close_with(mark, voice) }
       prove if voice is :client { wording.adds_whole(old @paragraphs, @paragraphs, mark.bytes) }
       spec ended = @paragraphs

@@ -1,58 +1,15 @@
 // Parses the words of a template, as opposed to its directives.
 import scan
-import unicode
+import ./joins
 import ./names
 import ./source { Place }
 import ./template { Piece }
 
 const escapable = ascii_set("\\\{}@|/.")
-const closing = ascii_set(".,;:!?)")
-const sentence_ends = ascii_set(".!?")
-
-// The punctuation at the start of the text that belongs to the word before it. ".5" has none.
-pub fn leading_punctuation(text: Str) -> Str {
-  end = text.bytes.skip(0, closing)
-  if text.get(end) is some(next) and (next.is_digit() or next.is_letter()) {
-    ""
-  } else {
-    text[..end]
-  }
-}
 
 // Straight quotation marks could open or close, so they do neither.
 pub fn ends_with_opening(text: Str) -> Bool {
   text.ends_with("(") or text.ends_with("“") or text.ends_with("‘")
-}
-
-fn is_closing(c: Char) -> Bool {
-  c is '”' | '’' or (u8.of(Int(c)) is some(byte) and closing.has(byte))
-}
-
-// What a template's own words begin with that belongs to the word before them. That takes in
-// closing quotation marks, and the whole of an ending such as ’s.
-pub fn joining_start(text: Str) -> Str {
-  claim text.starts_with(result)
-  claim if text.get(0) is some('0'..='9' | '-' | 'a'..='z' | 'A'..='Z') { result.is_empty() }
-
-  (marks, rest) = unicode.split_prefix_where(text, is_closing)
-  (next, _) = rest.bytes.decode_char(0) else return marks
-  if unicode.is_letter(next) and (text.starts_with("”") or text.starts_with("’")) {
-    return unicode.split_prefix_where(text, c => not c.is_space()).0
-  }
-
-  if next is '0'..='9' | 'a'..='z' | 'A'..='Z' { leading_punctuation(text) } else { marks }
-}
-
-// A line's leading punctuation, if that's all there is or it ends a sentence. A row of dots is
-// something to read, or to sign on.
-fn closing_marks(text: Str) -> Str {
-  marks = joining_start(text)
-  is_ending = marks == text or marks.find_in(sentence_ends) is not none
-  if is_ending and marks.char_list().all(is_closing) and not marks.contains("..") {
-    marks
-  } else {
-    ""
-  }
 }
 
 // A line of words holds no clause, passage or list.
@@ -125,16 +82,19 @@ pub fn parse_line(text: Str, place: Place) -> List<Piece> {
     }
   }
 
-  var pieces = List<Piece>(), printed = text
-  if text.strip_prefix("|") is some(rest) {
+  after_bar = text.strip_prefix("|")
+  printed = after_bar?.trim() else text
+  refuse_comment(printed, place)
+  start = joins.attached_start(printed, :template)
+
+  var pieces = List<Piece>()
+  if after_bar is not none {
     pieces.push(:line_break)
-    printed = rest.trim()
-  } else if joining_start(text).is_empty() {
+  } else if start.is_empty() {
     pieces.push(:space)
   }
 
-  refuse_comment(printed, place)
-  marks = closing_marks(printed)
+  marks = if joins.only_closes(start, printed) { start } else { "" }
   if not marks.is_empty() { pieces.push(:closing(marks)) }
   pieces.append(parse_words(printed[marks.size..], place))
   if text.ends_with(":") { pieces.push(:lead_in(place)) }

@@ -1,10 +1,9 @@
 // Writes out the words of the document.
-import ./joins { Voice }
+import ./joins { Side, Voice }
 import ./layout { Paragraph }
 import ./numbering
 import ./outline
 import ./plan { Plan }
-import ./prose
 import ./punctuation
 import ./template { ClauseId, Series }
 import ./wording { adds, written }
@@ -18,29 +17,28 @@ type Flow =
 type Writer {
   paragraphs: List<Paragraph> = [],
   flow: Flow = :closed,
-  last_voice: Voice = :template,
+  end: Side = :free,  // How the open paragraph ends.
 }
 
 fn Writer.last_text(self) -> edit Text { @paragraphs[@paragraphs.size - 1].text }
 
 fn Writer.has_open_words(self) -> Bool { @flow is :open and not @last_text().is_empty() }
 
-// Adds to the last paragraph. The full stop of "Acme Ltd." can end the sentence too, but it can't
-// stand in for a decimal point.
-fn Writer.append(edit self, text: Str, voice: Voice = :template) {
+// Adds to the last paragraph.
+fn Writer.append(edit self, text: Str, voice: Voice) {
   claim adds(old @paragraphs, @paragraphs, text.bytes)
   claim if voice is :client or not text.starts_with(".") {
     written(@paragraphs) == written(old @paragraphs) + text.bytes
   }
 
-  is_second_stop = voice is :template
-    and @last_text().ends_with(".")
-    and text.starts_with(".")
-    and text.get(1) is not some('.' | '0'..='9')
-  @last_text().add(if is_second_stop { text[1..] } else { text })
+  if text.is_empty() { return }
+
+  is_doubled = joins.doubles_full_stop(@last_text(), text, voice)
+  @last_text().add(if is_doubled { text[1..] } else { text })
+  @end = joins.side_after(text, voice)
 }
 
-fn Writer.close_with(edit self, mark: Str, voice: Voice = :template) {
+fn Writer.close_with(edit self, mark: Str, voice: Voice) {
   @append(mark, voice)
   @flow = :closed
 }
@@ -58,7 +56,7 @@ fn Writer.close_item(edit self, ending: Str) {
     written(@paragraphs) == written(old @paragraphs)
   }
 
-  @close_with(punctuation.fit_ending(@last_text(), ending))
+  @close_with(punctuation.fit_ending(@last_text(), ending), :template)
 }
 
 fn Writer.end_paragraph(edit self) {
@@ -75,7 +73,7 @@ fn Writer.end_paragraph(edit self) {
   }
 }
 
-fn Writer.begin(edit self, take paragraph: Paragraph) {
+fn Writer.begin(edit self, take paragraph: Paragraph, voice: Voice) {
   claim adds(
     old @paragraphs,
     @paragraphs,
@@ -88,11 +86,12 @@ fn Writer.begin(edit self, take paragraph: Paragraph) {
   }
 
   @end_paragraph()
+  @end = joins.side_after(paragraph.text, voice)
   @paragraphs.push(paragraph)
   @flow = :open
 }
 
-fn Writer.add_words(edit self, words: Str, depth: Size, voice: Voice = :template) {
+fn Writer.add_words(edit self, words: Str, depth: Size, voice: Voice) {
   claim adds(old @paragraphs, @paragraphs, words.bytes)
   claim if voice is :client {
     wording.adds_whole(old @paragraphs, @paragraphs, words.bytes)
@@ -109,10 +108,9 @@ fn Writer.add_words(edit self, words: Str, depth: Size, voice: Voice = :template
     written(@paragraphs) == written(old @paragraphs) + words.bytes
   }
 
-  @last_voice = voice
   match @flow {
     :open => @append(words, voice)
-    :closed => @begin(Paragraph { depth, text: words })
+    :closed => @begin(Paragraph { depth, text: words }, voice)
     :after_list => {
       mark = joins.attached_start(words, voice)
       if mark.is_empty() { @close_item(",") } else { @close_with(mark, voice) }
@@ -124,7 +122,7 @@ fn Writer.add_words(edit self, words: Str, depth: Size, voice: Voice = :template
       prove wording.bare(words.bytes) == wording.bare(mark.bytes) + wording.bare(rest.bytes)
       prove wording.unspaced(words.bytes)
         == wording.unspaced(mark.bytes) + wording.unspaced(rest.bytes)
-      if not rest.is_empty() { @begin(Paragraph { depth, text: rest }) }
+      if not rest.is_empty() { @begin(Paragraph { depth, text: rest }, voice) }
       prove written(@paragraphs) == written(ended) + rest.bytes
       prove wording.unspaced(written(@paragraphs))
         == wording.unspaced(written(ended)) + wording.unspaced(rest.bytes)
@@ -132,9 +130,8 @@ fn Writer.add_words(edit self, words: Str, depth: Size, voice: Voice = :template
   }
 }
 
-fn Writer.add_space(edit self) {
-  if not @has_open_words() { return }
-  if @last_voice is :client or not prose.ends_with_opening(@last_text()) { @append(" ") }
+fn Writer.add_seam(edit self, start: Side) {
+  if @has_open_words() and joins.is_spaced(@end, start) { @append(" ", :template) }
 }
 
 // A numbered list ends here, so that nothing on the new line can move up to its last item.
@@ -142,7 +139,7 @@ fn Writer.add_line_break(edit self, is_in_item: Bool) {
   claim adds(old @paragraphs, @paragraphs, [])
 
   match @flow {
-    :open => if @has_open_words() { @append("\n") }
+    :open => if @has_open_words() { @append("\n", :template) }
     :closed => {}
     :after_list => @close_item(if is_in_item { "," } else { "." })
   }
@@ -154,8 +151,8 @@ fn Writer.add_opening_word(edit self, word: Str, depth: Size) {
 
   if word.is_empty() { return }
 
-  @add_space()
-  @add_words(word, depth)
+  @add_seam(:free)
+  @add_words(word, depth, :template)
 }
 
 fn Writer.add_answer(edit self, planned: Plan, question: Text, depth: Size) {
@@ -172,7 +169,7 @@ fn Writer.add_reference(edit self, planned: Plan, label: Text, depth: Size) {
   claim written(@paragraphs).ends_with(wording.cited(planned, label))
 
   proof numbering.begins_with_its_count(planned.number(planned.template.target(label)))
-  @add_words(numbering.citation(planned.number(planned.template.target(label))), depth)
+  @add_words(numbering.citation(planned.number(planned.template.target(label))), depth, :template)
 }
 
 fn Writer.add_body(edit self, planned: Plan, id: ClauseId, depth: Size) {
@@ -185,10 +182,10 @@ fn Writer.add_body(edit self, planned: Plan, id: ClauseId, depth: Size) {
 
     spec before = @paragraphs
     match piece {
-      :words(words) | :closing(words) => @add_words(words, depth)
+      :words(words) | :closing(words) => @add_words(words, depth, :template)
       :blank(question, _) => @add_answer(planned, question, depth)
       :reference(label, _) => @add_reference(planned, label, depth)
-      :space => @add_space()
+      :seam(start) => @add_seam(start)
       :line_break => @add_line_break(planned.template.clauses[id].kind.is_item)
       :paragraph_break => @end_paragraph()
       :lead_in(_) => {}
@@ -218,7 +215,8 @@ fn Writer.add_numbered(edit self, planned: Plan, id: ClauseId, opening_word: Str
 
   number = planned.number(id)
   heading = planned.template.clauses[id].heading
-  @begin(Paragraph { depth: number.size, marker: numbering.marker(number), text: heading })
+  marker = numbering.marker(number)
+  @begin(Paragraph { depth: number.size, marker, text: heading }, :template)
   @end_paragraph()
   @add_opening_word(opening_word, number.size)
   @add_body(planned, id, number.size)
@@ -239,7 +237,7 @@ fn Writer.add_separator(edit self, series: Series, position: Size, count: Size) 
   prove wording.bare(separator.bytes)
     == if position == count - 2 { wording.bare(series.conjunction.word.bytes) } else { [] }
   match series.style {
-    :run_in => @append(separator)
+    :run_in => @append(separator, :template)
     :numbered => @close_item(separator)
   }
 }

@@ -44,3 +44,29 @@ pub fn only_closes(start: Str, line: Str) -> Bool {
     and start.char_list().all(c => is_closing(c, :template))
     and not start.contains("..")
 }
+
+// One side of the seam between two lines: the end of the first, or the start of the second.
+pub type Side = attached | free
+
+// Lines are joined with a space, unless either is attached to the other.
+pub fn is_spaced(end: Side, start: Side) -> Bool { end is :free and start is :free }
+
+// How a template's line begins, given its attached start. That's found in the line as it's written,
+// so one that begins with a blank or an escape is free, whatever it prints.
+pub fn side_before(start: Str) -> Side {
+  if start.is_empty() { :free } else { :attached }
+}
+
+pub fn side_after(words: Str, voice: Voice) -> Side {
+  has_left_mark = words.ends_with("(") or words.ends_with("“") or words.ends_with("‘")
+  if has_left_mark and voice is :template { :attached } else { :free }
+}
+
+// Whether the full stop that begins `words` is left out. That of "Acme Ltd." can end the sentence
+// too, but it can't stand in for a decimal point or the first of a row of dots.
+pub fn doubles_full_stop(before: Str, words: Str, voice: Voice) -> Bool {
+  voice is :template
+    and before.ends_with(".")
+    and words.starts_with(".")
+    and words.get(1) is not some('.' | '0'..='9')
+}

@@ -27,7 +27,7 @@ pub spec fn carries_on(following: [Piece]) -> Bool {
   next = following.find_where(piece => ends_run(piece)) else return false
   is_wording(following[next]) and any last in 0..next {
     following[last] is :passage(_)
-      and every at in last + 1..next { following[at] is :space | :line_break | :lead_in(_) }
+      and every at in last + 1..next { following[at] is :seam(_) | :line_break | :lead_in(_) }
   }
 }
 
@@ -44,7 +44,7 @@ pub fn introduced(following: [Piece]) -> List<ClauseId> {
 
     invariant is_mid_sentence == any last in 0..done {
       following[last] is :passage(_)
-        and every at in last + 1..done { following[at] is :space | :line_break | :lead_in(_) }
+        and every at in last + 1..done { following[at] is :seam(_) | :line_break | :lead_in(_) }
     }
 
     match piece {
@@ -53,7 +53,7 @@ pub fn introduced(following: [Piece]) -> List<ClauseId> {
         is_mid_sentence = piece is :passage(_)
       }
       :paragraph_break => is_mid_sentence = false
-      :space | :line_break | :lead_in(_) => {}
+      :seam(_) | :line_break | :lead_in(_) => {}
       :closing(_) => break
       :words(_) | :blank(_, _) | :reference(_, _) | :list(_) => {
         if is_mid_sentence { return [] }

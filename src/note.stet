@@ -16,8 +16,8 @@ fn opening(clause: Clause) -> Text {
       :words(words) | :closing(words) => text.add(words)
       :blank(question, _) => text.add("\{{question}}")
       :reference(label, _) => text.add("\{#{label}}")
-      :space | :line_break | :paragraph_break => text.add(" ")
-      :lead_in(_) => {}
+      :seam(:free) | :line_break | :paragraph_break => text.add(" ")
+      :seam(:attached) | :lead_in(_) => {}
       :clause(_) | :passage(_) | :list(_) => break
     }
   }

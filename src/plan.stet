@@ -75,7 +75,7 @@ fn Plan.has_contents(self, id: ClauseId) -> Bool {
   claim result == @may_have_contents(id)
 
   @template.clauses[id].body.any(piece => match piece {
-    :closing(_) | :space | :line_break | :paragraph_break | :lead_in(_) => false
+    :closing(_) | :seam(_) | :line_break | :paragraph_break | :lead_in(_) => false
     :words(_) | :blank(_, _) | :reference(_, _) | :list(_) => true
     :clause(child) | :passage(child) => @is_left(child)
   })
@@ -193,7 +193,7 @@ fn Plan.obstacle_at(self, piece: Piece) -> Obstacle? {
     } else {
       none
     }
-    :words(_) | :closing(_) | :space | :line_break | :paragraph_break => none
+    :words(_) | :closing(_) | :seam(_) | :line_break | :paragraph_break => none
     :clause(_) | :passage(_) => none
     :lead_in(_) => none  // `stranded_lead_ins` judges it, by the pieces that follow.
   }

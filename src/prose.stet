@@ -7,11 +7,6 @@ import ./template { Piece }
 
 const escapable = ascii_set("\\\{}@|/.")
 
-// Straight quotation marks could open or close, so they do neither.
-pub fn ends_with_opening(text: Str) -> Bool {
-  text.ends_with("(") or text.ends_with("“") or text.ends_with("‘")
-}
-
 // A line of words holds no clause, passage or list.
 pub spec fn is_prose(pieces: [Piece]) -> Bool {
   every piece in pieces { piece is not :clause(_) | :passage(_) | :list(_) }
@@ -88,12 +83,7 @@ pub fn parse_line(text: Str, place: Place) -> List<Piece> {
   start = joins.attached_start(printed, :template)
 
   var pieces = List<Piece>()
-  if after_bar is not none {
-    pieces.push(:line_break)
-  } else if start.is_empty() {
-    pieces.push(:space)
-  }
-
+  pieces.push(if after_bar is none { :seam(joins.side_before(start)) } else { :line_break })
   marks = if joins.only_closes(start, printed) { start } else { "" }
   if not marks.is_empty() { pieces.push(:closing(marks)) }
   pieces.append(parse_words(printed[marks.size..], place))

@@ -23,7 +23,7 @@ fn optional_contents(body: [Piece]) -> List<ClauseId>? {
   var contents = List<ClauseId>()
   for piece in body {
     match piece {
-      :closing(_) | :space | :line_break | :paragraph_break | :lead_in(_) => {}
+      :closing(_) | :seam(_) | :line_break | :paragraph_break | :lead_in(_) => {}
       :words(_) | :blank(_, _) | :reference(_, _) | :list(_) => return none
       :clause(child) | :passage(child) => contents.push(child)
     }
@@ -189,7 +189,7 @@ fn add_risks(edit risks: List<Risk>, parsed: Template, owner: ClauseId) {
         risks.push(Risk { owner, place, words, cause: :nothing_left_of(run) })
       }
       :clause(child) | :passage(child) => add_risks(edit risks, parsed, child)
-      :words(_) | :closing(_) | :blank(_, _) | :space | :line_break | :paragraph_break => {}
+      :words(_) | :closing(_) | :blank(_, _) | :seam(_) | :line_break | :paragraph_break => {}
     }
   }
 

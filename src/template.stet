@@ -1,6 +1,7 @@
 // A template as it is after parsing, and before any client's answers are applied.
 import ./answers { Question }
 import ./condition { Condition }
+import ./joins { Side }
 import ./punctuation { Conjunction, Edge, Style }
 import ./source { Place }
 
@@ -24,8 +25,8 @@ pub type Piece =
   | closing(Text)  // Punctuation that closes what came before its line, and says nothing itself.
   | blank(question: Text, place: Place)
   | reference(label: Text, place: Place)
-  | space
-  | line_break
+  | seam(Side)  // The start of a line that runs on from the one before.
+  | line_break  // The start of a line that has a bar.
   | paragraph_break
   | lead_in(Place)  // This prints nothing. It marks the end of a line that ends with a colon.
   | clause(ClauseId)
@@ -56,7 +57,7 @@ pub fn Clause.number_depth(self) -> Size? {
 
 // Words can be invisible, as a no-break space after a bar is.
 fn is_spacing(piece: Piece) -> Bool {
-  piece is :space | :line_break or (piece is :words(words) and source.trim(words).is_empty())
+  piece is :seam(_) | :line_break or (piece is :words(words) and source.trim(words).is_empty())
 }
 
 // The piece at `at` is the first or the last of an item, apart from spacing.

@@ -121,7 +121,7 @@ pub spec fn of_piece(planned: Plan, owner: Int, piece: Piece) -> [u8] {
     :reference(label, _) => cited(planned, label)
     :clause(child) | :passage(child) => of_child(planned, owner, child, [])
     :list(series) => of_items(planned, owner, series, kept_items(planned, series).size)
-    :space | :line_break | :paragraph_break | :lead_in(_) => []
+    :seam(_) | :line_break | :paragraph_break | :lead_in(_) => []
   }
 }
 

@@ -1,5 +1,5 @@
 // Writes out the words of the document.
-import ./joins { Side, Voice }
+import ./joins { Sequel, Side, Voice }
 import ./layout { Paragraph }
 import ./numbering
 import ./outline
@@ -38,11 +38,6 @@ fn Writer.append(edit self, text: Str, voice: Voice) {
   @end = joins.side_after(text, voice)
 }
 
-fn Writer.close_with(edit self, mark: Str, voice: Voice) {
-  @append(mark, voice)
-  @flow = :closed
-}
-
 // Closes a numbered item with punctuation that comes from its list, and not from the template.
 fn Writer.close_item(edit self, ending: Str) {
   claim adds(old @paragraphs, @paragraphs, ending.bytes)
@@ -56,8 +51,11 @@ fn Writer.close_item(edit self, ending: Str) {
     written(@paragraphs) == written(old @paragraphs)
   }
 
-  @close_with(punctuation.fit_ending(@last_text(), ending), :template)
+  @append(punctuation.fit_ending(@last_text(), ending), :template)
+  @flow = :closed
 }
+
+fn Writer.close_list(edit self, sequel: Sequel) { @close_item(sequel.list_mark) }
 
 fn Writer.end_paragraph(edit self) {
   claim adds(old @paragraphs, @paragraphs, [])
@@ -69,7 +67,7 @@ fn Writer.end_paragraph(edit self) {
     // A number that has no words yet stays open, so that they go beside it.
     :open => if @has_open_words() { @flow = :closed }
     :closed => {}
-    :after_list => @close_item(".")
+    :after_list => @close_list(:paragraph_end)
   }
 }
 
@@ -89,6 +87,15 @@ fn Writer.begin(edit self, take paragraph: Paragraph, voice: Voice) {
   @end = joins.side_after(paragraph.text, voice)
   @paragraphs.push(paragraph)
   @flow = :open
+}
+
+// Returns the part of these words that moves up to a numbered list's last item, and the rest.
+fn split_after_list(words: Str, voice: Voice) -> (Str, Str) {
+  claim wording.is_split_of(words.bytes, result.0.bytes, result.1.bytes)
+
+  start = joins.attached_start(words, voice)
+  proof wording.splits_at(words, start)
+  (start, words[start.size..].trim_start())
 }
 
 fn Writer.add_words(edit self, words: Str, depth: Size, voice: Voice) {
@@ -112,20 +119,10 @@ fn Writer.add_words(edit self, words: Str, depth: Size, voice: Voice) {
     :open => @append(words, voice)
     :closed => @begin(Paragraph { depth, text: words }, voice)
     :after_list => {
-      mark = joins.attached_start(words, voice)
-      if mark.is_empty() { @close_item(",") } else { @close_with(mark, voice) }
-      prove if voice is :client { wording.adds_whole(old @paragraphs, @paragraphs, mark.bytes) }
-      spec ended = @paragraphs
-      rest = words[mark.size..].trim_start()
-      proof wording.ignores_leading_spaces(words[mark.size..])
-      prove words.bytes == mark.bytes + words[mark.size..].bytes
-      prove wording.bare(words.bytes) == wording.bare(mark.bytes) + wording.bare(rest.bytes)
-      prove wording.unspaced(words.bytes)
-        == wording.unspaced(mark.bytes) + wording.unspaced(rest.bytes)
+      (start, rest) = split_after_list(words, voice)
+      @close_list(if start.is_empty() { :words } else { :punctuation })
+      @append(start, voice)
       if not rest.is_empty() { @begin(Paragraph { depth, text: rest }, voice) }
-      prove written(@paragraphs) == written(ended) + rest.bytes
-      prove wording.unspaced(written(@paragraphs))
-        == wording.unspaced(written(ended)) + wording.unspaced(rest.bytes)
     }
   }
 }
@@ -141,7 +138,7 @@ fn Writer.add_line_break(edit self, is_in_item: Bool) {
   match @flow {
     :open => if @has_open_words() { @append("\n", :template) }
     :closed => {}
-    :after_list => @close_item(if is_in_item { "," } else { "." })
+    :after_list => @close_list(if is_in_item { :bar_in_item } else { :bar })
   }
 }
 

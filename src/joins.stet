@@ -70,3 +70,13 @@ pub fn doubles_full_stop(before: Str, words: Str, voice: Voice) -> Bool {
     and words.starts_with(".")
     and words.get(1) is not some('.' | '0'..='9')
 }
+
+// What comes straight after a numbered list, and the mark that the list then gives its last item.
+// Attached punctuation moves up to that item in place of one.
+pub table Sequel | list_mark: Str {
+  paragraph_end  | "."
+  bar            | "."
+  bar_in_item    | ","
+  words          | ","
+  punctuation    | ""
+}

@@ -20,12 +20,10 @@ pub spec fn bare(text: [u8]) -> [u8] {
 
 pub spec fn unspaced(text: [u8]) -> [u8] { text.filter(byte => not byte.is_space()) }
 
-pub proof fn ignores_leading_spaces(text: Str) {
-  claim bare(text.trim_start()) == bare(text.bytes)
-  claim unspaced(text.trim_start()) == unspaced(text.bytes)
-
-  skipped = text.size - text.trim_start().size
-  prove unspaced(text.bytes[..skipped]).size == 0
+// The two parts have all of the whole but its spacing.
+pub spec fn is_split_of(whole: [u8], first: [u8], second: [u8]) -> Bool {
+  bare(whole) == bare(first) + bare(second)
+    and unspaced(whole) == unspaced(first) + unspaced(second)
 }
 
 // All that was written is still there, and what has been added after it reads as `text`.

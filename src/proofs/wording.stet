@@ -1,5 +1,21 @@
-// Lemmas that find one text inside another, for `has_each_kept_clause`.
+// Lemmas that split a text, or find one inside another.
 part of wording
+
+proof fn ignores_leading_spaces(text: Str) {
+  claim bare(text.trim_start()) == bare(text.bytes)
+  claim unspaced(text.trim_start()) == unspaced(text.bytes)
+
+  skipped = text.size - text.trim_start().size
+  prove unspaced(text.bytes[..skipped]).size == 0
+}
+
+pub proof fn splits_at(words: Str, start: Str) {
+  require words.starts_with(start)
+  claim is_split_of(words.bytes, start.bytes, words[start.size..].trim_start().bytes)
+
+  ignores_leading_spaces(words[start.size..])
+  prove words.bytes == start.bytes + words[start.size..].bytes
+}
 
 proof fn is_in_pieces(planned: Plan, owner: Int, pieces: [Piece], child: ClauseId) {
   require held(pieces).has(child), planned.fates.get(child) == :kept

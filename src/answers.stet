@@ -1,4 +1,5 @@
 // A template's questions, and a client's answers to them.
+import ./comments
 import ./names
 import ./source { Place }
 
@@ -69,10 +70,6 @@ fn Question.interpret(self, text: Str, place: Place) -> Text? {
   choice
 }
 
-fn refuse_comment(words: Str, place: Place) {
-  if source.has_comment(words) { fail place.mistake("a comment needs a line of its own") }
-}
-
 fn parse_entries(file: Str, contents: Str) -> Map<Text, Entry> {
   var entries = Map<Text, Entry>(), latest: Text? = none
   for line in source.flat_lines(file, contents) {
@@ -85,7 +82,7 @@ fn parse_entries(file: Str, contents: Str) -> Map<Text, Entry> {
     }
 
     if line.text.strip_prefix("|") is some(more) and latest is some(name) {
-      refuse_comment(more, line.place)
+      comments.refuse_among(more, :answers, line.place)
       edit entry = entries.get(name) else panic("the latest name has an entry")
       entry.text.add("\n{source.trim(more)}")
       continue
@@ -99,7 +96,7 @@ fn parse_entries(file: Str, contents: Str) -> Map<Text, Entry> {
       fail line.place.mistake("{name} is already answered at {first.place}")
     }
 
-    refuse_comment(text, line.place)
+    comments.refuse_among(text, :answers, line.place)
     entries[name] = Entry { text, place: line.place }
     latest = name
   }

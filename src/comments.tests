@@ -1,7 +1,7 @@
 // Checks that no comment goes out, nor what's under a commented-out clause, on generated files.
 import ./answers
 import ./helpers
-import ./source { Line }
+import ./parse
 
 // Each place for words, which go in place of WORDS.
 table Spot     | template: Str                      | replies: Str          | place: Str | is_printed: Bool {
@@ -108,7 +108,7 @@ fn parents_in(lines: [Line], parent: Int) -> List<(Int, Int)> {
 }
 
 fn refused_line(text: Str) -> Int? {
-  _ = source.nested_lines("t", text) catch e { return e.place.line }
+  _ = parse.lines_of("t", text) catch e { return e.place.line }
   none
 }
 
@@ -131,7 +131,7 @@ test "a line stays under its own parent, or is refused if that's commented out" 
       parents.push((line, open.last()?.0 else 0))
     }
 
-    expect parents_in(source.nested_lines("t", text), 0) == parents
+    expect parents_in(parse.lines_of("t", text), 0) == parents
     if row.content.can_hold { open.push((line, row)) }
   }
 }
@@ -152,4 +152,12 @@ test "a line is refused just when it's indented further than the comment would b
     expect refused_line("first\n{comment}\n\n//       @item\n// x\n{" ".repeat(indent)}next")
       == if remark.is_measured and indent > before + after { 6 } else { none }
   }
+}
+
+test "of a line left under a comment and one that's badly indented, the first is reported" {
+  (left_behind, misplaced) = ("a\n// @clause c\n  b\n", "c\n    d\n  e\n")
+  expect helpers.mistake_in(left_behind + misplaced).starts_with("3: this line is indented under")
+  expect helpers.mistake_in(misplaced + left_behind).starts_with("3: this line's indentation")
+  expect helpers.mistake_in("a\n    b\n// @clause c\n  d")
+    .starts_with("4: this line is indented under")
 }

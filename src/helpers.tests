@@ -5,10 +5,9 @@ import ./explain
 import ./layout
 import ./parse
 import ./plan { Plan }
-import ./source
 import ./template { Template }
 
-pub fn parsed(text: Str) -> Template { parse.parse("t", source.nested_lines("t", text)) }
+pub fn parsed(text: Str) -> Template { parse.parse("t", parse.lines_of("t", text)) }
 
 // The mistake in a template, after its line number.
 pub fn mistake_in(text: Str) -> Text {

@@ -1,5 +1,6 @@
 // Reads a template along with the files that it includes.
 import io
+import ./directives
 import ./parse
 import ./source { Line }
 
@@ -25,7 +26,7 @@ fn Loader.included_lines(edit self, line: Line, name: Str) -> List<Line> {
   contents = io.read_text(path) catch e { fail line.place.mistake("can't include {e.unquoted()}") }
   @paths.push(path)
   @in_progress.push(name)
-  var lines = source.nested_lines(path.display().trim_prefix("./"), contents)
+  var lines = parse.lines_of(path.display().trim_prefix("./"), contents)
   if edit lines.first() is some(first) { first.follows_blank = false }
   @has_waiting_blank = line.follows_blank
   expanded = @expand(lines)
@@ -39,7 +40,7 @@ fn Loader.expand(edit self, take lines: List<Line>) -> List<Line> {
   for original in take lines {
     var line = original
     if replace(edit @has_waiting_blank, false) { line.follows_blank = true }
-    if parse.directive_of(line) is some((:include, name)) {
+    if directives.split(line) is some((:include, name)) {
       expanded.append(@included_lines(line, name))
     } else {
       line.children = @expand(replace(edit line.children, []))
@@ -53,6 +54,6 @@ fn Loader.expand(edit self, take lines: List<Line>) -> List<Line> {
 // Returns the template's lines, and the path of each file that was read.
 pub fn read_template(path: Path, folder: Path) -> (List<Line>, List<Path>) {
   var loader = Loader { folder, paths: [path] }
-  lines = loader.expand(source.nested_lines(path.display(), io.read_text(path)))
+  lines = loader.expand(parse.lines_of(path.display(), io.read_text(path)))
   (lines, loader.paths)
 }

@@ -1,8 +1,10 @@
 // Turns a template's lines into its clauses. It finds the mistakes that don't depend on a client.
 import scan
 import ./answers { Question }
+import ./comments
 import ./condition { Condition }
 import ./condition_syntax
+import ./directives { Directive }
 import ./names
 import ./outline { has_grown, held, is_open, is_well_formed, kinds_agree }
 import ./prose
@@ -12,18 +14,15 @@ import ./template { Clause, ClauseId, Kind, Piece, Requirement, Series, Template
 
 const blanks = ascii_set(" \t")
 
-pub type Directive = question | clause | passage | list | numbered | item | why | include | require
+// The nested lines of one of a template's files.
+pub fn lines_of(file: Str, contents: Str) -> List<Line> {
+  lines = source.flat_lines(file, contents)
+  left_behind = lines.find_where(comments.is_left_behind) else return source.nested(lines)
 
-// Splits "@clause rent: Rent" into the directive and what follows it. Words have no directive.
-pub fn directive_of(line: Line) -> (Directive, Str)? {
-  text = try line.text.strip_prefix("@")
-  end = text.bytes.skip(0, names.characters)
-  directive = Directive.from_name(text[..end]) else {
-    known = Directive.all.map(each => "@{each.name}").join(", ")
-    fail line.place.mistake("@{text[..end]} isn't one of {known}. To print an @ here, write \\@")
-  }
-
-  (directive, text[end..].trim())
+  _ = source.nested(lines[..left_behind])  // A mistake in the indentation above it comes first.
+  fail lines[left_behind].place.mistake(
+    "this line is indented under a clause, passage or item that's commented out. Comment this line out too, or move the comment"
+  )
 }
 
 pub fn refuse_children(line: Line) {
@@ -106,7 +105,7 @@ fn parse_header(parsed: Template, text: Str, place: Place) -> Header {
 
 fn check_item_edges(item: Line, first_words: Str, body: [Piece]) {
   var lines = item.children
-    .filter(line => directive_of(line) is not some((:why, _)))
+    .filter(line => directives.split(line) is not some((:why, _)))
     .map(line => (line.text[..], line.place))
   if not first_words.is_empty() { lines.insert(0, (first_words, item.place)) }
 
@@ -235,7 +234,7 @@ fn parse_list(
   for child in line.children {
     invariant is_open(parsed, owner) and has_grown(old parsed.clauses, parsed.clauses, owner, items)
 
-    some((:item, rest)) = directive_of(child) else fail child.place.mistake("expected an @item")
+    some((:item, rest)) = directives.split(child) else fail child.place.mistake("expected an @item")
     items.push(add_clause(edit parsed, child, kind, rest, owner))
   }
 
@@ -264,7 +263,7 @@ fn parse_body(edit parsed: Template, lines: [Line], owner: ClauseId) -> List<Pie
     invariant has_grown(old parsed.clauses, parsed.clauses, owner, held(body))
 
     if line.follows_blank { body.push(:paragraph_break) }
-    (directive, rest) = directive_of(line) else {
+    (directive, rest) = directives.split(line) else {
       refuse_children(line)
       body.append(parse_words(parsed, line.text, line.place))
       continue

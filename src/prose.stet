@@ -1,5 +1,6 @@
 // Parses the words of a template, as opposed to its directives.
 import scan
+import ./comments
 import ./joins
 import ./names
 import ./source { Place }
@@ -49,15 +50,9 @@ fn parse_words(text: Str, place: Place) -> List<Piece> {
   pieces
 }
 
-fn refuse_comment(words: Str, place: Place) {
-  if source.has_comment(words) {
-    fail place.mistake("a comment needs a line of its own. To print // here, write \\//")
-  }
-}
-
 // A heading is only words, since the note shows it even when its blanks couldn't be filled.
 pub fn parse_heading(text: Str, place: Place) -> Text {
-  refuse_comment(text, place)
+  comments.refuse_among(text, :template, place)
   match parse_words(text.trim(), place) {
     [] => ""
     [:words(words)] => words
@@ -79,7 +74,7 @@ pub fn parse_line(text: Str, place: Place) -> List<Piece> {
 
   after_bar = text.strip_prefix("|")
   printed = after_bar?.trim() else text
-  refuse_comment(printed, place)
+  comments.refuse_among(printed, :template, place)
   start = joins.attached_start(printed, :template)
 
   var pieces = List<Piece>()

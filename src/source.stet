@@ -1,6 +1,5 @@
 // Splits a template or an answers file into lines, and nests the lines by their indentation.
 import unicode
-import ./names
 
 pub data Place { file: Text, line: Int }
 
@@ -37,16 +36,6 @@ pub fn trim(text: Str) -> Str {
   // Beyond ASCII, a joiner or a variation selector decides how the letter before it is drawn.
   start = unicode.grapheme_start(rest, visible.size - 1)
   rest[..start + unicode.first_graphemes(rest[start..], 1).size]
-}
-
-fn ends_with_space(text: Str) -> Bool {
-  not unicode.split_suffix_where(text, is_invisible).1.is_empty()
-}
-
-// Whether "//" begins these words or follows a space in them, as it doesn't in "https://gov.uk".
-pub fn has_comment(words: Str) -> Bool {
-  parts = words.split_text("//")
-  words.starts_with("//") or parts[..parts.size - 1].any(part => ends_with_space(part))
 }
 
 // Only ordinary spaces count towards its indent, since nobody can say how wide the others are.
@@ -88,23 +77,11 @@ pub fn flat_lines(file: Str, contents: Str) -> List<Line> {
   lines
 }
 
-// Whether it's the first line of a clause, a passage or an item.
-fn Comment.opens_clause(self) -> Bool {
-  rest = @words.strip_prefix("@") else return false
-  rest[..rest.bytes.skip(0, names.characters)] is "clause" | "passage" | "item"
-}
-
 // Takes lines from the end of `rest` for as long as they're indented by `indent` or more.
 fn nest(edit rest: List<Line>, indent: Size) -> List<Line> {
   var lines = List<Line>()
   while rest.last() is some(next) and next.indent >= indent {
     var line = rest.pop() else panic("the loop has just seen this line")
-    if line.comments.any(comment => comment.opens_clause() and line.indent > comment.indent) {
-      fail line.place.mistake(
-        "this line is indented under a clause, passage or item that's commented out. Comment this line out too, or move the comment"
-      )
-    }
-
     if line.indent != indent {
       fail line.place.mistake("this line's indentation matches none of the lines above it")
     }
@@ -117,7 +94,7 @@ fn nest(edit rest: List<Line>, indent: Size) -> List<Line> {
   lines
 }
 
-pub fn nested_lines(file: Str, contents: Str) -> List<Line> {
-  var rest = flat_lines(file, contents).reversed()
-  nest(edit rest, 0)
+pub fn nested(take lines: List<Line>) -> List<Line> {
+  lines.reverse()
+  nest(edit lines, 0)
 }

@@ -1,3 +1,5 @@
+fn nested_lines(file: Str, contents: Str) -> List<Line> { nested(flat_lines(file, contents)) }
+
 fn shape(lines: [Line]) -> Text {
   lines
     .map(line => if line.children.is_empty() {

@@ -1,7 +1,7 @@
 // Tells the caseworker why a document is stopped.
 import ./answers { Answers }
+import ./dangling { Edge }
 import ./plan { Stopped }
-import ./punctuation { Edge }
 import ./template { Clause, Template }
 
 // The name and the answer of each question that rules an omitted clause out.

@@ -70,15 +70,15 @@ table LastLine | written: Str {
   answer       | "\{query}"
 }
 
-table Joint | written: Str | word: Str {
-  all_of    | "and"        | "and"
-  any_of    | "or"         | "or"
-  either    | "Either"     | "or"
-  both      | "BOTH"       | "and"
+table Keyword | written: Str | word: Str {
+  all_of      | "and"        | "and"
+  any_of      | "or"         | "or"
+  either      | "Either"     | "or"
+  both        | "BOTH"       | "and"
 }
 
 // What the first item begins with, when `count` are left.
-table opening(joint: Joint, count: Size) -> Str {
+table opening(keyword: Keyword, count: Size) -> Str {
   _       | 1 => ""
   :either | _ => "either "
   :both   | 2 => "both "
@@ -87,7 +87,7 @@ table opening(joint: Joint, count: Size) -> Str {
 
 // An item of a list in a sentence, which may have a list of its own and then more words.
 data Phrase { rule: Rule, head: Head, inner: RunIn?, last_line: LastLine }
-data RunIn { joint: Joint, first: Box<Phrase>, rest: List<Phrase> }
+data RunIn { keyword: Keyword, first: Box<Phrase>, rest: List<Phrase> }
 
 fn RunIn.phrases(self) -> List<Phrase> { [@first.value] + @rest }
 
@@ -97,7 +97,7 @@ data Item {
   head: Head,
   tail: Tail,
   run_in: RunIn?,
-  joint: Joint,
+  keyword: Keyword,
   inner: List<Item>,
   has_dotted_line: Bool,
 }
@@ -141,7 +141,7 @@ type Node =
   | heading(Rule, Node, List<Node>)  // A clause with a heading, and no words of its own.
   | passage(Rule, List<Node>)
   | run_in(RunIn)
-  | numbered(Joint, Item, List<Item>, Sequel)
+  | numbered(Keyword, Item, List<Item>, Sequel)
 
 // Only this many of a node's children are used, so that a table can spell their numbers.
 const breadth = 3
@@ -204,7 +204,7 @@ fn Author.header(edit self, directive: Str, label: Str, rule: Rule, words: Str, 
 }
 
 fn Author.run_in(edit self, list: RunIn, path: Str, indent: Size) {
-  @line(indent, "@list {list.joint.written}", "{path} list")
+  @line(indent, "@list {list.keyword.written}", "{path} list")
   for index, phrase in list.phrases() {
     label = "{path}-{index}"
     @header("item", label, phrase.rule, phrase.head.written + label, indent + 1)
@@ -215,14 +215,14 @@ fn Author.run_in(edit self, list: RunIn, path: Str, indent: Size) {
   }
 }
 
-fn Author.items(edit self, joint: Joint, items: [Item], path: Str, indent: Size) {
-  @line(indent, "@numbered {joint.written}", "{path} list")
+fn Author.items(edit self, keyword: Keyword, items: [Item], path: Str, indent: Size) {
+  @line(indent, "@numbered {keyword.written}", "{path} list")
   for index, item in items.first_items(breadth) {
     label = "{path}-{index}"
     @numbered.push(label)
     @header("item", label, item.rule, item.head.written + label + item.tail.written, indent + 1)
     if item.run_in is some(list) { @run_in(list, "{label}-in", indent + 2) }
-    if not item.inner.is_empty() { @items(item.joint, item.inner, label, indent + 2) }
+    if not item.inner.is_empty() { @items(item.keyword, item.inner, label, indent + 2) }
     if item.has_dotted_line { @line(indent + 2, "| ... pounds") }
   }
 }
@@ -254,8 +254,8 @@ fn Author.nodes(edit self, nodes: [Node], path: Str, indent: Size) {
         @nodes(inner, label, indent + 1)
       }
       :run_in(list) => @run_in(list, label, indent)
-      :numbered(joint, first, rest, sequel) => {
-        @items(joint, [first] + rest, label, indent)
+      :numbered(keyword, first, rest, sequel) => {
+        @items(keyword, [first] + rest, label, indent)
         for line in sequel.written.lines() { @line(indent, line) }
       }
     }
@@ -458,14 +458,14 @@ fn Model.run_in(edit self, list: RunIn, path: Str) -> Text {
     kept.push(head + label + inner + last_line)
   }
 
-  start = opening(list.joint, kept.size)
+  start = opening(list.keyword, kept.size)
   last = kept.pop() else return ""
-  start + if kept.is_empty() { last } else { "{kept.join(", ")} {list.joint.word} {last}" }
+  start + if kept.is_empty() { last } else { "{kept.join(", ")} {list.keyword.word} {last}" }
 }
 
 fn Model.items(
   edit self,
-  joint: Joint,
+  keyword: Keyword,
   items: [Item],
   path: Str,
   under: Str,
@@ -477,7 +477,7 @@ fn Model.items(
     (item, label) = (items[index], "{path}-{index}")
     to_come = kept.count(other => other > index)
     own_ending =
-      [ending, Ending { mark: ";", rest: " {joint.word}" }, Ending { mark: ";" }][to_come]
+      [ending, Ending { mark: ";", rest: " {keyword.word}" }, Ending { mark: ";" }][to_come]
     head = @fill_head(item.head, label)
     tail = match item.tail {
       :answer if item.run_in is none and item.inner.is_empty() and not item.has_dotted_line =>
@@ -487,7 +487,7 @@ fn Model.items(
     }
 
     phrases = if item.run_in is some(list) { " {@run_in(list, "{label}-in")}" } else { "" }
-    start = if index == kept[0] { opening(joint, kept.size) } else { "" }
+    start = if index == kept[0] { opening(keyword, kept.size) } else { "" }
     dots = if item.has_dotted_line and item.inner.is_empty() { " ... pounds" } else { "" }
     words = start + head + label + tail + phrases + dots
     citation = @number(label, words, under, depth)
@@ -499,9 +499,9 @@ fn Model.items(
       )
     } else if item.has_dotted_line {
       rest = " / ... pounds" + own_ending.mark + own_ending.rest
-      @items(item.joint, item.inner, label, citation, depth + 1, Ending { mark: ",", rest })
+      @items(item.keyword, item.inner, label, citation, depth + 1, Ending { mark: ",", rest })
     } else {
-      @items(item.joint, item.inner, label, citation, depth + 1, own_ending)
+      @items(item.keyword, item.inner, label, citation, depth + 1, own_ending)
     }
   }
 }
@@ -543,8 +543,8 @@ fn Model.nodes(edit self, nodes: [Node], path: Str, under: Str, depth: Int) -> B
         words = @run_in(list, label)
         @paragraphs.push(words)
       }
-      :numbered(joint, first, rest, sequel) =>
-        @items(joint, [first] + rest, label, under, depth, ending_before(sequel))
+      :numbered(keyword, first, rest, sequel) =>
+        @items(keyword, [first] + rest, label, under, depth, ending_before(sequel))
     }
   }
 

@@ -4,6 +4,7 @@ import ./answers { Question }
 import ./comments
 import ./condition { Condition }
 import ./condition_syntax
+import ./dangling
 import ./directives { Directive }
 import ./names
 import ./outline { has_grown, held, is_open, is_well_formed, kinds_agree }
@@ -111,13 +112,13 @@ fn check_item_edges(item: Line, first_words: Str, body: [Piece]) {
 
   advice = "punctuation, \"and\" or \"or\", which the list supplies"
   if lines.first_where(((text, _)) => text != "|") is some((text, place))
-      and punctuation.begins_with_joint(text) {
+      and dangling.is_at_line_start(text) {
     fail place.mistake("an item can't begin with {advice}")
   }
 
   if lines.last() is some((text, place))
       and body.last() is not some(:list(_))
-      and punctuation.ends_with_joint(text) {
+      and dangling.is_at_line_end(text) {
     fail place.mistake(
       "an item can't end with {advice}. For an abbreviation's full stop, write \\."
     )

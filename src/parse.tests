@@ -125,7 +125,7 @@ test "an item that ends with a joining word is refused at its own line" {
   expect mistake_in(text).starts_with("3: an item can't end with")
 }
 
-table Word   | text: Str   | is_joint: Bool {
+table Word   | text: Str   | is_joining: Bool {
   all_of     | "and"       | true
   any_of     | "OR"        | true
   none_of    | "nor"       | true
@@ -164,11 +164,11 @@ test "an item is refused just when its first or its last word is a conjunction" 
   words = first.written() + rest.map(((gap, token)) => gap.text + token.written()).join("")
   last = rest.last()?.1 else first
   is_refused = mistake_in("@list and\n  @item a: {words}").contains("an item can't")
-  expect is_refused == (first.word.is_joint or last.word.is_joint)
+  expect is_refused == (first.word.is_joining or last.word.is_joining)
 }
 
 fn Token.joins_in_an_answer(self) -> Bool {
-  @word.is_joint and @word.text == @word.text.lower_ascii()
+  @word.is_joining and @word.text == @word.text.lower_ascii()
 }
 
 // What an answer has before its first word, or after its last.
@@ -235,7 +235,7 @@ test "a blank line can come between an item's own list and its reason" {
 
 table ItemPart | lines: Str {
   words        | "  more words"
-  joint        | "  and"
+  joining_word | "  and"
   bar          | "  |"
   why          | "  @why Because."
   run_in       | "  @list or\n   @item LABEL: inner"

@@ -1,10 +1,10 @@
 // Applies a client's answers to a template, and decides whether the document can go ahead.
 import ./answers { Answers }
 import ./condition { Condition, bears_out }
+import ./dangling { Edge }
 import ./lead_ins { carries_on, introduces, is_wording, part_in }
 import ./numbering { Number, is_numbered_right, is_under }
 import ./outline { is_inside, is_well_formed }
-import ./punctuation { Edge }
 import ./selection { Fate, applies, goes_with_outer, is_accounted_for, is_decided }
 import ./source { Place }
 import ./template { Clause, ClauseId, Piece, Requirement, Template }
@@ -141,7 +141,7 @@ spec fn Plan.has_clean_edge(self, clause: Clause, edge: Edge) -> Bool {
     if piece is :blank(question, _)
         and clause.has_at_edge(at, edge)
         and @answers.given.has(question) {
-      not punctuation.answer_dangles(@printed_answer(question), edge)
+      not dangling.is_in_answer(@printed_answer(question), edge)
     }
   }
 }
@@ -223,7 +223,7 @@ fn Plan.dangling_answer(self, clause: Clause, edge: Edge) -> Obstacle? {
   claim (result is none) == @has_clean_edge(clause, edge)
 
   (question, place) = try clause.blank_at(edge)
-  if @answers.given.has(question) and punctuation.answer_dangles(@printed_answer(question), edge) {
+  if @answers.given.has(question) and dangling.is_in_answer(@printed_answer(question), edge) {
     :dangling_answer(question, edge, place)
   } else {
     none
@@ -262,8 +262,8 @@ fn Plan.obstacles_in(self, id: ClauseId) -> List<Obstacle> {
         return unmet + [Obstacle.emptied_clause(id)] + stranded
       }
 
-      dangling = Edge.all.filter_map(edge => @dangling_answer(clause, edge))
-      unmet + clause.body.filter_map(piece => @obstacle_at(piece)) + stranded + dangling
+      dangling_answers = Edge.all.filter_map(edge => @dangling_answer(clause, edge))
+      unmet + clause.body.filter_map(piece => @obstacle_at(piece)) + stranded + dangling_answers
     }
   }
 }

@@ -1,6 +1,4 @@
 // What goes before and between the items that are left in a list.
-import unicode
-import ./source
 
 // A list either runs in its sentence, or has a numbered paragraph for each item.
 pub type Style = run_in | numbered
@@ -83,68 +81,4 @@ pub proof fn only_the_conjunction_follows(
   claim fit_ending(words, separator(position, count, :numbered, conjunction))
     == if position == count - 2 { " {conjunction.word}" } else { "" }
   claim fit_ending(words, ".") == "" and fit_ending(words, ",") == ""
-}
-
-const marks = ascii_set(",;:.|")
-const word_ends = ascii_set(",;:.|?!")
-const commas = ascii_set(",;")
-const pauses = ascii_set(",;:")
-const square_brackets = ascii_set("[]")
-const joints: List<Text> = ["and", "or", "nor", "&"]
-
-fn is_in_word(c: Char) -> Bool { not c.is_space() and c is not '—' | '–' }
-
-// These two find the word that a reader sees, whichever space or dash parts it from the rest.
-fn first_word(line: Str) -> Str {
-  source.trim(unicode.split_prefix_where(source.trim(line), is_in_word).0)
-}
-
-fn last_word(line: Str) -> Str {
-  source.trim(unicode.split_suffix_where(source.trim(line), is_in_word).1)
-}
-
-// This only knows lower case. Precedents write "[and]". Round brackets are left alone, for "the
-// Official Receiver (OR)".
-fn is_conjunction(word: Str) -> Bool {
-  word.trim_chars(square_brackets).split('/').all(part => joints.has(part))
-}
-
-fn begins_with_comma_or_conjunction(text: Str) -> Bool {
-  word = first_word(text)
-  if word.is_empty() { return false }
-
-  before_comma = word[..word.bytes.find_in(commas) else word.size]
-  before_comma.is_empty() or is_conjunction(before_comma.trim_chars(marks))
-}
-
-fn ends_with_conjunction(word: Str) -> Bool {
-  is_conjunction(word.split_in(word_ends).last() else word)
-}
-
-// An item can't bring its own punctuation or conjunction, since it would dangle when the item next
-// to it was omitted. These two take a line as it's written in the template.
-pub fn begins_with_joint(line: Str) -> Bool {
-  begins_with_comma_or_conjunction(line.trim_prefix("|").lower_ascii())
-}
-
-pub fn ends_with_joint(line: Str) -> Bool {
-  written = last_word(line)
-  if written.is_empty() or written.ends_with("\\|") { return false }
-  if marks.has(written[written.size - 1]) and not written.ends_with("\\.") { return true }
-
-  ends_with_conjunction(written.trim_suffix("\\.").lower_ascii())
-}
-
-pub type Edge = start | end
-
-// Nor can an answer bring them to that edge of an item. Its capitals are left alone, for "Portland,
-// OR", and so is its full stop, for "Acme Ltd.".
-pub fn answer_dangles(answer: Str, edge: Edge) -> Bool {
-  match edge {
-    :start => begins_with_comma_or_conjunction(answer)
-    :end => {
-      word = last_word(answer.trim_end_chars("."))
-      (word.bytes.last() is some(last) and pauses.has(last)) or ends_with_conjunction(word)
-    }
-  }
 }

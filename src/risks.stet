@@ -1,10 +1,10 @@
 // Lists where a template could go wrong, and says for which clients it does. This is plan.stet's
 // reasoning for all clients at once, so a new kind of obstacle there needs a risk here.
 import ./condition { holds }
+import ./dangling { Edge }
 import ./formula { Formula }
 import ./lead_ins
 import ./outline { is_tree }
-import ./punctuation { Edge }
 import ./selection { applies, qualifies }
 import ./source { Place }
 import ./template { Clause, ClauseId, Piece, Template }
@@ -149,8 +149,7 @@ pub fn qualified(clauses: [Clause]) -> Formula {
 fn dangling_answer(parsed: Template, owner: ClauseId, edge: Edge) -> Risk? {
   (name, place) = try parsed.clauses[owner].blank_at(edge)
   question = parsed.question(name)
-  choices =
-    question.choices.filter(each => punctuation.answer_dangles(question.printed(each), edge))
+  choices = question.choices.filter(each => dangling.is_in_answer(question.printed(each), edge))
   if choices.is_empty() { return none }
 
   Risk { owner, place, words: "dangling answer to {name}", cause: :choosing(name, choices) }

@@ -1,8 +1,9 @@
 // A template as it is after parsing, and before any client's answers are applied.
 import ./answers { Question }
 import ./condition { Condition }
+import ./dangling { Edge }
 import ./joins { Side }
-import ./punctuation { Conjunction, Edge, Style }
+import ./punctuation { Conjunction, Style }
 import ./source { Place }
 
 // A position in `Template.clauses`.

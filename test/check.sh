@@ -8,7 +8,7 @@ template() {
   awk '
     function below(n) { seed = (seed * 16807 + 1) % 2147483647; return seed % n }
     function test() { return (below(2) ? "not q" : "q") below(200) }
-    function condition(joint) { return test() " " joint " " test() " " joint " " test() }
+    function condition(operator) { return test() " " operator " " test() " " operator " " test() }
     BEGIN {
       for (i = 0; i < 200; i++) printf "@question q%d (yes/no): Q?\n", i
       for (i = 0; i < 12; i++) printf "@require %s: Not for them.\n", condition("or")

@@ -82,12 +82,12 @@ fn refused_line(rows: [Row]) -> Int? {
   none
 }
 
-const opening = Row.first(true, none)
+const first_answer = Row.first(true, none)
 
 test "an answer has its own lines that aren't commented out, and never another's" (
   drawn: List<Row>,
 ) {
-  rows = [opening] + drawn
+  rows = [first_answer] + drawn
   var own = Map<Text, Text>(), name = ""
   for index, row in rows {
     if row is :first(_, _) { name = "q{index + 1}" }
@@ -102,7 +102,7 @@ test "an answer has its own lines that aren't commented out, and never another's
 test "a file is refused at the first bar that's past any comment but a commented-out bar" (
   drawn: List<Row>,
 ) {
-  rows = [opening] + drawn
+  rows = [first_answer] + drawn
   for index, row in rows {
     above = rows[..index].find_last_where(each => each.is_read()) else 0
     if row is :later(none)

@@ -207,7 +207,7 @@ fn Writer.add_numbered(edit self, planned: Plan, id: ClauseId, opening_word: Str
   claim adds(
     old @paragraphs,
     @paragraphs,
-    wording.opening(planned, id) + opening_word.bytes + wording.of_body(planned, id),
+    wording.number_and_heading(planned, id) + opening_word.bytes + wording.of_body(planned, id),
   )
 
   number = planned.number(id)

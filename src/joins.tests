@@ -6,10 +6,10 @@ table Token     | text: Str {
   comma         | ","
   semicolon     | ";"
   exclamation   | "!"
-  opening       | "("
-  closing       | ")"
-  opening_quote | "“"
-  closing_quote | "”"
+  left_bracket  | "("
+  right_bracket | ")"
+  left_quote    | "“"
+  right_quote   | "”"
   single_quote  | "‘"
   apostrophe    | "’"
   digits        | "50"

@@ -211,13 +211,13 @@ test "including a file gives the same document as pasting it in" (inclusions: In
     with scenarios {
   var including = "Dear\n", pasted = "Dear\n"
   for index, inclusion in inclusions {
-    (opening, indent) = if inclusion.is_in_passage {
+    (header, indent) = if inclusion.is_in_passage {
       ("@passage p{index}\n Ann\n", " ")
     } else {
       ("", "")
     }
 
-    above = opening + if inclusion.follows_blank { "\n" } else { "" }
+    above = header + if inclusion.follows_blank { "\n" } else { "" }
     including.add("{above}{indent}@include {inclusion.part.name}\n")
     pasted.add(above)
     for line in inclusion.part.text.lines() {

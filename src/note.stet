@@ -4,10 +4,10 @@ import ./layout { Paragraph }
 import ./plan { Plan }
 import ./template { Clause }
 
-const opening_word_count = 8
+const excerpt_word_count = 8
 
 // A clause's heading, or else its first few words, so that a caseworker can tell what it was.
-fn opening(clause: Clause) -> Text {
+fn excerpt(clause: Clause) -> Text {
   if not clause.heading.is_empty() { return clause.heading }
 
   var text = ""
@@ -23,12 +23,12 @@ fn opening(clause: Clause) -> Text {
   }
 
   words = text.words().list()
-  words.first_items(opening_word_count).join(" ")
-    + if words.size > opening_word_count { " ..." } else { "" }
+  words.first_items(excerpt_word_count).join(" ")
+    + if words.size > excerpt_word_count { " ..." } else { "" }
 }
 
 fn title(clause: Clause) -> Text {
-  words = opening(clause)
+  words = excerpt(clause)
   quoted = if words.is_empty() { "" } else { ", \"{words}\"" }
   "{clause.label}{quoted} ({clause.place})"
 }

@@ -32,7 +32,7 @@ pub fn refuse_children(line: Line) {
   }
 }
 
-// Parses the "(yes/no)" of a question, after its opening bracket. Returns each choice's spelling.
+// Parses the "(yes/no)" of a question, after its left bracket. Returns each choice's spelling.
 fn parse_choices(text: Str, place: Place) -> Map<Text, Text> {
   listed = text.trim().strip_suffix(")") else fail place.mistake("expected ) after the choices")
   written = listed.split('/').list()

@@ -13,7 +13,7 @@ pub spec fn is_prose(pieces: [Piece]) -> Bool {
   every piece in pieces { piece is not :clause(_) | :passage(_) | :list(_) }
 }
 
-// Parses what follows an opening brace.
+// Parses what follows a left brace.
 fn parse_braces(edit input: scan.Scanner, place: Place) -> Piece {
   inside = input.eat_until('}')
   if not input.eat("}") {

@@ -46,7 +46,7 @@ pub spec fn cited(planned: Plan, label: Text) -> [u8] {
 }
 
 // A numbered clause begins with that same number, as it stands in the margin, and its heading.
-pub spec fn opening(planned: Plan, id: Int) -> [u8] {
+pub spec fn number_and_heading(planned: Plan, id: Int) -> [u8] {
   clause = planned.template.clauses.get(id) else return []
   some(some(number)) = planned.numbers.get(id) else return []
   numbering.in_margin(number) + clause.heading.bytes
@@ -95,7 +95,9 @@ pub spec fn of_child(planned: Plan, owner: Int, child: Int, word: [u8]) -> [u8] 
   decreases (max(planned.fates.size - owner, 0), 0, 0)
 
   if child <= owner or planned.fates.get(child) != :kept { return [] }
-  opening(planned, child) + word + of_pieces(planned, child, planned.template.clauses[child].body)
+  number_and_heading(planned, child)
+    + word
+    + of_pieces(planned, child, planned.template.clauses[child].body)
 }
 
 // The first `count` of the items that are left, with any opening word in the first and the
@@ -155,7 +157,8 @@ pub proof fn has_each_kept_clause(planned: Plan, id: ClauseId) {
 
   spec parent = outline.parent_of(planned.template.clauses[id])
   spec word = word_for(planned, planned.template.clauses[parent].body, id)
-  claim of_body(planned, template.root).contains(opening(planned, id) + word + of_body(planned, id))
+  claim of_body(planned, template.root)
+    .contains(number_and_heading(planned, id) + word + of_body(planned, id))
 
   decreases id
 

@@ -218,7 +218,7 @@ The main tests are these:
 - src/model.tests compares the document, the note and a stop's reasons with a separate plain model's. It generates templates with headings, blanks, references, requirements, questions of each kind and nested lists of both kinds, with and without opening words, and tries each with 336 sets of answers. It also runs the whole command on them, with any lines moved to included files and at any width. It doesn't compare indentation or the words that the note quotes from a clause, which have example tests.
 - src/every_client.tests compares the check's whole report with what assembling shows for each client in turn, on generated templates with 24 clients. Included files have example tests.
 - src/solver.tests compares the check's search with truth tables, on generated circuits.
-- src/lead_ins.tests checks which lead-ins stop a document, on generated templates.
+- src/lead_in_model.tests checks which lead-ins stop a document, on generated templates.
 - src/answers.tests checks that no answer gets another's lines, on generated files with any lines commented out.
 - src/comments.tests checks that comments and the lines under a commented-out clause are refused, and that nothing else is, on generated files.
 - src/joins.tests checks answers' marks, `|` lines, brackets and quotation marks where one piece meets the next, on generated words.

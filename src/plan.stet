@@ -1,8 +1,9 @@
 // Applies a client's answers to a template, and decides whether the document can go ahead.
 import ./answers { Answers }
 import ./condition { Condition, bears_out }
+import ./contents { has_contents, may_have_contents }
 import ./dangling { Edge }
-import ./lead_ins { carries_on, introduces, is_wording, part_in }
+import ./lead_ins { follows_up_lead_ins, never_ends_at_a_lead_in }
 import ./numbering { Number, is_numbered_right, is_under }
 import ./outline { is_inside, is_well_formed }
 import ./selection { Fate, applies, goes_with_outer, is_accounted_for, is_decided }
@@ -38,49 +39,6 @@ pub fn Plan.is_kept(self, id: ClauseId) -> Bool { @fates[id] is :kept }
 
 fn Plan.is_omitted(self, id: ClauseId) -> Bool { @fates[id] is :omitted | :omitted_with(_) }
 
-// What's undecided may yet be kept. A kept passage is only as much as is left in it.
-spec fn Plan.may_be_left(self, id: Int) -> Bool {
-  decreases (max(@fates.size - id, 0), 1)
-
-  fate = @fates.get(id) else return false
-  match fate {
-    :omitted | :omitted_with(_) => false
-    :undecided | :inside_undecided => true
-    :kept => @template.clauses[id].kind is not :passage or @may_have_contents(id)
-  }
-}
-
-spec fn Plan.may_have_contents(self, id: Int) -> Bool {
-  decreases (max(@fates.size - id, 0), 0)
-
-  clause = @template.clauses.get(id) else return false
-  any piece in clause.body {
-    is_wording(piece) or (part_in(piece) is some(child) and child > id and @may_be_left(child))
-  }
-}
-
-fn Plan.is_left(self, id: ClauseId) -> Bool {
-  claim result == @may_be_left(id)
-
-  if @is_kept(id) and @template.clauses[id].kind is :passage {
-    @has_contents(id)
-  } else {
-    not @is_omitted(id)
-  }
-}
-
-// Whether anything is left of a clause but its heading and its closing punctuation.
-fn Plan.has_contents(self, id: ClauseId) -> Bool {
-  require id < @fates.size
-  claim result == @may_have_contents(id)
-
-  @template.clauses[id].body.any(piece => match piece {
-    :closing(_) | :seam(_) | :line_break | :paragraph_break | :lead_in(_) => false
-    :words(_) | :blank(_, _) | :reference(_, _) | :list(_) => true
-    :clause(child) | :passage(child) => @is_left(child)
-  })
-}
-
 spec fn Plan.can_print(self, piece: Piece) -> Bool {
   match piece {
     :blank(question, _) => @answers.given.has(question)
@@ -88,50 +46,6 @@ spec fn Plan.can_print(self, piece: Piece) -> Bool {
       @template.labels.get(label) is some(target) and @fates.get(target) == :kept
     :list(series) => any item in series.items { @fates.get(item) == :kept }
     else => true
-  }
-}
-
-// A lead-in that's followed by these pieces introduces something, and nothing is left of it.
-spec fn Plan.strands(self, following: [Piece]) -> Bool {
-  not carries_on(following)
-    and (any id: ClauseId { introduces(following, id) })
-    and every id: ClauseId {
-      if introduces(following, id) { not @may_be_left(id) }
-    }
-}
-
-spec fn Plan.follows_up_lead_ins(self, body: [Piece]) -> Bool {
-  every at in 0..body.size {
-    if body[at] is :lead_in(_) { not @strands(body[at + 1..]) }
-  }
-}
-
-// The template has a clause or a passage among these pieces, before their sentence is closed.
-spec fn has_part_to_come(following: [Piece]) -> Bool {
-  any at in 0..following.size {
-    part_in(following[at]) is not none
-      and every before in 0..at { following[before] is not :closing(_) }
-  }
-}
-
-spec fn Plan.says_more(self, following: [Piece]) -> Bool {
-  any piece in following {
-    is_wording(piece) or (part_in(piece) is some(id) and @may_be_left(id))
-  }
-}
-
-spec fn Plan.never_ends_at_a_lead_in(self, body: [Piece]) -> Bool {
-  every at in 0..body.size {
-    if body[at] is :lead_in(_) and has_part_to_come(body[at + 1..]) { @says_more(body[at + 1..]) }
-  }
-}
-
-proof fn Plan.leaves_more(self, body: [Piece]) {
-  require @follows_up_lead_ins(body)
-  claim @never_ends_at_a_lead_in(body)
-
-  prove every at in 0..body.size {
-    if body[at] is :lead_in(_) and has_part_to_come(body[at + 1..]) { @says_more(body[at + 1..]) }
   }
 }
 
@@ -158,9 +72,9 @@ spec fn Plan.is_all_decided(self) -> Bool {
 spec fn Plan.is_clear(self, id: Int) -> Bool {
   clause = @template.clauses.get(id) else return false
   @fates[id] != :kept
-    or ((clause.kind is :passage or @may_have_contents(id))
+    or ((clause.kind is :passage or may_have_contents(@template, @fates, id))
       and @meets_requirements(clause)
-      and @follows_up_lead_ins(clause.body)
+      and follows_up_lead_ins(@template, @fates, clause.body)
       and @has_clean_edge(clause, :start)
       and @has_clean_edge(clause, :end)
       and every piece in clause.body { @can_print(piece) })
@@ -195,28 +109,8 @@ fn Plan.obstacle_at(self, piece: Piece) -> Obstacle? {
     }
     :words(_) | :closing(_) | :seam(_) | :line_break | :paragraph_break => none
     :clause(_) | :passage(_) => none
-    :lead_in(_) => none  // `stranded_lead_ins` judges it, by the pieces that follow.
+    :lead_in(_) => none  // `lead_ins.stranded` judges it, by the pieces that follow.
   }
-}
-
-fn Plan.stranded_lead_ins(self, body: [Piece]) -> List<Obstacle> {
-  claim (result.size == 0) == @follows_up_lead_ins(body)
-
-  var obstacles = List<Obstacle>()
-  for at, piece in body {
-    invariant (obstacles.size == 0) == every done in 0..at {
-      if body[done] is :lead_in(_) { not @strands(body[done + 1..]) }
-    }
-
-    :lead_in(place) = piece else continue
-    run = lead_ins.introduced(body[at + 1..])
-    prove @strands(body[at + 1..]) == (run.size > 0 and every id in run { not @may_be_left(id) })
-    if not run.is_empty() and not run.any(id => @is_left(id)) {
-      obstacles.push(:stranded_lead_in(place))
-    }
-  }
-
-  obstacles
 }
 
 fn Plan.dangling_answer(self, clause: Clause, edge: Edge) -> Obstacle? {
@@ -257,8 +151,9 @@ fn Plan.obstacles_in(self, id: ClauseId) -> List<Obstacle> {
     }
     :kept => {
       unmet = clause.requirements.flat_map(requirement => @obstacles_from(requirement))
-      stranded = @stranded_lead_ins(clause.body)
-      if clause.kind is not :passage and not @has_contents(id) {
+      stranded = lead_ins.stranded(@template, @fates, clause.body)
+        .map(place => Obstacle.stranded_lead_in(place))
+      if clause.kind is not :passage and not has_contents(@template, @fates, id) {
         return unmet + [Obstacle.emptied_clause(id)] + stranded
       }
 
@@ -345,17 +240,23 @@ pub fn make(parsed: Template, given: Answers) -> Plan {
   // No lead-in goes out when all that it introduces has been omitted.
   claim if succeeds {
     every id in 0..parsed.clauses.size {
-      if result.fates[id] == :kept { result.follows_up_lead_ins(parsed.clauses[id].body) }
+      if result.fates[id] == :kept {
+        follows_up_lead_ins(parsed, result.fates, parsed.clauses[id].body)
+      }
     }
   }
 
   // So a lead-in is never the last words left of its clause, if the template has more after it.
   claim if succeeds {
     every id in 0..parsed.clauses.size {
-      if result.fates[id] == :kept { result.never_ends_at_a_lead_in(parsed.clauses[id].body) }
+      if result.fates[id] == :kept {
+        never_ends_at_a_lead_in(parsed, result.fates, parsed.clauses[id].body)
+      }
     }
   } by {
-    if succeeds and result.fates[id] == :kept { result.leaves_more(parsed.clauses[id].body) }
+    if succeeds and result.fates[id] == :kept {
+      lead_ins.rule_prevents_harm(parsed, result.fates, parsed.clauses[id].body)
+    }
   }
 
   // Its numbers run on with no gap, and an omitted clause has none.

@@ -1,6 +1,7 @@
 // Lists where a template could go wrong, and says for which clients it does. This is plan.stet's
 // reasoning for all clients at once, so a new kind of obstacle there needs a risk here.
 import ./condition { holds }
+import ./contents
 import ./dangling { Edge }
 import ./formula { Formula }
 import ./lead_ins
@@ -17,20 +18,6 @@ pub type Cause =
 
 // A risk with no cause is that no client gets its owner.
 pub data Risk { owner: ClauseId, place: Place, words: Text, cause: Cause? }
-
-// The clauses and passages in a body, or none if it has words of its own, which are always left.
-fn optional_contents(body: [Piece]) -> List<ClauseId>? {
-  var contents = List<ClauseId>()
-  for piece in body {
-    match piece {
-      :closing(_) | :seam(_) | :line_break | :paragraph_break | :lead_in(_) => {}
-      :words(_) | :blank(_, _) | :reference(_, _) | :list(_) => return none
-      :clause(child) | :passage(child) => contents.push(child)
-    }
-  }
-
-  contents
-}
 
 // The clause applies, or there's no clause left to ask about.
 spec fn reaches(clauses: [Clause], next: ClauseId?, facts: Map<Text, Text>) -> Bool {
@@ -94,10 +81,10 @@ fn omitted(clauses: [Clause], id: ClauseId) -> Formula {
 fn nothing_left_of(clauses: [Clause], ids: [ClauseId]) -> Formula {
   :all_of(ids.map(id => {
     clause = clauses[id]
-    contents = if clause.kind is :passage { optional_contents(clause.body) } else { none }
+    parts = if clause.kind is :passage { contents.optional_parts(clause.body) } else { none }
     omitted_or(
       clause,
-      if contents is some(inner) { nothing_left_of(clauses, inner) } else { :any_of([]) },
+      if parts is some(inner) { nothing_left_of(clauses, inner) } else { :any_of([]) },
     )
   }))
 }
@@ -158,9 +145,9 @@ fn dangling_answer(parsed: Template, owner: ClauseId, edge: Edge) -> Risk? {
 fn add_risks(edit risks: List<Risk>, parsed: Template, owner: ClauseId) {
   Clause { label, kind, place: start, body, .. } = parsed.clauses[owner]
   risks.push(Risk { owner, place: start, words: "no client gets {label}", cause: none })
-  if kind is not :passage and optional_contents(body) is some(contents) {
+  if kind is not :passage and contents.optional_parts(body) is some(parts) {
     words = "nothing left of {label}"
-    risks.push(Risk { owner, place: start, words, cause: :nothing_left_of(contents) })
+    risks.push(Risk { owner, place: start, words, cause: :nothing_left_of(parts) })
   }
 
   if dangling_answer(parsed, owner, :start) is some(risk) { risks.push(risk) }

@@ -2,8 +2,8 @@
 import printf
 import ./clients { Clients }
 import ./formula { Formula }
-import ./risks { Cause, Risk }
-import ./template { Clause, ClauseId, Template }
+import ./risks { Candidate, Concern, Risk }
+import ./template { Clause, Template }
 
 pub data Report { text: Text, has_passed: Bool }
 
@@ -20,13 +20,48 @@ fn uses(clauses: [Clause], everyone: Clients) -> List<Bool> {
   is_used
 }
 
-// A file's name may have control characters, which a terminal would act on.
-fn finding(risk: Risk) -> Text { printf.replace_control_chars("{risk.place}: {risk.words}") }
+fn is_borne_out(concern: Concern, clauses: [Clause], is_used: [Bool], everyone: Clients) -> Bool {
+  match concern {
+    :stop(risk) =>
+      is_used[risk.owner] and everyone.has_any(risks.stopped(clauses, risk.owner, risk.cause))
+    // What's inside an unused clause isn't listed.
+    :unused(id) => not is_used[id] and clauses[id].parent is some(parent) and is_used[parent]
+  }
+}
 
-// The answers that show an author a stop, which has these causes in these clauses.
-fn example(clauses: [Clause], causes: [(ClauseId, Cause)], everyone: Clients) -> Text {
-  stopped = Formula.any_of(causes.map(((owner, cause)) => risks.stopped(clauses, owner, cause)))
-  client = everyone.first(stopped) else panic("one of these causes was found to stop a client")
+// A file's name may have control characters, which a terminal would act on.
+fn line_for(candidate: Candidate) -> Text {
+  printf.replace_control_chars("{candidate.place}: {candidate.words}")
+}
+
+// The report's lines, in order. Several candidates can have one line, as when a file is included
+// twice, and it goes where the first of them is borne out.
+fn findings(candidates: [Candidate], clauses: [Clause], everyone: Clients) -> Map<Text, Concern> {
+  is_used = uses(clauses, everyone)
+  var found = Map<Text, Concern>()
+  for candidate in candidates {
+    if is_borne_out(candidate.concern, clauses, is_used, everyone) {
+      found[line_for(candidate)] = candidate.concern
+    }
+  }
+
+  found
+}
+
+fn risks_by_line(candidates: [Candidate]) -> Map<Text, List<Risk>> {
+  var by_line = Map<Text, List<Risk>>()
+  for candidate in candidates {
+    :stop(risk) = candidate.concern else continue
+    by_line.get_or_insert(line_for(candidate), []).push(risk)
+  }
+
+  by_line
+}
+
+// The answers that show an author a stop, which any of these risks would cause.
+fn example(clauses: [Clause], behind: [Risk], everyone: Clients) -> Text {
+  stopped = Formula.any_of(behind.map(risk => risks.stopped(clauses, risk.owner, risk.cause)))
+  client = everyone.first(stopped) else panic("one of these risks was found to stop a client")
   stopped.needed_answers(client).map((name, choice) => "  {name}: {choice}\n").join("")
 }
 
@@ -35,31 +70,19 @@ pub fn report(parsed: Template) -> Report {
   everyone = clients.meeting(risks.qualified(clauses), parsed.questions)
     else return Report { text: "No client meets the requirements.\n", has_passed: false }
 
-  // Several risks can be one finding, as when a file is included twice.
-  all_risks = risks.all_in(parsed)
-  var unreported = Map<Text, List<(ClauseId, Cause)>>()
-  for risk in all_risks {
-    if risk.cause is some(cause) {
-      unreported.get_or_insert(finding(risk), []).push((risk.owner, cause))
+  candidates = risks.candidates(parsed)
+  found = findings(candidates, clauses, everyone)
+  by_line = risks_by_line(candidates)
+
+  var text = ""
+  for line, concern in found {
+    text.add("{line}\n")
+    if concern is :stop(_) {
+      behind = by_line.get(line) else panic("every stop has its risks")
+      text.add(example(clauses, behind, everyone))
     }
   }
 
-  is_used = uses(clauses, everyone)
-  var text = "", stops = 0, unused = 0
-  for risk in all_risks {
-    line = finding(risk)
-    if risk.cause is some(cause) {
-      if is_used[risk.owner]
-          and everyone.has_any(risks.stopped(clauses, risk.owner, cause))
-          and unreported.swap_remove(line) is some(causes) {
-        text.add("{line}\n{example(clauses, causes, everyone)}")
-        stops += 1
-      }
-    } else if not is_used[risk.owner] and clauses[risk.owner].parent is some(at) and is_used[at] {
-      text.add("{line}\n")
-      unused += 1
-    }
-  }
-
-  Report { text: text + "Stops: {stops}. Unused: {unused}.\n", has_passed: stops == 0 }
+  stops = found.count((_, concern) => concern is :stop(_))
+  Report { text: text + "Stops: {stops}. Unused: {found.size - stops}.\n", has_passed: stops == 0 }
 }

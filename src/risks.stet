@@ -16,8 +16,18 @@ pub type Cause =
   | nothing_left_of(List<ClauseId>)
   | choosing(question: Text, choices: List<Text>)
 
-// A risk with no cause is that no client gets its owner.
-pub data Risk { owner: ClauseId, place: Place, words: Text, cause: Cause? }
+pub data Risk { owner: ClauseId, cause: Cause }
+
+pub type Concern =
+  | stop(Risk)        // Some client may be stopped.
+  | unused(ClauseId)  // It may be that no client gets this.
+
+// What the check would say about a place, if the concern were borne out.
+pub data Candidate { place: Place, words: Text, concern: Concern }
+
+fn stop_at(place: Place, take words: Text, owner: ClauseId, take cause: Cause) -> Candidate {
+  Candidate { place, words, concern: :stop(Risk { owner, cause }) }
+}
 
 // The clause applies, or there's no clause left to ask about.
 spec fn reaches(clauses: [Clause], next: ClauseId?, facts: Map<Text, Text>) -> Bool {
@@ -133,58 +143,50 @@ pub fn qualified(clauses: [Clause]) -> Formula {
 }
 
 // An answer in words has no choices, so it counts as harmless.
-fn dangling_answer(parsed: Template, owner: ClauseId, edge: Edge) -> Risk? {
+fn dangling_answer(parsed: Template, owner: ClauseId, edge: Edge) -> Candidate? {
   (name, place) = try parsed.clauses[owner].blank_at(edge)
   question = parsed.question(name)
   choices = question.choices.filter(each => dangling.is_in_answer(question.printed(each), edge))
   if choices.is_empty() { return none }
 
-  Risk { owner, place, words: "dangling answer to {name}", cause: :choosing(name, choices) }
+  stop_at(place, "dangling answer to {name}", owner, :choosing(name, choices))
 }
 
-fn add_risks(edit risks: List<Risk>, parsed: Template, owner: ClauseId) {
+fn add_candidates(edit found: List<Candidate>, parsed: Template, owner: ClauseId) {
   Clause { label, kind, place: start, body, .. } = parsed.clauses[owner]
-  risks.push(Risk { owner, place: start, words: "no client gets {label}", cause: none })
+  found.push(Candidate { place: start, words: "no client gets {label}", concern: :unused(owner) })
   if kind is not :passage and contents.optional_parts(body) is some(parts) {
-    words = "nothing left of {label}"
-    risks.push(Risk { owner, place: start, words, cause: :nothing_left_of(parts) })
+    found.push(stop_at(start, "nothing left of {label}", owner, :nothing_left_of(parts)))
   }
 
-  if dangling_answer(parsed, owner, :start) is some(risk) { risks.push(risk) }
+  if dangling_answer(parsed, owner, :start) is some(candidate) { found.push(candidate) }
   for at, piece in body {
     match piece {
       :reference(target, place) => {
         words = "reference to omitted {target}"
-        risks.push(Risk { owner, place, words, cause: :omitted(parsed.target(target)) })
+        found.push(stop_at(place, words, owner, :omitted(parsed.target(target))))
       }
       :list(series) => {
         words = "nothing left of this list"
-        risks.push(Risk {
-          owner,
-          place: series.place,
-          words,
-          cause: :nothing_left_of(series.items),
-        })
-
-        for item in series.items { add_risks(edit risks, parsed, item) }
+        found.push(stop_at(series.place, words, owner, :nothing_left_of(series.items)))
+        for item in series.items { add_candidates(edit found, parsed, item) }
       }
       :lead_in(place) => {
         run = lead_ins.introduced(body[at + 1..])
         if run.is_empty() { continue }
-        words = "nothing left after this lead-in"
-        risks.push(Risk { owner, place, words, cause: :nothing_left_of(run) })
+        found.push(stop_at(place, "nothing left after this lead-in", owner, :nothing_left_of(run)))
       }
-      :clause(child) | :passage(child) => add_risks(edit risks, parsed, child)
+      :clause(child) | :passage(child) => add_candidates(edit found, parsed, child)
       :words(_) | :closing(_) | :blank(_, _) | :seam(_) | :line_break | :paragraph_break => {}
     }
   }
 
-  if dangling_answer(parsed, owner, :end) is some(risk) { risks.push(risk) }
+  if dangling_answer(parsed, owner, :end) is some(candidate) { found.push(candidate) }
 }
 
 // In the order of their lines, and on one line, of their words.
-pub fn all_in(parsed: Template) -> List<Risk> {
-  var risks = List<Risk>()
-  add_risks(edit risks, parsed, template.root)
-  risks.chunks_by(risk => risk.place).flat_map(line => line.sorted_by(risk => risk.words[..]))
+pub fn candidates(parsed: Template) -> List<Candidate> {
+  var found = List<Candidate>()
+  add_candidates(edit found, parsed, template.root)
+  found.chunks_by(each => each.place).flat_map(line => line.sorted_by(each => each.words[..]))
 }

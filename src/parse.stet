@@ -17,13 +17,16 @@ const blanks = ascii_set(" \t")
 
 // The nested lines of one of a template's files.
 pub fn lines_of(file: Str, contents: Str) -> List<Line> {
-  lines = source.flat_lines(file, contents)
-  left_behind = lines.find_where(comments.is_left_behind) else return source.nested(lines)
-
-  _ = source.nested(lines[..left_behind])  // A mistake in the indentation above it comes first.
-  fail lines[left_behind].place.mistake(
+  var lines = source.flat_lines(file, contents)
+  at = lines.find_where(comments.is_left_behind) else return source.nested(lines)
+  mistake = lines[at].place.mistake(
     "this line is indented under a clause, passage or item that's commented out. Comment this line out too, or move the comment"
   )
+
+  // A mistake in the indentation above that line comes first.
+  lines.truncate(at)
+  _ = source.nested(lines)
+  fail mistake
 }
 
 pub fn refuse_children(line: Line) {

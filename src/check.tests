@@ -1,4 +1,4 @@
-import ./helpers
+import ./helpers { yes_or_no }
 
 fn checked(text: Str) -> Text { report(helpers.parsed(text)).text.trim_end() }
 
@@ -124,8 +124,6 @@ test "one client in 2^60 is found" {
   expect checked(text) == expected + "Stops: 1. Unused: 0."
 }
 
-const asked = "@question a (yes/no): A?\n@question b (yes/no): B?\n"
-
 test "a stop that every client meets needs no answers" {
   expect checked("") == "t:1: nothing left of the document\nStops: 1. Unused: 0."
 }
@@ -147,13 +145,13 @@ test "nothing is left of a document whose passages leave only a full stop" {
 }
 
 test "an answer stays if assembling would ask for it, even though either choice would do" {
-  expect checked(asked + "See \{#inner}\n@passage p if a\n  @clause inner if b\n    x")
+  expect checked(yes_or_no + "See \{#inner}\n@passage p if a\n  @clause inner if b\n    x")
     == "t:3: reference to omitted inner\n  a: yes\n  b: no\nStops: 1. Unused: 0."
 }
 
 test "findings on one line are in alphabetical order, whichever kind they are" {
   text = "@passage p: \{#z} \{#y}:\n  @clause y if a and not a\n    @clause z\n      x"
-  expect checked(asked + text) == """
+  expect checked(yes_or_no + text) == """
     t:3: nothing left after this lead-in
       a: yes
     t:3: reference to omitted y

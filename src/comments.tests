@@ -1,6 +1,5 @@
 // Checks that no comment goes out, nor what's under a commented-out clause, on generated files.
-import ./answers
-import ./helpers
+import ./helpers { mistake_in }
 import ./parse
 
 // Each place for words, which go in place of WORDS.
@@ -44,14 +43,6 @@ fn has_remark(keys: [Keystroke]) -> Bool {
 
 const questions = "@question x: X?\n@question q (yes/no): Q?\n"
 
-fn refusal_of(text: Str, replies: Str) -> Text? {
-  _ = answers.parse("a", replies, helpers.parsed(text).questions) catch e {
-    return "{e.place}: {e.message}"
-  }
-
-  none
-}
-
 test "wherever words go, a comment among them is refused, and any other slash is printed" (
   keys: Keystrokes,
 ) {
@@ -60,9 +51,8 @@ test "wherever words go, a comment among them is refused, and any other slash is
     text = questions + spot.template.replace("WORDS", words)
     replies = spot.replies.replace("WORDS", words)
     if has_remark(keys) {
-      expect (refusal_of(text, replies) else "none").starts_with(
-        "{spot.place}: a comment needs a line of its own"
-      )
+      expect mistake_in(text, replies)
+        .starts_with("{spot.place}: a comment needs a line of its own")
     } else {
       expect helpers.page(text, replies).count("/")
         == if spot.is_printed { words.count("/") } else { 0 }
@@ -156,8 +146,7 @@ test "a line is refused just when it's indented further than the comment would b
 
 test "of a line left under a comment and one that's badly indented, the first is reported" {
   (left_behind, misplaced) = ("a\n// @clause c\n  b\n", "c\n    d\n  e\n")
-  expect helpers.mistake_in(left_behind + misplaced).starts_with("3: this line is indented under")
-  expect helpers.mistake_in(misplaced + left_behind).starts_with("3: this line's indentation")
-  expect helpers.mistake_in("a\n    b\n// @clause c\n  d")
-    .starts_with("4: this line is indented under")
+  expect mistake_in(left_behind + misplaced).starts_with("t:3: this line is indented under")
+  expect mistake_in(misplaced + left_behind).starts_with("t:3: this line's indentation")
+  expect mistake_in("a\n    b\n// @clause c\n  d").starts_with("t:4: this line is indented under")
 }

@@ -1,4 +1,4 @@
-import ./helpers { brief, page }
+import ./helpers { brief, page, yes_or_no }
 import ./note
 
 test "clauses are numbered and indented by depth" {
@@ -111,8 +111,6 @@ test "so does a template, after an answer's full stop" {
   expect page("@question currency: Which?\nPay \{currency}.50 now.", "currency: Rs.")
     == "Pay Rs..50 now.\n"
 }
-
-const yes_or_no = "@question a (yes/no): A?\n@question b (yes/no): B?\n"
 
 test "the numbers close up over an omitted clause, and all that's inside it goes too" {
   text = yes_or_no + """

@@ -1,5 +1,5 @@
 // Checks what happens where one piece of a document meets the next, on generated words.
-import ./helpers
+import ./helpers { Outcome, outcome, page }
 
 table Token     | text: Str {
   full_stop     | "."
@@ -25,8 +25,8 @@ fn unspaced(text: Str) -> Text { text.words().list().join("") }
 
 const questions = "@question firm: Who?\n@question said: What?\n@question q (yes/no): Q?\n"
 
-fn page(text: Str, said: Str = "") -> Text {
-  helpers.page(questions + text, "firm: Acme Ltd.\nq: no\nsaid: {said}")
+fn page_saying(text: Str, said: Str = "") -> Text {
+  page(questions + text, "firm: Acme Ltd.\nq: no\nsaid: {said}")
 }
 
 // What's before a blank, and how it's printed without its spaces.
@@ -52,8 +52,8 @@ test "an answer is printed with every mark that it has, whatever is around it" (
 
     // The template's own full stop is the only mark that can be left out, to avoid doubling one.
     for (rest, after) in [("", ""), ("", "-"), ("x.", "."), ("x.", stop_below), ("x", ".")] {
-      shown =
-        unspaced(page("{before.text}\{said}{after}", said + rest)).strip_prefix(before.printed)
+      shown = unspaced(page_saying("{before.text}\{said}{after}", said + rest))
+        .strip_prefix(before.printed)
       whole = unspaced(said) + rest + if rest == "x." { "" } else { after }
       expect shown == whole or (before.is_list and shown == ",{whole}")
     }
@@ -66,7 +66,9 @@ test "a sum reads the same, wherever the answer ends and the template takes over
 ) {
   sum = "Rs{typed(currency).replace(" ", "")}.{cents}"
   point = sum.size - ".{cents}".size
-  for end in point..=sum.size { expect page("\{said}{sum[end..]}", sum[..end]) == "{sum}\n" }
+  for end in point..=sum.size {
+    expect page_saying("\{said}{sum[end..]}", sum[..end]) == "{sum}\n"
+  }
 }
 
 // What's above a bar, with the bar's indentation, and the lines that it's printed as.
@@ -99,7 +101,7 @@ test "a bar's words have a line to themselves, and only in an item do they carry
   for above in Above.all {
     closing = if above is :bar_in_item { "." } else { "" }
     for written in [words, "\{said}"] {
-      expect rows(page("{above.text}| {written}", words))
+      expect rows(page_saying("{above.text}| {written}", words))
         == rows("{above.printed}\n{words}{closing}")
     }
   }
@@ -108,7 +110,7 @@ test "a bar's words have a line to themselves, and only in an item do they carry
 test "outside an item, a bar ends a list as a blank line does" (bar: Tokens, below: Tokens) {
   list = "@numbered or\n @item i: go\n"
   rest = "|{typed(bar)}\n{typed(below).trim()}"
-  expect page("{list}{rest}") == page("{list}\n{rest}")
+  expect page_saying("{list}{rest}") == page_saying("{list}\n{rest}")
 }
 
 test "whatever an answer begins or ends with, it's spaced from the lines around it" (
@@ -122,16 +124,16 @@ test "whatever an answer begins or ends with, it's spaced from the lines around 
     "a\n@passage p: \{said}\n@passage r if q: (\nb",
     "a\n@passage p\n \{said}\n@list or\n @item i: b",
   ] {
-    expect rows(page(text, said)) == rows("a {said} b")
+    expect rows(page_saying(text, said)) == rows("a {said} b")
   }
 
-  expect rows(page("(\{said}\n@list both\n @item i: b\n @item j: c", said))
+  expect rows(page_saying("(\{said}\n@list both\n @item i: b\n @item j: c", said))
     == rows("({said.trim()} both b and c")
 }
 
 test "nor does its quotation mark close a numbered list" {
   said = each("’tis", "” and")
-  expect page("@numbered or\n @item i: go\n\{said}", said) == "1.    go,\n\n{said}\n"
+  expect page_saying("@numbered or\n @item i: go\n\{said}", said) == "1.    go,\n\n{said}\n"
 }
 
 test "an answer's punctuation moves up to a numbered list's last item, unless it follows a bar" {
@@ -159,8 +161,8 @@ test "an answer's punctuation moves up to a numbered list's last item, unless it
 
     2.    leave by 1 May
     """
-  expect helpers.page(text + "\{said}", replies) == "{start};\n\nthen ring us.\n"
-  expect helpers.page(text + "| \{said}", replies) == "{start}.\n\n; then ring us.\n"
+  expect page(text + "\{said}", replies) == "{start};\n\nthen ring us.\n"
+  expect page(text + "| \{said}", replies) == "{start}.\n\n; then ring us.\n"
 }
 
 // A place for a line of words, which go in place of WORDS.
@@ -177,15 +179,6 @@ table Setting | text: Str {
 
 type Settings = List<(Setting, Tokens)> where it.size <= 3
 
-// The document, or else why there's none.
-fn outcome(text: Str) -> Text {
-  mistake = helpers.mistake_in(questions + text)
-  if mistake != "no mistake" { return mistake }
-
-  stops = helpers.stops(questions + text, "q: no")
-  if stops == "it goes ahead" { page(text) } else { stops }
-}
-
 fn with_brackets(text: Str) -> Text {
   text.replace("“", "(").replace("‘", "(").replace("”", ")").replace("’", ")")
 }
@@ -193,10 +186,15 @@ fn with_brackets(text: Str) -> Text {
 test "between words, a template's curly quotation marks do just what brackets do" (
   settings: Settings,
 ) {
-  var text = "Dear\n"
+  var text = questions + "Dear\n"
   for index, (setting, tokens) in settings {
     words = typed(tokens).replace("s", " s").replace("50", " 50")
     text.add(setting.text.replace("LABEL", "n{index}").replace("WORDS", words.trim()) + "\n")
-    expect with_brackets(outcome(text)) == outcome(with_brackets(text))
+    expected: Outcome = match outcome(text, "q: no") {
+      :printed(document) => :printed(with_brackets(document))
+      other => other
+    }
+
+    expect outcome(with_brackets(text), "q: no") == expected
   }
 }

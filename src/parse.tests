@@ -1,82 +1,82 @@
-import ./helpers { mistake_in }
+import ./helpers { mistake_in, outcome }
 
 test "a misspelled directive is never printed as words" {
-  expect mistake_in("@cluase a\n  x").starts_with("1: @cluase isn't one of @question, @clause")
+  expect mistake_in("@cluase a\n  x").starts_with("t:1: @cluase isn't one of @question, @clause")
   expect mistake_in("clause a\n  x")
-    == "2: this line is indented, but the line above it can't hold others"
+    == "t:2: this line is indented, but the line above it can't hold others"
 }
 
 test "a clause needs words, and a label of its own" {
-  expect mistake_in("@clause a: Heading\nx") == "1: a has no words. Indent them under this line"
-  expect mistake_in("@clause\n  x").starts_with("1: expected a label")
-  expect mistake_in("@clause a\n  @clause A\n    x") == "2: the label a is already used at t:1"
+  expect mistake_in("@clause a: Heading\nx") == "t:1: a has no words. Indent them under this line"
+  expect mistake_in("@clause\n  x").starts_with("t:1: expected a label")
+  expect mistake_in("@clause a\n  @clause A\n    x") == "t:2: the label a is already used at t:1"
 }
 
 test "a question needs a name and wording, and any choices have to differ" {
-  expect mistake_in("@question a b: A?").starts_with("1: expected a question's name")
+  expect mistake_in("@question a b: A?").starts_with("t:1: expected a question's name")
   expect mistake_in("@question {each("not", "a (not/is)")}: A?")
-    .starts_with("1: and, or, not and is")
-  expect mistake_in("@question a (yes/no)") == "1: expected a colon, and then the question"
-  expect mistake_in("@question a (yes/no: A?") == "1: expected ) after the choices"
+    .starts_with("t:1: and, or, not and is")
+  expect mistake_in("@question a (yes/no)") == "t:1: expected a colon, and then the question"
+  expect mistake_in("@question a (yes/no: A?") == "t:1: expected ) after the choices"
   expect mistake_in("@question a ({each("text", "x/X")}): A?")
-    .starts_with("1: expected two or more")
+    .starts_with("t:1: expected two or more")
 }
 
 test "a question may be repeated, but not changed" {
   expect mistake_in("@question a: A?\n@question a: A?") == "no mistake"
   expect mistake_in("@question a: A?\n@question a{each(": B?", " (yes/no): A?")}")
-    == "2: a is a different question at t:1"
+    == "t:2: a is a different question at t:1"
 }
 
 test "a blank names a question that's declared above it" {
   expect mistake_in("Dear \{name}\n@question name: Name?")
-    == "1: no @question above this line is named name"
-  expect mistake_in("Dear \{name").starts_with("1: a \{ isn't closed")
-  expect mistake_in("Dear name}").starts_with("1: a } has no \{")
+    == "t:1: no @question above this line is named name"
+  expect mistake_in("Dear \{name").starts_with("t:1: a \{ isn't closed")
+  expect mistake_in("Dear name}").starts_with("t:1: a } has no \{")
   expect mistake_in("@question a: A?\n@clause b: \{a}\n  x")
-    .starts_with("2: a heading can't have braces")
+    .starts_with("t:2: a heading can't have braces")
 }
 
 test "only a condition can come between a label and its colon" {
   expect mistake_in("@clause late rent\n  x")
-    == "1: expected \"if\" or a colon after the label late"
-  expect mistake_in("@clause a if b\n  x") == "1: no @question above this line is named b"
-  expect mistake_in("@clause a if: A\n  x").starts_with("1: expected a question's name")
+    == "t:1: expected \"if\" or a colon after the label late"
+  expect mistake_in("@clause a if b\n  x") == "t:1: no @question above this line is named b"
+  expect mistake_in("@clause a if: A\n  x").starts_with("t:1: expected a question's name")
 }
 
 test "a requirement needs a condition and words, and goes where a question can" {
   asked = "@question q (yes/no): Q?\n"
   expect mistake_in(asked + each("@require", "@require: No.", "@require : No."))
-    == "2: expected a condition after @require"
+    == "t:2: expected a condition after @require"
   expect mistake_in(asked + "@require q{each("", ":", ": \u{200b}")}")
-    == "2: expected a colon, and then what to say if this isn't met"
-  expect mistake_in("@require q: No.\n" + asked) == "1: no @question above this line is named q"
-  expect mistake_in(asked + "@require q: No.\n  More.").starts_with("3: this line is indented")
-  expect mistake_in(asked + "@clause c\n  @require q: No.").starts_with("2: c has no words")
-  expect mistake_in(asked + "@list or\n  @require q: No.") == "3: expected an @item"
+    == "t:2: expected a colon, and then what to say if this isn't met"
+  expect mistake_in("@require q: No.\n" + asked) == "t:1: no @question above this line is named q"
+  expect mistake_in(asked + "@require q: No.\n  More.").starts_with("t:3: this line is indented")
+  expect mistake_in(asked + "@clause c\n  @require q: No.").starts_with("t:2: c has no words")
+  expect mistake_in(asked + "@list or\n  @require q: No.") == "t:3: expected an @item"
   expect mistake_in(asked + "@list or\n  @item a: x\n    @require q: No.")
-    == "4: @require can't go inside this item"
+    == "t:4: @require can't go inside this item"
 }
 
 test "a reference names a numbered clause, even where it may be omitted" {
   expect mistake_in("@question a (yes/no): A?\n@passage p if a: \{#q}")
-    == "2: no clause has the label q"
-  expect mistake_in("@passage p: \{#p}") == "1: p has no number, so nothing can refer to it"
+    == "t:2: no clause has the label q"
+  expect mistake_in("@passage p: \{#p}") == "t:1: p has no number, so nothing can refer to it"
 }
 
 test "a list has a conjunction and items, and an item has words and lists" {
   word = each("but", "", "neither", "either or", "both and")
   expect mistake_in("@{each("list", "numbered")} {word}\n  @item a: x")
-    == `1: expected just "and", "or", "either" or "both"`
-  expect mistake_in("@list and") == "1: expected an @item indented under this line"
-  expect mistake_in("@list and\n  words") == "2: expected an @item"
+    == `t:1: expected just "and", "or", "either" or "both"`
+  expect mistake_in("@list and") == "t:1: expected an @item indented under this line"
+  expect mistake_in("@list and\n  words") == "t:2: expected an @item"
   expect mistake_in("@list or\n  @item a\n    @numbered or\n      @item b: x")
-    == "3: @numbered can't go inside this item"
-  expect mistake_in("@item a: x") == "1: an @item has to be indented under a list"
+    == "t:3: @numbered can't go inside this item"
+  expect mistake_in("@item a: x") == "t:1: an @item has to be indented under a list"
   expect mistake_in("@list or\n  @item a\n    @passage b: x")
-    == "3: @passage can't go inside this item"
+    == "t:3: @passage can't go inside this item"
   expect mistake_in("@list or\n  @item a: \{#a}")
-    == "2: a has no number, so nothing can refer to it"
+    == "t:2: a has no number, so nothing can refer to it"
 }
 
 test "an item can't bring a conjunction or punctuation that might dangle" {
@@ -122,7 +122,7 @@ test "nor can it end with a sign or a bracketed word that stands for one" {
 
 test "an item that ends with a joining word is refused at its own line" {
   text = "The home has\n@list and\n  @item damp: damp [and]\n  @item leak: a leak\n."
-  expect mistake_in(text).starts_with("3: an item can't end with")
+  expect mistake_in(text).starts_with("t:3: an item can't end with")
 }
 
 table Word   | text: Str   | is_joining: Bool {
@@ -214,10 +214,10 @@ test "a word that only looks like a conjunction is allowed" {
 
 test "a reason belongs to a condition, and doesn't hide an item's ending" {
   expect mistake_in("@question q (yes/no): Q?\n@clause a if q\n  @why\n  x")
-    == "3: expected a reason after @why"
-  expect mistake_in("@clause a\n  @why x\n  x").starts_with("2: @why has to be indented under")
+    == "t:3: expected a reason after @why"
+  expect mistake_in("@clause a\n  @why x\n  x").starts_with("t:2: @why has to be indented under")
   expect mistake_in("@question q (yes/no): Q?\n@list or\n  @item a if q: x or\n    @why y")
-    .starts_with("3: an item can't end")
+    .starts_with("t:3: an item can't end")
 }
 
 test "a blank line can come between an item's own list and its reason" {
@@ -243,19 +243,23 @@ table ItemPart | lines: Str {
   next_item    | " @item LABEL if q: next"
 }
 
-// The document, or else the template's mistake without its line number.
-fn outcome_of_list(parts: [(ItemPart, Bool)], gap: Str) -> Text {
+fn list_of(parts: [(ItemPart, Bool)], gap: Str) -> Text {
   var text = "@question q (yes/no): Q?\n@numbered and\n @item first if q: first\n"
   for index, (item_part, is_after_gap) in parts {
     if is_after_gap { text.add(gap) }
     text.add(item_part.lines.replace("LABEL", "n{index}").replace("\n", "\n{gap}") + "\n")
   }
 
-  mistake_in(text).cut(':').1 else helpers.page(text, "q: yes")
+  text
 }
 
 test "blank lines anywhere inside a list change nothing" (parts: List<(ItemPart, Bool)>) {
   for end in 0..=min(parts.size, 8) {
-    expect outcome_of_list(parts[..end], "\n") == outcome_of_list(parts[..end], "")
+    spaced = outcome(list_of(parts[..end], "\n"), "q: yes")
+    match outcome(list_of(parts[..end], ""), "q: yes") {
+      // A mistake is the same but for its line number.
+      :refused(mistake) => expect spaced is :refused(other) and other.message == mistake.message
+      tight => expect tight is :printed(_) and spaced == tight
+    }
   }
 }

@@ -1,4 +1,4 @@
-import ./helpers { stops }
+import ./helpers { stops, yes_or_no }
 
 test "an unanswered blank stops the document, and each question is asked once" {
   text = "@question a: A?\n@question b (x/y): B?\n\{a} \{b}\n\{a}"
@@ -6,9 +6,7 @@ test "an unanswered blank stops the document, and each question is asked once" {
   expect stops(text, "a: 1\nb: x") == "it goes ahead"
 }
 
-const nested = """
-  @question a (yes/no): A?
-  @question b (yes/no): B?
+const nested = yes_or_no + """
   @question c: C?
   Dear Ann,
   @clause outer if a: Heading
@@ -30,9 +28,7 @@ test "a heading is never left with nothing under it, and a document is never emp
   expect stops("") == "t:1: nothing is left of the document for this client"
 }
 
-const referring = """
-  @question a (yes/no): A?
-  @question b (yes/no): B?
+const referring = yes_or_no + """
   Dear Ann,
   @passage pointer if b: see \{#outer} and \{#inner}.
   @clause outer if a and a

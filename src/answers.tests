@@ -16,7 +16,7 @@ test "a blank or a question mark is no answer" {
   expect answers_in("pets:{blank}\naddress:{blank}") == Answers {}
 }
 
-test "anything else that isn't a choice is refused" {
+test "an answer that isn't one of its question's choices is refused" {
   answer = each("n", "maybe", "none", "no.", "no?", "no\n| yes")
   expect answers_in("pets: {answer}") fails Mistake { place: Place { line: 1, .. }, .. }
 }

@@ -107,7 +107,7 @@ test "an answer keeps its decimal point after a full stop" {
   expect page(text, "amount: .50\nfirm: Acme Ltd.") == "Pay Rs..50 to Acme Ltd.\n"
 }
 
-test "so does a template, after an answer's full stop" {
+test "a template keeps its decimal point after an answer's full stop" {
   expect page("@question currency: Which?\nPay \{currency}.50 now.", "currency: Rs.")
     == "Pay Rs..50 now.\n"
 }
@@ -345,7 +345,7 @@ test "words straight after an omitted passage carry a lead-in's sentence on" {
     == "The home is at:\n\n14 Mill Lane\n\nSigned:\n"
 }
 
-test "so do words straight after an omitted passage of whole clauses" {
+test "words straight after an omitted passage of whole clauses carry a lead-in's sentence on" {
   text = yes_or_no + "Losses:\n@passage p if a\n  @clause c\n    Ill health.\nYours faithfully"
   expect brief(text, "a: no") == "Losses: Yours faithfully"
 }
@@ -378,7 +378,7 @@ test "a numbered list adds no punctuation after a question mark" {
     """
 }
 
-test "nor does it after a nested list's last question, or an exclamation mark" {
+test "a numbered list adds no punctuation after a nested list's last question, or after a !" {
   text = """
     @clause visit
       If the agent calls:

@@ -215,7 +215,7 @@ test "the check reports just what assembling for each client would show" (seed: 
   expect (text, check.report(parsed).text) == (text, expected_report(parsed))
 }
 
-test "it passes just when there are clients, and each gets their document" (seed: u32) {
+test "the check passes just when there are clients, and each gets their document" (seed: u32) {
   parsed = helpers.parsed(template_from(seed))
   clients = qualified(parsed)
   all_go_ahead = clients.all(client => obstacles(parsed, written(client) + "name: Ann").is_empty())
@@ -228,7 +228,7 @@ test "an opening word changes no finding" (seed: u32) {
   expect check.report(helpers.parsed(opened)).text == expected_report(helpers.parsed(text))
 }
 
-test "the first 2,000 seeds agree too, and have every kind of outcome" {
+test "the check agrees with assembling on the first 2,000 seeds, which have every kind of outcome" {
   set_time_limit(120s)
   var reports = ""
   for seed in 0..2000 {

@@ -131,7 +131,7 @@ test "whatever an answer begins or ends with, it's spaced from the lines around 
     == rows("({said.trim()} both b and c")
 }
 
-test "nor does its quotation mark close a numbered list" {
+test "an answer's quotation mark doesn't close a numbered list" {
   said = each("’tis", "” and")
   expect page_saying("@numbered or\n @item i: go\n\{said}", said) == "1.    go,\n\n{said}\n"
 }

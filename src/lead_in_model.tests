@@ -158,7 +158,7 @@ test "a lead-in stops the document just when nothing that it introduces is left"
   }
 }
 
-test "so it does before any two short rows" {
+test "before any two short rows, a lead-in stops the document just when the rule says so" {
   var contents: List<Content> = [:list, :question, :requirement, :bar]
   contents.extend(Wording.all.map(wording => Content.words(wording)))
   for fate in Fate.all {

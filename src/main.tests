@@ -253,7 +253,7 @@ test "a blank prints a choice as its first declaration spells it" with scenarios
   })
 }
 
-test "an answer can't leave a conjunction dangling from a list of one" with scenarios {
+test "an answer can't leave a joining word dangling from a list of one" with scenarios {
   letter = """
     @question papers: Which papers do they hold?
     @question employed (yes/no): Is the client in work?
@@ -272,7 +272,7 @@ test "an answer can't leave a conjunction dangling from a list of one" with scen
   })
 }
 
-test "nor can it bring one to the start of an item" with scenarios {
+test "an answer can't bring a joining word to the start of an item" with scenarios {
   letter = """
     @question first: What is the first defect?
     @question second: What is the second defect?
@@ -291,7 +291,8 @@ test "nor can it bring one to the start of an item" with scenarios {
   })
 }
 
-test "capitals, the middle of an item and an omitted item don't count" with scenarios {
+test "an answer's joining word is harmless in capitals, in mid-item or if its item is omitted"
+    with scenarios {
   letter = """
     @question witness: Who saw it?
     @question town: Where do they live?
@@ -361,7 +362,7 @@ test "a comment at the end of an answer is refused" with scenarios {
   })
 }
 
-test "so is one after a template's words, even if they're omitted" with scenarios {
+test "a comment after a template's words is refused, even if they're omitted" with scenarios {
   letter = """
     @question offer (yes/no): Is the client making an offer?
     Dear Sir,
@@ -755,7 +756,7 @@ const sample_answers: [u8] = embed "../examples/amara.txt"
 const sample_document: [u8] = embed "../test/amara.document"
 
 // The sample has every part of the format, so it's also what a thorough run damages.
-test "the sample tenancy agreement" with scenarios {
+test "the sample tenancy agreement assembles, and passes the check" with scenarios {
   with_tool(() => {
     write_file("t", sample_template)
     write_file("parts/pets.txt", sample_part)

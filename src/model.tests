@@ -726,7 +726,7 @@ test "the document, the note and a stop's reasons match a plain model's, for all
 }
 
 // Most sets of answers stop the document, so this also tries one that's complete.
-test "so do the command's, at any width and with any lines in included files" (
+test "the command matches a plain model, at any width and with any lines in included files" (
   nodes: List<Node>,
   cuts: List<Cut>,
   pick: u16,

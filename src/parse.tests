@@ -79,7 +79,7 @@ test "a list has a conjunction and items, and an item has words and lists" {
     == "t:2: a has no number, so nothing can refer to it"
 }
 
-test "an item can't bring a conjunction or punctuation that might dangle" {
+test "an item can't end with a joining word or punctuation that might dangle" {
   ending = each(
     "x and",
     "x; OR",
@@ -95,12 +95,12 @@ test "an item can't bring a conjunction or punctuation that might dangle" {
   expect mistake_in("@list and\n  @item a: {ending}").contains("an item can't end with")
 }
 
-test "nor can it begin with one" {
+test "an item can't begin with a joining word or a comma" {
   beginning = each("and x", "Or, x", ", x", "| and x", "\n    or x")
   expect mistake_in("@list and\n  @item a: {beginning}").contains("an item can't begin with")
 }
 
-test "nor can it hide one behind a special space, a mark or a bar on its own" {
+test "an item can't hide a joining word behind a special space, a mark or a bar on its own" {
   conjunction = each("and", "OR", "and/or")
   for gap in ["\u{a0}", "\u{2009}", " \u{200b}", ",\u{a0}", "?", "!", ","] {
     expect mistake_in("@list and\n  @item a: x{gap}{conjunction}").contains("can't end with")
@@ -115,7 +115,7 @@ test "nor can it hide one behind a special space, a mark or a bar on its own" {
   }
 }
 
-test "nor can it end with a sign or a bracketed word that stands for one" {
+test "an item can't end with & or nor, or with a joining word in square brackets or after a dash" {
   ending = each("damp &", "damp nor", "damp [and]", "damp; [OR]", "damp—and")
   expect mistake_in("@list and\n  @item a: {ending}").contains("an item can't end with")
 }
@@ -157,7 +157,7 @@ fn Token.written(self) -> Text {
   if @is_bracketed { "[{@word.text}]" } else { @word.text }
 }
 
-test "an item is refused just when its first or its last word is a conjunction" (
+test "an item is refused just when its first or its last word is a joining word" (
   first: Token,
   rest: List<(Gap, Token)>,
 ) {
@@ -179,7 +179,7 @@ table Trimming | text: Str | spoils_start: Bool | spoils_end: Bool {
   full_stop    | "."       | false              | false
 }
 
-test "the same words can't be at an item's edge in an answer, if they're in lower case" (
+test "an answer dangles just when it puts a mark or a lower-case joining word at an item's edge" (
   before: Trimming?,
   first: Token,
   rest: List<(Gap, Token)>,
@@ -206,7 +206,7 @@ test "the same words can't be at an item's edge in an answer, if they're in lowe
   }
 }
 
-test "a word that only looks like a conjunction is allowed" {
+test "an item can begin or end with a word that only looks like a joining word" {
   expect mistake_in(
     "@list and\n  @item a: {each("order the land", "his/her door", ".5 or 1", "Ltd\\.", "a less\u{ad}or", "or.example", "|\n    x")}"
   ) == "no mistake"

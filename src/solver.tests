@@ -60,7 +60,10 @@ test "the best solution of any circuit is the first row of its truth table" (ste
 }
 
 // Drawn circuits seldom have a conflict. These have many, as they come close to having no solution.
-test "so it is as constraints pile up, with or without restarts" (seed: u32, restarts: Bool) {
+test "the best solution stays the first row as constraints pile up, with or without restarts" (
+  seed: u32,
+  restarts: Bool,
+) {
   var rng = random.new(seed), solver = Solver(restart_after: if restarts { 0 } else { 100 })
   literals = with_inputs(edit solver, 10)
   var rows = truth_table(10)

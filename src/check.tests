@@ -1,3 +1,5 @@
+import server/scenarios { CommandResult, run_command, write_file }
+import ./command { with_tool }
 import ./helpers { yes_or_no }
 
 fn checked(text: Str) -> Text { report(helpers.parsed(text)).text.trim_end() }
@@ -168,4 +170,106 @@ test "an answer in words is harmless, and a choice is judged as it's printed" {
   expect checked(text) == "Stops: 0. Unused: 0."
   expect checked(text.replace("NOR", "nor"))
     == "t:5: dangling answer to c\n  c: nor\nStops: 1. Unused: 0."
+}
+
+test "the check lists included lines where they're included, at any width" with scenarios {
+  letter = """
+    @question home (Rented/Owned/None): Is the home rented or owned?
+    @question pets (no/yes): Is there a pet?
+    @question garden (no/yes): Is there a garden?
+    @require home is not rented or pets: A tenant with no pet needs another letter.
+    @clause mortgage if home is owned
+      Pay the mortgage.
+    @include parts/yard.txt
+    @clause last if not pets
+      See \{#mortgage}, \{#kennel} and \{#mortgage}.
+    """
+  yard = """
+    @question link (plus/nor): Which word?
+    @clause yard
+      @clause kennel if pets and garden
+        Keep the kennel
+        @list and
+          @item k: clean \{link}
+        .
+    """
+  findings = """
+    parts/yard.txt:2: nothing left of yard
+      garden: no
+    parts/yard.txt:6: dangling answer to link
+      pets: yes
+      garden: yes
+      link: nor
+    t.txt:9: reference to omitted kennel
+      pets: no
+    t.txt:9: reference to omitted mortgage
+      home: none
+      pets: no
+    Stops: 4. Unused: 0.
+
+    """
+  with_tool(() => {
+    write_file("t.txt", letter)
+    write_file("parts/yard.txt", yard)
+    for arguments in ["--check t.txt", "t.txt --check --width 5"] {
+      expect run_command(arguments) == CommandResult { exit_code: 1, stdout: findings }
+    }
+
+    write_file("a", "  home: none\n  pets: no\n")
+    expect run_command("t.txt a").stderr.contains("t.txt:9: this refers to mortgage")
+  })
+}
+
+test "the check passes unless there's a stop, or no client at all" with scenarios {
+  with_tool(() => {
+    write_file("t", "@question q (yes/no): Q?\n@require q: No.\nDear\n@passage p if not q: x")
+    expect run_command("--check t")
+      == CommandResult { stdout: "t:4: no client gets p\nStops: 0. Unused: 1.\n" }
+
+    write_file("t", "@question q (yes/no): Q?\n@require q and not q: No.")
+    expect run_command("--check t")
+      == CommandResult { exit_code: 1, stdout: "No client meets the requirements.\n" }
+  })
+}
+
+test "a stop in a file that's included twice is listed once, where it first happens"
+    with scenarios {
+  letter = """
+    @question a (yes/no): A?
+    @question b (yes/no): B?
+    @passage safe if a
+      @include part
+    See \{#c}.
+    @passage later if not b
+      @include part
+    @passage last if b
+      @include part
+    @clause c if a
+      x
+    """
+  with_tool(() => {
+    write_file("t", letter)
+    write_file("part", "See \{#c}.")
+    expect run_command("--check t").stdout == """
+      t:5: reference to omitted c
+        a: no
+      part:1: reference to omitted c
+        a: no
+        b: yes
+      Stops: 2. Unused: 0.
+
+      """
+  })
+}
+
+test "the whole document's stop comes before those of a file included on line 1" with scenarios {
+  with_tool(() => {
+    write_file("t", "@include part")
+    write_file("part", "@passage p\n  :\n  @question q (yes/no): Q?\n  @passage r if q: x")
+    expect run_command("--check t").stdout.lines().filter(line => not line.starts_with(" ")) == [
+      "t:1: nothing left of the document",
+      "part:2: nothing left after this lead-in",
+      "Stops: 2. Unused: 0.",
+    ]
+  })
 }

@@ -1,15 +1,6 @@
 // These tests run the real main on a simulated machine.
 import server/scenarios { CommandResult, read_file, run_command, set_disk_fault, write_file }
-
-fn with_tool(scene: fn()) {
-  scenarios.run(main, autostart: false, files: [("a", "")], scene)
-}
-
-// The note is on standard error, where each test of it looks.
-fn document_from(result: CommandResult) -> Text {
-  expect result.exit_code == 0 and result.stderr.starts_with("CASEWORKER'S")
-  result.stdout
-}
+import ./command { document_from, refusal, stop_for, with_tool }
 
 test "a template's paragraphs are wrapped and printed" with scenarios {
   with_tool(() => {
@@ -40,58 +31,6 @@ test "a stopped document prints nothing, and exits with 1" with scenarios {
   })
 }
 
-test "an included file reads as if it were written there" with scenarios {
-  with_tool(() => {
-    write_file(
-      "forms/t",
-      "@include asks\n@clause first\n  See \{#pets}\n  @include parts/pets\nEnd",
-    )
-    write_file("forms/asks", "@question pet: Pet?")
-    write_file("forms/parts/pets", "@include asks\nabout\n@clause pets\n  Your \{pet}.")
-    write_file("a", "pet: cat")
-    expect run_command("forms/t a").stdout
-      == "1.    See 1.1 about\n\n      1.1   Your cat.\n\nEnd\n"
-
-    write_file("a", "")
-    expect run_command("forms/t a").stderr.contains("forms/parts/pets:4: pet is unanswered")
-  })
-}
-
-test "an included file can supply a list's items" with scenarios {
-  with_tool(() => {
-    write_file("t", "@list or\n  @item x: one\n  @include more")
-    write_file("more", "@item y: two")
-    expect document_from(run_command("t a")) == "one or two\n"
-  })
-}
-
-fn refusal(message: Str) -> CommandResult {
-  CommandResult { exit_code: 2, stderr: "assemble: {message}\n" }
-}
-
-test "an include that's missing or circular is refused, even in an omitted clause" with scenarios {
-  with_tool(() => {
-    write_file("t", "@question q (yes/no): Q?\nDear\n@clause c if q\n  @include one")
-    write_file("a", "q: no")
-    expect run_command("t a") == refusal("t:4: can't include ./one: no such file or folder")
-
-    write_file("one", "@include two")
-    write_file("two", "@include one")
-    expect run_command("t a") == refusal("two:1: these files include each other: one > two > one")
-  })
-}
-
-test "an include can't leave the template's folder" with scenarios {
-  name = each("../secret", "/secret", "x/../../secret", "")
-  with_tool(() => {
-    write_file("secret", "Another client's answers")
-    write_file("forms/t", "@include {name}")
-    expect run_command("forms/t a") == refusal(
-      "forms/t:1: expected a file in the template's folder, such as pets.txt or parts/pets.txt"
-    )
-  })
-}
-
 const losses = """
   @question ill (yes/no): Has anyone been made ill?
   @question goods (yes/no): Have belongings been damaged?
@@ -104,13 +43,6 @@ const losses = """
   @clause reply
     Please reply within 20 working days.
   """
-
-fn stop_for(reason: Str) -> CommandResult {
-  CommandResult {
-    exit_code: 1,
-    stderr: "assemble: the document is stopped, and nothing was written:\n  {reason}\n",
-  }
-}
 
 fn stop_at_lead_in(place: Str) -> CommandResult {
   stop_for("{place}: nothing is left of what this line introduces for this client")
@@ -185,51 +117,6 @@ test "a blank line counts above an include that has only comments" with scenario
     write_file("part", "// Nothing yet.")
     write_file("a", "q: no")
     expect run_command("t a") == stop_at_lead_in("t:2")
-  })
-}
-
-test "blank lines at the top and the bottom of an included file don't count" with scenarios {
-  with_tool(() => {
-    write_file("t", "one\n@include part\nthree")
-    write_file("part", "\n\ntwo\n\n")
-    expect document_from(run_command("t a")) == "one two three\n"
-  })
-}
-
-// Blank lines at the top and the bottom of an included file don't count, so these have none.
-table Part | text: Str {
-  empty    | ""
-  comment  | "// Nothing yet."
-  words    | "more"
-  nested   | "more\n\n@include comment"
-}
-
-data Inclusion { follows_blank: Bool, part: Part, is_in_passage: Bool }
-type Inclusions = List<Inclusion> where it.size <= 4
-
-test "including a file gives the same document as pasting it in" (inclusions: Inclusions)
-    with scenarios {
-  var including = "Dear\n", pasted = "Dear\n"
-  for index, inclusion in inclusions {
-    (header, indent) = if inclusion.is_in_passage {
-      ("@passage p{index}\n Ann\n", " ")
-    } else {
-      ("", "")
-    }
-
-    above = header + if inclusion.follows_blank { "\n" } else { "" }
-    including.add("{above}{indent}@include {inclusion.part.name}\n")
-    pasted.add(above)
-    for line in inclusion.part.text.lines() {
-      if not line.starts_with("@include") { pasted.add("{indent}{line}\n") }
-    }
-  }
-
-  with_tool(() => {
-    for part in Part.all { write_file(part.name, part.text) }
-    write_file("including", including + "Yours")
-    write_file("pasted", pasted + "Yours")
-    expect document_from(run_command("including a")) == document_from(run_command("pasted a"))
   })
 }
 
@@ -534,108 +421,6 @@ test "a requirement prints nothing, and only asks what it needs to" with scenari
     write_file("t", letter)
     write_file("a", "deposit: no\nhome: rented")
     expect document_from(run_command("t a")) == "We ask for the following:\n\n1.    Repairs.\n"
-  })
-}
-
-test "the check lists included lines where they're included, at any width" with scenarios {
-  letter = """
-    @question home (Rented/Owned/None): Is the home rented or owned?
-    @question pets (no/yes): Is there a pet?
-    @question garden (no/yes): Is there a garden?
-    @require home is not rented or pets: A tenant with no pet needs another letter.
-    @clause mortgage if home is owned
-      Pay the mortgage.
-    @include parts/yard.txt
-    @clause last if not pets
-      See \{#mortgage}, \{#kennel} and \{#mortgage}.
-    """
-  yard = """
-    @question link (plus/nor): Which word?
-    @clause yard
-      @clause kennel if pets and garden
-        Keep the kennel
-        @list and
-          @item k: clean \{link}
-        .
-    """
-  findings = """
-    parts/yard.txt:2: nothing left of yard
-      garden: no
-    parts/yard.txt:6: dangling answer to link
-      pets: yes
-      garden: yes
-      link: nor
-    t.txt:9: reference to omitted kennel
-      pets: no
-    t.txt:9: reference to omitted mortgage
-      home: none
-      pets: no
-    Stops: 4. Unused: 0.
-
-    """
-  with_tool(() => {
-    write_file("t.txt", letter)
-    write_file("parts/yard.txt", yard)
-    for arguments in ["--check t.txt", "t.txt --check --width 5"] {
-      expect run_command(arguments) == CommandResult { exit_code: 1, stdout: findings }
-    }
-
-    write_file("a", "  home: none\n  pets: no\n")
-    expect run_command("t.txt a").stderr.contains("t.txt:9: this refers to mortgage")
-  })
-}
-
-test "the check passes unless there's a stop, or no client at all" with scenarios {
-  with_tool(() => {
-    write_file("t", "@question q (yes/no): Q?\n@require q: No.\nDear\n@passage p if not q: x")
-    expect run_command("--check t")
-      == CommandResult { stdout: "t:4: no client gets p\nStops: 0. Unused: 1.\n" }
-
-    write_file("t", "@question q (yes/no): Q?\n@require q and not q: No.")
-    expect run_command("--check t")
-      == CommandResult { exit_code: 1, stdout: "No client meets the requirements.\n" }
-  })
-}
-
-test "a stop in a file that's included twice is listed once, where it first happens"
-    with scenarios {
-  letter = """
-    @question a (yes/no): A?
-    @question b (yes/no): B?
-    @passage safe if a
-      @include part
-    See \{#c}.
-    @passage later if not b
-      @include part
-    @passage last if b
-      @include part
-    @clause c if a
-      x
-    """
-  with_tool(() => {
-    write_file("t", letter)
-    write_file("part", "See \{#c}.")
-    expect run_command("--check t").stdout == """
-      t:5: reference to omitted c
-        a: no
-      part:1: reference to omitted c
-        a: no
-        b: yes
-      Stops: 2. Unused: 0.
-
-      """
-  })
-}
-
-test "the whole document's stop comes before those of a file included on line 1" with scenarios {
-  with_tool(() => {
-    write_file("t", "@include part")
-    write_file("part", "@passage p\n  :\n  @question q (yes/no): Q?\n  @passage r if q: x")
-    expect run_command("--check t").stdout.lines().filter(line => not line.starts_with(" ")) == [
-      "t:1: nothing left of the document",
-      "part:2: nothing left after this lead-in",
-      "Stops: 2. Unused: 0.",
-    ]
   })
 }
 

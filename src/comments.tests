@@ -1,6 +1,123 @@
-// Checks that no comment goes out, nor what's under a commented-out clause, on generated files.
-import ./helpers { mistake_in }
+// Checks that no comment goes out, nor what's under a commented-out clause.
+import server/scenarios { CommandResult, run_command, write_file }
+import ./command { document_from, refusal, with_tool }
+import ./helpers { mistake_in, page }
 import ./parse
+
+test "the rest of a commented-out answer is refused, and doesn't join the one above"
+    with scenarios {
+  asked = each("", "@question address: What is their address?\n")
+  with_tool(() => {
+    write_file("t", "@question name: What is the client's name?\n{asked}We act for \{name}.")
+    write_file("a", "name: Ms Reid\n// address: The Refuge\n// | Flat 2\n| 14 Mill Lane\n| Leeds")
+    expect run_command("t a") == refusal(
+      "a:4: a | line can't carry an answer on past a comment. Comment this line out too, or move the comment"
+    )
+  })
+}
+
+test "a comment at the end of an answer is refused" with scenarios {
+  letter = """
+    @question name: What is the client's name?
+    @question rent: How much is the rent?
+    The rent that \{name} pays is \{rent}.
+    """
+  with_tool(() => {
+    write_file("t", letter)
+    write_file("a", "name: Ms Reid\nrent: ? // ask Monday\n")
+    expect run_command("t a") == refusal("a:2: a comment needs a line of its own")
+  })
+}
+
+test "a comment after a template's words is refused, even if they're omitted" with scenarios {
+  letter = """
+    @question offer (yes/no): Is the client making an offer?
+    Dear Sir,
+
+    @clause offer if offer
+      Our client offers £500. // would go to £800
+    """
+  with_tool(() => {
+    write_file("t", letter)
+    write_file("a", "offer: no\n")
+    for arguments in ["t a", "--check t"] {
+      expect run_command(arguments)
+        == refusal(`t:5: a comment needs a line of its own. To print // here, write \//`)
+    }
+  })
+}
+
+fn refusal_under_comment(place: Str) -> CommandResult {
+  refusal(
+    "{place}: this line is indented under a clause, passage or item that's commented out. Comment this line out too, or move the comment"
+  )
+}
+
+test "the words of a commented-out clause are refused, and don't join the one above"
+    with scenarios {
+  letter = """
+    @question pets (yes/no): Does the tenant have a pet?
+    @clause rent
+      Pay the rent.
+    // @clause pets if pets
+    //   @why They have no pet.
+
+      The tenant may keep a dog.
+    """
+  with_tool(() => {
+    write_file("t", letter)
+    write_file("outer", "Dear\n@passage p\n    @include t")
+    write_file("a", "pets: no\n")
+    for arguments in ["t a", "--check t", "outer a"] {
+      expect run_command(arguments) == refusal_under_comment("t:7")
+    }
+  })
+}
+
+test "a commented-out clause is only measured against its own template file" with scenarios {
+  with_tool(() => {
+    write_file("t", "@question x: X?\n@passage p\n  @include part\n  \{x}")
+    write_file("part", "Dear\n// @clause old")
+    write_file("a", "// @clause old needed this.\n  x: Ann")
+    expect document_from(run_command("t a")) == "Dear Ann\n"
+  })
+}
+
+test "whole clauses can be commented out, and other slashes are printed" with scenarios {
+  letter = """
+    @question site: Which page gives the rules?
+    @clause rent: Rent
+      @clause due
+        See \{site} for the rules.
+    //  @clause late
+    //    Pay interest.
+      @clause mark
+        Mark each cheque \\// thus.
+      // @clause old
+      //   Pay in cash.
+    // @clause bills if bills
+    @clause bills
+      Pay the bills.
+    """
+  with_tool(() => {
+    write_file("t", letter)
+    write_file("a", "// Checked on Monday.\nsite: https://gov.uk/renting\n")
+    expect document_from(run_command("t a")) == """
+      1.    Rent
+
+            1.1   See https://gov.uk/renting for the rules.
+
+            1.2   Mark each cheque // thus.
+
+      2.    Pay the bills.
+
+      """
+  })
+}
+
+test "in a template, a bar can follow any comment" {
+  expect page("| Yours,\n// Sign here.\n| Ann") == "Yours,\nAnn\n"
+}
 
 // Each place for words, which go in place of WORDS.
 table Spot     | template: Str                      | replies: Str          | place: Str | is_printed: Bool {
@@ -54,8 +171,7 @@ test "wherever words go, a comment among them is refused, and any other slash is
       expect mistake_in(text, replies)
         .starts_with("{spot.place}: a comment needs a line of its own")
     } else {
-      expect helpers.page(text, replies).count("/")
-        == if spot.is_printed { words.count("/") } else { 0 }
+      expect page(text, replies).count("/") == if spot.is_printed { words.count("/") } else { 0 }
     }
   }
 }
@@ -69,7 +185,7 @@ test "words that are only for the caseworker can have any slashes" (keys: Keystr
     @passage p if q: Ann
       @why {words}
     """
-  expect helpers.page(text, "q: no") == "Dear\n"
+  expect page(text, "q: no") == "Dear\n"
 }
 
 table Content | text: Str          | can_hold: Bool {

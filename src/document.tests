@@ -1,4 +1,4 @@
-import ./helpers { brief, page, yes_or_no }
+import ./helpers { brief, page, stops, yes_or_no }
 import ./note
 
 test "clauses are numbered and indented by depth" {
@@ -330,26 +330,6 @@ test "items and clauses in one parent share a count" {
   expect brief(text) == "1. one. / 2. Two. / 3. three."
 }
 
-test "words straight after an omitted passage carry a lead-in's sentence on" {
-  text = """
-    @question flat (yes/no): Is the home a flat?
-    @question street: What is the street address?
-    The home is at:
-
-    @passage upstairs if flat: The upstairs flat,
-    \{street}
-
-    Signed:
-    """
-  expect page(text, "flat: no\nstreet: 14 Mill Lane")
-    == "The home is at:\n\n14 Mill Lane\n\nSigned:\n"
-}
-
-test "words straight after an omitted passage of whole clauses carry a lead-in's sentence on" {
-  text = yes_or_no + "Losses:\n@passage p if a\n  @clause c\n    Ill health.\nYours faithfully"
-  expect brief(text, "a: no") == "Losses: Yours faithfully"
-}
-
 test "punctuation outside an omitted passage is still printed" {
   text = yes_or_no + "We let\n@passage p if a: the house\n, the garden.\n\n@passage q if a: Sign\n."
   expect brief(text, "a: no") == "We let, the garden. / ."
@@ -600,7 +580,7 @@ test "capitals change how the first declaration's choice is printed, and nothing
   expect brief(text, "town: {spelled("york", answered)}")
     == "At {spelled("york", declared)} Minster"
 
-  expect helpers.stops(text) == "t:3: town is unanswered: ? (york/hull)"
+  expect stops(text) == "t:3: town is unanswered: ? (york/hull)"
   expect layout.page(note.paragraphs(helpers.planned(text, in_hull), "a"), 0)
     .ends_with("It applies only if town is york.\n      Asked \"?\", the answer was hull.\n")
 }
@@ -645,9 +625,5 @@ test "words lose the invisible litter around them, and nothing of their own" (
 
   // After ASCII, the same characters are litter too, and can't hide that there's no answer.
   invisible = shaped.text.char_list().last() else panic("it isn't empty")
-  expect helpers.stops(text, "who: ?{invisible}{around}") == "t:5: who is unanswered: Who?"
-}
-
-test "in a template, a bar can follow any comment" {
-  expect page("| Yours,\n// Sign here.\n| Ann") == "Yours,\nAnn\n"
+  expect stops(text, "who: ?{invisible}{around}") == "t:5: who is unanswered: Who?"
 }

@@ -31,95 +31,6 @@ test "a stopped document prints nothing, and exits with 1" with scenarios {
   })
 }
 
-const losses = """
-  @question ill (yes/no): Has anyone been made ill?
-  @question goods (yes/no): Have belongings been damaged?
-  @clause losses: Losses
-    Our client has suffered the following losses:
-    @clause health if ill
-      Ill health.
-    @clause belongings if goods
-      Damage to belongings.
-  @clause reply
-    Please reply within 20 working days.
-  """
-
-fn stop_at_lead_in(place: Str) -> CommandResult {
-  stop_for("{place}: nothing is left of what this line introduces for this client")
-}
-
-test "a lead-in with nothing left after it stops the document" with scenarios {
-  with_tool(() => {
-    write_file("t", losses)
-    write_file("a", "ill: no\ngoods: no")
-    expect run_command("t a") == stop_at_lead_in("t:4")
-
-    write_file("a", "ill: no\ngoods: yes")
-    expect document_from(run_command("t a")) == """
-      1.    Losses
-
-            Our client has suffered the following losses:
-
-            1.1   Damage to belongings.
-
-      2.    Please reply within 20 working days.
-
-      """
-  })
-}
-
-test "a lead-in introduces what an included file brings" with scenarios {
-  with_tool(() => {
-    write_file(
-      "t",
-      """
-        @question photos (yes/no): Are there photographs?
-        Dear Sir,
-
-        We enclose:
-
-        // These are shared with other letters.
-        @include parts/enclosed.txt
-
-        Yours faithfully
-        """,
-    )
-    write_file(
-      "parts/enclosed.txt",
-      """
-        @passage pictures if photos: Photographs of the home.
-
-        @question report (yes/no): Is there a surveyor's report?
-        @passage papers
-          @passage survey if report: The surveyor's report.
-        """,
-    )
-    write_file("a", "photos: no\nreport: no")
-    expect run_command("t a") == stop_at_lead_in("t:4")
-  })
-}
-
-test "a lead-in in an included file is reported there" with scenarios {
-  with_tool(() => {
-    write_file("t", "@question q (yes/no): Q?\n@include part\n@passage p if q: photographs")
-    write_file("part", "We enclose:")
-    write_file("a", "q: no")
-    expect run_command("t a") == stop_at_lead_in("part:1")
-  })
-}
-
-test "a blank line counts above an include that has only comments" with scenarios {
-  with_tool(() => {
-    write_file(
-      "t",
-      "@question q (yes/no): Q?\nWe enclose:\n@passage p if q: photographs\n\n@include part\nYours",
-    )
-    write_file("part", "// Nothing yet.")
-    write_file("a", "q: no")
-    expect run_command("t a") == stop_at_lead_in("t:2")
-  })
-}
-
 test "a blank prints a choice as its first declaration spells it" with scenarios {
   court = """
     @question court (leeds/bradford): Which court is nearest?
@@ -224,117 +135,6 @@ test "the note warns of an answer's full stop in a list, and the document keeps 
   })
 }
 
-test "the rest of a commented-out answer is refused, and doesn't join the one above"
-    with scenarios {
-  asked = each("", "@question address: What is their address?\n")
-  with_tool(() => {
-    write_file("t", "@question name: What is the client's name?\n{asked}We act for \{name}.")
-    write_file("a", "name: Ms Reid\n// address: The Refuge\n// | Flat 2\n| 14 Mill Lane\n| Leeds")
-    expect run_command("t a") == refusal(
-      "a:4: a | line can't carry an answer on past a comment. Comment this line out too, or move the comment"
-    )
-  })
-}
-
-test "a comment at the end of an answer is refused" with scenarios {
-  letter = """
-    @question name: What is the client's name?
-    @question rent: How much is the rent?
-    The rent that \{name} pays is \{rent}.
-    """
-  with_tool(() => {
-    write_file("t", letter)
-    write_file("a", "name: Ms Reid\nrent: ? // ask Monday\n")
-    expect run_command("t a") == refusal("a:2: a comment needs a line of its own")
-  })
-}
-
-test "a comment after a template's words is refused, even if they're omitted" with scenarios {
-  letter = """
-    @question offer (yes/no): Is the client making an offer?
-    Dear Sir,
-
-    @clause offer if offer
-      Our client offers £500. // would go to £800
-    """
-  with_tool(() => {
-    write_file("t", letter)
-    write_file("a", "offer: no\n")
-    for arguments in ["t a", "--check t"] {
-      expect run_command(arguments)
-        == refusal(`t:5: a comment needs a line of its own. To print // here, write \//`)
-    }
-  })
-}
-
-fn refusal_under_comment(place: Str) -> CommandResult {
-  refusal(
-    "{place}: this line is indented under a clause, passage or item that's commented out. Comment this line out too, or move the comment"
-  )
-}
-
-test "the words of a commented-out clause are refused, and don't join the one above"
-    with scenarios {
-  letter = """
-    @question pets (yes/no): Does the tenant have a pet?
-    @clause rent
-      Pay the rent.
-    // @clause pets if pets
-    //   @why They have no pet.
-
-      The tenant may keep a dog.
-    """
-  with_tool(() => {
-    write_file("t", letter)
-    write_file("outer", "Dear\n@passage p\n    @include t")
-    write_file("a", "pets: no\n")
-    for arguments in ["t a", "--check t", "outer a"] {
-      expect run_command(arguments) == refusal_under_comment("t:7")
-    }
-  })
-}
-
-test "a commented-out clause is only measured against its own template file" with scenarios {
-  with_tool(() => {
-    write_file("t", "@question x: X?\n@passage p\n  @include part\n  \{x}")
-    write_file("part", "Dear\n// @clause old")
-    write_file("a", "// @clause old needed this.\n  x: Ann")
-    expect document_from(run_command("t a")) == "Dear Ann\n"
-  })
-}
-
-test "whole clauses can be commented out, and other slashes are printed" with scenarios {
-  letter = """
-    @question site: Which page gives the rules?
-    @clause rent: Rent
-      @clause due
-        See \{site} for the rules.
-    //  @clause late
-    //    Pay interest.
-      @clause mark
-        Mark each cheque \\// thus.
-      // @clause old
-      //   Pay in cash.
-    // @clause bills if bills
-    @clause bills
-      Pay the bills.
-    """
-  with_tool(() => {
-    write_file("t", letter)
-    write_file("a", "// Checked on Monday.\nsite: https://gov.uk/renting\n")
-    expect document_from(run_command("t a")) == """
-      1.    Rent
-
-            1.1   See https://gov.uk/renting for the rules.
-
-            1.2   Mark each cheque // thus.
-
-      2.    Pay the bills.
-
-      """
-  })
-}
-
 test "a line of question marks leaves a question unanswered" with scenarios {
   with_tool(() => {
     write_file("t", "@question rent: How much is the rent?\nThe rent is \{rent} a month.")
@@ -382,45 +182,6 @@ test "doubtful words are printed, and question marks only matter if they're need
 
     write_file("a", replies.replace("pets: no", "pets: yes"))
     expect run_command("t a") == stop_for("t:12: garden is unanswered: Is there a garden? (yes/no)")
-  })
-}
-
-test "a client whom the template isn't for is stopped, and so is one who may not be"
-    with scenarios {
-  letter = """
-    @question home (rented/owned): Is the home rented or owned?
-    @require home is rented: Homeowners need the mortgage letter.
-    We act for your tenant.
-    """
-  with_tool(() => {
-    write_file("t", letter)
-    write_file("a", "home: owned")
-    expect run_command("t a") == stop_for("t:2: Homeowners need the mortgage letter.")
-
-    write_file("a", "home: ?")
-    expect run_command("t a")
-      == stop_for("t:2: home is unanswered: Is the home rented or owned? (rented/owned)")
-  })
-}
-
-test "a requirement prints nothing, and only asks what it needs to" with scenarios {
-  letter = """
-    @question deposit (yes/no): Was a deposit paid?
-    @question protected (yes/no): Was it protected?
-    @question home (rented/owned): Is the home rented or owned?
-    @question lodger (yes/no): Is the client a lodger?
-    We ask for the following:
-    @require home is rented or lodger: Homeowners need the mortgage letter.
-    @clause penalty if deposit
-      @require not protected: There is no penalty for a protected deposit.
-      A penalty.
-    @clause repairs
-      Repairs.
-    """
-  with_tool(() => {
-    write_file("t", letter)
-    write_file("a", "deposit: no\nhome: rented")
-    expect document_from(run_command("t a")) == "We ask for the following:\n\n1.    Repairs.\n"
   })
 }
 

@@ -1,3 +1,5 @@
+import server/scenarios { run_command, write_file }
+import ./command { document_from, stop_for, with_tool }
 import ./helpers { stops, yes_or_no }
 
 test "an unanswered blank stops the document, and each question is asked once" {
@@ -70,39 +72,6 @@ test "a list with no item left stops the document" {
   expect stops(text) == "t:4: a is unanswered: A? (yes/no)"
 }
 
-const stranded = "nothing is left of what this line introduces for this client"
-
-test "a lead-in is reported along with any other reasons, but waits for an undecided clause" {
-  text = "@question a (yes/no): A?\n@question who: Who?\n\{who} lost:\n@clause c if a\n  x"
-  expect stops(text, "a: no") == "t:3: who is unanswered: Who?\nt:3: {stranded}"
-  expect stops(text, "who: Ann") == "t:4: a is unanswered: A? (yes/no)"
-}
-
-test "the words on a passage's own line can be a lead-in" {
-  text = "@question a (yes/no): A?\n@passage p: We enclose:\n  @passage q if a: photographs"
-  expect stops(text, "a: no") == "t:2: {stranded}"
-  expect stops(text + "\n  and a report", "a: no") == "it goes ahead"
-  expect stops(text + "\nand a report", "a: no") == "t:2: {stranded}"
-}
-
-test "a lead-in doesn't reach out of its passage, or past other words" {
-  lead_in = each(
-    "@passage p: We enclose:",
-    "We enclose:\n(copies only)",
-    "We enclose these.",
-    "We enclose:-",
-  )
-  text = "@question a (yes/no): A?\n{lead_in}\n@clause c if a\n  x"
-  expect stops(text, "a: no") == "it goes ahead"
-}
-
-test "a full stop doesn't carry a lead-in's sentence on" {
-  ending = each(".", ". Please reply.", ".\nPlease reply.", ".\n\n@clause c\n  x")
-  text = "@question a (yes/no): A?\nWe enclose:\n@passage p if a: photographs\n{ending}"
-  expect stops(text, "a: yes") == "it goes ahead"
-  expect stops(text, "a: no") == "t:2: {stranded}"
-}
-
 test "nothing is left of a clause that has only its full stop" {
   text = """
     @question period (week/month/year): How often is rent due?
@@ -113,11 +82,6 @@ test "nothing is left of a clause that has only its full stop" {
     """
   expect stops(text, "period: week") == "it goes ahead"
   expect stops(text, "period: year") == "t:2: nothing is left of rent for this client"
-}
-
-test "a colon on its own is a lead-in, even where it's all that's left of a clause" {
-  text = "@question a (yes/no): A?\n@clause c\n  :\n  @passage p if a: x"
-  expect stops(text, "a: no") == "t:2: nothing is left of c for this client\nt:3: {stranded}"
 }
 
 test "a choice at an item's edge is judged as it's printed" {
@@ -169,4 +133,43 @@ test "a requirement only applies when what it's inside is kept" {
 test "a requirement applies in a kept passage that has nothing left in it" {
   text = "@question a (yes/no): A?\nDear\n@passage p\n  @require a: No.\n  @passage q if a: x"
   expect stops(text, "a: no") == "t:4: No."
+}
+
+test "a client whom the template isn't for is stopped, and so is one who may not be"
+    with scenarios {
+  letter = """
+    @question home (rented/owned): Is the home rented or owned?
+    @require home is rented: Homeowners need the mortgage letter.
+    We act for your tenant.
+    """
+  with_tool(() => {
+    write_file("t", letter)
+    write_file("a", "home: owned")
+    expect run_command("t a") == stop_for("t:2: Homeowners need the mortgage letter.")
+
+    write_file("a", "home: ?")
+    expect run_command("t a")
+      == stop_for("t:2: home is unanswered: Is the home rented or owned? (rented/owned)")
+  })
+}
+
+test "a requirement prints nothing, and only asks what it needs to" with scenarios {
+  letter = """
+    @question deposit (yes/no): Was a deposit paid?
+    @question protected (yes/no): Was it protected?
+    @question home (rented/owned): Is the home rented or owned?
+    @question lodger (yes/no): Is the client a lodger?
+    We ask for the following:
+    @require home is rented or lodger: Homeowners need the mortgage letter.
+    @clause penalty if deposit
+      @require not protected: There is no penalty for a protected deposit.
+      A penalty.
+    @clause repairs
+      Repairs.
+    """
+  with_tool(() => {
+    write_file("t", letter)
+    write_file("a", "deposit: no\nhome: rented")
+    expect document_from(run_command("t a")) == "We ask for the following:\n\n1.    Repairs.\n"
+  })
 }

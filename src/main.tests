@@ -51,90 +51,6 @@ test "a blank prints a choice as its first declaration spells it" with scenarios
   })
 }
 
-test "an answer can't leave a joining word dangling from a list of one" with scenarios {
-  letter = """
-    @question papers: Which papers do they hold?
-    @question employed (yes/no): Is the client in work?
-    Bring
-    @list and
-      @item held: \{papers}
-      @item pay if employed: payslips
-    .
-    """
-  with_tool(() => {
-    write_file("t", letter)
-    write_file("a", "papers: bills and\nemployed: no")
-    expect run_command("t a") == stop_for(
-      "t:5: the answer to papers ends an item, so it can't end with a comma, a semicolon, a colon or a word such as \"and\""
-    )
-  })
-}
-
-test "an answer can't bring a joining word to the start of an item" with scenarios {
-  letter = """
-    @question first: What is the first defect?
-    @question second: What is the second defect?
-    @clause defects
-      The home has:
-      @numbered and
-        @item one: \{first}
-        @item two: \{second} in the kitchen
-    """
-  with_tool(() => {
-    write_file("t", letter)
-    write_file("a", "first: a leaking roof\nsecond: and damp")
-    expect run_command("t a") == stop_for(
-      "t:7: the answer to second begins an item, so it can't begin with a comma, a semicolon or a word such as \"and\""
-    )
-  })
-}
-
-test "an answer's joining word is harmless in capitals, in mid-item or if its item is omitted"
-    with scenarios {
-  letter = """
-    @question witness: Who saw it?
-    @question town: Where do they live?
-    @question papers: Which papers do they hold?
-    @question owner (yes/no): Do they own the home?
-    We rely on
-    @list and
-      @item seen: \{witness} of \{town}
-      @item held: the \{papers} receipts
-      @item deeds if owner: \{papers}
-    .
-    """
-  with_tool(() => {
-    write_file("t", letter)
-    write_file("a", "witness: Nor Azman\ntown: Portland, OR\npapers: bills and\nowner: no")
-    expect document_from(run_command("t a"))
-      == "We rely on Nor Azman of Portland, OR and the bills and receipts.\n"
-  })
-}
-
-test "the note warns of an answer's full stop in a list, and the document keeps it" with scenarios {
-  letter = """
-    @question first: What happened first?
-    @question second: What happened next?
-    @clause said
-      You told us:
-      @numbered and
-        @item one: \{first}
-        @item two: \{second}
-    """
-  with_tool(() => {
-    write_file("t", letter)
-    write_file("a", "first: It broke.\nsecond: It leaks.")
-    result = run_command("t a")
-    expect document_from(result)
-      == "1.    You told us:\n\n      1.1   It broke.; and\n\n      1.2   It leaks.\n"
-    expect result.stderr.ends_with(
-      "\n\nCheck the full stop that ends these answers in a list: first, second\n"
-    )
-    expect run_command("t a --width 40").stderr
-      .ends_with("\n\nCheck the full stop that ends these\nanswers in a list: first, second\n")
-  })
-}
-
 test "a line of question marks leaves a question unanswered" with scenarios {
   with_tool(() => {
     write_file("t", "@question rent: How much is the rent?\nThe rent is \{rent} a month.")

@@ -1,4 +1,6 @@
-import ./helpers
+import server/scenarios { run_command, write_file }
+import ./command { document_from, with_tool }
+import ./helpers { brief }
 
 const lease = """
   @question pets (yes/no): Any pets?
@@ -52,8 +54,32 @@ test "a note says so when nothing is omitted" {
 }
 
 test "a reason for the caseworker stays out of the document" {
-  expect helpers.brief(lease, "pets: yes\nterm: fixed\nname: Ann")
+  expect brief(lease, "pets: yes\nterm: fixed\nname: Ann")
     == "Dear Ann, / 1. Pets / 1.1 Ann feeds them under 1 every day of the week."
+}
+
+test "the note warns of an answer's full stop in a list, and the document keeps it" with scenarios {
+  letter = """
+    @question first: What happened first?
+    @question second: What happened next?
+    @clause said
+      You told us:
+      @numbered and
+        @item one: \{first}
+        @item two: \{second}
+    """
+  with_tool(() => {
+    write_file("t", letter)
+    write_file("a", "first: It broke.\nsecond: It leaks.")
+    result = run_command("t a")
+    expect document_from(result)
+      == "1.    You told us:\n\n      1.1   It broke.; and\n\n      1.2   It leaks.\n"
+    expect result.stderr.ends_with(
+      "\n\nCheck the full stop that ends these answers in a list: first, second\n"
+    )
+    expect run_command("t a --width 40").stderr
+      .ends_with("\n\nCheck the full stop that ends these\nanswers in a list: first, second\n")
+  })
 }
 
 // These are in alphabetical order.

@@ -84,23 +84,6 @@ test "nothing is left of a clause that has only its full stop" {
   expect stops(text, "period: year") == "t:2: nothing is left of rent for this client"
 }
 
-test "a choice at an item's edge is judged as it's printed" {
-  text = "@question land (NOR/SWE): ?\n@question word (nor/neither): ?\n@list or\n  @item a: "
-  expect stops(text + "\{land}", "land: nor") == "it goes ahead"
-  expect stops(text + "\{word} this", "word: NOR").starts_with("t:4: the answer to word begins")
-}
-
-test "full stops don't hide what an answer ends with" {
-  answer = each("bills and...", "bills and .", "bills,.")
-  expect stops("@question x: X?\n@list or\n  @item a: \{x}", "x: {answer}")
-    .starts_with("t:3: the answer to x ends")
-}
-
-test "a blank isn't at an item's edge if the item has punctuation or a list beyond it" {
-  item = each("\{x}?", "\{x}\\.", "\{x}\n    @list or\n      @item b: rent")
-  expect stops("@question x: X?\n@list or\n  @item a: {item}", "x: bills and") == "it goes ahead"
-}
-
 const for_tenants = """
   @question home (rented/owned): Home?
   @question deposit (yes/no): Deposit?

@@ -1,4 +1,8 @@
-import ./helpers
+import server/scenarios { run_command, write_file }
+import ./command { document_from, stop_for, with_tool }
+import ./helpers { brief, stops }
+import ./layout
+import ./note
 import ./source { Mistake }
 
 fn answers_in(contents: Str) -> Answers {
@@ -115,6 +119,56 @@ test "a file is refused at the first bar that's past any comment but a commented
   expect refused_line(rows) is none
 }
 
+test "a line of question marks leaves a question unanswered" with scenarios {
+  with_tool(() => {
+    write_file("t", "@question rent: How much is the rent?\nThe rent is \{rent} a month.")
+    write_file("a", "rent: ??")
+    expect run_command("t a") == stop_for("t:2: rent is unanswered: How much is the rent?")
+
+    write_file("t", "@question name: Who?\n@question address: Where?\n| \{name}\n| \{address}")
+    write_file("a", "name: Ms Reid\naddress: 14 Mill Lane\n| ?\n| Leeds")
+    expect run_command("t a") == stop_for("t:4: address is unanswered: Where?")
+  })
+}
+
+test "doubtful words are printed, and question marks only matter if they're needed" with scenarios {
+  letter = """
+    @question name: What is the client's name?
+    @question address: What is their address?
+    @question rent: How much is the rent?
+    @question hearing: When is the hearing?
+    @question pets (yes/no): Are there pets?
+    @question garden (yes/no): Is there a garden?
+    | \{name}
+    | \{address}
+
+    The hearing date is \{hearing}. Is the rent \{rent}
+
+    @clause fence if pets and garden
+      Please mend the fence.
+    """
+  replies = """
+    name: Ms Reid
+    address: 14 Mill Lane
+    // | Headingley
+    | Leeds
+    // Ask again on Monday.
+    rent: £400?
+    hearing: TBC
+    pets: no
+    garden: ??
+    """
+  with_tool(() => {
+    write_file("t", letter)
+    write_file("a", replies)
+    expect document_from(run_command("t a"))
+      == "Ms Reid\n14 Mill Lane\nLeeds\n\nThe hearing date is TBC. Is the rent £400?\n"
+
+    write_file("a", replies.replace("pets: no", "pets: yes"))
+    expect run_command("t a") == stop_for("t:12: garden is unanswered: Is there a garden? (yes/no)")
+  })
+}
+
 table Keystroke | text: Str  | is_word: Bool {
   question_mark | "?"        | false
   space         | " "        | false
@@ -139,4 +193,64 @@ test "a question is unanswered just when it's blank, or has a line of only quest
   } else {
     expect answers_in("address:{written}\npets:{written}") == Answers {}
   }
+}
+
+test "a blank prints a choice as its first declaration spells it" with scenarios {
+  court = """
+    @question court (leeds/bradford): Which court is nearest?
+    @passage claim if court is leeds: We may issue a claim in the county court at \{court}.
+    """
+  letter = """
+    @question court (Leeds/Bradford): Which court is nearest?
+    @question benefit (PIP/ESA/none): Which benefit is paid?
+    @include parts/court.txt
+    @passage paid if benefit is not NONE: Our client receives \{benefit}.
+    """
+  with_tool(() => {
+    write_file("t", letter)
+    write_file("parts/court.txt", court)
+    write_file("a", "court: LEEDS\nbenefit: pip")
+    expect document_from(run_command("t a"))
+      == "We may issue a claim in the county court at Leeds. Our client receives\nPIP.\n"
+  })
+}
+
+// Which of a word's letters are capitals.
+type Capitals = [Bool; 4]
+
+fn spelled(word: Str, capitals: Capitals) -> Text {
+  var text = ""
+  for at, is_capital in capitals {
+    letter = word[at..at + 1]
+    text.add(if is_capital { letter.upper_ascii() } else { letter })
+  }
+
+  text
+}
+
+fn town_letter(declared: Capitals, declared_again: Capitals, tested: Capitals) -> Text {
+  declarations = [declared, declared_again].map(
+    capitals => "@question town ({spelled("york", capitals)} / {spelled("hull", capitals)}): ?\n"
+  )
+  declarations.join("") + """
+    At \{town}
+    @passage minster if town is {spelled("york", tested)}: Minster
+    """
+}
+
+test "capitals change how the first declaration's choice is printed, and nothing else" (
+  declared: Capitals,
+  declared_again: Capitals,
+  tested: Capitals,
+  answered: Capitals,
+) {
+  text = town_letter(declared, declared_again, tested)
+  in_hull = "town: {spelled("hull", answered)}"
+  expect brief(text, in_hull) == "At {spelled("hull", declared)}"
+  expect brief(text, "town: {spelled("york", answered)}")
+    == "At {spelled("york", declared)} Minster"
+
+  expect stops(text) == "t:3: town is unanswered: ? (york/hull)"
+  expect layout.page(note.paragraphs(helpers.planned(text, in_hull), "a"), 0)
+    .ends_with("It applies only if town is york.\n      Asked \"?\", the answer was hull.\n")
 }

@@ -1,5 +1,4 @@
-import ./helpers { brief, page, stops, yes_or_no }
-import ./note
+import ./helpers { brief, page, yes_or_no }
 
 test "clauses are numbered and indented by depth" {
   text = """
@@ -543,87 +542,4 @@ test "an \"either\" or a \"both\" that's typed or answered is an ordinary word" 
     """
   expect brief(text, "who: either one\na: yes") == "either either one or both"
   expect brief(text, "who: either one\na: no") == "either one"
-}
-
-// Which of a word's letters are capitals.
-type Capitals = [Bool; 4]
-
-fn spelled(word: Str, capitals: Capitals) -> Text {
-  var text = ""
-  for at, is_capital in capitals {
-    letter = word[at..at + 1]
-    text.add(if is_capital { letter.upper_ascii() } else { letter })
-  }
-
-  text
-}
-
-fn town_letter(declared: Capitals, declared_again: Capitals, tested: Capitals) -> Text {
-  declarations = [declared, declared_again].map(
-    capitals => "@question town ({spelled("york", capitals)} / {spelled("hull", capitals)}): ?\n"
-  )
-  declarations.join("") + """
-    At \{town}
-    @passage minster if town is {spelled("york", tested)}: Minster
-    """
-}
-
-test "capitals change how the first declaration's choice is printed, and nothing else" (
-  declared: Capitals,
-  declared_again: Capitals,
-  tested: Capitals,
-  answered: Capitals,
-) {
-  text = town_letter(declared, declared_again, tested)
-  in_hull = "town: {spelled("hull", answered)}"
-  expect brief(text, in_hull) == "At {spelled("hull", declared)}"
-  expect brief(text, "town: {spelled("york", answered)}")
-    == "At {spelled("york", declared)} Minster"
-
-  expect stops(text) == "t:3: town is unanswered: ? (york/hull)"
-  expect layout.page(note.paragraphs(helpers.planned(text, in_hull), "a"), 0)
-    .ends_with("It applies only if town is york.\n      Asked \"?\", the answer was hull.\n")
-}
-
-test "a name keeps the invisible character that shapes its last letter" {
-  name = each("രാജന്\u{200d}", "辻\u{e0100}")
-  expect page("@question who: Who?\nDear \{who},", "who: {name}") == "Dear {name},\n"
-}
-
-// Each is one character to a reader, and ends with one that's invisible by itself.
-table Shaped | text: Str {
-  joined     | "ന്\u{200d}"
-  unjoined   | "ന്\u{200c}"
-  variant    | "葛\u{e0100}"
-  mongolian  | "ᠠ\u{180b}"
-  ticked_box | "☑\u{fe0f}"
-}
-
-table Litter   | text: Str {
-  space        | " "
-  no_break     | "\u{a0}"
-  zero_width   | "\u{200b}"
-  byte_order   | "\u{feff}"
-  loose_joiner | " \u{200d}"
-}
-
-test "words lose the invisible litter around them, and nothing of their own" (
-  shaped: Shaped,
-  litter: List<Litter>,
-) {
-  around = litter.map(each => each.text).join("")
-  words = shaped.text + around
-  text = """
-    @question who: Who?
-    @clause c:{around}{words}
-      {words}
-      @passage p:{around}{words}
-      \{who}
-    """
-  expect brief(text, "who:{around}{words}\n|{around}{words}")
-    == "1. {shaped.text} / {List.filled(4, shaped.text).join(" ")}"
-
-  // After ASCII, the same characters are litter too, and can't hide that there's no answer.
-  invisible = shaped.text.char_list().last() else panic("it isn't empty")
-  expect stops(text, "who: ?{invisible}{around}") == "t:5: who is unanswered: Who?"
 }

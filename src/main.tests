@@ -1,6 +1,6 @@
-// These tests run the real main on a simulated machine.
+// Checks the command line, the exit codes and saving.
 import server/scenarios { CommandResult, read_file, run_command, set_disk_fault, write_file }
-import ./command { document_from, refusal, stop_for, with_tool }
+import ./command { document_from, refusal, with_tool }
 
 test "a template's paragraphs are wrapped and printed" with scenarios {
   with_tool(() => {
@@ -28,76 +28,6 @@ test "a stopped document prints nothing, and exits with 1" with scenarios {
 
     write_file("a", "who: Ann")
     expect document_from(run_command("t a")) == "Dear Ann,\n"
-  })
-}
-
-test "a blank prints a choice as its first declaration spells it" with scenarios {
-  court = """
-    @question court (leeds/bradford): Which court is nearest?
-    @passage claim if court is leeds: We may issue a claim in the county court at \{court}.
-    """
-  letter = """
-    @question court (Leeds/Bradford): Which court is nearest?
-    @question benefit (PIP/ESA/none): Which benefit is paid?
-    @include parts/court.txt
-    @passage paid if benefit is not NONE: Our client receives \{benefit}.
-    """
-  with_tool(() => {
-    write_file("t", letter)
-    write_file("parts/court.txt", court)
-    write_file("a", "court: LEEDS\nbenefit: pip")
-    expect document_from(run_command("t a"))
-      == "We may issue a claim in the county court at Leeds. Our client receives\nPIP.\n"
-  })
-}
-
-test "a line of question marks leaves a question unanswered" with scenarios {
-  with_tool(() => {
-    write_file("t", "@question rent: How much is the rent?\nThe rent is \{rent} a month.")
-    write_file("a", "rent: ??")
-    expect run_command("t a") == stop_for("t:2: rent is unanswered: How much is the rent?")
-
-    write_file("t", "@question name: Who?\n@question address: Where?\n| \{name}\n| \{address}")
-    write_file("a", "name: Ms Reid\naddress: 14 Mill Lane\n| ?\n| Leeds")
-    expect run_command("t a") == stop_for("t:4: address is unanswered: Where?")
-  })
-}
-
-test "doubtful words are printed, and question marks only matter if they're needed" with scenarios {
-  letter = """
-    @question name: What is the client's name?
-    @question address: What is their address?
-    @question rent: How much is the rent?
-    @question hearing: When is the hearing?
-    @question pets (yes/no): Are there pets?
-    @question garden (yes/no): Is there a garden?
-    | \{name}
-    | \{address}
-
-    The hearing date is \{hearing}. Is the rent \{rent}
-
-    @clause fence if pets and garden
-      Please mend the fence.
-    """
-  replies = """
-    name: Ms Reid
-    address: 14 Mill Lane
-    // | Headingley
-    | Leeds
-    // Ask again on Monday.
-    rent: £400?
-    hearing: TBC
-    pets: no
-    garden: ??
-    """
-  with_tool(() => {
-    write_file("t", letter)
-    write_file("a", replies)
-    expect document_from(run_command("t a"))
-      == "Ms Reid\n14 Mill Lane\nLeeds\n\nThe hearing date is TBC. Is the rent £400?\n"
-
-    write_file("a", replies.replace("pets: no", "pets: yes"))
-    expect run_command("t a") == stop_for("t:12: garden is unanswered: Is there a garden? (yes/no)")
   })
 }
 

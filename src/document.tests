@@ -43,50 +43,6 @@ test "clauses are numbered and indented by depth" {
     """
 }
 
-test "a bar begins a new line" {
-  expect page("| Yours,\n|\n| Ann\nLee") == "Yours,\n\nAnn Lee\n"
-}
-
-test "punctuation at the start of a line joins the line before" {
-  expect brief("one (\ntwo\n), and\n.5 more\n.") == "one (two), and .5 more."
-}
-
-test "an answer's bracket opens nothing" {
-  expect page("@question said: What?\nShe wrote \{said}\nand left.", "said: so cold :(")
-    == "She wrote so cold :( and left.\n"
-}
-
-test "a template's curly quotation marks join as its brackets do" {
-  text = """
-    @question agent (yes/no): Is there an agent?
-    Say “
-    @list either
-      @item post: by post
-      @item hand: by hand
-    ”.
-
-    These are the
-    @list and
-      @item landlord: landlord
-      @item agent if agent: agent
-    ’s duties.
-    """
-  expect page(text, "agent: no")
-    == "Say “either by post or by hand”.\n\nThese are the landlord’s duties.\n"
-}
-
-test "an apostrophe takes its letters up to a numbered list's last item" {
-  list = "@numbered or\n  @item x: the agent\n"
-  expect brief(list + "’s duties.") == "1. the agent’s / duties."
-  expect brief(list + "’s.") == "1. the agent’s."
-  expect brief(list + ".” Then pay.") == "1. the agent.” / Then pay."
-}
-
-test "straight quotation marks keep their spaces, and so do a year and a bracketed letter" {
-  expect brief("Say \"\nyes\n\" or '\nno\n's") == "Say \" yes \" or ' no 's"
-  expect brief("the\n’90s\n)s") == "the ’90s )s"
-}
-
 test "a backslash only escapes what would mean something else" {
   expect brief(`\@home \\ and\or \`) == `@home \ and\or \`
 }
@@ -94,21 +50,6 @@ test "a backslash only escapes what would mean something else" {
 test "an answer is printed as it's written, and is never read as a template" {
   text = "@question who: Who?\nTo \{ Who }, \\\{who\\}"
   expect page(text, "who: @clause \{x} \\@\n| Leeds") == "To @clause \{x} \\@\nLeeds, \{who}\n"
-}
-
-test "an abbreviation's full stop isn't doubled" {
-  text = "@question who: Who?\nPay \{who}. Ask \{who}..."
-  expect brief(text, "who: Acme Ltd.") == "Pay Acme Ltd. Ask Acme Ltd...."
-}
-
-test "an answer keeps its decimal point after a full stop" {
-  text = "@question amount: How much?\n@question firm: Who?\nPay Rs.\{amount} to \{firm}."
-  expect page(text, "amount: .50\nfirm: Acme Ltd.") == "Pay Rs..50 to Acme Ltd.\n"
-}
-
-test "a template keeps its decimal point after an answer's full stop" {
-  expect page("@question currency: Which?\nPay \{currency}.50 now.", "currency: Rs.")
-    == "Pay Rs..50 now.\n"
 }
 
 test "the numbers close up over an omitted clause, and all that's inside it goes too" {
@@ -260,78 +201,9 @@ test "numbered items share one sentence, which a nested list takes part in" {
   expect brief(duties, "a: no\nb: no") == "1. You must: / 1.1 not / (a) make noise. / See 1.1(a)."
 }
 
-test "words straight after a numbered list carry its sentence on" {
-  list = yes_or_no + "If\n@numbered or\n  @item x: you sell\n  @item y: you leave Acme Ltd\\.\n"
-  start = "If / 1. you sell; or / 2. you leave Acme Ltd."
-  expect brief(list) == start
-  expect brief(list + "then pay.") == "{start}, / then pay."
-  expect brief(list + "\nThen pay.") == "{start} / Then pay."
-  expect brief(list + "@passage p if a: then pay.", "a: no") == start
-  expect brief(list + "?") == "{start}?"
-  expect brief(list + "; then pay.") == "{start}; / then pay."
-  expect brief(list + ".\nThen pay.") == "{start} / Then pay."
-}
-
-test "a bar after a numbered list keeps its dots, and the list ends with a full stop" {
-  text = """
-    I agree to:
-    @numbered and
-      @item pay: pay the rent
-      @item leave: leave by 1 May
-    | ............ (tenant)
-    | ............ (landlord)
-    """
-  expect page(text) == """
-    I agree to:
-
-    1.    pay the rent; and
-
-    2.    leave by 1 May.
-
-    ............ (tenant)
-    ............ (landlord)
-
-    """
-}
-
-test "inside an item, the list above a bar ends with a comma" {
-  text = """
-    I agree to:
-    @numbered and
-      @item leave: leave by 1 May
-      @item pay: pay by:
-        @numbered or
-          @item cash: cash
-          @item cheque: cheque
-        | ...... pounds
-    | Signed
-    """
-  expect page(text) == """
-    I agree to:
-
-    1.    leave by 1 May; and
-
-    2.    pay by:
-
-          2.1   cash; or
-
-          2.2   cheque,
-
-          ...... pounds.
-
-    Signed
-
-    """
-}
-
 test "items and clauses in one parent share a count" {
   text = "@numbered and\n  @item x: one\n@clause y\n  Two.\n@numbered or\n  @item z: three"
   expect brief(text) == "1. one. / 2. Two. / 3. three."
-}
-
-test "punctuation outside an omitted passage is still printed" {
-  text = yes_or_no + "We let\n@passage p if a: the house\n, the garden.\n\n@passage q if a: Sign\n."
-  expect brief(text, "a: no") == "We let, the garden. / ."
 }
 
 test "a numbered list adds no punctuation after a question mark" {

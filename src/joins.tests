@@ -1,5 +1,167 @@
-// Checks what happens where one piece of a document meets the next, on generated words.
-import ./helpers { Outcome, outcome, page }
+// Checks what happens where one piece of a document meets the next.
+import ./helpers { Outcome, brief, outcome, page, yes_or_no }
+
+test "a bar begins a new line" {
+  expect page("| Yours,\n|\n| Ann\nLee") == "Yours,\n\nAnn Lee\n"
+}
+
+test "punctuation at the start of a line joins the line before" {
+  expect brief("one (\ntwo\n), and\n.5 more\n.") == "one (two), and .5 more."
+}
+
+test "an answer's bracket opens nothing" {
+  expect page("@question said: What?\nShe wrote \{said}\nand left.", "said: so cold :(")
+    == "She wrote so cold :( and left.\n"
+}
+
+test "a template's curly quotation marks join as its brackets do" {
+  text = """
+    @question agent (yes/no): Is there an agent?
+    Say “
+    @list either
+      @item post: by post
+      @item hand: by hand
+    ”.
+
+    These are the
+    @list and
+      @item landlord: landlord
+      @item agent if agent: agent
+    ’s duties.
+    """
+  expect page(text, "agent: no")
+    == "Say “either by post or by hand”.\n\nThese are the landlord’s duties.\n"
+}
+
+test "an apostrophe takes its letters up to a numbered list's last item" {
+  list = "@numbered or\n  @item x: the agent\n"
+  expect brief(list + "’s duties.") == "1. the agent’s / duties."
+  expect brief(list + "’s.") == "1. the agent’s."
+  expect brief(list + ".” Then pay.") == "1. the agent.” / Then pay."
+}
+
+test "straight quotation marks keep their spaces, and so do a year and a bracketed letter" {
+  expect brief("Say \"\nyes\n\" or '\nno\n's") == "Say \" yes \" or ' no 's"
+  expect brief("the\n’90s\n)s") == "the ’90s )s"
+}
+
+test "an abbreviation's full stop isn't doubled" {
+  text = "@question who: Who?\nPay \{who}. Ask \{who}..."
+  expect brief(text, "who: Acme Ltd.") == "Pay Acme Ltd. Ask Acme Ltd...."
+}
+
+test "an answer keeps its decimal point after a full stop" {
+  text = "@question amount: How much?\n@question firm: Who?\nPay Rs.\{amount} to \{firm}."
+  expect page(text, "amount: .50\nfirm: Acme Ltd.") == "Pay Rs..50 to Acme Ltd.\n"
+}
+
+test "a template keeps its decimal point after an answer's full stop" {
+  expect page("@question currency: Which?\nPay \{currency}.50 now.", "currency: Rs.")
+    == "Pay Rs..50 now.\n"
+}
+
+test "punctuation outside an omitted passage is still printed" {
+  text = yes_or_no + "We let\n@passage p if a: the house\n, the garden.\n\n@passage q if a: Sign\n."
+  expect brief(text, "a: no") == "We let, the garden. / ."
+}
+
+test "words straight after a numbered list carry its sentence on" {
+  list = yes_or_no + "If\n@numbered or\n  @item x: you sell\n  @item y: you leave Acme Ltd\\.\n"
+  start = "If / 1. you sell; or / 2. you leave Acme Ltd."
+  expect brief(list) == start
+  expect brief(list + "then pay.") == "{start}, / then pay."
+  expect brief(list + "\nThen pay.") == "{start} / Then pay."
+  expect brief(list + "@passage p if a: then pay.", "a: no") == start
+  expect brief(list + "?") == "{start}?"
+  expect brief(list + "; then pay.") == "{start}; / then pay."
+  expect brief(list + ".\nThen pay.") == "{start} / Then pay."
+}
+
+test "a bar after a numbered list keeps its dots, and the list ends with a full stop" {
+  text = """
+    I agree to:
+    @numbered and
+      @item pay: pay the rent
+      @item leave: leave by 1 May
+    | ............ (tenant)
+    | ............ (landlord)
+    """
+  expect page(text) == """
+    I agree to:
+
+    1.    pay the rent; and
+
+    2.    leave by 1 May.
+
+    ............ (tenant)
+    ............ (landlord)
+
+    """
+}
+
+test "inside an item, the list above a bar ends with a comma" {
+  text = """
+    I agree to:
+    @numbered and
+      @item leave: leave by 1 May
+      @item pay: pay by:
+        @numbered or
+          @item cash: cash
+          @item cheque: cheque
+        | ...... pounds
+    | Signed
+    """
+  expect page(text) == """
+    I agree to:
+
+    1.    leave by 1 May; and
+
+    2.    pay by:
+
+          2.1   cash; or
+
+          2.2   cheque,
+
+          ...... pounds.
+
+    Signed
+
+    """
+}
+
+test "an answer's quotation mark doesn't close a numbered list" {
+  said = each("’tis", "” and")
+  expect page_saying("@numbered or\n @item i: go\n\{said}", said) == "1.    go,\n\n{said}\n"
+}
+
+test "an answer's punctuation moves up to a numbered list's last item, unless it follows a bar" {
+  text = """
+    @question unit: Which currency?
+    @question said: What else must they do?
+    Pay \{unit}.50 for the
+    ’90s lease, marked "
+    paid
+    ".
+
+    You must:
+    @numbered and
+      @item pay: pay
+      @item leave: leave by 1 May
+
+    """
+  replies = "unit: Rs.\nsaid: ; then ring us."
+  start = """
+    Pay Rs..50 for the ’90s lease, marked " paid ".
+
+    You must:
+
+    1.    pay; and
+
+    2.    leave by 1 May
+    """
+  expect page(text + "\{said}", replies) == "{start};\n\nthen ring us.\n"
+  expect page(text + "| \{said}", replies) == "{start}.\n\n; then ring us.\n"
+}
 
 table Token     | text: Str {
   full_stop     | "."
@@ -129,40 +291,6 @@ test "whatever an answer begins or ends with, it's spaced from the lines around 
 
   expect rows(page_saying("(\{said}\n@list both\n @item i: b\n @item j: c", said))
     == rows("({said.trim()} both b and c")
-}
-
-test "an answer's quotation mark doesn't close a numbered list" {
-  said = each("’tis", "” and")
-  expect page_saying("@numbered or\n @item i: go\n\{said}", said) == "1.    go,\n\n{said}\n"
-}
-
-test "an answer's punctuation moves up to a numbered list's last item, unless it follows a bar" {
-  text = """
-    @question unit: Which currency?
-    @question said: What else must they do?
-    Pay \{unit}.50 for the
-    ’90s lease, marked "
-    paid
-    ".
-
-    You must:
-    @numbered and
-      @item pay: pay
-      @item leave: leave by 1 May
-
-    """
-  replies = "unit: Rs.\nsaid: ; then ring us."
-  start = """
-    Pay Rs..50 for the ’90s lease, marked " paid ".
-
-    You must:
-
-    1.    pay; and
-
-    2.    leave by 1 May
-    """
-  expect page(text + "\{said}", replies) == "{start};\n\nthen ring us.\n"
-  expect page(text + "| \{said}", replies) == "{start}.\n\n; then ring us.\n"
 }
 
 // A place for a line of words, which go in place of WORDS.

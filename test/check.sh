@@ -1,6 +1,7 @@
 #!/bin/sh
 # Checks templates that have far too many clients to try, with the built program.
 set -eu
+. "$(dirname "$0")/helpers.sh"
 
 # Writes 200 questions, a dozen requirements, and whatever the awk program in $1 prints. It has its
 # own random numbers, so that every awk draws the same ones.
@@ -17,19 +18,17 @@ template() {
 }
 
 expect_check() {
-  code=0
-  "$PROGRAM" --check "$1" > findings || code=$?
-  [ "$code" = "$2" ] && tail -n 1 findings | grep -qx "$3" && return
-  echo "$1: exited with $code, after $(tail -n 1 findings)"
-  exit 1
+  expect_exit "$2" "$PROGRAM" --check "$1"
+  mv stdout findings
+  tail -n 1 findings | grep -qx "$3" || fail "$1: ended with $(tail -n 1 findings)"
 }
 
 # The answers under the stop that $2 matches make assembling say $3 about the same line.
 expect_shown() {
   awk -v stop="$2" '!/^ / { is_shown = !seen && $0 ~ stop; seen += is_shown } is_shown' findings > stop
   tail -n +2 stop > answers
-  "$PROGRAM" "$1" answers 2> reasons || [ $? = 1 ]
-  grep -q "^  $(head -n 1 stop | cut -d ' ' -f 1) $3" reasons
+  expect_exit 1 "$PROGRAM" "$1" answers
+  grep -q "^  $(head -n 1 stop | cut -d ' ' -f 1) $3" stderr
 }
 
 # 2,000 clauses, nested at random, that each refer to another and end with a lead-in.

@@ -1,6 +1,7 @@
 #!/bin/sh
 # Runs the built program on templates that are far longer and deeper than a real one.
 set -eu
+. "$(dirname "$0")/helpers.sh"
 printf 'a: yes\nb: no\n' > answers
 questions() { printf '@question a (yes/no): A?\n@question b (yes/no): B?\n'; }
 
@@ -49,11 +50,9 @@ grep -Eqx '(either x ){1000}or y( or y){999}' document
 "$PROGRAM" leads answers --out document --note note
 [ "$(grep -c '^Lead: x$' document)" = 100000 ]
 awk 'BEGIN { print "Last:"; for (i = 1; i <= 100000; i++) printf "@passage q%d if b: x\n", i }' >> leads
-code=0
-"$PROGRAM" leads answers 2> reasons || code=$?
-[ "$code" = 1 ]
-[ "$(grep -c 'nothing is left' reasons)" = 1 ]
-grep -q 'leads:300003: nothing is left' reasons
+expect_exit 1 "$PROGRAM" leads answers
+[ "$(grep -c 'nothing is left' stderr)" = 1 ]
+grep -q 'leads:300003: nothing is left' stderr
 
 # 100,000 items that are each an answer with a full stop, and one more of 100,000 lines and comments.
 awk 'BEGIN {
@@ -70,10 +69,8 @@ awk 'BEGIN {
 [ "$(grep -c ' more' document)" = 100000 ]
 [ "$(tail -n 1 note | tr ' ' '\n' | grep -c '^q[1-9]')" = 100000 ]
 sed 's/Ltd\./and/' replies > dangling
-code=0
-"$PROGRAM" blanks dangling 2> reasons || code=$?
-[ "$code" = 1 ]
-[ "$(grep -c 'ends an item' reasons)" = 100000 ]
+expect_exit 1 "$PROGRAM" blanks dangling
+[ "$(grep -c 'ends an item' stderr)" = 100000 ]
 
 # 100,000 clauses with quotations, sums and dotted lines, each below one that's commented out.
 awk 'BEGIN {
@@ -87,7 +84,5 @@ echo 'sum: .50' > sum
 [ "$(grep -c ' now\.$' document)" = 100000 ]
 [ "$(grep -c '^ *\.\.\.\.\. sign$' document)" = 100000 ]
 printf '// @clause last\n  Left behind.\n' >> signed
-code=0
-"$PROGRAM" signed sum 2> reasons || code=$?
-[ "$code" = 2 ]
-grep -q 'signed:900003: this line is indented under' reasons
+expect_exit 2 "$PROGRAM" signed sum
+grep -q 'signed:900003: this line is indented under' stderr

@@ -1,23 +1,11 @@
 # Conditional Clause Assembler
 
-Assembles a legal document from a template of optional clauses and a client's answers. It picks the clauses that apply, numbers them, fills in the cross-references and punctuates the lists that are left. It also writes a caseworker's note that explains each omission, and can check a template for every client.
+This command assembles letters and agreements for a legal aid charity. A volunteer writes one template with every clause that a client might need, and says which clients each clause is for. A caseworker then runs the command with one client's answers.
 
-    stet build -o tmp/assemble
-    tmp/assemble examples/tenancy.txt examples/amara.txt
-    tmp/assemble examples/tenancy.txt examples/amara.txt --out tmp/lease.txt --note tmp/note.txt
-    tmp/assemble --check examples/tenancy.txt
+The command keeps the clauses that apply to that client, numbers them, fills in the cross-references and punctuates the lists that are left. It writes the document as plain text, and a separate note that tells the caseworker why each other clause was omitted. If it lacks an answer that it needs, or the document would refer to a clause that isn't there, it stops and says why.
 
-Without `--out` the document is printed, and without `--note` the note goes to standard error. Lines wrap at 72 columns. `--width N` changes that, and `--width 0` turns it off, for pasting into a word processor.
-
-| Exit code | Meaning |
-|-|-|
-| 0 | The document and the note were written, or the check found no stop. |
-| 1 | The document is stopped for this client, and nothing was written. The message lists each question that needs an answer, each requirement that isn't met, each reference to an omitted clause, each list or clause that has nothing left in it, each lead-in that has nothing left after it, and each answer that would dangle from an item. With `--check`, some client is stopped, or no client meets the requirements. |
-| 2 | The command line or a file has a mistake, or a file can't be read. |
-| 3 | An output couldn't be written. |
-
-## Writing a template
-A template is UTF-8 text. Indent with spaces to put one thing inside another, and leave a blank line between paragraphs.
+## Assembling a letter
+You need two files. The first is the template, and this one is examples/letter.txt. A line that begins with `@` is a directive, which tells the command what to do. `{name}` is a blank for an answer, and `{#papers}` is a reference to the clause that's labeled `papers`.
 
     @question name: What is the client's name?
     @question employed (yes/no): Is the client in work?
@@ -39,19 +27,113 @@ A template is UTF-8 text. Indent with spaces to put one thing inside another, an
 
     Call us if you can't find the papers in paragraph {#papers}.
 
-The answers go in a file of their own:
+The second has a client's answers, and this one is examples/reid.txt.
 
     name: Ms Reid
     employed: yes
     home: owned
 
-Together they make this:
+From the top of this project, build the command once, and then run it on the two files.
+
+    stet build -o tmp/assemble
+    tmp/assemble examples/letter.txt examples/reid.txt
+
+It prints the document. Ms Reid owns her home, so the first clause is gone, the second has become paragraph 1, and the list has two items.
 
     Dear Ms Reid,
 
     1.    Please bring this letter and your payslips to your appointment.
 
     Call us if you can't find the papers in paragraph 1.
+
+Then it prints the note, on standard error.
+
+    CASEWORKER'S NOTE (not to be sent with the document)
+
+    Template: examples/letter.txt
+    Answers: examples/reid.txt
+    Omissions: 2
+
+    Omitted: arrears, "Rent arrears" (examples/letter.txt:7)
+
+          It applies only if home is rented.
+          Asked "Is their home rented or owned?", the answer was owned.
+          Why: Only a tenant can owe rent.
+
+    Omitted: lease, "your tenancy agreement" (examples/letter.txt:16)
+
+          It applies only if home is rented.
+          Asked "Is their home rented or owned?", the answer was owned.
+
+If the answers didn't say whether she's in work, there would be no letter. The command would tell you that `employed` is unanswered, and wouldn't take that as no.
+
+To save the document and the note in place of printing them, name a file for each.
+
+    tmp/assemble examples/letter.txt examples/reid.txt --out tmp/letter.txt --note tmp/note.txt
+
+Lines wrap at 72 columns. `--width N` changes that, and `--width 0` turns it off, for pasting into a word processor.
+
+Before anyone uses a template, you can check whether it would stop for some client. "Checking a template", below, explains what this prints.
+
+    tmp/assemble --check examples/letter.txt
+
+For a longer example, with an included file, assemble examples/tenancy.txt with examples/amara.txt.
+
+## What's proved, and what's only tested
+The proofs cover choosing, numbering and wording a document's clauses, on every run that doesn't crash. They cover little of `--check`. These jobs are only tested, apart from the pieces that the table names:
+- **Reading the files:** the template's directives, conditions, words and indentation, its included files, and the answers. That includes accepting every correct template, refusing a comment among words or a line left under a commented-out clause, and keeping a commented-out answer's lines out of the others.
+- **Spacing, full stops, commas and semicolons.** It's proved that a reference and an answer keep all their marks, and that a list puts the right mark between its items. It's only tested that no such mark is lost or added anywhere else, and that lines are joined as "Joining lines" says, `|` lines included.
+- **Setting the page:** paragraph breaks, wrapping and indentation.
+- **Writing the note, the messages and the check's findings,** and choosing the exit code.
+
+| Proved | What else is only tested |
+|-|-|
+| **Every cross-reference shows the final number of its target.** It prints the full number of the one clause that has its label. That clause is in the document, with the same number in its margin. | The table of roman digits, which the proof shares with the code. |
+| **A reference to an omitted clause stops the document.** So does an unanswered blank, or a list or a clause with nothing left in it. A stopped document is neither saved nor printed. | Telling words from a line of closing punctuation, which counts as nothing. |
+| **An unanswered question is never taken as no.** A document that goes ahead has just the clauses that apply, whatever the unanswered questions turn out to be. An empty answer or a `?` counts as unanswered, and a choice is only taken if it's spelled out. | Noticing any other answer that has a line of only question marks, such as `??`. |
+| **A list adds no dangling conjunction.** It prints just its kept items, with the right comma, semicolon or conjunction between them. It adds one conjunction, before the last item, and none to an only item. | Refusing an item that brings its own conjunction. |
+| **A list prints its opening word once at most,** at the start of its first kept item, after any number. An `either` list has it just when two or more items are left, and a `both` list just when two are. | |
+| **An answer at either end of a kept item is always checked,** and the document stops if it's found to dangle. | Finding the joining words and marks in an answer, and deciding what counts as spacing between a blank and the item's end. |
+| **The full stops for a caseworker to check are just those of the answers that end kept items.** Each question is picked once, in alphabetical order. | |
+| **After an item that ends with `?` or `!`, a numbered list leaves out its semicolon,** and keeps its conjunction. | How the list's last item ends, with or without `?` or `!`. |
+| **The document says what the kept clauses say, and nothing else:** their numbers, headings, words and answers, in order. | That a choice is spelled as its question first declares it. |
+| **An answer goes into the document with every mark that it has,** whatever is printed before it. | Its spacing, and that no mark is lost in reading the answers file or in setting the page. |
+| **Clauses are numbered by depth,** in order, with no gap and no number twice. A number begins with that of each clause around it, and an omitted clause has none. | |
+| **A lead-in stops the document just when the rule under "Lead-ins" says so.** A line of words is taken as a lead-in just when it ends with a colon. | Telling whether what follows it is words, closing punctuation or a blank line. |
+| **No document goes out while a requirement that applies is unmet or undecided,** whatever the unanswered questions turn out to be. | |
+| **A document is only stopped for a reason:** one of those above, or a condition that needs an answer. | |
+| **Each omission has a cause:** its own condition is no, or it's inside an omitted clause. The answers picked out as the reason are enough to settle that condition. | |
+| **Nothing is saved until the outputs have been checked** against the inputs and each other. | The checks themselves, that they're given every input, and that the document and the note each go to the right place. |
+| **A failure to write the document or the note is always noticed,** even on standard error. | Reporting it, and noticing a failure to write the check's findings. |
+| **`--check` works out the right conditions for three things:** getting a clause, meeting the requirements, and being stopped by a reference. | Its conditions for the other four kinds of stop, that it looks at every place, and its search for a client who meets a condition. **So it's only tested that the check misses no stop, and that what it calls unused is unused.** |
+| **When `--check` shortens a client's answers, those that are left still meet the stop's condition,** whatever the dropped ones are. | That assembling with just those answers reports the stop, that they come from the first client, and which ones are dropped. |
+
+These are checked on every run, by the limits in package.stet and by the library: only `--out` and `--note` can be written, and an included file is inside the template's folder. The check also tests each client that its search finds against the requirements and what it was looking for, and would crash before it reported a wrong one.
+
+The main tests are these:
+- src/model.tests compares the document, the note and a stop's reasons with a separate plain model's. It generates templates with headings, blanks, references, requirements, questions of each kind and nested lists of both kinds, with and without opening words, and tries each with 336 sets of answers. It also runs the whole command on them, with any lines moved to included files and at any width. It doesn't compare indentation or the words that the note quotes from a clause, which have example tests.
+- src/every_client.tests compares the check's whole report with what assembling shows for each client in turn, on generated templates with 24 clients. Included files have example tests.
+- src/solver.tests compares the check's search with truth tables, on generated circuits.
+- src/lead_in_model.tests checks which lead-ins stop a document, on generated templates.
+- src/answers.tests checks that no answer gets another's lines, on generated files with any lines commented out.
+- src/comments.tests checks that comments and the lines under a commented-out clause are refused, and that nothing else is, on generated files.
+- src/joins.tests checks answers' marks, `|` lines, brackets and quotation marks where one piece meets the next, on generated words.
+- src/layout.stet checks that wrapping keeps every word, on generated paragraphs.
+- src/main.tests kills the command, cuts its power and fails its disk as it saves. Each output is then the old one or the new one, and a new document has its new note.
+- test/outputs.sh names the two outputs in 300 ways, with links and redirections. Both arrive whole, or neither is written.
+- test/large.sh runs 200,000 clauses, 100,000 answers, 100,000 lists, and lists nested 1,000 deep.
+- test/check.sh checks templates of 200 questions and 2,000 clauses, and one with 100,000 stops.
+
+## Exit codes
+| Exit code | Meaning |
+|-|-|
+| 0 | The document and the note were written, or the check found no stop. |
+| 1 | The document is stopped for this client, and nothing was written. The message lists each question that needs an answer, each requirement that isn't met, each reference to an omitted clause, each list or clause that has nothing left in it, each lead-in that has nothing left after it, and each answer that would dangle from an item. With `--check`, some client is stopped, or no client meets the requirements. |
+| 2 | The command line or a file has a mistake, or a file can't be read. |
+| 3 | An output couldn't be written. |
+
+## Writing a template
+A template is UTF-8 text. Indent with spaces to put one thing inside another, and leave a blank line between paragraphs.
 
 | Write | For |
 |-|-|
@@ -75,8 +157,6 @@ Together they make this:
 The `if CONDITION` and the colon with what follows it are optional in a clause, a passage or an item. A condition is a yes/no question's name, `NAME is CHOICE` or `NAME is not CHOICE`, or these joined by `not`, `and`, `or` and brackets. Mixing `and` with `or` needs brackets.
 
 In the answers, a question is unanswered if it's left out or blank, or if any line of its answer has question marks and nothing else but spaces, as `?` and `??` do. "TBC" and "£400?" are words, and are printed. A line that begins with `|` continues the answer above on a new line. You can comment out such a line, as in `// | Flat 2`, but a `|` line past any other comment is refused, even in an answer that the template doesn't ask for. So to comment out a whole answer, comment out each of its lines.
-
-examples/ has a longer template, with an included file.
 
 ### Comments
 A comment needs a line of its own. In any answer, asked for or not, and in a template's words or headings, `//` is refused with exit code 2 where it begins them or follows a space. That includes `| // Flat 2`. So `https://gov.uk` is printed, and a template can write `\//` for two slashes anywhere. An answer has no such escape.
@@ -182,48 +262,3 @@ To mend a stop, change the template, or add a `@require` that says it isn't for 
 - Conditions that make a hard puzzle. That takes hundreds that share their questions and all bear on one finding, so that almost no client, or only just none, meets it. They could be requirements, one list's items, or the clauses of a document with no words of its own. With 200 yes/no questions, 2,000 such clauses that each join four answers at random with `and` are out of reach, and questions with many choices make it harder. For a list, one item with no `if` settles it at once, and for a document, so does one line of words.
 - Thousands of stops that each depend on thousands of conditions, as with thousands of requirements, or clauses nested 2,000 deep.
 - One stop that depends on tens of thousands of questions.
-
-## What's proved, and what's only tested
-The proofs cover choosing, numbering and wording a document's clauses, on every run that doesn't crash. They cover little of `--check`. These jobs are only tested, apart from the pieces that the table names:
-- **Reading the files:** the template's directives, conditions, words and indentation, its included files, and the answers. That includes accepting every correct template, refusing a comment among words or a line left under a commented-out clause, and keeping a commented-out answer's lines out of the others.
-- **Spacing, full stops, commas and semicolons.** It's proved that a reference and an answer keep all their marks, and that a list puts the right mark between its items. It's only tested that no such mark is lost or added anywhere else, and that lines are joined as "Joining lines" says, `|` lines included.
-- **Setting the page:** paragraph breaks, wrapping and indentation.
-- **Writing the note, the messages and the check's findings,** and choosing the exit code.
-
-| Proved | What else is only tested |
-|-|-|
-| **Every cross-reference shows the final number of its target.** It prints the full number of the one clause that has its label. That clause is in the document, with the same number in its margin. | The table of roman digits, which the proof shares with the code. |
-| **A reference to an omitted clause stops the document.** So does an unanswered blank, or a list or a clause with nothing left in it. A stopped document is neither saved nor printed. | Telling words from a line of closing punctuation, which counts as nothing. |
-| **An unanswered question is never taken as no.** A document that goes ahead has just the clauses that apply, whatever the unanswered questions turn out to be. An empty answer or a `?` counts as unanswered, and a choice is only taken if it's spelled out. | Noticing any other answer that has a line of only question marks, such as `??`. |
-| **A list adds no dangling conjunction.** It prints just its kept items, with the right comma, semicolon or conjunction between them. It adds one conjunction, before the last item, and none to an only item. | Refusing an item that brings its own conjunction. |
-| **A list prints its opening word once at most,** at the start of its first kept item, after any number. An `either` list has it just when two or more items are left, and a `both` list just when two are. | |
-| **An answer at either end of a kept item is always checked,** and the document stops if it's found to dangle. | Finding the joining words and marks in an answer, and deciding what counts as spacing between a blank and the item's end. |
-| **The full stops for a caseworker to check are just those of the answers that end kept items.** Each question is picked once, in alphabetical order. | |
-| **After an item that ends with `?` or `!`, a numbered list leaves out its semicolon,** and keeps its conjunction. | How the list's last item ends, with or without `?` or `!`. |
-| **The document says what the kept clauses say, and nothing else:** their numbers, headings, words and answers, in order. | That a choice is spelled as its question first declares it. |
-| **An answer goes into the document with every mark that it has,** whatever is printed before it. | Its spacing, and that no mark is lost in reading the answers file or in setting the page. |
-| **Clauses are numbered by depth,** in order, with no gap and no number twice. A number begins with that of each clause around it, and an omitted clause has none. | |
-| **A lead-in stops the document just when the rule under "Lead-ins" says so.** A line of words is taken as a lead-in just when it ends with a colon. | Telling whether what follows it is words, closing punctuation or a blank line. |
-| **No document goes out while a requirement that applies is unmet or undecided,** whatever the unanswered questions turn out to be. | |
-| **A document is only stopped for a reason:** one of those above, or a condition that needs an answer. | |
-| **Each omission has a cause:** its own condition is no, or it's inside an omitted clause. The answers picked out as the reason are enough to settle that condition. | |
-| **Nothing is saved until the outputs have been checked** against the inputs and each other. | The checks themselves, that they're given every input, and that the document and the note each go to the right place. |
-| **A failure to write the document or the note is always noticed,** even on standard error. | Reporting it, and noticing a failure to write the check's findings. |
-| **`--check` works out the right conditions for three things:** getting a clause, meeting the requirements, and being stopped by a reference. | Its conditions for the other four kinds of stop, that it looks at every place, and its search for a client who meets a condition. **So it's only tested that the check misses no stop, and that what it calls unused is unused.** |
-| **When `--check` shortens a client's answers, those that are left still meet the stop's condition,** whatever the dropped ones are. | That assembling with just those answers reports the stop, that they come from the first client, and which ones are dropped. |
-
-These are checked on every run, by the limits in package.stet and by the library: only `--out` and `--note` can be written, and an included file is inside the template's folder. The check also tests each client that its search finds against the requirements and what it was looking for, and would crash before it reported a wrong one.
-
-The main tests are these:
-- src/model.tests compares the document, the note and a stop's reasons with a separate plain model's. It generates templates with headings, blanks, references, requirements, questions of each kind and nested lists of both kinds, with and without opening words, and tries each with 336 sets of answers. It also runs the whole command on them, with any lines moved to included files and at any width. It doesn't compare indentation or the words that the note quotes from a clause, which have example tests.
-- src/every_client.tests compares the check's whole report with what assembling shows for each client in turn, on generated templates with 24 clients. Included files have example tests.
-- src/solver.tests compares the check's search with truth tables, on generated circuits.
-- src/lead_in_model.tests checks which lead-ins stop a document, on generated templates.
-- src/answers.tests checks that no answer gets another's lines, on generated files with any lines commented out.
-- src/comments.tests checks that comments and the lines under a commented-out clause are refused, and that nothing else is, on generated files.
-- src/joins.tests checks answers' marks, `|` lines, brackets and quotation marks where one piece meets the next, on generated words.
-- src/layout.stet checks that wrapping keeps every word, on generated paragraphs.
-- src/main.tests kills the command, cuts its power and fails its disk as it saves. Each output is then the old one or the new one, and a new document has its new note.
-- test/outputs.sh names the two outputs in 300 ways, with links and redirections. Both arrive whole, or neither is written.
-- test/large.sh runs 200,000 clauses, 100,000 answers, 100,000 lists, and lists nested 1,000 deep.
-- test/check.sh checks templates of 200 questions and 2,000 clauses, and one with 100,000 stops.

@@ -1,0 +1,3 @@
+name: Ms Reid
+employed: yes
+home: owned

@@ -80,49 +80,52 @@ Before anyone uses a template, you can check whether it would stop for some clie
 For a longer example, with an included file, assemble examples/tenancy.txt with examples/amara.txt.
 
 ## What's proved, and what's only tested
-The proofs cover choosing, numbering and wording a document's clauses, on every run that doesn't crash. They cover little of `--check`. These jobs are only tested, apart from the pieces that the table names:
-- **Reading the files:** the template's directives, conditions, words and indentation, its included files, and the answers. That includes accepting every correct template, refusing a comment among words or a line left under a commented-out clause, and keeping a commented-out answer's lines out of the others.
-- **Spacing, full stops, commas and semicolons.** It's proved that a reference and an answer keep all their marks, and that a list puts the right mark between its items. It's only tested that no such mark is lost or added anywhere else, and that lines are joined as "Joining lines" says, `|` lines included.
-- **Setting the page:** paragraph breaks, wrapping and indentation.
-- **Writing the note, the messages and the check's findings,** and choosing the exit code.
+The program is written in Stet, whose compiler can prove that code keeps a rule. What's proved holds for every template and every client, on every run that doesn't crash. What's only tested has been tried on examples, many of them generated, so it could be wrong on one that nobody tried.
 
-| Proved | What else is only tested |
-|-|-|
-| **Every cross-reference shows the final number of its target.** It prints the full number of the one clause that has its label. That clause is in the document, with the same number in its margin. | The table of roman digits, which the proof shares with the code. |
-| **A reference to an omitted clause stops the document.** So does an unanswered blank, or a list or a clause with nothing left in it. A stopped document is neither saved nor printed. | Telling words from a line of closing punctuation, which counts as nothing. |
-| **An unanswered question is never taken as no.** A document that goes ahead has just the clauses that apply, whatever the unanswered questions turn out to be. An empty answer or a `?` counts as unanswered, and a choice is only taken if it's spelled out. | Noticing any other answer that has a line of only question marks, such as `??`. |
-| **A list adds no dangling conjunction.** It prints just its kept items, with the right comma, semicolon or conjunction between them. It adds one conjunction, before the last item, and none to an only item. | Refusing an item that brings its own conjunction. |
-| **A list prints its opening word once at most,** at the start of its first kept item, after any number. An `either` list has it just when two or more items are left, and a `both` list just when two are. | |
-| **An answer at either end of a kept item is always checked,** and the document stops if it's found to dangle. | Finding the joining words and marks in an answer, and deciding what counts as spacing between a blank and the item's end. |
-| **The full stops for a caseworker to check are just those of the answers that end kept items.** Each question is picked once, in alphabetical order. | |
-| **After an item that ends with `?` or `!`, a numbered list leaves out its semicolon,** and keeps its conjunction. | How the list's last item ends, with or without `?` or `!`. |
-| **The document says what the kept clauses say, and nothing else:** their numbers, headings, words and answers, in order. | That a choice is spelled as its question first declares it. |
-| **An answer goes into the document with every mark that it has,** whatever is printed before it. | Its spacing, and that no mark is lost in reading the answers file or in setting the page. |
-| **Clauses are numbered by depth,** in order, with no gap and no number twice. A number begins with that of each clause around it, and an omitted clause has none. | |
-| **A lead-in stops the document just when the rule under "Lead-ins" says so.** A line of words is taken as a lead-in just when it ends with a colon. | Telling whether what follows it is words, closing punctuation or a blank line. |
-| **No document goes out while a requirement that applies is unmet or undecided,** whatever the unanswered questions turn out to be. | |
-| **A document is only stopped for a reason:** one of those above, or a condition that needs an answer. | |
-| **Each omission has a cause:** its own condition is no, or it's inside an omitted clause. The answers picked out as the reason are enough to settle that condition. | |
-| **Nothing is saved until the outputs have been checked** against the inputs and each other. | The checks themselves, that they're given every input, and that the document and the note each go to the right place. |
-| **A failure to write the document or the note is always noticed,** even on standard error. | Reporting it, and noticing a failure to write the check's findings. |
-| **`--check` works out the right conditions for three things:** getting a clause, meeting the requirements, and being stopped by a reference. | Its conditions for the other four kinds of stop, that it looks at every place, and its search for a client who meets a condition. **So it's only tested that the check misses no stop, and that what it calls unused is unused.** |
-| **When `--check` shortens a client's answers, those that are left still meet the stop's condition,** whatever the dropped ones are. | That assembling with just those answers reports the stop, that they come from the first client, and which ones are dropped. |
+The program reads the files, decides what the document says, and then sets that on the page and saves it. The proofs are mostly about the middle step. They start from the template and the answers as they were read, and end before the page is set. Terms such as "lead-in" and "requirement" are explained further under "Writing a template".
 
-These are checked on every run, by the limits in package.stet and by the library: only `--out` and `--note` can be written, and an included file is inside the template's folder. The check also tests each client that its search finds against the requirements and what it was looking for, and would crash before it reported a wrong one.
+### Proved: which clauses a client gets
+- **An unanswered question is never taken as no.** A document that goes ahead has just the clauses that apply, whatever the unanswered questions turn out to be. An empty answer or a `?` counts as unanswered, and a choice is only taken if it's spelled out. Noticing any other line of only question marks, such as `??`, is only tested.
+- **Each omission has a cause.** Either the clause's own condition is no, or it's inside an omitted clause. The answers that are picked out as the reason are enough to settle that condition.
+- **No document goes out while a requirement that applies is unmet or undecided.** A requirement is a line that says whom the template is for.
 
-The main tests are these:
-- src/model.tests compares the document, the note and a stop's reasons with a separate plain model's. It generates templates with headings, blanks, references, requirements, questions of each kind and nested lists of both kinds, with and without opening words, and tries each with 336 sets of answers. It also runs the whole command on them, with any lines moved to included files and at any width. It doesn't compare indentation or the words that the note quotes from a clause, which have example tests.
-- src/every_client.tests compares the check's whole report with what assembling shows for each client in turn, on generated templates with 24 clients. Included files have example tests.
-- src/solver.tests compares the check's search with truth tables, on generated circuits.
-- src/lead_in_model.tests checks which lead-ins stop a document, on generated templates.
-- src/answers.tests checks that no answer gets another's lines, on generated files with any lines commented out.
-- src/comments.tests checks that comments and the lines under a commented-out clause are refused, and that nothing else is, on generated files.
-- src/joins.tests checks answers' marks, `|` lines, brackets and quotation marks where one piece meets the next, on generated words.
-- src/layout.stet checks that wrapping keeps every word, on generated paragraphs.
-- src/main.tests kills the command, cuts its power and fails its disk as it saves. Each output is then the old one or the new one, and a new document has its new note.
-- test/outputs.sh names the two outputs in 300 ways, with links and redirections. Both arrive whole, or neither is written.
-- test/large.sh runs 200,000 clauses, 100,000 answers, 100,000 lists, and lists nested 1,000 deep.
-- test/check.sh checks templates of 200 questions and 2,000 clauses, and one with 100,000 stops.
+### Proved: what the document says
+- **The document says what the kept clauses say, and nothing else.** It has their numbers, headings, words and answers, in order. It's only tested that a choice is spelled as its question first declares it.
+- **Clauses are numbered by depth,** in order, with no gap and no number twice. A number begins with that of each clause around it, and an omitted clause has none.
+- **Every cross-reference shows the final number of its target.** That clause is in the document, with the same number in its margin. The proof and the code share one table of roman digits, so that table is only tested.
+- **An answer goes into the document with every punctuation mark that it has,** whatever is printed before it.
+- **A list adds no dangling "and" or "or".** It prints just its kept items, with the right comma or semicolon between them. It adds one conjunction, before the last item, and none to an only item. Refusing an item that the template writes with an "and" of its own is only tested.
+- **A list prints its "either" or "both" once at most,** at the start of its first kept item, after any number. An `either` list has it just when two or more items are left, and a `both` list just when two are.
+- **After an item that ends with `?` or `!`, a numbered list leaves out its semicolon,** and keeps its conjunction. How the list's last item ends is only tested.
+- **The full stops for a caseworker to check are just those of the answers that end kept items.** Each of those questions is picked for the note once, in alphabetical order.
+
+### Proved: when a document is stopped
+- **A reference to an omitted clause stops the document.** So does an unanswered blank, or a list or a clause with nothing left in it. A line of closing punctuation counts as nothing, and telling that from words is only tested.
+- **A lead-in, such as "We enclose:", stops the document just when the rule under "Lead-ins" says so.** A line of words is taken as a lead-in just when it ends with a colon. Telling whether what follows it is words, closing punctuation or a blank line is only tested.
+- **An answer at either end of a kept item is always checked,** and the document stops if it's found to dangle, as "bills and" would. Finding such words and marks in the answer is only tested, and so is deciding what counts as spacing between the blank and the item's end.
+- **A document is only stopped for a reason.** That's one of those above, a requirement, or a condition that needs an answer.
+
+### Proved: saving
+- **A stopped document is neither saved nor printed.**
+- **Nothing is saved until the outputs have been checked** against the inputs and each other. It's only tested that those checks notice a clash, that they're given every input, and that the document and the note each go to the right place.
+- **A failure to write the document or the note is always noticed,** even on standard error. Reporting it is only tested, and so is noticing a failure to write the findings of `--check`.
+
+### Proved: a little of `--check`
+The check works out which answers would lead to each problem, and then searches for a client who gives them.
+- **It's right about which answers lead to three things:** getting a clause, meeting the requirements, and being stopped by a reference.
+- **When it shortens a client's answers to show you a stop, those that are left still meet the condition that it searched for,** whatever the dropped ones are.
+
+**It's only tested that the check misses no stop, and that what it calls unused is unused.** The proofs don't cover the other four kinds of stop, whether it looks at every place, or the search. It's also only tested that the answers it shows come from the first such client, that the right ones are dropped, and that assembling with the rest reports the stop.
+
+### Only tested
+Apart from the pieces that are named above, none of these jobs is proved.
+- **Reading the files is only tested.** That covers the template's directives, conditions, words and indentation, its included files, and the answers with their marks. It includes accepting every correct template, refusing a comment among words or a line left under a commented-out clause, and keeping a commented-out answer's lines out of the others.
+- **Spacing, full stops, commas and semicolons are only tested,** except for the marks in a reference, in an answer and between a list's items. So is all that "Joining lines" says.
+- **Setting the page is only tested.** That covers paragraph breaks, wrapping and indentation, and that they lose nothing.
+- **Writing the note, the messages and the check's findings is only tested,** and so is choosing the exit code.
+
+### Checked on every run
+Three more rules are checked as the program runs. It can only write the files that `--out` and `--note` name, and an included file has to be inside the template's folder. And `--check` tests each client that its search finds against the requirements and what it was looking for, so it would crash before it reported a wrong one.
 
 ## Exit codes
 | Exit code | Meaning |
@@ -262,3 +265,31 @@ To mend a stop, change the template, or add a `@require` that says it isn't for 
 - Conditions that make a hard puzzle. That takes hundreds that share their questions and all bear on one finding, so that almost no client, or only just none, meets it. They could be requirements, one list's items, or the clauses of a document with no words of its own. With 200 yes/no questions, 2,000 such clauses that each join four answers at random with `and` are out of reach, and questions with many choices make it harder. For a list, one item with no `if` settles it at once, and for a document, so does one line of words.
 - Thousands of stops that each depend on thousands of conditions, as with thousands of requirements, or clauses nested 2,000 deep.
 - One stop that depends on tens of thousands of questions.
+
+## Changing the program
+NOTES.md lists the rules that must always hold. A change has to pass `stet prove --thorough` and `stet test --thorough --scripts`.
+
+| Job | Modules in src/ |
+|-|-|
+| The command line, and saving | main, outputs |
+| Reading a template and the answers | source, comments, directives, includes, parse, prose, condition_syntax, names, answers, template |
+| Choosing and numbering the clauses | condition, selection, numbering |
+| Deciding whether the document stops | plan, contents, lead_ins, dangling |
+| Writing the document, the note and the messages | document, joins, punctuation, layout, note, explain |
+| Checking a template | check, risks, formula, clients, solver |
+| Terms that only the proofs use | outline, wording |
+
+A rule's tests are beside its module, as src/joins.tests is beside src/joins.stet. The helpers that they share are in src/helpers.tests, src/command.tests and test/helpers.sh. The main tests are these:
+- src/model.tests compares the document, the note and a stop's reasons with a separate plain model's. It generates templates with headings, blanks, references, requirements, questions of each kind and nested lists of both kinds, with and without opening words, and tries each with 336 sets of answers. It also runs the whole command on them, with any lines moved to included files and at any width. It doesn't compare indentation or the words that the note quotes from a clause, which have example tests.
+- src/every_client.tests compares the check's whole report with what assembling shows for each client in turn, on generated templates with 24 clients. Included files have example tests.
+- src/solver.tests compares the check's search with truth tables, on generated circuits.
+- src/lead_in_model.tests checks which lead-ins stop a document, on generated templates.
+- src/answers.tests checks that no answer gets another's lines, on generated files with any lines commented out.
+- src/comments.tests checks that comments and the lines under a commented-out clause are refused, and that nothing else is, on generated files.
+- src/joins.tests checks answers' marks, `|` lines, brackets and quotation marks where one piece meets the next, on generated words.
+- src/layout.stet checks that wrapping keeps every word, on generated paragraphs.
+- src/main.tests kills the command, cuts its power and fails its disk as it saves. Each output is then the old one or the new one, and a new document has its new note.
+- test/outputs.sh names the two outputs in 300 ways, with links and redirections. Both arrive whole, or neither is written.
+- test/large.sh runs 200,000 clauses, 100,000 answers, 100,000 lists, and lists nested 1,000 deep.
+- test/check.sh checks templates of 200 questions and 2,000 clauses, and one with 100,000 stops.
+- test/readme.sh checks that the letter above runs as shown.

@@ -14,7 +14,6 @@ pub proof fn splits_at(words: Str, start: Str) {
   claim is_split_of(words.bytes, start.bytes, words[start.size..].trim_start().bytes)
 
   ignores_leading_spaces(words[start.size..])
-  prove words.bytes == start.bytes + words[start.size..].bytes
 }
 
 proof fn is_in_pieces(planned: Plan, owner: Int, pieces: [Piece], child: ClauseId) {

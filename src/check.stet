@@ -34,28 +34,31 @@ fn line_for(candidate: Candidate) -> Text {
   printf.replace_control_chars("{candidate.place}: {candidate.words}")
 }
 
-// The report's lines, in order. Several candidates can have one line, as when a file is included
-// twice, and it goes where the first of them is borne out.
-fn findings(candidates: [Candidate], clauses: [Clause], everyone: Clients) -> Map<Text, Concern> {
+// Several risks can be one stop, as when a file is included twice.
+type Finding = stop(behind: List<Risk>) | unused
+
+// The report's lines, in order. Each goes where it's first borne out.
+fn findings(candidates: [Candidate], clauses: [Clause], everyone: Clients) -> Map<Text, Finding> {
   is_used = uses(clauses, everyone)
-  var found = Map<Text, Concern>()
+  var found = Map<Text, Finding>()
   for candidate in candidates {
     if is_borne_out(candidate.concern, clauses, is_used, everyone) {
-      found[line_for(candidate)] = candidate.concern
+      found[line_for(candidate)] = match candidate.concern {
+        :stop(_) => :stop([])
+        :unused(_) => :unused
+      }
     }
   }
 
   found
 }
 
-fn risks_by_line(candidates: [Candidate]) -> Map<Text, List<Risk>> {
-  var by_line = Map<Text, List<Risk>>()
+// Gives each stop all the risks that have its line, since its answers are worked out from them all.
+fn gather_risks(edit found: Map<Text, Finding>, candidates: [Candidate]) {
   for candidate in candidates {
     :stop(risk) = candidate.concern else continue
-    by_line.get_or_insert(line_for(candidate), []).push(risk)
+    if edit found.get(line_for(candidate)) is some(:stop(behind)) { behind.push(risk) }
   }
-
-  by_line
 }
 
 // The answers that show an author a stop, which any of these risks would cause.
@@ -71,18 +74,15 @@ pub fn report(parsed: Template) -> Report {
     else return Report { text: "No client meets the requirements.\n", has_passed: false }
 
   candidates = risks.candidates(parsed)
-  found = findings(candidates, clauses, everyone)
-  by_line = risks_by_line(candidates)
+  var found = findings(candidates, clauses, everyone)
+  stops = found.count((_, finding) => finding is :stop(_))
+  if stops > 0 { gather_risks(edit found, candidates) }
 
   var text = ""
-  for line, concern in found {
+  for line, finding in found {
     text.add("{line}\n")
-    if concern is :stop(_) {
-      behind = by_line.get(line) else panic("every stop has its risks")
-      text.add(example(clauses, behind, everyone))
-    }
+    if finding is :stop(behind) { text.add(example(clauses, behind, everyone)) }
   }
 
-  stops = found.count((_, concern) => concern is :stop(_))
   Report { text: text + "Stops: {stops}. Unused: {found.size - stops}.\n", has_passed: stops == 0 }
 }
